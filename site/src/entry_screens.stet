@@ -1,0 +1,53 @@
+// The form in which the office enters a ruling.
+import editing { Draft }
+import router
+import ../../share/ranks { Rank }
+import ../../src/entries { Entry }
+import ./layout { Field, Shell }
+
+view NewRulingScreen() at "/rulings/new" in Shell {
+  var draft = Draft<Entry>.blank()
+
+  <title>"Enter a ruling"</title>
+  <h1>"Enter a ruling"</h1>
+  <form
+    edits={edit @draft}
+    key={1}
+    on.submit={
+      _ = await Server.entries.enter(form)
+      form.reset()
+      router.push("/rulings")
+    }
+  >
+    <EntryFields entry={edit @draft}/>
+    <footer><button class="primary">"Enter ruling"</button></footer>
+  </form>
+}
+
+view EntryFields(edit entry: Draft<Entry>) {
+  <Field
+    label="Citation"
+    value={edit @entry.citation}
+    placeholder="The case's name, or the circular's number"
+    required
+  />
+  <div class="columns" style.--column-width="12rem">
+    <div>
+      <label>
+        "Rank"
+        <select value={edit @entry.rank} required>
+          <option value="">"Choose…"</option>
+          for rank in Rank.all {
+            <option value={rank.name}>{rank.label}</option>
+          }
+        </select>
+      </label>
+    </div>
+    <Field label="Starting date" type="date" value={edit @entry.starts} required/>
+  </div>
+  <div>
+    <label>
+      "What it holds" <textarea rows="3" value={edit @entry.holding} required></textarea>
+    </label>
+  </div>
+}
