@@ -1,0 +1,34 @@
+// A few days are enough to give every way in which periods can overlap or touch.
+pub type SmallDay = Int where 0 <= it <= 7
+
+pub fn nth_day(n: Int) -> Date { Date.of(2020, 1, n + 1) else panic("not in January") }
+
+// Every SmallDay, and two after them.
+pub fn some_days() -> List<Date> { List.filled_by(10, nth_day) }
+
+// The days from each odd mark up to the next mark.
+fn days_between(marks: List<SmallDay>) -> Days {
+  edges = some_days().filter(day => marks.any(n => nth_day(n) == day))
+  Days { periods: edges.chunks(2).map(pair => Period { from: pair[0], until: pair.get(1) }) }
+}
+
+pub fn is_tidy(days: Days) -> Bool {
+  periods = days.periods
+  every i in 1..periods.size { periods[i - 1].until is some(end) and end < periods[i].from }
+}
+
+test "a period has its first day, and not the one that ends it" {
+  period = Period { from: nth_day(2), until: nth_day(4) }
+  expect some_days().filter(day => period.has(day)) == [nth_day(2), nth_day(3)]
+}
+
+test "sets of days combine day by day, and stay in order" (xs: List<SmallDay>, ys: List<SmallDay>) {
+  (a, b) = (days_between(xs), days_between(ys))
+  for day in some_days() {
+    expect a.without(b).has(day) == (a.has(day) and not b.has(day))
+    expect a.shared_with(b).has(day) == (a.has(day) and b.has(day))
+  }
+
+  expect a.is_within(b) == some_days().all(day => b.has(day) or not a.has(day))
+  expect is_tidy(a.without(b)) and is_tidy(a.shared_with(b))
+}
