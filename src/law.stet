@@ -14,7 +14,22 @@ pub type Holding = Text
 // India's first income tax dates from 1860, so anything outside this range is a slip in typing.
 pub type StartingDate = Date where 1860 <= it.year <= 2100, "Enter a date from 1860 to 2100."
 
-pub data Ruling { citation: Citation, holding: Holding, rank: Rank, starts: StartingDate }
+// `sets_aside` has the ids of the rulings that it goes against. standing.stet decides whether that
+// has any effect.
+pub data Ruling {
+  citation: Citation,
+  holding: Holding,
+  rank: Rank,
+  starts: StartingDate,
+  sets_aside: List<Text> = [],
+}
+
+// By id.
+pub type Rulings = Map<Text, Ruling>
+
+pub fn Ruling.can_set_aside(self, other: Ruling) -> Bool {
+  other.starts < @starts and other.rank.height <= @rank.height
+}
 
 // Two citations are the same if they differ only in capitals, spaces, commas and full stops.
 pub fn citation_key(citation: Str) -> Text {
