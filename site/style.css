@@ -29,3 +29,14 @@
 .sign-in-again > .row { order: -1 }
 .sign-in-again::backdrop { background: var(--background) }
 fieldset[name=code] { display: contents }
+
+/* The date that a screen answers for. It stands out when it isn't today. */
+.as-on { display: flex; align-items: center; gap: .5rem; flex-wrap: wrap }
+.as-on label { display: flex; align-items: center; gap: .6rem; white-space: nowrap }
+.as-on label span { display: flex; align-items: center; gap: .35rem }
+.as-on input { width: auto; font-weight: 600 }
+.as-on.chosen input { border-color: var(--primary); background: color-mix(in srgb, var(--primary) 10%, var(--card)) }
+
+/* Choosing rulings */
+.picker { display: grid; gap: .375rem }
+[role=option] small { display: block; color: var(--muted-foreground) }

@@ -2,7 +2,7 @@
 // test the user themselves.
 import calls
 import server/backend { User }
-import ./law { Ruling }
+import ./casebook { Casebook }
 import ./roles { Role }
 import ./state { State }
 
@@ -27,4 +27,4 @@ pub fn permit(rank: Int, action: Action) {
 }
 
 // Rulings are public documents, so everyone who is signed in may read them all.
-pub fn rulings(db: State, _user: User) -> Map<Text, Ruling> { db.rulings.all().to_map() }
+pub fn casebook(db: State, _user: User) -> Casebook { db.casebook() }

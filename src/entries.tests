@@ -1,17 +1,24 @@
-import test_tabs { css }
+import test_tabs { BrowserTab, css }
 import server/scenarios { TestClient, anonymous, kill, start }
 import ./account { joined }
 import ./law { day }
 import ./main { play }
 import ./people { assistant }
+import ./rulings
 
-pub fn entry(citation: Str, rank: Rank, starts: Str) -> Entry {
-  Entry { citation, holding: "What {citation} holds.", rank, starts: day(starts) }
+pub fn entry(citation: Str, rank: Rank, starts: Str, sets_aside: List<Text> = []) -> Entry {
+  Entry { citation, holding: "What {citation} holds.", rank, starts: day(starts), sets_aside }
 }
 
 // Enters a ruling, and returns its id.
-pub fn entered(by: TestClient, citation: Str, rank: Rank, starts: Str) -> Text {
-  by.send(Server.entries.enter(entry(citation, rank, starts)))
+pub fn entered(
+  by: TestClient,
+  citation: Str,
+  rank: Rank,
+  starts: Str,
+  sets_aside: List<Text> = [],
+) -> Text {
+  by.send(Server.entries.enter(entry(citation, rank, starts, sets_aside: sets_aside)))
 }
 
 test "a ruling is entered once, even if it's sent again after a crash" with scenarios {
@@ -51,5 +58,44 @@ test "an assistant enters a ruling, and is stopped from entering it again"
     tab.visit("/rulings")
     expect tab.count(css("tbody tr")) == 1
     expect tab.is_visible("Board circular") and tab.is_visible("26 Jan 2018")
+  })
+}
+
+test "a ruling can only set aside one that's there, and that starts earlier" with scenarios {
+  play(() => {
+    arjun = assistant()
+    first = entered(arjun, "A", :circular, "2018-01-01")
+    expect entered(arjun, "B", :high_court, each("2017-12-31", "2018-01-01"), sets_aside: [
+      first,
+    ]) fails e
+      and e.message
+        == "“A” starts on 1 Jan 2018. A ruling can only set aside one that starts earlier."
+    expect entered(arjun, "B", :high_court, "2019-01-01", sets_aside: ["nothing"]) fails e
+      and e.message == "One of those rulings isn't in the library."
+    _ = entered(arjun, "B", :high_court, "2018-01-02", sets_aside: [first])
+  })
+}
+
+pub fn pick(tab: BrowserTab, field: Str, citation: Str) {
+  tab.type(field, citation)
+  tab.click(css("[role=option]", showing: citation))
+}
+
+test "an assistant picks the rulings that a new one sets aside" with scenarios, test_tabs {
+  play(() => {
+    arjun = assistant()
+    for citation in ["Circular 1", "Circular 2"] {
+      _ = entered(arjun, citation, :circular, "2018-01-01")
+    }
+
+    tab = arjun.open_tab("/rulings/new")
+    tab.type("Citation", "Sharma v. State")
+    tab.type("Rank", "high_court")
+    tab.type("Starting date", "2020-01-01")
+    tab.type("What it holds", "The circular is wrong.")
+    pick(tab, "Sets aside", "Circular 2")
+    tab.click("Enter ruling")
+    expect arjun.send(Server.rulings.list(none)).rulings.map(it => it.status)
+      == [:stands, :set_aside, :stands]
   })
 }

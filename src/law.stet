@@ -35,3 +35,8 @@ pub fn Ruling.can_set_aside(self, other: Ruling) -> Bool {
 pub fn citation_key(citation: Str) -> Text {
   unicode.name_key(citation).replace(" ", "").replace(".", "").replace(",", "")
 }
+
+pub fn without_repeats(ids: [Text]) -> List<Text> {
+  var seen = Set<Text>()
+  ids.filter(id => seen.add(id))
+}

@@ -3,6 +3,7 @@
 import server/members
 import server/saved_state
 import server/store
+import ./casebook { Casebook }
 import ./law { Ruling }
 import ./roles { Role }
 
@@ -24,6 +25,8 @@ pub type State {
 }
 
 pub State is store.Tables
+
+pub fn State.casebook(self) -> Casebook { Casebook(@rulings.all().to_map()) }
 
 pub const database = saved_state.Database<State>.new()
 

@@ -3,9 +3,12 @@ import editing { Draft }
 import router
 import ../../share/ranks { Rank }
 import ../../src/entries { Entry }
+import ../../src/rulings { ListedRuling }
 import ./layout { Field, Shell }
+import ./ruling_picker { RulingPicker }
 
 view NewRulingScreen() at "/rulings/new" in Shell {
+  live library = await Server.rulings.list(none)
   var draft = Draft<Entry>.blank()
 
   <title>"Enter a ruling"</title>
@@ -19,12 +22,12 @@ view NewRulingScreen() at "/rulings/new" in Shell {
       router.push("/rulings")
     }
   >
-    <EntryFields entry={edit @draft}/>
+    <EntryFields entry={edit @draft} others={@library.rulings}/>
     <footer><button class="primary">"Enter ruling"</button></footer>
   </form>
 }
 
-view EntryFields(edit entry: Draft<Entry>) {
+view EntryFields(edit entry: Draft<Entry>, others: [ListedRuling]) {
   <Field
     label="Citation"
     value={edit @entry.citation}
@@ -50,4 +53,11 @@ view EntryFields(edit entry: Draft<Entry>) {
       "What it holds" <textarea rows="3" value={edit @entry.holding} required></textarea>
     </label>
   </div>
+  <RulingPicker
+    label="Sets aside"
+    hint="The earlier rulings that it overturns, quashes or replaces, if there are any."
+    field="sets-aside"
+    ids={edit @entry.sets_aside}
+    rulings={others}
+  />
 }
