@@ -1,5 +1,6 @@
 // Sets of days, such as those on which a ruling stands.
 import time { Date }
+import ./dates
 
 // `until` is the first day that's left out, or none if the period has no end.
 pub data Period { from: Date, until: Date? = none } where is_before(from, until)
@@ -75,3 +76,27 @@ pub fn Days.is_within(self, other: Days) -> Bool {
 
   @without(other).is_empty()
 }
+
+// The days on which a period begins or ends, in order.
+pub fn Days.changes(self) -> List<Date> {
+  @periods.flat_map(period => if period.until is some(end) {
+    [period.from, end]
+  } else {
+    [period.from]
+  })
+}
+
+pub fn Days.last_change(self, day: Date) -> Date? { @changes().last_where(change => change <= day) }
+
+// As in "1 Jul 2017 to 2 Mar 2020", where both of those days are included.
+pub fn Period.written(self) -> Text {
+  end = @until else return "{dates.written(@from)} onwards"
+  last = end.plus_days(-1) else panic("the period's first day comes before its end")
+  if last == @from {
+    dates.written(last)
+  } else {
+    "{dates.written(@from)} to {dates.written(last)}"
+  }
+}
+
+pub fn Days.written(self) -> Text { @periods.map(period => period.written()).join(", and ") }

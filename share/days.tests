@@ -32,3 +32,8 @@ test "sets of days combine day by day, and stay in order" (xs: List<SmallDay>, y
   expect a.is_within(b) == some_days().all(day => b.has(day) or not a.has(day))
   expect is_tidy(a.without(b)) and is_tidy(a.shared_with(b))
 }
+
+test "a period is written with its last day" {
+  expect days_between([0, 1, 3, 5, 7]).written()
+    == "1 Jan 2020, and 4 Jan 2020 to 5 Jan 2020, and 8 Jan 2020 onwards"
+}

@@ -3,7 +3,12 @@
 /* Ink blue on warm paper. Green, amber and red are kept for whether a note is safe. */
 @palette { color: #2f3f8f; gray: warm }
 
-:root { --font-heading: "Iowan Old Style", "Palatino Linotype", Charter, Georgia, serif }
+:root {
+  --font-heading: "Iowan Old Style", "Palatino Linotype", Charter, Georgia, serif;
+  --safe: light-dark(#1d7a46, #5cc98a);
+  --waiting: light-dark(#96600a, #eab54a);
+  --unsafe: light-dark(#b3302a, #f2837b);
+}
 
 .narrow-form { max-width: 32rem }
 
@@ -40,3 +45,28 @@ fieldset[name=code] { display: contents }
 /* Choosing rulings */
 .picker { display: grid; gap: .375rem }
 [role=option] small { display: block; color: var(--muted-foreground) }
+
+/* A ruling or a note */
+.ruling-cell { min-width: 14rem; padding-block: .25rem }
+.ruling-cell a { font-weight: 600 }
+.ruling-cell small { display: block; color: var(--muted-foreground); max-width: 44rem }
+.prose { max-width: 44rem; white-space: pre-wrap; overflow-wrap: anywhere; font-size: 1.08rem; line-height: 1.65 }
+main h1, main h2, main h3, .list a { overflow-wrap: anywhere }
+
+.verdict {
+  --tone: var(--muted-foreground);
+  display: flex;
+  flex-wrap: wrap;
+  align-items: center;
+  gap: .75rem 2rem;
+  padding: 1rem 1.25rem;
+  border-inline-start: 4px solid var(--tone);
+  border-radius: var(--radius);
+  background: color-mix(in srgb, var(--tone) 9%, var(--card));
+  color: var(--foreground);
+}
+.verdict > div:first-child { flex: 1 1 20rem }
+.verdict strong { font-family: var(--font-heading); font-size: 1.3rem; color: var(--tone) }
+.verdict.success { --tone: var(--safe) }
+.verdict.warning { --tone: var(--waiting) }
+.verdict.danger { --tone: var(--unsafe) }

@@ -23,3 +23,28 @@ pub fn Casebook.status(self, id: Str, day: Date) -> RulingStatus {
 
   if day < starts { :not_started } else { :set_aside }
 }
+
+// The rulings that go against this one, whether or not their rank lets them, oldest first.
+pub fn Casebook.challengers(self, id: Str) -> List<Text> {
+  found = @rulings.keys().filter(other => @rulings[other].sets_aside.has(id))
+  found.sorted_by(other => @rulings[other].starts)
+}
+
+// The challengers that do set this one aside, on the days when they stand.
+pub fn Casebook.overturners(self, id: Str) -> List<Text> {
+  @challengers(id).filter(other => @rulings[other].can_set_aside(@rulings[id]))
+}
+
+// These rulings, and then every other that their standing depends on, oldest first.
+pub fn Casebook.chain(self, ids: [Text]) -> List<Text> {
+  var found = Set.of(ids), to_visit: List<Text> = ids, others = List<Text>()
+  while to_visit.pop() is some(id) {
+    for other in @overturners(id) {
+      if not found.add(other) { continue }
+      others.push(other)
+      to_visit.push(other)
+    }
+  }
+
+  ids + others.sorted_by(id => @rulings[id].starts)
+}

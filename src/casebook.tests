@@ -12,3 +12,16 @@ test "a ruling's status changes on the very day that another starts" {
   expect eves == [:not_started, :stands, :set_aside]
   expect firsts == [:stands, :set_aside, :restored]
 }
+
+test "a chain has each ruling that matters once, and no other" {
+  book = Casebook(library([
+    ruling("A", :circular, "2018-01-01"),
+    ruling("both", :supreme_court, "2023-01-01", sets_aside: ["A", "B"]),
+    ruling("C", :high_court, "2022-01-01", sets_aside: ["B"]),
+    ruling("B", :tribunal, "2020-01-01", sets_aside: ["A", "unrelated"]),
+    ruling("too low", :advance, "2021-01-01", sets_aside: ["A"]),
+    ruling("unrelated", :circular, "2017-01-01"),
+  ]))
+  expect book.chain(["A"]) == ["A", "B", "C", "both"]
+  expect book.challengers("A") == ["B", "too low", "both"]
+}

@@ -1,41 +1,45 @@
 // Reading the rulings. A `date` that's none means today.
-import fields
+import calls
 import time { Date }
 import server/backend { Now, User }
 import ../share/dates
-import ../share/ranks { Rank }
-import ../share/statuses { RulingStatus }
 import ./access
 import ./casebook { Casebook }
+import ./findings { Finding, ListedRuling, Thread }
 import ./state { State }
-
-// A ruling as it stands on one day.
-pub data ListedRuling {
-  key id: Text,
-  citation: Text,
-  holding: Text,
-  rank: Rank,
-  starts: Date,
-  status: RulingStatus,
-}
-
-pub ListedRuling is fields.Fields
-
-pub fn listed(book: Casebook, id: Str, day: Date) -> ListedRuling {
-  ruling = book.rulings[id]
-  ListedRuling {
-    id,
-    citation: ruling.citation,
-    holding: ruling.holding,
-    rank: ruling.rank,
-    starts: ruling.starts,
-    status: book.status(id, day),
-  }
-}
 
 pub data RulingList { day: Date, rulings: List<ListedRuling> }
 
 export query list(user: User, db: State, now: Now, date: Date?) -> RulingList {
   (book, day) = (access.casebook(db, user), date else dates.today(now))
-  RulingList { day, rulings: book.rulings.keys().map(id => listed(book, id, day)) }
+  RulingList { day, rulings: book.rulings.keys().map(id => findings.listed(book, id, day)) }
+}
+
+// One end of "this sets that aside". It has no effect if the later ruling ranks below the earlier.
+pub data Challenge { other: ListedRuling, has_effect: Bool }
+
+pub data RulingPage {
+  day: Date,
+  finding: Finding,
+  threads: List<Thread>,
+  sets_aside: List<Challenge>,
+  challenged_by: List<Challenge>,
+}
+
+export query one(user: User, db: State, now: Now, id: Text, date: Date?) -> RulingPage {
+  (book, day) = (access.casebook(db, user), date else dates.today(now))
+  ruling = book.rulings.get(id) else fail calls.not_found("There's no such ruling.")
+  RulingPage {
+    day,
+    finding: findings.about(book, id, day),
+    threads: findings.threads(book, [id]),
+    sets_aside: ruling.sets_aside.map(other => Challenge {
+      other: findings.listed(book, other, day),
+      has_effect: ruling.can_set_aside(book.rulings[other]),
+    }),
+    challenged_by: book.challengers(id).map(other => Challenge {
+      other: findings.listed(book, other, day),
+      has_effect: book.rulings[other].can_set_aside(ruling),
+    }),
+  }
 }

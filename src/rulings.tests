@@ -30,3 +30,50 @@ test "the table shows how each ruling stands on the chosen date" with scenarios,
     expect tab.value("As on") == "2027-03-01"
   })
 }
+
+test "a ruling's page says why it stands or doesn't" with scenarios, test_tabs {
+  play(() => {
+    ids = enter_a_dispute(assistant())
+    tab = joined("ravi").open_tab("/rulings?date=2020-01-01")
+    tab.click("A")
+    reason = css(".verdict p")
+    expect tab.texts(reason) == ["It hasn't stood since 1 Jan 2020. It's set aside by “B”."]
+    tab.type("As on", "2019-12-31")
+    expect tab.texts(reason) == ["It has stood since 1 Jan 2018."]
+    tab.type("As on", "2017-12-31")
+    expect tab.texts(reason) == ["It comes into force on 1 Jan 2018."]
+    tab.click("Back to today")
+    expect tab.texts(reason) == [
+      "It has stood again since 1 Jan 2022. It was set aside by “B”, which has itself been overturned.",
+    ]
+
+    tab.visit("/rulings/{ids[2]}")
+    expect tab.texts(css("#sets-aside li a")) == ["B"]
+      and tab.texts(css("#challenged-by li a")) == ["D"]
+    expect tab.has_text(css("#challenged-by"), "No effect")
+    expect not tab.has_text(css("#sets-aside"), "No effect")
+  })
+}
+
+test "a timeline draws each stretch, and the chosen date, in its place" with scenarios, test_tabs {
+  play(() => {
+    ids = enter_a_dispute(assistant())
+    tab = joined("ravi").open_tab("/rulings/{ids[0]}?date=2021-01-01")
+    expect tab.texts(css(".lane-name a")) == ["A", "B", "C"]
+    expect tab.texts(css(".stretch")) == [
+      "Stands: 1 Jan 2018 to 31 Dec 2019",
+      "Set aside: 1 Jan 2020 to 31 Dec 2021",
+      "Stands: 1 Jan 2022 onwards",
+      "Stands: 1 Jan 2020 to 31 Dec 2021",
+      "Set aside: 1 Jan 2022 onwards",
+      "Stands: 1 Jan 2022 onwards",
+    ]
+
+    // The axis has the 2,191 days of 2018 to 2023. B starts 730 days in, and stands for 731.
+    expect tab.texts(css(".year")) == ["2018", "2019", "2020", "2021", "2022", "2023"]
+    style =
+      tab.attribute(css(".stretch", text: "Set aside: 1 Jan 2020 to 31 Dec 2021"), "style") else ""
+    expect style.contains("left: 33.32%") and style.contains("width: 33.36%")
+    expect (tab.attribute(css(".marker"), "style") else "").contains("left: 50.02%")
+  })
+}

@@ -6,6 +6,7 @@ import ./account_screen
 import ./entry_screens
 import ./people_screen
 import ./reset_screens
+import ./ruling_screen
 import ./rulings_screen
 import ./sign_in { Welcome }
 

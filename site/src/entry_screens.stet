@@ -3,7 +3,8 @@ import editing { Draft }
 import router
 import ../../share/ranks { Rank }
 import ../../src/entries { Entry }
-import ../../src/rulings { ListedRuling }
+import ../../src/findings { ListedRuling }
+import ../../src/rulings
 import ./layout { Field, Shell }
 import ./ruling_picker { RulingPicker }
 
@@ -17,9 +18,9 @@ view NewRulingScreen() at "/rulings/new" in Shell {
     edits={edit @draft}
     key={1}
     on.submit={
-      _ = await Server.entries.enter(form)
+      id = await Server.entries.enter(form)
       form.reset()
-      router.push("/rulings")
+      router.push("/rulings/{id}")
     }
   >
     <EntryFields entry={edit @draft} others={@library.rulings}/>

@@ -2,8 +2,8 @@
 import editing { Draft }
 import text_search
 import widgets/combobox { Option }
-import ../../share/dates
-import ../../src/rulings { ListedRuling }
+import ../../src/findings { ListedRuling }
+import ./ruling_parts
 
 const most_offered = 50
 
@@ -32,9 +32,7 @@ pub view RulingPicker(
         ruling = rulings.first_where(it => it.id == option.value) else return
         <div>
           {ruling.citation}
-          <small>
-            "{ruling.rank.label} · {dates.written(ruling.starts)} · {ruling.status.label}"
-          </small>
+          <small>"{ruling_parts.rank_and_date(ruling)} · {ruling.status.label}"</small>
         </div>
       }
     </combobox.MultiSelect>

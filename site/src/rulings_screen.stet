@@ -7,8 +7,9 @@ import ../../share/ranks { Rank }
 import ../../share/statuses { RulingStatus }
 import ../../src/account
 import ../../src/rulings
-import ./as_on { DateChooser }
+import ./as_on { DateChooser, same_date }
 import ./layout { Shell }
+import ./ruling_parts { StatusBadge }
 
 view RulingsScreen(edit date: Date? = none) at "/rulings" in Shell {
   live me = await Server.account.me()
@@ -35,10 +36,13 @@ view RulingsScreen(edit date: Date? = none) at "/rulings" in Shell {
   <DataTable table={@table} label="Rulings" empty="No rulings have been entered yet.">
     view cell(ruling, field) {
       match field {
-        "citation" => "{ruling.citation}"
+        "citation" => <div class="ruling-cell">
+          <a class="row-link" href={same_date("/rulings/{ruling.id}")}>{ruling.citation}</a>
+          <small>{ruling.holding}</small>
+        </div>
         "rank" => "{ruling.rank.label}"
         "starts" => "{dates.written(ruling.starts)}"
-        else => <span class="badge {ruling.status.tone}">{ruling.status.label}</span>
+        else => <StatusBadge status={ruling.status}/>
       }
     }
   </DataTable>

@@ -1,0 +1,55 @@
+// One ruling: how it stands, and what bears on it.
+import time { Date }
+import ../../share/dates
+import ../../src/rulings { Challenge }
+import ./as_on { DateChooser }
+import ./layout { Shell }
+import ./ruling_parts { RulingRow }
+import ./timeline { Timeline }
+
+view RulingScreen(id: Text, edit date: Date? = none) at "/rulings/{id}" in Shell {
+  live page = await Server.rulings.one(id, @date)
+  live ruling = @page.finding.ruling
+
+  <title>{@ruling.citation}</title>
+  <header>
+    <hgroup><h1>{@ruling.citation}</h1><p>{ruling_parts.rank_and_date(@ruling)}</p></hgroup>
+  </header>
+  <div class="verdict {@ruling.status.tone}">
+    <div role="status">
+      <strong>"{@ruling.status.label} on {dates.written(@page.day)}"</strong>
+      <p>{@page.finding.reason}</p>
+    </div>
+    <DateChooser date={edit @date} day={@page.day}/>
+  </div>
+  <p class="prose">{@ruling.holding}</p>
+  <section>
+    <h2>"Over time"</h2>
+    <Timeline lanes={@page.threads.map(timeline.ruling_lane)} day={@page.day}/>
+  </section>
+  <div class="columns">
+    <section id="sets-aside">
+      <h2>"Earlier rulings that it goes against"</h2>
+      <Challenges challenges={@page.sets_aside}/>
+    </section>
+    <section id="challenged-by">
+      <h2>"Later rulings that go against it"</h2>
+      <Challenges challenges={@page.challenged_by}/>
+    </section>
+  </div>
+}
+
+view Challenges(challenges: [Challenge]) {
+  if challenges.is_empty() { <p class="muted">"None."</p> }
+  <ul class="list">
+    for challenge in challenges key challenge.other.id {
+      <RulingRow ruling={challenge.other}>
+        if not challenge.has_effect {
+          <small class="warning">
+            "No effect: a lower-ranked ruling can't set aside a higher one."
+          </small>
+        }
+      </RulingRow>
+    }
+  </ul>
+}

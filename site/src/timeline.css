@@ -1,0 +1,59 @@
+.timeline { --names: 17rem; position: relative; display: grid; gap: .6rem; padding-bottom: 2rem }
+
+.years { position: relative; height: 1.25rem; margin-left: var(--names) }
+.year {
+  position: absolute;
+  padding-left: .3rem;
+  border-left: 1px solid var(--border);
+  font-size: .75rem;
+  color: var(--muted-foreground);
+}
+
+.lane { display: grid; grid-template-columns: var(--names) 1fr; align-items: center }
+.lane-name { padding-right: 1.25rem; font-size: .9rem; line-height: 1.3; overflow-wrap: anywhere }
+.lane-name small { display: block; color: var(--muted-foreground) }
+
+.track { position: relative; height: 1.75rem; margin: 0; padding: 0; list-style: none; border-radius: 4px; background: var(--muted) }
+.stretch {
+  container-type: inline-size;
+  position: absolute;
+  inset-block: 0;
+  min-width: 3px;
+  margin: 0;
+  overflow: hidden;
+  border-left: 3px solid var(--tone);
+  background: color-mix(in srgb, var(--tone) 24%, var(--card));
+  color: var(--foreground);
+  font-size: .75rem;
+  line-height: 1.75rem;
+  white-space: nowrap;
+}
+.stretch span { display: block; padding-inline: .4rem; overflow: hidden; text-overflow: ellipsis }
+.stretch.success { --tone: var(--safe) }
+.stretch.warning { --tone: var(--waiting) }
+
+/* The stripes tell it from a safe stretch without the help of color. */
+.stretch.danger {
+  --tone: var(--unsafe);
+  background-image: repeating-linear-gradient(135deg, transparent 0 6px, color-mix(in srgb, var(--tone) 14%, transparent) 6px 9px);
+}
+@container (width < 4rem) { .stretch span { opacity: 0 } }
+
+.markers { position: absolute; inset: 1.4rem 0 0 var(--names); pointer-events: none }
+.marker { position: absolute; inset-block: 0 1.4rem; border-left: 2px solid var(--primary) }
+.marker span {
+  position: absolute;
+  top: 100%;
+  padding: .1rem .45rem;
+  border-radius: 4px;
+  background: var(--primary);
+  color: var(--primary-foreground);
+  font-size: .75rem;
+  white-space: nowrap;
+}
+
+@media (width < 48rem) {
+  .timeline { --names: 0rem }
+  .lane { grid-template-columns: 1fr; gap: .25rem }
+  .lane-name { position: relative; z-index: 1; padding: 0; background: var(--background) }
+}

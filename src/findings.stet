@@ -1,0 +1,90 @@
+// What the screens are told about a ruling: how it stands, why, and how that has changed over time.
+import fields
+import time { Date }
+import ../share/dates
+import ../share/days { Days }
+import ../share/ranks { Rank }
+import ../share/statuses { RulingStatus }
+import ./casebook { Casebook }
+
+// A ruling as it stands on one day.
+pub data ListedRuling {
+  key id: Text,
+  citation: Text,
+  holding: Text,
+  rank: Rank,
+  starts: Date,
+  status: RulingStatus,
+}
+
+pub ListedRuling is fields.Fields
+
+pub fn listed(book: Casebook, id: Str, day: Date) -> ListedRuling {
+  ruling = book.rulings[id]
+  ListedRuling {
+    id,
+    citation: ruling.citation,
+    holding: ruling.holding,
+    rank: ruling.rank,
+    starts: ruling.starts,
+    status: book.status(id, day),
+  }
+}
+
+// `reason` is a sentence that says why the ruling stands or doesn't.
+pub data Finding { ruling: ListedRuling, reason: Text }
+
+pub fn about(book: Casebook, id: Str, day: Date) -> Finding {
+  Finding { ruling: listed(book, id, day), reason: reason(book, id, day) }
+}
+
+fn reason(book: Casebook, id: Str, day: Date) -> Text {
+  since = dates.written(book.standing[id].last_change(day) else book.rulings[id].starts)
+  started = book.overturners(id).filter(other => book.rulings[other].starts <= day)
+  match book.status(id, day) {
+    :not_started => "It comes into force on {since}."
+    :stands => "It has stood since {since}."
+    :set_aside => {
+      in_force = started.filter(other => book.standing[other].has(day))
+      "It hasn't stood since {since}. It's set aside by {citations(book, in_force)}."
+    }
+    :restored => {
+      fell = if started.size == 1 { "has itself" } else { "have themselves" }
+      "It has stood again since {since}. It was set aside by {citations(book, started)}, which {fell} been overturned."
+    }
+  }
+}
+
+fn citations(book: Casebook, ids: [Text]) -> Text {
+  ids.map(id => "“{book.rulings[id].citation}”").join(" and ")
+}
+
+// One ruling's line on a timeline. `sets_aside` has the citations of the other lines that it acts
+// on.
+pub data Thread {
+  key id: Text,
+  citation: Text,
+  rank: Rank,
+  sets_aside: List<Text>,
+  stands: Days,
+  fallen: Days,
+}
+
+// A line for each of these rulings, and for each that their standing depends on.
+pub fn threads(book: Casebook, ids: [Text]) -> List<Thread> {
+  chain = book.chain(ids)
+  chain.map(id => {
+    ruling = book.rulings[id]
+    acted_on = ruling.sets_aside.filter(
+      other => chain.has(other) and ruling.can_set_aside(book.rulings[other])
+    )
+    Thread {
+      id,
+      citation: ruling.citation,
+      rank: ruling.rank,
+      sets_aside: acted_on.map(other => book.rulings[other].citation),
+      stands: book.standing[id],
+      fallen: Days.since(ruling.starts).without(book.standing[id]),
+    }
+  })
+}
