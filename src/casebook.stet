@@ -1,5 +1,6 @@
 // The rulings together with their standing, which is what the screens ask about.
 import time { Date }
+import ../share/days { Days }
 import ../share/statuses { RulingStatus }
 import ./law { Ruling, Rulings }
 import ./standing { Standing }
@@ -12,6 +13,8 @@ pub fn Casebook.new(take rulings: Rulings) -> Casebook {
 
   Casebook { standing: standing.work_out(rulings), rulings }
 }
+
+pub fn Casebook.days_standing(self, id: Str) -> Days { @standing.get(id) else Days {} }
 
 pub fn Casebook.status(self, id: Str, day: Date) -> RulingStatus {
   claim (result is :stands | :restored) == standing.stands(@standing, id, day)

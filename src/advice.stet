@@ -1,0 +1,108 @@
+// What a note is, and when a client may rely on it.
+import time { Date }
+import ../share/days { Days }
+import ../share/statuses { Verdict }
+import ../share/topics { Topic }
+import ./casebook { Casebook }
+import ./standing { stands }
+
+pub type Title = Text
+  where not it.is_blank() and it.char_count() <= 150, "Enter a title of up to 150 characters."
+
+pub type AdviceText = Text
+  where not it.is_blank() and it.char_count() <= 5_000,
+    "Write the advice, in up to 5,000 characters."
+
+// What the consultant writes. `rests_on` has the ids of rulings.
+pub data Wording { title: Title, topic: Topic, advice: AdviceText, rests_on: List<Text> = [] }
+
+// A published note. `reviewed_support` has the days on which it was supported when the consultant
+// last reviewed it, and `approved` has those of them that have never lost their support since.
+pub data Note { wording: Wording, reviewed_at: Moment, reviewed_support: Days, approved: Days }
+  where not wording.rests_on.is_empty()
+
+// A note that rests on nothing isn't supported.
+pub spec fn all_stand(book: Casebook, ids: [Text], day: Date) -> Bool {
+  ids.size > 0 and (every id in ids { stands(book.standing, id, day) })
+}
+
+// The days on which every one of these rulings stands.
+pub fn support(book: Casebook, ids: [Text]) -> Days {
+  claim every day: Date { result.has(day) == all_stand(book, ids, day) }
+
+  first = ids.first() else return Days {}
+  var shared = book.days_standing(first)
+  for id in ids { shared = shared.shared_with(book.days_standing(id)) }
+  shared
+}
+
+// The note as it is once the consultant has published or reviewed it.
+pub fn reviewed(book: Casebook, wording: Wording, now: Moment) -> Note {
+  require not wording.rests_on.is_empty()
+  claim result.wording == wording
+  claim every day: Date {
+    result.approved.has(day) == all_stand(book, wording.rests_on, day)
+  }
+
+  supported = support(book, wording.rests_on)
+  Note { wording, reviewed_at: now, reviewed_support: supported, approved: supported }
+}
+
+// The note as it is after a change to its rulings. A day that has lost its support loses its
+// approval too, which doesn't come back when the support does.
+pub fn Note.reassessed(self, book: Casebook) -> Note {
+  claim result.wording == @wording
+  claim every day: Date {
+    result.approved.has(day) == (@approved.has(day) and all_stand(book, @wording.rests_on, day))
+  }
+
+  Note { ..self, approved: @approved.shared_with(support(book, @wording.rests_on)) }
+}
+
+pub fn Note.verdict(self, book: Casebook, day: Date) -> Verdict {
+  spec is_supported = all_stand(book, @wording.rests_on, day)
+  claim (result is :current) == (is_supported and @approved.has(day))
+  claim (result is :awaiting_review) == (is_supported and not @approved.has(day))
+
+  if support(book, @wording.rests_on).has(day) {
+    return if @approved.has(day) { :current } else { :awaiting_review }
+  }
+
+  if all_started(book, @wording.rests_on).has(day) { :unsafe } else { :not_started }
+}
+
+// A note is about the time from when the last of its rulings starts.
+fn all_started(book: Casebook, ids: [Text]) -> Days {
+  last = ids.filter_map(id => book.rulings.get(id)?.starts).max() else return Days {}
+  Days.since(last)
+}
+
+// The days that get each verdict. Any other is before the note's time.
+pub data Verdicts { current: Days, awaiting_review: Days, unsafe: Days }
+
+pub fn Note.verdicts(self, book: Casebook) -> Verdicts {
+  claim every day: Date { result.current.has(day) == (@verdict(book, day) is :current) }
+
+  supported = support(book, @wording.rests_on)
+  Verdicts {
+    current: supported.shared_with(@approved),
+    awaiting_review: supported.without(@approved),
+    unsafe: all_started(book, @wording.rests_on).without(supported),
+  }
+}
+
+// ## The harm that mustn't happen
+
+// Whatever is done to the rulings, no client is then told that a note is current on a day when it
+// wasn't before. `State.invariants` keeps every saved note as this requires.
+pub proof fn no_entry_makes_a_note_current(
+  note: Note,
+  before: Casebook,
+  after: Casebook,
+  day: Date,
+) {
+  require note.approved.is_within(support(before, note.wording.rests_on))
+  claim if note.reassessed(after).verdict(after, day) is :current {
+    note.verdict(before, day) is :current
+  }
+}
