@@ -11,6 +11,8 @@
 }
 
 .narrow-form { max-width: 32rem }
+.long-form { max-width: 44rem }
+textarea.tall { min-height: 11rem }
 
 /* Signing in */
 .welcome {
@@ -70,3 +72,7 @@ main h1, main h2, main h3, .list a { overflow-wrap: anywhere }
 .verdict.success { --tone: var(--safe) }
 .verdict.warning { --tone: var(--waiting) }
 .verdict.danger { --tone: var(--unsafe) }
+
+.basis > li { align-items: start }
+.basis p { max-width: 44rem; margin-top: .35rem; overflow-wrap: anywhere }
+.basis .reason { font-weight: 500 }

@@ -2,20 +2,23 @@
 // test the user themselves.
 import calls
 import server/backend { User }
+import server/private_rows
+import ./advice { Wording }
 import ./casebook { Casebook }
 import ./roles { Role }
 import ./state { State }
 
-pub type Action = keep_rulings | manage_clients | give_roles
+pub type Action = keep_rulings | manage_clients | write_notes | give_roles
 
 table least_role(action: Action) -> Role {
   :keep_rulings or :manage_clients => :assistant
-  :give_roles                      => :consultant
+  :write_notes or :give_roles      => :consultant
 }
 
 table refusal(action: Action) -> Str {
   :keep_rulings   => "Only the office can enter or change a ruling."
   :manage_clients => "Only the office can manage accounts."
+  :write_notes    => "Only the consultant can work on notes."
   :give_roles     => "Only the consultant can give someone a role."
 }
 
@@ -28,3 +31,16 @@ pub fn permit(rank: Int, action: Action) {
 
 // Rulings are public documents, so everyone who is signed in may read them all.
 pub fn casebook(db: State, _user: User) -> Casebook { db.casebook() }
+
+pub fn draft_ids(db: State, user: User) -> List<Text> {
+  permit(user.role, :write_notes)
+  db.drafts.all().keys()
+}
+
+pub fn draft(db: State, user: User, id: Str) -> Wording {
+  claim if succeeds { user.role >= Role.consultant.rank() }
+
+  permit(user.role, :write_notes)
+  stored = db.drafts.get(id) else fail calls.not_found("That draft has been published or deleted.")
+  stored.read(private_rows.read_as(stored.owner)) else panic("an owner can read their own row")
+}

@@ -2,8 +2,10 @@ import server/access_test { Customer }
 import server/scenarios { anonymous }
 import server/two_worlds
 import ./account { joined }
+import ./entries { entered }
 import ./main { play }
-import ./people { consultant, invited }
+import ./people { assistant, consultant, invited }
+import ./writing { note_text }
 
 // This fails if a user can see or change what's another's, or use what's only for staff. It finds
 // each export by itself. What the app is meant to share is listed here.
@@ -31,9 +33,23 @@ test "only staff can tell what a member's email address is" with scenarios {
   })
 }
 
+test "nobody but the consultant can tell what a draft says or rests on" with scenarios {
+  set_time_limit(5m)
+  two_worlds.run(play, worlds => {
+    (meera, arjun, ravi) = (consultant(), assistant(), joined("ravi"))
+    ruling = entered(arjun, "A", :circular, "2018-01-01")
+    _ = worlds.secretly_either(
+      owner: meera,
+      outsiders: [arjun, ravi, anonymous()],
+      () => meera.post_call(Server.writing.start(note_text("Sweets", [ruling]))),
+      () => meera.post_call(Server.writing.start(note_text("Savouries", []))),
+    )
+  })
+}
+
 // List what a lower role may use after `except`, so that a route that's added later is refused too.
 const only_for_the_consultant = """
-  /_calls/people/* except /_calls/people/list /_calls/people/invite /_calls/people/withdraw
+  /_calls/writing/* /_calls/people/* except /_calls/people/list /_calls/people/invite /_calls/people/withdraw
   /_calls/people/set_disabled
   """
 
@@ -47,7 +63,7 @@ fn set_up_users(name: Str) -> Customer {
   Customer {
     people: [user],
     staff: [copy meera, copy clerk],  // They may see every user's data.
-    staff_only: ["/_calls/people/*", "/_calls/entries/*"],
+    staff_only: ["/_calls/people/*", "/_calls/entries/*", "/_calls/writing/*"],
     refused: [(signed_out, "/_calls/account/me"), (clerk, only_for_the_consultant)],
     leavers: [(leaver, meera.new_call(Server.people.set_disabled(leaver_id, true)))],
   }

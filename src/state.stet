@@ -1,8 +1,10 @@
 // What the server saves, and the rules that it follows. Rows are held in memory, and each change is
 // synced to a log on disk before the reply is sent.
 import server/members
+import server/private_rows { Private }
 import server/saved_state
 import server/store
+import ./advice { Wording }
 import ./casebook { Casebook }
 import ./law { Ruling }
 import ./roles { Role }
@@ -22,11 +24,17 @@ pub type State {
   // By user id. Show these to others, and not email addresses.
   pub names: store.Table<Text, UserName> = store.Table(),
   pub rulings: store.Table<Text, Ruling, store.InMemory, RulingIndexes> = store.Table(),
+  pub drafts: store.Table<Text, Private<Wording>> = store.Table(),
 }
 
 pub State is store.Tables
 
 pub fn State.casebook(self) -> Casebook { Casebook(@rulings.all().to_map()) }
+
+// Drafts belong to the role, so that a partner or a successor can carry on with them.
+pub fn State.put_draft(edit self, id: Str, take wording: Wording) {
+  @drafts.put(id, Private(Role.consultant.name, wording))
+}
 
 pub const database = saved_state.Database<State>.new()
 
@@ -47,8 +55,9 @@ pub State is saved_state.Stored {
   // This runs after every change, whichever mutation, job or sign-up made it. If a rule is broken,
   // nothing is saved. state.tests breaks each one on purpose.
   fn rules(before: State, after: State, edit tx: saved_state.Tx) {
-    State { names, rulings } = after
+    State { names, rulings, drafts } = after
     is_in_office = tx.role >= Role.assistant.rank()
+    is_consultant = tx.role >= Role.consultant.rank()
 
     only_own_name = names.all_changes(before.names, (member_id, _, _) => member_id == tx.user_id)
     tx.guard_rule("only the office can set someone else's name", only_own_name or is_in_office)
@@ -60,5 +69,9 @@ pub State is saved_state.Stored {
     none_deleted = rulings.all_changes(before.rulings, (_, _, ruling) => ruling is not none)
     kept_rulings = tx.keeps_rule("a ruling is never deleted", none_deleted)
     proved require kept_rulings
+
+    same_drafts = drafts.all_changes(before.drafts, (_, _, _) => false)
+    kept_drafts = tx.keeps_rule("only the consultant changes drafts", same_drafts or is_consultant)
+    proved require kept_drafts
   }
 }

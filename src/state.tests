@@ -1,5 +1,6 @@
 // These tests break each rule in `State.rules` on purpose. The mutations never do, so nothing else
 // would notice if a rule were weakened or removed.
+import ./advice { wording }
 import ./law { ruling }
 
 fn sample_state() -> State {
@@ -31,4 +32,9 @@ test "only the office changes rulings" {
 
 test "a ruling is never deleted" {
   expect not is_allowed(:consultant, current => current.rulings.remove("a"))
+}
+
+test "only the consultant changes drafts" {
+  expect is_allowed(:consultant, current => current.put_draft("d", wording("Sweets", [])))
+  expect not is_allowed(:assistant, current => current.put_draft("d", wording("Sweets", [])))
 }

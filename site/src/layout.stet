@@ -1,5 +1,6 @@
 // What the screens share.
 import avatar { Avatar }
+import drafts
 import icons { Icon }
 import router
 import widgets/dialog
@@ -36,6 +37,9 @@ pub view Shell(children: view()) in Layout {
       <a class="brand" href="/"><Icon name={icons.scale}/>"Still Standing"</a>
       <nav>
         <NavLink section="rulings" href="/rulings"><Icon name={icons.gavel}/>"Rulings"</NavLink>
+        if @me.may.has(:write_notes) {
+          <NavLink section="drafts" href="/drafts"><Icon name={icons.pen_line}/>"Drafts"</NavLink>
+        }
         if @me.may.has(:manage_clients) {
           <NavLink section="people" href="/people"><Icon name={icons.users}/>"People"</NavLink>
         }
@@ -48,7 +52,7 @@ pub view Shell(children: view()) in Layout {
         <button class="ghost" on.click={Server.sign_out("/")}>"Sign out"</button>
       </div>
     </header>
-    <main class="flow">children()</main>
+    <main class="flow">children() <drafts.UnsavedDrafts/></main>
   </div>
 }
 
