@@ -3,7 +3,7 @@
 import calls
 import server/backend { User }
 import server/private_rows
-import ./advice { Wording }
+import ./advice { Note, Wording }
 import ./casebook { Casebook }
 import ./roles { Role }
 import ./state { State }
@@ -31,6 +31,14 @@ pub fn permit(rank: Int, action: Action) {
 
 // Rulings are public documents, so everyone who is signed in may read them all.
 pub fn casebook(db: State, _user: User) -> Casebook { db.casebook() }
+
+// A published note is written for every client.
+pub fn notes(db: State, _user: User) -> Map<Text, Note> { db.notes.all().to_map() }
+
+pub fn note(db: State, _user: User, id: Str) -> Note {
+  db.notes.get(id)
+    else fail calls.not_found("That note isn't published. It may have been withdrawn.")
+}
 
 pub fn draft_ids(db: State, user: User) -> List<Text> {
   permit(user.role, :write_notes)

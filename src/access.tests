@@ -15,6 +15,7 @@ test "each route keeps users apart" with scenarios {
     :shared("/_calls/account/join"),
     :shared("/_calls/reset/*"),
     :shared("/_calls/rulings/*"),
+    :shared("/_calls/notes/*"),
   ])
 }
 
@@ -49,7 +50,8 @@ test "nobody but the consultant can tell what a draft says or rests on" with sce
 
 // List what a lower role may use after `except`, so that a route that's added later is refused too.
 const only_for_the_consultant = """
-  /_calls/writing/* /_calls/people/* except /_calls/people/list /_calls/people/invite /_calls/people/withdraw
+  /_calls/writing/* /_calls/publishing/*
+  /_calls/people/* except /_calls/people/list /_calls/people/invite /_calls/people/withdraw
   /_calls/people/set_disabled
   """
 
@@ -63,7 +65,9 @@ fn set_up_users(name: Str) -> Customer {
   Customer {
     people: [user],
     staff: [copy meera, copy clerk],  // They may see every user's data.
-    staff_only: ["/_calls/people/*", "/_calls/entries/*", "/_calls/writing/*"],
+    staff_only: [
+      "/_calls/people/*", "/_calls/entries/*", "/_calls/writing/*", "/_calls/publishing/*",
+    ],
     refused: [(signed_out, "/_calls/account/me"), (clerk, only_for_the_consultant)],
     leavers: [(leaver, meera.new_call(Server.people.set_disabled(leaver_id, true)))],
   }

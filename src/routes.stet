@@ -4,7 +4,9 @@ import server/http
 import ./account
 import ./account_mail
 import ./entries
+import ./notes
 import ./people
+import ./publishing
 import ./reset
 import ./rulings
 import ./state { database }
@@ -21,7 +23,9 @@ pub fn config() -> http.Config {
 pub fn add(edit router: backend.Router) {
   account.add_routes(edit router)
   entries.add_routes(edit router)
+  notes.add_routes(edit router)
   people.add_routes(edit router)
+  publishing.add_routes(edit router)
   reset.add_routes(edit router)
   rulings.add_routes(edit router)
   writing.add_routes(edit router)

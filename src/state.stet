@@ -4,7 +4,7 @@ import server/members
 import server/private_rows { Private }
 import server/saved_state
 import server/store
-import ./advice { Wording }
+import ./advice { Note, Wording }
 import ./casebook { Casebook }
 import ./law { Ruling }
 import ./roles { Role }
@@ -25,11 +25,23 @@ pub type State {
   pub names: store.Table<Text, UserName> = store.Table(),
   pub rulings: store.Table<Text, Ruling, store.InMemory, RulingIndexes> = store.Table(),
   pub drafts: store.Table<Text, Private<Wording>> = store.Table(),
+  pub notes: store.Table<Text, Note> = store.Table(),  // A note keeps the id that its draft had.
 }
 
 pub State is store.Tables
 
 pub fn State.casebook(self) -> Casebook { Casebook(@rulings.all().to_map()) }
+
+// Every change to a ruling goes through here, so that the notes hear of it.
+pub fn State.put_ruling(edit self, id: Str, take ruling: Ruling) {
+  @rulings.put(id, ruling)
+  book = @casebook()
+  for note_id in @notes.all().keys() {
+    note = @notes.get(note_id) else continue
+    reassessed = note.reassessed(book)
+    if reassessed != note { @notes.put(note_id, reassessed) }
+  }
+}
 
 // Drafts belong to the role, so that a partner or a successor can carry on with them.
 pub fn State.put_draft(edit self, id: Str, take wording: Wording) {
@@ -55,7 +67,7 @@ pub State is saved_state.Stored {
   // This runs after every change, whichever mutation, job or sign-up made it. If a rule is broken,
   // nothing is saved. state.tests breaks each one on purpose.
   fn rules(before: State, after: State, edit tx: saved_state.Tx) {
-    State { names, rulings, drafts } = after
+    State { names, rulings, drafts, notes } = after
     is_in_office = tx.role >= Role.assistant.rank()
     is_consultant = tx.role >= Role.consultant.rank()
 
@@ -73,5 +85,49 @@ pub State is saved_state.Stored {
     same_drafts = drafts.all_changes(before.drafts, (_, _, _) => false)
     kept_drafts = tx.keeps_rule("only the consultant changes drafts", same_drafts or is_consultant)
     proved require kept_drafts
+
+    only_less_approval = notes.all_changes(before.notes, (_, old_note, new_note) => {
+      old_note is some(was) and new_note is some(note) and only_loses_approval(was, note)
+    })
+
+    kept_approvals = tx.keeps_rule(
+      "only the consultant publishes, rewords, withdraws or approves a note",
+      only_less_approval or is_consultant,
+    )
+    proved require kept_approvals
   }
+
+  // These run after every change too, and on all the rows when a new release starts.
+  fn invariants(before: State, after: State, edit checks: saved_state.Checks) {
+    State { rulings, notes, .. } = after
+    same_rulings = rulings.all_changes(before.rulings, (_, _, _) => false)
+    same_notes = notes.all_changes(before.notes, (_, _, _) => false)
+
+    rests_on_rulings = notes.all_new_values(
+      before.notes,
+      note => note.wording.rests_on,
+      ids => ids.all(id => rulings.has(id)),
+    )
+    checks.guard_rule("a note rests on rulings that are in the library", rests_on_rulings)
+
+    // Otherwise a day could lose its support and get it back, and be current with no review.
+    checks.guard_rule(
+      "a note is only approved for days on which it's supported",
+      (same_rulings and same_notes) or after.approvals_are_supported(),
+    )
+  }
+}
+
+fn only_loses_approval(was: Note, note: Note) -> Bool {
+  note.wording == was.wording
+    and note.reviewed_at == was.reviewed_at
+    and note.reviewed_support == was.reviewed_support
+    and note.approved.is_within(was.approved)
+}
+
+fn State.approvals_are_supported(self) -> Bool {
+  book = @casebook()
+  @notes.all()
+    .values()
+    .all(note => note.approved.is_within(advice.support(book, note.wording.rests_on)))
 }

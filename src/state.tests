@@ -1,11 +1,15 @@
 // These tests break each rule in `State.rules` on purpose. The mutations never do, so nothing else
 // would notice if a rule were weakened or removed.
+import ../share/days { Days }
 import ./advice { wording }
-import ./law { ruling }
+import ./law { day, ruling }
 
+// A note rests on A. It was approved from 2019, and so 2018 is waiting for a review.
 fn sample_state() -> State {
   var sample = State {}
   sample.rulings.insert("a", ruling("A", :circular, "2018-01-01"))
+  note = advice.reviewed(sample.casebook(), wording("Sweets", ["a"]), Moment.epoch())
+  sample.notes.insert("n", Note { ..note, approved: Days.since(day("2019-01-01")) })
   sample
 }
 
@@ -26,15 +30,60 @@ test "only the office can set someone else's name" {
 
 test "only the office changes rulings" {
   (id, other) = (each("a", "b"), ruling("B", :circular, "2019-01-01"))
-  expect is_allowed(:assistant, current => current.rulings.put(id, other))
-  expect not is_allowed(:client, current => current.rulings.put(id, other))
+  expect is_allowed(:assistant, current => current.put_ruling(id, other))
+  expect not is_allowed(:client, current => current.put_ruling(id, other))
 }
 
 test "a ruling is never deleted" {
-  expect not is_allowed(:consultant, current => current.rulings.remove("a"))
+  expect not is_allowed(:consultant, current => {
+    current.notes.remove("n")
+    current.rulings.remove("a")
+  })
 }
 
 test "only the consultant changes drafts" {
   expect is_allowed(:consultant, current => current.put_draft("d", wording("Sweets", [])))
   expect not is_allowed(:assistant, current => current.put_draft("d", wording("Sweets", [])))
+}
+
+fn edit_note(edit current: State, make_edit: fn(edit Note)) {
+  _ = current.notes.update("n", make_edit)
+}
+
+test "only the consultant publishes, rewords, withdraws or approves a note" {
+  role: Role = each(:client, :assistant, :consultant)
+  may = role is :consultant
+  expect may
+    == is_allowed(role, current => current.notes.put("m", current.notes.get("n") else never))
+  expect may == is_allowed(role, current => current.notes.remove("n"))
+  expect may == is_allowed(role, current => edit_note(edit current, note => {
+    note.wording.title = "Mithai"
+  }))
+
+  expect may == is_allowed(role, current => edit_note(edit current, note => {
+    note.reviewed_support = Days {}
+  }))
+
+  expect may == is_allowed(role, current => edit_note(edit current, note => {
+    note.approved = note.reviewed_support
+  }))
+}
+
+test "a note is only approved for days on which it's supported" {
+  overturning = ruling("B", :tribunal, "2020-01-01", sets_aside: ["a"])
+  expect is_allowed(:assistant, current => current.put_ruling("b", overturning))
+  expect not is_allowed(:assistant, current => current.rulings.put("b", overturning))
+  too_early = Days.since(day("2017-12-31"))
+  expect not is_allowed(:consultant, current => edit_note(edit current, note => {
+    note.approved = too_early
+  }))
+}
+
+test "a note rests on rulings that are in the library" {
+  expect not is_allowed(:consultant, current => {
+    current.notes.put(
+      "m",
+      advice.reviewed(current.casebook(), wording("Air", ["nothing"]), Moment.epoch()),
+    )
+  })
 }

@@ -59,7 +59,7 @@ export query one(user: User, db: State, now: Now, id: Text) -> DraftPage {
   }
 }
 
-fn proposal(book: Casebook, id: Str, wording: Wording, day: Date) -> Proposal {
+pub fn proposal(book: Casebook, id: Str, wording: Wording, day: Date) -> Proposal {
   Proposal {
     id,
     text: NoteText(wording),

@@ -1,0 +1,60 @@
+// Reading the published notes. A `date` that's none means today.
+import time { Date }
+import server/backend { Now, User }
+import ../share/dates
+import ../share/statuses { Verdict }
+import ./access
+import ./advice { Note, Verdicts }
+import ./casebook { Casebook }
+import ./findings { Finding, Thread }
+import ./state { State }
+import ./writing { NoteText }
+
+// A note as it stands on one day. `ends` is when a current note will stop being so, if that's
+// known.
+pub data ListedNote { key id: Text, text: NoteText, verdict: Verdict, ends: Date? }
+
+pub fn listed(book: Casebook, id: Str, note: Note, day: Date) -> ListedNote {
+  claim (result.verdict is :current)
+    == (advice.all_stand(book, note.wording.rests_on, day) and note.approved.has(day))
+
+  ListedNote {
+    id,
+    text: NoteText(note.wording),
+    verdict: note.verdict(book, day),
+    ends: note.verdicts(book).current.periods.first_where(period => period.has(day))?.until,
+  }
+}
+
+pub data Library { day: Date, notes: List<ListedNote> }
+
+// The newest note comes first.
+export query list(user: User, db: State, now: Now, date: Date?) -> Library {
+  (book, day) = (access.casebook(db, user), date else dates.today(now))
+  Library {
+    day,
+    notes: access.notes(db, user).map((id, note) => listed(book, id, note, day)).reversed(),
+  }
+}
+
+pub data NotePage {
+  day: Date,
+  note: ListedNote,
+  reviewed_on: Date,
+  basis: List<Finding>,
+  verdicts: Verdicts,
+  threads: List<Thread>,
+}
+
+export query one(user: User, db: State, now: Now, id: Text, date: Date?) -> NotePage {
+  (book, day) = (access.casebook(db, user), date else dates.today(now))
+  note = access.note(db, user, id)
+  NotePage {
+    day,
+    note: listed(book, id, note, day),
+    reviewed_on: dates.today(note.reviewed_at),
+    basis: note.wording.rests_on.map(ruling_id => findings.about(book, ruling_id, day)),
+    verdicts: note.verdicts(book),
+    threads: findings.threads(book, note.wording.rests_on),
+  }
+}

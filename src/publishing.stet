@@ -1,0 +1,50 @@
+// Putting a note before clients, changing it there, and taking it back.
+import calls { Edit, Seen }
+import server/backend { Tx, User }
+import ../share/dates
+import ./access
+import ./advice { Note }
+import ./state { State }
+import ./writing { NoteText, Proposal }
+
+// Publishing counts as a review, so it's refused if the support isn't what the consultant saw.
+export mutation publish(user: User, edit db: State, edit tx: Tx, seen: Seen<Proposal>) {
+  access.permit(tx.role, :write_notes)
+  id = seen.value.id
+  (book, wording) = (access.casebook(db, user), access.draft(db, user, id))
+  seen.check_unchanged(writing.proposal(book, id, wording, dates.today(tx.now)))
+  if wording.rests_on.is_empty() {
+    fail calls.invalid("Rest this note on at least one ruling before you publish it.")
+  }
+
+  db.drafts.remove(id)
+  db.notes.insert(id, advice.reviewed(book, wording, tx.now))
+}
+
+// This isn't a review, so mending a typing mistake doesn't approve support that has returned.
+export mutation reword(
+  user: User,
+  edit db: State,
+  edit tx: Tx,
+  id: Text,
+  text: Edit<NoteText>,
+) -> NoteText {
+  access.permit(tx.role, :write_notes)
+  note = access.note(db, user, id)
+  wording = text.over(NoteText(note.wording)).to_wording(db)
+  if wording.rests_on.is_empty() {
+    fail calls.invalid("A published note has to rest on at least one ruling.", field: "rests_on")
+  }
+
+  db.notes.put(id, Note { ..note, wording }.reassessed(access.casebook(db, user)))
+  NoteText(wording)
+}
+
+// The note becomes a draft again.
+export mutation withdraw(user: User, edit db: State, edit tx: Tx, id: Text, seen: Seen<NoteText>) {
+  access.permit(tx.role, :write_notes)
+  note = access.note(db, user, id)
+  seen.check_unchanged(NoteText(note.wording))
+  db.notes.remove(id)
+  db.put_draft(id, note.wording)
+}

@@ -1,0 +1,98 @@
+import server/scenarios { TestClient }
+import ../share/statuses { Verdict }
+import ./account { joined }
+import ./entries { entered }
+import ./law { day }
+import ./main { play }
+import ./notes
+import ./people { assistant, consultant }
+import ./writing { drafted, note_text }
+
+fn publish_call(meera: TestClient, id: Str) -> calls.ExportCall<()> {
+  Server.publishing.publish(Seen.of(meera.send(Server.writing.one(id)).proposal))
+}
+
+// Writes and publishes a note, and returns its id.
+pub fn published(meera: TestClient, title: Str, rests_on: List<Text>) -> Text {
+  id = drafted(meera, title, rests_on)
+  meera.send(publish_call(meera, id))
+  id
+}
+
+pub fn verdict_on(reader: TestClient, id: Str, date: Str) -> Verdict {
+  reader.send(Server.notes.one(id, day(date))).note.verdict
+}
+
+test "a client sees a note from when it's published until it's withdrawn" with scenarios {
+  play(() => {
+    (meera, ravi) = (consultant(), joined("ravi"))
+    a = entered(meera, "A", :circular, "2018-01-01")
+    id = drafted(meera, "Sweets", [a])
+    expect ravi.send(Server.notes.list(none)).notes.is_empty()
+    meera.send(publish_call(meera, id))
+    expect verdict_on(ravi, id, "2018-01-01") is :current
+    expect meera.send(Server.writing.list()).is_empty()
+
+    meera.send(Server.publishing.withdraw(id, Seen.of(note_text("Sweets", [a]))))
+    expect verdict_on(ravi, id, "2018-01-01") fails e and e.kind is :not_found
+    expect meera.send(Server.writing.list()).size == 1
+  })
+}
+
+test "a published note rests on at least one ruling" with scenarios {
+  play(() => {
+    meera = consultant()
+    expect published(meera, "Air", []) fails e and e.message.contains("at least one ruling")
+    a = entered(meera, "A", :circular, "2018-01-01")
+    emptying = Edit.of(note_text("Sweets", [a]), note_text("Sweets", []))
+    expect meera.send(Server.publishing.reword(published(meera, "Sweets", [a]), emptying)) fails e
+      and e.field == "rests_on"
+  })
+}
+
+test "a draft isn't published if its support fell and returned while she was looking"
+    with scenarios {
+  play(() => {
+    (meera, arjun) = (consultant(), assistant())
+    a = entered(arjun, "A", :circular, "2018-01-01")
+    publishing = publish_call(meera, drafted(meera, "Sweets", [a]))
+    b = entered(arjun, "B", :tribunal, "2020-01-01", sets_aside: [a])
+    _ = entered(arjun, "C", :high_court, "2022-01-01", sets_aside: [b])
+    expect meera.send(publishing) fails e and e.code == "changed_elsewhere"
+  })
+}
+
+test "support that an entry restores isn't current, even after the note is reworded"
+    with scenarios {
+  play(() => {
+    (meera, arjun, ravi) = (consultant(), assistant(), joined("ravi"))
+    a = entered(arjun, "A", :circular, "2018-01-01")
+    id = published(meera, "Sweets", [a])
+    b = entered(arjun, "B", :tribunal, "2020-01-01", sets_aside: [a])
+    expect verdict_on(ravi, id, "2023-01-01") is :unsafe
+    _ = entered(arjun, "C", :high_court, "2022-01-01", sets_aside: [b])
+    _ = meera.send(
+      Server.publishing.reword(id, Edit.of(note_text("Sweets", [a]), note_text("Mithai", [a])))
+    )
+    asked = ["2019-12-31", "2020-01-01", "2021-12-31", "2022-01-01"]
+    expect asked.map(date => verdict_on(ravi, id, date))
+      == [:current, :unsafe, :unsafe, :awaiting_review]
+  })
+}
+
+test "only the consultant publishes, rewords or withdraws a note" with scenarios {
+  play(() => {
+    meera = consultant()
+    a = entered(meera, "A", :circular, "2018-01-01")
+    (id, sweets) = (published(meera, "Sweets", [a]), note_text("Sweets", [a]))
+    publishing = publish_call(meera, drafted(meera, "Savouries", [a]))
+    for other in [assistant(), joined("ravi")] {
+      expect other.send(publishing) fails e
+        and e.message == "Only the consultant can work on notes."
+      expect other.send(Server.publishing.reword(id, Edit.of(sweets, sweets))) fails e
+        and e.kind is :forbidden
+      expect other.send(Server.publishing.withdraw(id, Seen.of(sweets))) fails e
+        and e.kind is :forbidden
+    }
+  })
+}
