@@ -5,10 +5,12 @@
 
 :root {
   --font-heading: "Iowan Old Style", "Palatino Linotype", Charter, Georgia, serif;
-  --safe: light-dark(#1d7a46, #5cc98a);
-  --waiting: light-dark(#96600a, #eab54a);
-  --unsafe: light-dark(#b3302a, #f2837b);
 }
+
+[data-tone=success] { --tone: light-dark(#1d7a46, #5cc98a) }
+[data-tone=warning] { --tone: light-dark(#96600a, #eab54a) }
+[data-tone=danger] { --tone: light-dark(#b3302a, #f2837b) }
+[data-tone=muted] { --tone: var(--muted-foreground) }
 
 .narrow-form { max-width: 32rem }
 .long-form { max-width: 44rem }
@@ -56,7 +58,6 @@ fieldset[name=code] { display: contents }
 main h1, main h2, main h3, .list a { overflow-wrap: anywhere }
 
 .verdict {
-  --tone: var(--muted-foreground);
   display: flex;
   flex-wrap: wrap;
   align-items: center;
@@ -65,13 +66,9 @@ main h1, main h2, main h3, .list a { overflow-wrap: anywhere }
   border-inline-start: 4px solid var(--tone);
   border-radius: var(--radius);
   background: color-mix(in srgb, var(--tone) 9%, var(--card));
-  color: var(--foreground);
 }
 .verdict > div:first-child { flex: 1 1 20rem }
 .verdict strong { font-family: var(--font-heading); font-size: 1.3rem; color: var(--tone) }
-.verdict.success { --tone: var(--safe) }
-.verdict.warning { --tone: var(--waiting) }
-.verdict.danger { --tone: var(--unsafe) }
 
 .basis > li { align-items: start }
 .basis p { max-width: 44rem; margin-top: .35rem; overflow-wrap: anywhere }

@@ -5,6 +5,8 @@ import ./layout { Layout }
 import ./account_screen
 import ./draft_screens
 import ./entry_screens
+import ./library_screen
+import ./note_screen
 import ./people_screen
 import ./reset_screens
 import ./ruling_screen

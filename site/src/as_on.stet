@@ -2,6 +2,7 @@
 import icons { Icon }
 import router
 import time { Date }
+import ../../share/dates
 
 // `day` is the one that the server answered for.
 pub view DateChooser(edit date: Date?, day: Date) {
@@ -15,6 +16,18 @@ pub view DateChooser(edit date: Date?, day: Date) {
     if @date is not none {
       <button class="ghost small" on.click={@date = none}>"Back to today"</button>
     }
+  </div>
+}
+
+// Says how a note or a ruling stands on the chosen date. Its children say why.
+pub view Banner(label: Str, tone: Literal, edit date: Date?, day: Date, children: view()) {
+  <div class="verdict" data-tone={tone}>
+    <div role="status">
+      <strong>{label}</strong>
+      <span class="muted">" as on {dates.written(day)}"</span>
+      <p>children()</p>
+    </div>
+    <DateChooser date={edit @date} day={day}/>
   </div>
 }
 

@@ -6,6 +6,7 @@ import router
 import widgets/dialog
 import widgets/toasts
 import ../../src/account
+import ./as_on { same_date }
 import ./sign_in { SignInAgain }
 
 // Goes around every screen, including the sign-in form.
@@ -36,7 +37,12 @@ pub view Shell(children: view()) in Layout {
     <header>
       <a class="brand" href="/"><Icon name={icons.scale}/>"Still Standing"</a>
       <nav>
-        <NavLink section="rulings" href="/rulings"><Icon name={icons.gavel}/>"Rulings"</NavLink>
+        <NavLink section="notes" href={same_date("/")}>
+          <Icon name={icons.book_open}/>"Notes"
+        </NavLink>
+        <NavLink section="rulings" href={same_date("/rulings")}>
+          <Icon name={icons.gavel}/>"Rulings"
+        </NavLink>
         if @me.may.has(:write_notes) {
           <NavLink section="drafts" href="/drafts"><Icon name={icons.pen_line}/>"Drafts"</NavLink>
         }

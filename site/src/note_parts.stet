@@ -1,11 +1,16 @@
 // The parts that a draft's screens and a published note's have in common.
 import editing { Draft }
+import ../../share/statuses { Verdict }
 import ../../share/topics { Topic }
 import ../../src/findings { Finding, ListedRuling }
 import ../../src/writing { NoteText }
 import ./layout { Field }
 import ./ruling_parts { RulingRow }
 import ./ruling_picker { RulingPicker }
+
+pub view VerdictBadge(verdict: Verdict) {
+  <span class="badge {verdict.tone}">{verdict.label}</span>
+}
 
 pub view Basis(findings: [Finding]) {
   <ul class="list basis">

@@ -1,8 +1,7 @@
 // One ruling: how it stands, and what bears on it.
 import time { Date }
-import ../../share/dates
 import ../../src/rulings { Challenge }
-import ./as_on { DateChooser }
+import ./as_on { Banner }
 import ./layout { Shell }
 import ./ruling_parts { RulingRow }
 import ./timeline { Timeline }
@@ -15,13 +14,9 @@ view RulingScreen(id: Text, edit date: Date? = none) at "/rulings/{id}" in Shell
   <header>
     <hgroup><h1>{@ruling.citation}</h1><p>{ruling_parts.rank_and_date(@ruling)}</p></hgroup>
   </header>
-  <div class="verdict {@ruling.status.tone}">
-    <div role="status">
-      <strong>"{@ruling.status.label} on {dates.written(@page.day)}"</strong>
-      <p>{@page.finding.reason}</p>
-    </div>
-    <DateChooser date={edit @date} day={@page.day}/>
-  </div>
+  <Banner label={@ruling.status.label} tone={@ruling.status.tone} date={edit @date} day={@page.day}>
+    {@page.finding.reason}
+  </Banner>
   <p class="prose">{@ruling.holding}</p>
   <section>
     <h2>"Over time"</h2>

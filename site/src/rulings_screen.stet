@@ -47,5 +47,3 @@ view RulingsScreen(edit date: Date? = none) at "/rulings" in Shell {
     }
   </DataTable>
 }
-
-view Home() at "/" in Shell { <a href="/rulings">"See the rulings"</a> }

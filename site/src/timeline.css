@@ -23,18 +23,14 @@
   overflow: hidden;
   border-left: 3px solid var(--tone);
   background: color-mix(in srgb, var(--tone) 24%, var(--card));
-  color: var(--foreground);
   font-size: .75rem;
   line-height: 1.75rem;
   white-space: nowrap;
 }
 .stretch span { display: block; padding-inline: .4rem; overflow: hidden; text-overflow: ellipsis }
-.stretch.success { --tone: var(--safe) }
-.stretch.warning { --tone: var(--waiting) }
 
 /* The stripes tell it from a safe stretch without the help of color. */
-.stretch.danger {
-  --tone: var(--unsafe);
+.stretch[data-tone=danger] {
   background-image: repeating-linear-gradient(135deg, transparent 0 6px, color-mix(in srgb, var(--tone) 14%, transparent) 6px 9px);
 }
 @container (width < 4rem) { .stretch span { opacity: 0 } }

@@ -100,7 +100,8 @@ view LaneRow(lane: Lane, axis: Axis) {
         right = stretch.period.until.map(end => axis.place(end.day_number())) else 100.0
         description = "{stretch.label}: {stretch.period.written()}"
         <li
-          class="stretch {stretch.tone}"
+          class="stretch"
+          data-tone={stretch.tone}
           title={description}
           style.left="{left.round_to(2)}%"
           style.width="{(right - left).round_to(2)}%"

@@ -1,0 +1,86 @@
+// The first screen has every published note, and whether it's safe on the chosen date.
+import text_search
+import time { Date }
+import ../../share/dates
+import ../../share/statuses { Verdict }
+import ../../share/topics { Topic }
+import ../../src/notes { ListedNote }
+import ./as_on { DateChooser, same_date }
+import ./layout { Shell }
+import ./note_parts { VerdictBadge }
+
+view LibraryScreen(
+  edit date: Date? = none,
+  edit search: Text = "",
+  edit topic: Topic? = none,
+  edit show: Verdict? = none,
+) at "/" in Shell {
+  live library = await Server.notes.list(@date)
+  live found = @library.notes.filter(note => is_match(note, @search, @topic))
+  live shown = @found.filter(note => @show is none or @show == note.verdict)
+
+  <title>"Advice notes"</title>
+  <header>
+    <hgroup>
+      <h1>"Advice notes"</h1>
+      <p>"Which are safe to rely on, as on {dates.written(@library.day)}."</p>
+    </hgroup>
+    <DateChooser date={edit @date} day={@library.day}/>
+  </header>
+  if @library.notes.is_empty() {
+    <p class="empty">"The consultant hasn't published any notes yet."</p>
+    return
+  }
+
+  <Tallies notes={@found} show={edit @show}/>
+  <div class="row finders">
+    <input type="search" aria-label="Search" placeholder="Search the notes" value={edit @search}/>
+    <select aria-label="Topic" value={edit @topic}>
+      <option value="">"All topics"</option>
+      for choice in Topic.all {
+        <option value={choice.name}>{choice.label}</option>
+      }
+    </select>
+  </div>
+  if @shown.is_empty() { <p class="empty">"No notes match."</p> }
+  <ul class="note-cards">
+    for note in @shown { <NoteCard note={note}/> }
+  </ul>
+}
+
+fn is_match(note: ListedNote, search: Str, topic: Topic?) -> Bool {
+  words = "{note.text.title} {note.text.advice}"
+  (topic is none or topic == note.text.topic)
+    and search.words().all(word => text_search.contains(words, word))
+}
+
+// How many notes have each verdict. Pressing one shows just those, and pressing it again shows all.
+view Tallies(notes: [ListedNote], edit show: Verdict?) {
+  <div class="tallies" role="group" aria-label="Show only">
+    for verdict in Verdict.all {
+      <button
+        class="plain tally"
+        data-tone={verdict.tone}
+        aria-pressed={@show == verdict}
+        on.click={@show = if @show == verdict { none } else { verdict }}
+      >
+        <strong>"{notes.count(note => note.verdict == verdict)}"</strong>
+        <span>{verdict.label}</span>
+      </button>
+    }
+  </div>
+}
+
+view NoteCard(note: ListedNote) {
+  <li class="card note-card" data-tone={note.verdict.tone}>
+    <h2><a href={same_date("/notes/{note.id}")}>{note.text.title}</a></h2>
+    <p class="excerpt" class.muted={note.verdict is not :current}>{note.text.advice}</p>
+    if note.ends is some(end) {
+      <p class="ends warning">"Stops being current on {dates.written(end)}."</p>
+    }
+    <footer>
+      <VerdictBadge verdict={note.verdict}/>
+      <small class="muted">{note.text.topic.label}</small>
+    </footer>
+  </li>
+}

@@ -1,0 +1,46 @@
+// One published note: whether it's safe on the chosen date, and why.
+import time { Date }
+import ../../share/dates
+import ../../src/notes { NotePage }
+import ./as_on { Banner }
+import ./layout { Shell }
+import ./note_parts { Basis }
+import ./timeline { Lane, Timeline, stretches }
+
+view NoteScreen(id: Text, edit date: Date? = none) at "/notes/{id}" in Shell {
+  live page = await Server.notes.one(id, @date)
+  live note = @page.note
+
+  <title>{@note.text.title}</title>
+  <header>
+    <hgroup>
+      <h1>{@note.text.title}</h1>
+      <p>"{@note.text.topic.label} · Last reviewed on {dates.written(@page.reviewed_on)}"</p>
+    </hgroup>
+  </header>
+  <Banner label={@note.verdict.label} tone={@note.verdict.tone} date={edit @date} day={@page.day}>
+    {@note.verdict.meaning}
+    if @note.ends is some(end) { " It stops being current on {dates.written(end)}." }
+  </Banner>
+  <p class="prose">{@note.text.advice}</p>
+  <section><h2>"It rests on"</h2><Basis findings={@page.basis}/></section>
+  <section>
+    <h2>"Over time"</h2>
+    <Timeline lanes={[note_lane(@page)] + @page.threads.map(timeline.ruling_lane)} day={@page.day}/>
+  </section>
+}
+
+fn note_lane(page: NotePage) -> Lane {
+  verdicts = page.verdicts
+  Lane {
+    title: "This note",
+    caption: if verdicts.current.is_empty() {
+      "Not current on any date"
+    } else {
+      "Current for {verdicts.current.written()}"
+    },
+    stretches: stretches(verdicts.current, "Current", "success")
+      + stretches(verdicts.awaiting_review, "Awaiting review", "warning")
+      + stretches(verdicts.unsafe, "Unsafe", "danger"),
+  }
+}
