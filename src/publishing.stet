@@ -21,6 +21,11 @@ export mutation publish(user: User, edit db: State, edit tx: Tx, seen: Seen<Prop
   db.notes.insert(id, advice.reviewed(book, wording, tx.now))
 }
 
+export query text_to_edit(user: User, db: State, id: Text) -> NoteText {
+  access.permit(user.role, :write_notes)
+  NoteText(access.note(db, user, id).wording)
+}
+
 // This isn't a review, so mending a typing mistake doesn't approve support that has returned.
 export mutation reword(
   user: User,

@@ -1,7 +1,8 @@
-import server/scenarios { TestClient }
+import test_tabs { css }
+import server/scenarios { TestClient, becomes_true }
 import ../share/statuses { Verdict }
 import ./account { joined }
-import ./entries { entered }
+import ./entries { entered, pick }
 import ./law { day }
 import ./main { play }
 import ./notes
@@ -94,5 +95,33 @@ test "only the consultant publishes, rewords or withdraws a note" with scenarios
       expect other.send(Server.publishing.withdraw(id, Seen.of(sweets))) fails e
         and e.kind is :forbidden
     }
+  })
+}
+
+// ## Through the page
+
+test "the consultant publishes a note, edits it and withdraws it" with scenarios, test_tabs {
+  play(() => {
+    (meera, ravi) = (consultant(), joined("ravi"))
+    id = drafted(meera, "Sweets", [entered(meera, "A", :circular, "2018-01-01")])
+    _ = entered(meera, "Circular 2", :circular, "2019-01-01")
+    tab = meera.open_tab("/drafts/{id}")
+    tab.click("Publish")
+    expect tab.address() == "/notes/{id}" and tab.texts(css(".verdict strong")) == ["Current"]
+    theirs = ravi.open_tab("/notes/{id}")
+    expect theirs.is_visible("Sweets") and not theirs.is_visible("Edit")
+
+    tab.click("Edit")
+    pick(tab, "Rests on", "Circular 2")
+    tab.click("Save")
+    expect tab.is_visible("Current for 1 Jan 2019 onwards")
+
+    tab.click("Withdraw")
+    tab.click("Withdraw it")
+    expect tab.address() == "/drafts/{id}" and tab.is_visible("Publish")
+    expect becomes_true(
+      5s,
+      () => theirs.is_visible("That note isn't published. It may have been withdrawn."),
+    )
   })
 }

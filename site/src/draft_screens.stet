@@ -6,6 +6,7 @@ import icons { Icon }
 import router
 import time { Date }
 import widgets/dialog
+import ../../src/publishing
 import ../../src/rulings
 import ../../src/writing { NoteText, Proposal }
 import ./layout { Shell }
@@ -90,23 +91,11 @@ view DraftScreen(id: Text) at "/drafts/{id}" in Shell {
   live page = await Server.writing.one(id)
   live proposal = @page.proposal
   live text = @proposal.text
-  live discarding = calls.deciding_on(@text)
 
   <title>{@text.title}</title>
   <header>
     <hgroup><h1>{@text.title}</h1><p>"Draft · {@text.topic.label}"</p></hgroup>
-    <button
-      class="ghost"
-      on.click={
-        if await dialog.confirm("Delete this draft?", accept: "Delete it", is_destructive: true) {
-          await Server.writing.discard(id, @discarding.seen)
-          router.push("/drafts")
-        }
-      }
-    >
-      "Delete"
-    </button>
-    <a class="button" href="/drafts/{id}/edit">"Edit"</a>
+    <DraftButtons proposal={@proposal}/>
   </header>
   <p class="alert" class.warning={not @proposal.support.has(@page.day)}>
     {outlook(@proposal, @page.day)}
@@ -119,6 +108,34 @@ view DraftScreen(id: Text) at "/drafts/{id}" in Shell {
       <Timeline lanes={@page.threads.map(timeline.ruling_lane)} day={@page.day}/>
     </section>
   }
+}
+
+view DraftButtons(proposal: Proposal) {
+  live id = proposal.id
+  live discarding = calls.deciding_on(proposal.text)
+  live decision = calls.deciding_on(proposal)
+
+  action discard() {
+    skip if running
+
+    if await dialog.confirm("Delete this draft?", accept: "Delete it", is_destructive: true) {
+      await Server.writing.discard(@id, @discarding.seen)
+      router.push("/drafts")
+    }
+  }
+
+  <button class="ghost" on.click={discard()}>"Delete"</button>
+  <a class="button" href="/drafts/{@id}/edit">"Edit"</a>
+  <button
+    class="primary"
+    disabled={proposal.text.rests_on.is_empty()}
+    on.click={
+      await Server.publishing.publish(@decision.seen)
+      router.push("/notes/{@id}")
+    }
+  >
+    "Publish"
+  </button>
 }
 
 fn outlook(proposal: Proposal, today: Date) -> Text {

@@ -1,9 +1,11 @@
 // The first screen has every published note, and whether it's safe on the chosen date.
+import icons { Icon }
 import text_search
 import time { Date }
 import ../../share/dates
 import ../../share/statuses { Verdict }
 import ../../share/topics { Topic }
+import ../../src/account
 import ../../src/notes { ListedNote }
 import ./as_on { DateChooser, same_date }
 import ./layout { Shell }
@@ -15,6 +17,7 @@ view LibraryScreen(
   edit topic: Topic? = none,
   edit show: Verdict? = none,
 ) at "/" in Shell {
+  live me = await Server.account.me()
   live library = await Server.notes.list(@date)
   live found = @library.notes.filter(note => is_match(note, @search, @topic))
   live shown = @found.filter(note => @show is none or @show == note.verdict)
@@ -26,6 +29,9 @@ view LibraryScreen(
       <p>"Which are safe to rely on, as on {dates.written(@library.day)}."</p>
     </hgroup>
     <DateChooser date={edit @date} day={@library.day}/>
+    if @me.may.has(:write_notes) {
+      <a class="button primary" href="/drafts/new"><Icon name={icons.plus}/>"Write a note"</a>
+    }
   </header>
   if @library.notes.is_empty() {
     <p class="empty">"The consultant hasn't published any notes yet."</p>

@@ -1,13 +1,16 @@
 // One published note: whether it's safe on the chosen date, and why.
 import time { Date }
 import ../../share/dates
+import ../../src/account
 import ../../src/notes { NotePage }
 import ./as_on { Banner }
 import ./layout { Shell }
+import ./note_editing { NoteButtons }
 import ./note_parts { Basis }
 import ./timeline { Lane, Timeline, stretches }
 
 view NoteScreen(id: Text, edit date: Date? = none) at "/notes/{id}" in Shell {
+  live me = await Server.account.me()
   live page = await Server.notes.one(id, @date)
   live note = @page.note
 
@@ -17,6 +20,7 @@ view NoteScreen(id: Text, edit date: Date? = none) at "/notes/{id}" in Shell {
       <h1>{@note.text.title}</h1>
       <p>"{@note.text.topic.label} · Last reviewed on {dates.written(@page.reviewed_on)}"</p>
     </hgroup>
+    if @me.may.has(:write_notes) { <NoteButtons id={id} text={@note.text}/> }
   </header>
   <Banner label={@note.verdict.label} tone={@note.verdict.tone} date={edit @date} day={@page.day}>
     {@note.verdict.meaning}
