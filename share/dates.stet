@@ -9,3 +9,7 @@ pub fn today(now: Moment) -> Date { time.date(now + india_offset) }
 
 // The day comes first whatever the browser's language is, as it does on a ruling.
 pub fn written(day: Date) -> Text { zone.format("%-d %b %Y", day.start_of_day()) }
+
+pub fn written_with_time(at: Moment) -> Text {
+  zone.format("%-d %b %Y, %-I:%M %P", at + india_offset)
+}

@@ -73,3 +73,6 @@ main h1, main h2, main h3, .list a { overflow-wrap: anywhere }
 .basis > li { align-items: start }
 .basis p { max-width: 44rem; margin-top: .35rem; overflow-wrap: anywhere }
 .basis .reason { font-weight: 500 }
+
+.history > li { align-items: start }
+.history .detail { max-width: 44rem; white-space: pre-wrap; overflow-wrap: anywhere; color: var(--foreground) }

@@ -6,17 +6,18 @@ import server/private_rows
 import ./advice { Note, Wording }
 import ./casebook { Casebook }
 import ./roles { Role }
-import ./state { State }
+import ./state { Event, EventKey, State }
 
-pub type Action = keep_rulings | manage_clients | write_notes | give_roles
+pub type Action = keep_rulings | read_history | manage_clients | write_notes | give_roles
 
 table least_role(action: Action) -> Role {
-  :keep_rulings or :manage_clients => :assistant
-  :write_notes or :give_roles      => :consultant
+  :keep_rulings or :read_history or :manage_clients => :assistant
+  :write_notes or :give_roles                       => :consultant
 }
 
 table refusal(action: Action) -> Str {
   :keep_rulings   => "Only the office can enter or change a ruling."
+  :read_history   => "Only the office can read the history."
   :manage_clients => "Only the office can manage accounts."
   :write_notes    => "Only the consultant can work on notes."
   :give_roles     => "Only the consultant can give someone a role."
@@ -51,4 +52,15 @@ pub fn draft(db: State, user: User, id: Str) -> Wording {
   permit(user.role, :write_notes)
   stored = db.drafts.get(id) else fail calls.not_found("That draft has been published or deleted.")
   stored.read(private_rows.read_as(stored.owner)) else panic("an owner can read their own row")
+}
+
+// Returns the id of whoever did it, too.
+pub fn event(db: State, user: User, key: EventKey) -> (Text, Event) {
+  claim if succeeds { user.role >= Role.assistant.rank() }
+
+  permit(user.role, :read_history)
+  stored = db.history.get(key) else fail calls.not_found()
+  event =
+    stored.read(private_rows.read_as(stored.owner)) else panic("an owner can read their own row")
+  (stored.owner, event)
 }

@@ -5,7 +5,8 @@ import ./account { joined }
 import ./entries { entered }
 import ./main { play }
 import ./people { assistant, consultant, invited }
-import ./writing { note_text }
+import ./publishing { published }
+import ./writing { drafted, note_text }
 
 // This fails if a user can see or change what's another's, or use what's only for staff. It finds
 // each export by itself. What the app is meant to share is listed here.
@@ -62,11 +63,15 @@ fn set_up_users(name: Str) -> Customer {
   expect signed_out.post("/_calls/sign_out", "").status() == 204
   ((clerk, _), (leaver, leaver_id)) =
     (invited("clerk-{name}", :assistant), invited("left-{name}", :assistant))
+  ruling = entered(leaver, "First of {name}", :circular, "2018-01-01")
+  _ = (published(meera, "Note of {name}", [ruling]), drafted(meera, "Draft of {name}", [ruling]))
+  _ = entered(clerk, "Second of {name}", :circular, "2019-01-01", sets_aside: [ruling])
   Customer {
     people: [user],
     staff: [copy meera, copy clerk],  // They may see every user's data.
     staff_only: [
       "/_calls/people/*", "/_calls/entries/*", "/_calls/writing/*", "/_calls/publishing/*",
+      "/_calls/history/*",
     ],
     refused: [(signed_out, "/_calls/account/me"), (clerk, only_for_the_consultant)],
     leavers: [(leaver, meera.new_call(Server.people.set_disabled(leaver_id, true)))],

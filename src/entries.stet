@@ -22,7 +22,7 @@ export mutation enter(edit db: State, edit tx: Tx, entry: Entry) -> Text {
   ruling = entry.to_ruling()
   check_is_not_a_copy(db, ruling.citation)
   check_sets_aside_earlier_ones(db, ruling)
-  db.put_ruling(id, ruling)
+  db.put_ruling(edit tx, id, ruling, :entered)
   id
 }
 

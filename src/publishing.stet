@@ -19,6 +19,7 @@ export mutation publish(user: User, edit db: State, edit tx: Tx, seen: Seen<Prop
 
   db.drafts.remove(id)
   db.notes.insert(id, advice.reviewed(book, wording, tx.now))
+  db.record(edit tx, id, :published, wording.title)
 }
 
 export query text_to_edit(user: User, db: State, id: Text) -> NoteText {
@@ -41,7 +42,11 @@ export mutation reword(
     fail calls.invalid("A published note has to rest on at least one ruling.", field: "rests_on")
   }
 
-  db.notes.put(id, Note { ..note, wording }.reassessed(access.casebook(db, user)))
+  if wording != note.wording {
+    db.notes.put(id, Note { ..note, wording }.reassessed(access.casebook(db, user)))
+    db.record(edit tx, id, :reworded, wording.title)
+  }
+
   NoteText(wording)
 }
 
@@ -52,4 +57,5 @@ export mutation withdraw(user: User, edit db: State, edit tx: Tx, id: Text, seen
   seen.check_unchanged(NoteText(note.wording))
   db.notes.remove(id)
   db.put_draft(id, note.wording)
+  db.record(edit tx, id, :withdrew, note.wording.title)
 }

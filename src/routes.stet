@@ -4,6 +4,7 @@ import server/http
 import ./account
 import ./account_mail
 import ./entries
+import ./history
 import ./notes
 import ./people
 import ./publishing
@@ -23,6 +24,7 @@ pub fn config() -> http.Config {
 pub fn add(edit router: backend.Router) {
   account.add_routes(edit router)
   entries.add_routes(edit router)
+  history.add_routes(edit router)
   notes.add_routes(edit router)
   people.add_routes(edit router)
   publishing.add_routes(edit router)

@@ -2,8 +2,9 @@
 // synced to a log on disk before the reply is sent.
 import server/members
 import server/private_rows { Private }
-import server/saved_state
+import server/saved_state { Tx }
 import server/store
+import ../share/deeds { Deed }
 import ./advice { Note, Wording }
 import ./casebook { Casebook }
 import ./law { Ruling }
@@ -20,20 +21,52 @@ pub RulingIndexes is store.Indexes<Text, Ruling> {
   }
 }
 
+// A line of the history. `subject` is what the ruling or the note was called at the time.
+pub data Event { at: Moment, deed: Deed, subject: Text, detail: Text }
+
+// The id of the ruling or the note, and then the event's own.
+pub type EventKey = (Text, Text)
+
+pub data EventIndexes { in_order: store.Index<Text> }
+
+pub EventIndexes is store.Indexes<EventKey, Private<Event>> {
+  fn add_keys(edit self, key: EventKey, _event: Private<Event>) { @in_order.add(key.1) }
+}
+
 pub type State {
   // By user id. Show these to others, and not email addresses.
   pub names: store.Table<Text, UserName> = store.Table(),
   pub rulings: store.Table<Text, Ruling, store.InMemory, RulingIndexes> = store.Table(),
   pub drafts: store.Table<Text, Private<Wording>> = store.Table(),
   pub notes: store.Table<Text, Note> = store.Table(),  // A note keeps the id that its draft had.
+
+  // An event's owner is whoever did it.
+  pub history: store.Table<EventKey, Private<Event>, store.InMemory, EventIndexes> = store.Table(),
 }
 
 pub State is store.Tables
 
 pub fn State.casebook(self) -> Casebook { Casebook(@rulings.all().to_map()) }
 
+pub fn State.record(edit self, edit tx: Tx, id: Str, deed: Deed, subject: Str, detail: Str = "") {
+  @history.insert((id, tx.new_id()), Private(tx.user_id, Event {
+    at: tx.now,
+    deed,
+    subject,
+    detail,
+  }))
+}
+
 // Every change to a ruling goes through here, so that the notes hear of it.
-pub fn State.put_ruling(edit self, id: Str, take ruling: Ruling) {
+pub fn State.put_ruling(
+  edit self,
+  edit tx: Tx,
+  id: Str,
+  take ruling: Ruling,
+  deed: Deed,
+  detail: Str = "",
+) {
+  @record(edit tx, id, deed, ruling.citation, detail: detail)
   @rulings.put(id, ruling)
   book = @casebook()
   for note_id in @notes.all().keys() {
@@ -66,8 +99,8 @@ pub State is saved_state.Stored {
 
   // This runs after every change, whichever mutation, job or sign-up made it. If a rule is broken,
   // nothing is saved. state.tests breaks each one on purpose.
-  fn rules(before: State, after: State, edit tx: saved_state.Tx) {
-    State { names, rulings, drafts, notes } = after
+  fn rules(before: State, after: State, edit tx: Tx) {
+    State { names, rulings, drafts, notes, history } = after
     is_in_office = tx.role >= Role.assistant.rank()
     is_consultant = tx.role >= Role.consultant.rank()
 
@@ -95,6 +128,21 @@ pub State is saved_state.Stored {
       only_less_approval or is_consultant,
     )
     proved require kept_approvals
+
+    is_recorded = rulings.all_changes(before.rulings, (id, _, _) => {
+      history.count_under(id) > before.history.count_under(id)
+    })
+
+    kept_recorded = tx.keeps_rule("every change to a ruling is in the history", is_recorded)
+    proved require kept_recorded
+
+    only_grows = history.all_changes(before.history, (_, old_event, new_event) => {
+      old_event is none and new_event?.owner == tx.user_id
+    })
+
+    kept_history =
+      tx.keeps_rule("the history is never rewritten, or written in another's name", only_grows)
+    proved require kept_history
   }
 
   // These run after every change too, and on all the rows when a new release starts.

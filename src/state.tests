@@ -10,16 +10,21 @@ fn sample_state() -> State {
   sample.rulings.insert("a", ruling("A", :circular, "2018-01-01"))
   note = advice.reviewed(sample.casebook(), wording("Sweets", ["a"]), Moment.epoch())
   sample.notes.insert("n", Note { ..note, approved: Days.since(day("2019-01-01")) })
+  sample.history.insert(("a", "1"), event_by("ann"))
   sample
 }
 
 // Returns whether the rules let Ann, in this role, make this edit to the sample.
 fn is_allowed(role: Role, make_edit: fn(edit State)) -> Bool {
+  broken_rule(role, (edit current, edit _) => make_edit(edit current)) is none
+}
+
+fn broken_rule(role: Role, make_edit: fn(edit State, edit Tx)) -> Text? {
   before = sample_state()
   var after = copy before, tx = saved_state.fake_tx("ann", Moment.epoch(), role.rank())
-  make_edit(edit after)
+  make_edit(edit after, edit tx)
   saved_state.run_rules(before, after, edit tx)
-  tx.broken_rule is none
+  tx.broken_rule.map(rule => "{rule.text()}")
 }
 
 test "only the office can set someone else's name" {
@@ -28,17 +33,24 @@ test "only the office can set someone else's name" {
   expect is_allowed(:assistant, current => current.names.put("bo", "Bo"))
 }
 
+fn may_put(role: Role, id: Str, new_ruling: Ruling) -> Bool {
+  broken_rule(
+    role,
+    (edit current, edit tx) => current.put_ruling(edit tx, id, new_ruling, :entered),
+  ) is none
+}
+
 test "only the office changes rulings" {
   (id, other) = (each("a", "b"), ruling("B", :circular, "2019-01-01"))
-  expect is_allowed(:assistant, current => current.put_ruling(id, other))
-  expect not is_allowed(:client, current => current.put_ruling(id, other))
+  expect may_put(:assistant, id, other) and not may_put(:client, id, other)
 }
 
 test "a ruling is never deleted" {
-  expect not is_allowed(:consultant, current => {
+  expect broken_rule(:consultant, (edit current, edit tx) => {
     current.notes.remove("n")
     current.rulings.remove("a")
-  })
+    current.record(edit tx, "a", :entered, "A")
+  }) == "a ruling is never deleted"
 }
 
 test "only the consultant changes drafts" {
@@ -71,8 +83,12 @@ test "only the consultant publishes, rewords, withdraws or approves a note" {
 
 test "a note is only approved for days on which it's supported" {
   overturning = ruling("B", :tribunal, "2020-01-01", sets_aside: ["a"])
-  expect is_allowed(:assistant, current => current.put_ruling("b", overturning))
-  expect not is_allowed(:assistant, current => current.rulings.put("b", overturning))
+  expect may_put(:assistant, "b", overturning)
+  expect broken_rule(:assistant, (edit current, edit tx) => {
+    current.rulings.put("b", overturning)
+    current.record(edit tx, "b", :entered, "B")
+  }) == "a note is only approved for days on which it's supported"
+
   too_early = Days.since(day("2017-12-31"))
   expect not is_allowed(:consultant, current => edit_note(edit current, note => {
     note.approved = too_early
@@ -86,4 +102,23 @@ test "a note rests on rulings that are in the library" {
       advice.reviewed(current.casebook(), wording("Air", ["nothing"]), Moment.epoch()),
     )
   })
+}
+
+test "every change to a ruling is in the history" {
+  other = ruling("B", :circular, "2018-01-01")
+  expect not is_allowed(:consultant, current => current.rulings.put(each("a", "b"), other))
+}
+
+fn event_by(author_id: Str, subject: Str = "A") -> Private<Event> {
+  Private(author_id, Event { at: Moment.epoch(), deed: :entered, subject, detail: "" })
+}
+
+test "the history is never rewritten, or written in another's name" {
+  expect is_allowed(:consultant, current => current.history.put(("a", "2"), event_by("ann")))
+  expect not is_allowed(:consultant, current => current.history.put(("a", "2"), event_by("bo")))
+  expect not is_allowed(
+    :consultant,
+    current => current.history.put(("a", "1"), event_by("ann", "B")),
+  )
+  expect not is_allowed(:consultant, current => current.history.remove(("a", "1")))
 }

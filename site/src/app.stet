@@ -5,6 +5,7 @@ import ./layout { Layout }
 import ./account_screen
 import ./draft_screens
 import ./entry_screens
+import ./history_screen
 import ./library_screen
 import ./note_screen
 import ./people_screen

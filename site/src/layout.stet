@@ -46,6 +46,9 @@ pub view Shell(children: view()) in Layout {
         if @me.may.has(:write_notes) {
           <NavLink section="drafts" href="/drafts"><Icon name={icons.pen_line}/>"Drafts"</NavLink>
         }
+        if @me.may.has(:read_history) {
+          <NavLink section="history" href="/history"><Icon name={icons.history}/>"History"</NavLink>
+        }
         if @me.may.has(:manage_clients) {
           <NavLink section="people" href="/people"><Icon name={icons.users}/>"People"</NavLink>
         }

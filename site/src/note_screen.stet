@@ -4,6 +4,7 @@ import ../../share/dates
 import ../../src/account
 import ../../src/notes { NotePage }
 import ./as_on { Banner }
+import ./history_screen { HistorySection }
 import ./layout { Shell }
 import ./note_editing { NoteButtons }
 import ./note_parts { Basis }
@@ -32,6 +33,7 @@ view NoteScreen(id: Text, edit date: Date? = none) at "/notes/{id}" in Shell {
     <h2>"Over time"</h2>
     <Timeline lanes={[note_lane(@page)] + @page.threads.map(timeline.ruling_lane)} day={@page.day}/>
   </section>
+  if @me.may.has(:read_history) { <HistorySection id={id}/> }
 }
 
 fn note_lane(page: NotePage) -> Lane {

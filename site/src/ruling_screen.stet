@@ -1,12 +1,15 @@
 // One ruling: how it stands, and what bears on it.
 import time { Date }
+import ../../src/account
 import ../../src/rulings { Challenge }
 import ./as_on { Banner }
+import ./history_screen { HistorySection }
 import ./layout { Shell }
 import ./ruling_parts { RulingRow }
 import ./timeline { Timeline }
 
 view RulingScreen(id: Text, edit date: Date? = none) at "/rulings/{id}" in Shell {
+  live me = await Server.account.me()
   live page = await Server.rulings.one(id, @date)
   live ruling = @page.finding.ruling
 
@@ -32,6 +35,7 @@ view RulingScreen(id: Text, edit date: Date? = none) at "/rulings/{id}" in Shell
       <Challenges challenges={@page.challenged_by}/>
     </section>
   </div>
+  if @me.may.has(:read_history) { <HistorySection id={id}/> }
 }
 
 view Challenges(challenges: [Challenge]) {
