@@ -4,6 +4,7 @@ pub table RulingStatus | label: Str         | tone: Literal {
   restored             | "Restored"         | "success"
   set_aside            | "Set aside"        | "danger"
   not_started          | "Not yet in force" | "muted"
+  struck_out           | "Struck out"       | "danger"
 }
 
 // What a client is told about a note on some day.

@@ -5,6 +5,7 @@ import server/backend { User }
 import server/private_rows
 import ./advice { Note, Wording }
 import ./casebook { Casebook }
+import ./law { Ruling }
 import ./roles { Role }
 import ./state { Event, EventKey, State }
 
@@ -32,6 +33,16 @@ pub fn permit(rank: Int, action: Action) {
 
 // Rulings are public documents, so everyone who is signed in may read them all.
 pub fn casebook(db: State, _user: User) -> Casebook { db.casebook() }
+
+// A client only comes across a ruling that's struck out if a note or a ruling still names it.
+pub fn lists_ruling(user: User, ruling: Ruling) -> Bool {
+  not ruling.is_struck_out or may(user.role, :keep_rulings)
+}
+
+pub fn ruling_to_change(db: State, rank: Int, id: Str) -> Ruling {
+  permit(rank, :keep_rulings)
+  db.rulings.get(id) else fail calls.not_found("There's no such ruling.")
+}
 
 // A published note is written for every client.
 pub fn notes(db: State, _user: User) -> Map<Text, Note> { db.notes.all().to_map() }

@@ -24,12 +24,16 @@ pub fn Casebook.status(self, id: Str, day: Date) -> RulingStatus {
     return if period.from == starts { :stands } else { :restored }
   }
 
+  if @rulings[id].is_struck_out { return :struck_out }
   if day < starts { :not_started } else { :set_aside }
 }
 
 // The rulings that go against this one, whether or not their rank lets them, oldest first.
 pub fn Casebook.challengers(self, id: Str) -> List<Text> {
-  found = @rulings.keys().filter(other => @rulings[other].sets_aside.has(id))
+  found = @rulings.keys().filter(other => {
+    @rulings[other].sets_aside.has(id) and not @rulings[other].is_struck_out
+  })
+
   found.sorted_by(other => @rulings[other].starts)
 }
 

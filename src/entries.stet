@@ -1,6 +1,6 @@
 // What the office does to the rulings.
-import calls
-import server/backend { Tx }
+import calls { Edit, Seen }
+import server/backend { Tx, User }
 import ../share/dates
 import ../share/ranks { Rank }
 import ./access
@@ -16,14 +16,9 @@ pub data Entry {
   sets_aside: List<Text> = [],
 }
 
-export mutation enter(edit db: State, edit tx: Tx, entry: Entry) -> Text {
-  access.permit(tx.role, :keep_rulings)
-  id = tx.new_id()
-  ruling = entry.to_ruling()
-  check_is_not_a_copy(db, ruling.citation)
-  check_sets_aside_earlier_ones(db, ruling)
-  db.put_ruling(edit tx, id, ruling, :entered)
-  id
+fn Entry.new(ruling: Ruling) -> Entry {
+  Ruling { citation, holding, rank, starts, sets_aside, .. } = ruling
+  Entry { citation, holding, rank, starts, sets_aside }
 }
 
 fn Entry.to_ruling(self) -> Ruling {
@@ -31,10 +26,83 @@ fn Entry.to_ruling(self) -> Ruling {
   Ruling { citation, holding, rank, starts, sets_aside: law.without_repeats(sets_aside) }
 }
 
+export mutation enter(edit db: State, edit tx: Tx, entry: Entry) -> Text {
+  access.permit(tx.role, :keep_rulings)
+  (id, ruling) = (tx.new_id(), entry.to_ruling())
+  check_fits(db, id, ruling)
+  db.put_ruling(edit tx, id, ruling, :entered)
+  id
+}
+
+pub data SavedEntry { entry: Entry, is_struck_out: Bool }
+
+fn SavedEntry.new(ruling: Ruling) -> SavedEntry {
+  SavedEntry { entry: Entry(ruling), is_struck_out: ruling.is_struck_out }
+}
+
+export query saved(user: User, db: State, id: Text) -> SavedEntry {
+  SavedEntry(access.ruling_to_change(db, user.role, id))
+}
+
+export mutation correct(edit db: State, edit tx: Tx, id: Text, entry: Edit<Entry>) -> Entry {
+  was = access.ruling_to_change(db, tx.role, id)
+  ruling = Ruling { ..entry.over(Entry(was)).to_ruling(), is_struck_out: was.is_struck_out }
+  if ruling != was {
+    check_fits(db, id, ruling)
+    db.put_ruling(edit tx, id, ruling, :corrected, detail: differences(db, was, ruling))
+  }
+
+  Entry(ruling)
+}
+
+pub type Reason = Text
+  where not it.is_blank() and it.char_count() <= 500, "Give a reason, in up to 500 characters."
+
+// For a ruling that should never have been entered. It then counts on no day at all.
+export mutation strike_out(
+  edit db: State,
+  edit tx: Tx,
+  id: Text,
+  seen: Seen<SavedEntry>,
+  reason: Reason,
+) {
+  was = access.ruling_to_change(db, tx.role, id)
+  seen.check_unchanged(SavedEntry(was))
+  if was.is_struck_out { fail calls.invalid("It has already been struck out.") }
+  db.put_ruling(edit tx, id, Ruling { ..was, is_struck_out: true }, :struck_out, detail: reason)
+}
+
+export mutation put_back(edit db: State, edit tx: Tx, id: Text, seen: Seen<SavedEntry>) {
+  was = access.ruling_to_change(db, tx.role, id)
+  seen.check_unchanged(SavedEntry(was))
+  if not was.is_struck_out { fail calls.invalid("It isn't struck out.") }
+  db.put_ruling(edit tx, id, Ruling { ..was, is_struck_out: false }, :put_back)
+}
+
+// ## What's refused
+
+fn check_fits(db: State, id: Str, ruling: Ruling) {
+  check_is_not_a_copy(db, id, ruling.citation)
+  check_sets_aside_earlier_ones(db, id, ruling)
+  check_comes_before_its_challengers(db, id, ruling)
+}
+
+// If a ruling were here twice, setting one copy aside would leave the other standing.
+fn check_is_not_a_copy(db: State, id: Str, citation: Str) {
+  (other_id, other) = db.rulings.find(it => it.citation, law.citation_key(citation)) else return
+  if other_id == id { return }
+  hint = if other.is_struck_out { " It was struck out, and can be put back." } else { "" }
+  fail calls.invalid("“{other.citation}” is already in the library.{hint}", field: "citation")
+}
+
 // A ruling may go against a higher one. That's worth recording, though it has no effect.
-fn check_sets_aside_earlier_ones(db: State, ruling: Ruling) {
-  for id in ruling.sets_aside {
-    other = db.rulings.get(id)
+fn check_sets_aside_earlier_ones(db: State, id: Str, ruling: Ruling) {
+  for other_id in ruling.sets_aside {
+    if other_id == id {
+      fail calls.invalid("A ruling can't set itself aside.", field: "sets_aside")
+    }
+
+    other = db.rulings.get(other_id)
       else fail calls.invalid("One of those rulings isn't in the library.", field: "sets_aside")
     if other.starts >= ruling.starts {
       fail calls.invalid(
@@ -45,9 +113,40 @@ fn check_sets_aside_earlier_ones(db: State, ruling: Ruling) {
   }
 }
 
-// If a ruling were here twice, setting one copy aside would leave the other standing.
-fn check_is_not_a_copy(db: State, citation: Str) {
-  if db.rulings.find(it => it.citation, law.citation_key(citation)) is some((_, other)) {
-    fail calls.invalid("“{other.citation}” is already in the library.", field: "citation")
+// Otherwise moving a date would quietly undo another ruling's effect.
+fn check_comes_before_its_challengers(db: State, id: Str, ruling: Ruling) {
+  for later in db.rulings.all().values() {
+    if later.sets_aside.has(id) and later.starts <= ruling.starts {
+      fail calls.invalid(
+        "“{later.citation}” sets this ruling aside from {dates.written(later.starts)}, so this one has to start before then.",
+        field: "starts",
+      )
+    }
   }
+}
+
+// ## What the history says of a correction
+
+fn differences(db: State, was: Ruling, ruling: Ruling) -> Text {
+  var lines = List<Text>()
+  if ruling.citation != was.citation { lines.push("It was cited as “{was.citation}”.") }
+  if ruling.rank != was.rank { lines.push("Rank: {was.rank.label} → {ruling.rank.label}.") }
+  if ruling.starts != was.starts {
+    lines.push("Starting date: {dates.written(was.starts)} → {dates.written(ruling.starts)}.")
+  }
+
+  for id in ruling.sets_aside.filter(it => not was.sets_aside.has(it)) {
+    lines.push("It now sets aside “{citation_of(db, id)}”.")
+  }
+
+  for id in was.sets_aside.filter(it => not ruling.sets_aside.has(it)) {
+    lines.push("It no longer sets aside “{citation_of(db, id)}”.")
+  }
+
+  if ruling.holding != was.holding { lines.push("It used to read: {was.holding}") }
+  lines.join("\n")
+}
+
+fn citation_of(db: State, id: Str) -> Text {
+  db.rulings.get(id)?.citation else panic("a ruling is never deleted")
 }

@@ -99,3 +99,82 @@ test "an assistant picks the rulings that a new one sets aside" with scenarios, 
       == [:stands, :set_aside, :stands]
   })
 }
+
+// ## Mistakes
+
+pub fn correct_by(by: TestClient, id: Str, make_edit: fn(edit Entry)) {
+  was = by.send(Server.entries.saved(id)).entry
+  var corrected = copy was
+  make_edit(edit corrected)
+  _ = by.send(Server.entries.correct(id, Edit.of(was, corrected)))
+}
+
+pub fn strike_out_by(by: TestClient, id: Str) {
+  by.send(Server.entries.strike_out(id, Seen.of(by.send(Server.entries.saved(id))), "A mistake."))
+}
+
+pub fn put_back_by(by: TestClient, id: Str) {
+  by.send(Server.entries.put_back(id, Seen.of(by.send(Server.entries.saved(id)))))
+}
+
+test "a correction can't put rulings out of order, or make one a copy" with scenarios {
+  play(() => {
+    arjun = assistant()
+    a = entered(arjun, "A", :circular, "2018-01-01")
+    b = entered(arjun, "B", :tribunal, "2020-01-01", sets_aside: [a])
+    expect correct_by(arjun, a, it => { it.starts = day("2020-01-01") }) fails e
+      and e.message
+        == "“B” sets this ruling aside from 1 Jan 2020, so this one has to start before then."
+    expect correct_by(arjun, b, it => { it.starts = day("2018-01-01") }) fails e
+      and e.field == "sets_aside"
+    expect correct_by(arjun, b, it => { it.sets_aside.push(b) }) fails e
+      and e.message.contains("itself")
+    expect correct_by(arjun, b, it => { it.citation = "a." }) fails e and e.field == "citation"
+    correct_by(arjun, a, it => { it.citation = "a." })
+  })
+}
+
+test "a ruling isn't changed from a screen that's out of date, or by a client" with scenarios {
+  play(() => {
+    (arjun, ravi) = (assistant(), joined("ravi"))
+    a = entered(arjun, "A", :circular, "2018-01-01")
+    seen = arjun.send(Server.entries.saved(a))
+    correcting = Server.entries.correct(a, Edit.of(seen.entry, entry("Z", :circular, "2018-01-01")))
+    striking = Server.entries.strike_out(a, Seen.of(seen), "A mistake.")
+    expect ravi.send(correcting) fails e and e.kind is :forbidden
+    expect ravi.send(striking) fails e and e.kind is :forbidden
+    expect ravi.send(Server.entries.put_back(a, Seen.of(seen))) fails e and e.kind is :forbidden
+
+    correct_by(assistant("divya"), a, it => { it.rank = :tribunal })
+    expect arjun.send(correcting) fails e and e.code == "changed_elsewhere"
+    expect arjun.send(striking) fails e and e.code == "changed_elsewhere"
+  })
+}
+
+test "an assistant corrects a ruling, strikes it out and puts it back" with scenarios, test_tabs {
+  play(() => {
+    (arjun, ravi) = (assistant(), joined("ravi"))
+    a = entered(arjun, "A", :circular, "2018-01-01")
+    tab = arjun.open_tab("/rulings/{entered(arjun, "B", :advance, "2020-01-01")}")
+    tab.click("Correct")
+    tab.type("Rank", "tribunal")
+    tab.type("Starting date", "2020-02-01")
+    pick(tab, "Sets aside", "A")
+    tab.click("Save correction")
+    expect tab.texts(css(".detail")) == [
+      "Rank: Advance ruling → Appellate Tribunal. Starting date: 1 Jan 2020 → 1 Feb 2020. It now sets aside “A”.",
+    ]
+
+    tab.click("Strike out")
+    tab.type("Reason", "It's about customs.")
+    tab.click("Strike it out")
+    expect tab.texts(css(".verdict strong")) == ["Struck out"]
+      and tab.is_visible("It's about customs.")
+    expect ravi.send(Server.rulings.list(none)).rulings.map(it => it.status) == [:stands]
+    expect ravi.send(Server.rulings.one(a, none)).challenged_by.is_empty()
+
+    tab.click("Put back")
+    expect ravi.send(Server.rulings.list(none)).rulings.map(it => it.status)
+      == [:set_aside, :stands]
+  })
+}

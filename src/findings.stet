@@ -43,6 +43,7 @@ fn reason(book: Casebook, id: Str, day: Date) -> Text {
   started = book.overturners(id).filter(other => book.rulings[other].starts <= day)
   match book.status(id, day) {
     :not_started => "It comes into force on {since}."
+    :struck_out => "It was entered by mistake, so it counts on no date."
     :stands => "It has stood since {since}."
     :set_aside => {
       in_force = started.filter(other => book.standing[other].has(day))
@@ -68,6 +69,7 @@ pub data Thread {
   sets_aside: List<Text>,
   stands: Days,
   fallen: Days,
+  is_struck_out: Bool,
 }
 
 // A line for each of these rulings, and for each that their standing depends on.
@@ -85,6 +87,7 @@ pub fn threads(book: Casebook, ids: [Text]) -> List<Thread> {
       sets_aside: acted_on.map(other => book.rulings[other].citation),
       stands: book.standing[id],
       fallen: Days.since(ruling.starts).without(book.standing[id]),
+      is_struck_out: ruling.is_struck_out,
     }
   })
 }

@@ -15,13 +15,14 @@ pub type Holding = Text
 pub type StartingDate = Date where 1860 <= it.year <= 2100, "Enter a date from 1860 to 2100."
 
 // `sets_aside` has the ids of the rulings that it goes against. standing.stet decides whether that
-// has any effect.
+// has any effect. One that was entered by mistake is struck out, and then never stands.
 pub data Ruling {
   citation: Citation,
   holding: Holding,
   rank: Rank,
   starts: StartingDate,
   sets_aside: List<Text> = [],
+  is_struck_out: Bool = false,
 }
 
 // By id.

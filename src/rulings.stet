@@ -12,7 +12,8 @@ pub data RulingList { day: Date, rulings: List<ListedRuling> }
 
 export query list(user: User, db: State, now: Now, date: Date?) -> RulingList {
   (book, day) = (access.casebook(db, user), date else dates.today(now))
-  RulingList { day, rulings: book.rulings.keys().map(id => findings.listed(book, id, day)) }
+  ids = book.rulings.keys().filter(id => access.lists_ruling(user, book.rulings[id]))
+  RulingList { day, rulings: ids.map(id => findings.listed(book, id, day)) }
 }
 
 // One end of "this sets that aside". It has no effect if the later ruling ranks below the earlier.

@@ -21,7 +21,7 @@ spec fn defeats(rulings: Rulings, later_id: Str, id: Str) -> Bool {
 }
 
 spec fn has_started(rulings: Rulings, id: Str, day: Date) -> Bool {
-  rulings.get(id) is some(ruling) and ruling.starts <= day
+  rulings.get(id) is some(ruling) and not ruling.is_struck_out and ruling.starts <= day
 }
 
 // The rule itself. A ruling stands once it has started, unless one that defeats it stands.
@@ -60,7 +60,10 @@ fn if_unopposed(rulings: Rulings) -> Standing {
   claim every id: Text, day: Date { stands(result, id, day) == has_started(rulings, id, day) }
 
   var standing = Standing()
-  for id, ruling in rulings { standing[id] = Days.since(ruling.starts) }
+  for id, ruling in rulings {
+    standing[id] = if ruling.is_struck_out { Days {} } else { Days.since(ruling.starts) }
+  }
+
   standing
 }
 

@@ -55,9 +55,10 @@ test "rulings of the same day don't set each other aside" {
 
 // ## Against a slow model
 
-pub data DrawnRuling { rank: Rank, starts: SmallDay, sets_aside: List<SmallDay> }
+pub data DrawnRuling { rank: Rank, starts: SmallDay, sets_aside: List<SmallDay>, luck: SmallDay }
 
-// The ids are "0", "1" and so on. A ruling may name itself, a later one, or one that isn't there.
+// The ids are "0", "1" and so on. A ruling may name itself, a later one, or one that isn't there,
+// and about one in eight is struck out.
 pub fn drawn_library(drawn: [DrawnRuling]) -> Rulings {
   library(List.filled_by(min(drawn.size, 8), i => Ruling {
     citation: "{i}",
@@ -65,13 +66,14 @@ pub fn drawn_library(drawn: [DrawnRuling]) -> Rulings {
     rank: drawn[i].rank,
     starts: nth_day(drawn[i].starts),
     sets_aside: drawn[i].sets_aside.map(n => "{n}"),
+    is_struck_out: drawn[i].luck == 7,
   }))
 }
 
 // Asks about one ruling on one day, as a person would.
 pub fn slowly_stands(rulings: Rulings, id: Str, on_day: Date) -> Bool {
   asked = rulings.get(id) else return false
-  if on_day < asked.starts { return false }
+  if on_day < asked.starts or asked.is_struck_out { return false }
   for other_id, other in rulings {
     if not other.sets_aside.has(id) or other.starts <= asked.starts { continue }
     if Int(other.rank) <= Int(asked.rank) and slowly_stands(rulings, other_id, on_day) {

@@ -151,6 +151,11 @@ pub State is saved_state.Stored {
     same_rulings = rulings.all_changes(before.rulings, (_, _, _) => false)
     same_notes = notes.all_changes(before.notes, (_, _, _) => false)
 
+    checks.guard_rule(
+      "a ruling only sets aside earlier ones",
+      same_rulings or rulings.all().values().all(ruling => after.sets_aside_earlier_ones(ruling)),
+    )
+
     rests_on_rulings = notes.all_new_values(
       before.notes,
       note => note.wording.rests_on,
@@ -171,6 +176,10 @@ fn only_loses_approval(was: Note, note: Note) -> Bool {
     and note.reviewed_at == was.reviewed_at
     and note.reviewed_support == was.reviewed_support
     and note.approved.is_within(was.approved)
+}
+
+fn State.sets_aside_earlier_ones(self, ruling: Ruling) -> Bool {
+  ruling.sets_aside.all(id => @rulings.get(id) is some(other) and other.starts < ruling.starts)
 }
 
 fn State.approvals_are_supported(self) -> Bool {

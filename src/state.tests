@@ -122,3 +122,10 @@ test "the history is never rewritten, or written in another's name" {
   )
   expect not is_allowed(:consultant, current => current.history.remove(("a", "1")))
 }
+
+test "a ruling only sets aside earlier ones" {
+  expect not may_put(:consultant, "b", ruling("B", :tribunal, "2018-01-01", sets_aside: ["a"]))
+  expect not may_put(:consultant, "b", ruling("B", :tribunal, "2020-01-01", sets_aside: [
+    "nothing",
+  ]))
+}

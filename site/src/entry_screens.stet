@@ -1,4 +1,4 @@
-// The form in which the office enters a ruling.
+// The forms in which the office enters and corrects a ruling.
 import editing { Draft }
 import router
 import ../../share/ranks { Rank }
@@ -25,6 +25,34 @@ view NewRulingScreen() at "/rulings/new" in Shell {
   >
     <EntryFields entry={edit @draft} others={@library.rulings}/>
     <footer><button class="primary">"Enter ruling"</button></footer>
+  </form>
+}
+
+view CorrectionScreen(id: Text) at "/rulings/{id}/correct" in Shell {
+  live saved = await Server.entries.saved(id)
+  live library = await Server.rulings.list(none)
+  var draft = Draft.of(@saved.entry)
+
+  <title>"Correct a ruling"</title>
+  <hgroup>
+    <h1>"Correct a ruling"</h1>
+    <p>
+      "This is for mistakes in the entry. If the law has changed, enter the new ruling instead."
+    </p>
+  </hgroup>
+  <form
+    edits={edit @draft}
+    key={id}
+    on.submit={
+      await Server.entries.correct(id, form)
+      router.push("/rulings/{id}")
+    }
+  >
+    <EntryFields entry={edit @draft} others={@library.rulings.filter(it => it.id != id)}/>
+    <footer>
+      <button class="primary">"Save correction"</button>
+      <button type="button" on.click={router.push("/rulings/{id}")}>"Cancel"</button>
+    </footer>
   </form>
 }
 

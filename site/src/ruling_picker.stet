@@ -46,7 +46,9 @@ fn option_for(rulings: [ListedRuling], id: Str) -> Option {
 
 fn matches(rulings: [ListedRuling], typed: Str) -> List<ListedRuling> {
   var found = rulings.filter(ruling => {
-    typed.words().all(word => text_search.contains("{ruling.citation} {ruling.holding}", word))
+    ruling.status is not :struck_out
+      and typed.words()
+        .all(word => text_search.contains("{ruling.citation} {ruling.holding}", word))
   })
 
   found.sort_by(ruling => -ruling.starts.day_number())

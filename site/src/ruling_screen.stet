@@ -5,6 +5,7 @@ import ../../src/rulings { Challenge }
 import ./as_on { Banner }
 import ./history_screen { HistorySection }
 import ./layout { Shell }
+import ./ruling_buttons { RulingButtons }
 import ./ruling_parts { RulingRow }
 import ./timeline { Timeline }
 
@@ -16,6 +17,7 @@ view RulingScreen(id: Text, edit date: Date? = none) at "/rulings/{id}" in Shell
   <title>{@ruling.citation}</title>
   <header>
     <hgroup><h1>{@ruling.citation}</h1><p>{ruling_parts.rank_and_date(@ruling)}</p></hgroup>
+    if @me.may.has(:keep_rulings) { <RulingButtons id={id}/> }
   </header>
   <Banner label={@ruling.status.label} tone={@ruling.status.tone} date={edit @date} day={@page.day}>
     {@page.finding.reason}

@@ -21,12 +21,13 @@ pub fn ruling_lane(thread: Thread) -> Lane {
     ", sets aside {thread.sets_aside.join("; ")}"
   }
 
+  fall = if thread.is_struck_out { "Struck out" } else { "Set aside" }
   Lane {
     title: thread.citation,
     caption: "{thread.rank.label}{effect}",
     ruling_id: thread.id,
     stretches: stretches(thread.stands, "Stands", "success")
-      + stretches(thread.fallen, "Set aside", "danger"),
+      + stretches(thread.fallen, fall, "danger"),
   }
 }
 
