@@ -6,5 +6,6 @@ pub table Deed | verb: Str    | is_about_a_ruling: Bool {
   put_back     | "put back"   | true
   published    | "published"  | false
   reworded     | "edited"     | false
+  reviewed     | "reviewed"   | false
   withdrew     | "withdrew"   | false
 }

@@ -9,11 +9,17 @@ import ./law { Ruling }
 import ./roles { Role }
 import ./state { Event, EventKey, State }
 
-pub type Action = keep_rulings | read_history | manage_clients | write_notes | give_roles
+pub type Action =
+  | keep_rulings
+  | read_history
+  | manage_clients
+  | write_notes
+  | review_notes
+  | give_roles
 
 table least_role(action: Action) -> Role {
   :keep_rulings or :read_history or :manage_clients => :assistant
-  :write_notes or :give_roles                       => :consultant
+  :write_notes or :review_notes or :give_roles      => :consultant
 }
 
 table refusal(action: Action) -> Str {
@@ -21,6 +27,7 @@ table refusal(action: Action) -> Str {
   :read_history   => "Only the office can read the history."
   :manage_clients => "Only the office can manage accounts."
   :write_notes    => "Only the consultant can work on notes."
+  :review_notes   => "Only the consultant can review a note."
   :give_roles     => "Only the consultant can give someone a role."
 }
 

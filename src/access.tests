@@ -51,7 +51,7 @@ test "nobody but the consultant can tell what a draft says or rests on" with sce
 
 // List what a lower role may use after `except`, so that a route that's added later is refused too.
 const only_for_the_consultant = """
-  /_calls/writing/* /_calls/publishing/*
+  /_calls/writing/* /_calls/publishing/* /_calls/reviews/*
   /_calls/people/* except /_calls/people/list /_calls/people/invite /_calls/people/withdraw
   /_calls/people/set_disabled
   """
@@ -71,7 +71,7 @@ fn set_up_users(name: Str) -> Customer {
     staff: [copy meera, copy clerk],  // They may see every user's data.
     staff_only: [
       "/_calls/people/*", "/_calls/entries/*", "/_calls/writing/*", "/_calls/publishing/*",
-      "/_calls/history/*",
+      "/_calls/history/*", "/_calls/reviews/*",
     ],
     refused: [(signed_out, "/_calls/account/me"), (clerk, only_for_the_consultant)],
     leavers: [(leaver, meera.new_call(Server.people.set_disabled(leaver_id, true)))],

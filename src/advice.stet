@@ -16,10 +16,14 @@ pub type AdviceText = Text
 // What the consultant writes. `rests_on` has the ids of rulings.
 pub data Wording { title: Title, topic: Topic, advice: AdviceText, rests_on: List<Text> = [] }
 
-// A published note. `reviewed_support` has the days on which it was supported when the consultant
-// last reviewed it, and `approved` has those of them that have never lost their support since.
-pub data Note { wording: Wording, reviewed_at: Moment, reviewed_support: Days, approved: Days }
-  where not wording.rests_on.is_empty()
+// A published note.
+pub data Note {
+  wording: Wording,
+  reviewed_at: Moment,
+  reviewed_support: Days,           // when it was supported, as things stood at that review
+  approved: Days,                   // those of these days that have never lost their support since
+  causes: List<(Text, Text)> = [],  // the keys of the events that have touched it since
+} where not wording.rests_on.is_empty()
 
 // A note that rests on nothing isn't supported.
 pub spec fn all_stand(book: Casebook, ids: [Text], day: Date) -> Bool {
@@ -51,7 +55,7 @@ pub fn reviewed(book: Casebook, wording: Wording, now: Moment) -> Note {
 // The note as it is after a change to its rulings. A day that has lost its support loses its
 // approval too, which doesn't come back when the support does.
 pub fn Note.reassessed(self, book: Casebook) -> Note {
-  claim result.wording == @wording
+  claim result == Note { ..self, approved: result.approved }
   claim every day: Date {
     result.approved.has(day) == (@approved.has(day) and all_stand(book, @wording.rests_on, day))
   }
@@ -89,6 +93,30 @@ pub fn Note.verdicts(self, book: Casebook) -> Verdicts {
     awaiting_review: supported.without(@approved),
     unsafe: all_started(book, @wording.rests_on).without(supported),
   }
+}
+
+// ## Reviewing
+
+pub fn Note.lost(self, book: Casebook) -> Days {
+  @reviewed_support.without(support(book, @wording.rests_on))
+}
+
+pub fn Note.returned(self, book: Casebook) -> Days {
+  support(book, @wording.rests_on).without(@approved)
+}
+
+pub fn Note.needs_review(self, book: Casebook) -> Bool {
+  // A note isn't left off the list while clients are waiting for it, or while it has a loss that
+  // the consultant hasn't seen.
+  claim every day: Date {
+    if all_stand(book, @wording.rests_on, day) {
+      @approved.has(day) or result
+    } else {
+      not @reviewed_support.has(day) or result
+    }
+  }
+
+  not (@causes.is_empty() and @lost(book).is_empty() and @returned(book).is_empty())
 }
 
 // ## The harm that mustn't happen

@@ -19,7 +19,7 @@ export mutation publish(user: User, edit db: State, edit tx: Tx, seen: Seen<Prop
 
   db.drafts.remove(id)
   db.notes.insert(id, advice.reviewed(book, wording, tx.now))
-  db.record(edit tx, id, :published, wording.title)
+  _ = db.record(edit tx, id, :published, wording.title)
 }
 
 export query text_to_edit(user: User, db: State, id: Text) -> NoteText {
@@ -44,7 +44,7 @@ export mutation reword(
 
   if wording != note.wording {
     db.notes.put(id, Note { ..note, wording }.reassessed(access.casebook(db, user)))
-    db.record(edit tx, id, :reworded, wording.title)
+    _ = db.record(edit tx, id, :reworded, wording.title)
   }
 
   NoteText(wording)
@@ -57,5 +57,5 @@ export mutation withdraw(user: User, edit db: State, edit tx: Tx, id: Text, seen
   seen.check_unchanged(NoteText(note.wording))
   db.notes.remove(id)
   db.put_draft(id, note.wording)
-  db.record(edit tx, id, :withdrew, note.wording.title)
+  _ = db.record(edit tx, id, :withdrew, note.wording.title)
 }

@@ -9,6 +9,7 @@ import ./notes
 import ./people
 import ./publishing
 import ./reset
+import ./reviews
 import ./rulings
 import ./state { database }
 import ./writing
@@ -29,6 +30,7 @@ pub fn add(edit router: backend.Router) {
   people.add_routes(edit router)
   publishing.add_routes(edit router)
   reset.add_routes(edit router)
+  reviews.add_routes(edit router)
   rulings.add_routes(edit router)
   writing.add_routes(edit router)
   backend.add_sign_out(edit router, database)

@@ -48,13 +48,18 @@ pub State is store.Tables
 
 pub fn State.casebook(self) -> Casebook { Casebook(@rulings.all().to_map()) }
 
-pub fn State.record(edit self, edit tx: Tx, id: Str, deed: Deed, subject: Str, detail: Str = "") {
-  @history.insert((id, tx.new_id()), Private(tx.user_id, Event {
-    at: tx.now,
-    deed,
-    subject,
-    detail,
-  }))
+// Adds a line to the history.
+pub fn State.record(
+  edit self,
+  edit tx: Tx,
+  id: Str,
+  deed: Deed,
+  subject: Str,
+  detail: Str = "",
+) -> EventKey {
+  key: EventKey = (id, tx.new_id())
+  @history.insert(key, Private(tx.user_id, Event { at: tx.now, deed, subject, detail }))
+  key
 }
 
 // Every change to a ruling goes through here, so that the notes hear of it.
@@ -66,12 +71,18 @@ pub fn State.put_ruling(
   deed: Deed,
   detail: Str = "",
 ) {
-  @record(edit tx, id, deed, ruling.citation, detail: detail)
+  event = @record(edit tx, id, deed, ruling.citation, detail: detail)
+  was = @casebook()
   @rulings.put(id, ruling)
   book = @casebook()
   for note_id in @notes.all().keys() {
     note = @notes.get(note_id) else continue
-    reassessed = note.reassessed(book)
+    var reassessed = note.reassessed(book)
+    ids = note.wording.rests_on
+    if ids.has(id) or advice.support(was, ids) != advice.support(book, ids) {
+      reassessed.causes.push(event)
+    }
+
     if reassessed != note { @notes.put(note_id, reassessed) }
   }
 }
@@ -176,6 +187,7 @@ fn only_loses_approval(was: Note, note: Note) -> Bool {
     and note.reviewed_at == was.reviewed_at
     and note.reviewed_support == was.reviewed_support
     and note.approved.is_within(was.approved)
+    and note.causes.size >= was.causes.size
 }
 
 fn State.sets_aside_earlier_ones(self, ruling: Ruling) -> Bool {

@@ -49,7 +49,7 @@ test "a ruling is never deleted" {
   expect broken_rule(:consultant, (edit current, edit tx) => {
     current.notes.remove("n")
     current.rulings.remove("a")
-    current.record(edit tx, "a", :entered, "A")
+    _ = current.record(edit tx, "a", :entered, "A")
   }) == "a ruling is never deleted"
 }
 
@@ -86,7 +86,7 @@ test "a note is only approved for days on which it's supported" {
   expect may_put(:assistant, "b", overturning)
   expect broken_rule(:assistant, (edit current, edit tx) => {
     current.rulings.put("b", overturning)
-    current.record(edit tx, "b", :entered, "B")
+    _ = current.record(edit tx, "b", :entered, "B")
   }) == "a note is only approved for days on which it's supported"
 
   too_early = Days.since(day("2017-12-31"))

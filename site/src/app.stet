@@ -10,6 +10,7 @@ import ./library_screen
 import ./note_screen
 import ./people_screen
 import ./reset_screens
+import ./review_screen
 import ./ruling_screen
 import ./rulings_screen
 import ./sign_in { Welcome }

@@ -6,6 +6,7 @@ import router
 import widgets/dialog
 import widgets/toasts
 import ../../src/account
+import ../../src/reviews
 import ./as_on { same_date }
 import ./sign_in { SignInAgain }
 
@@ -43,6 +44,7 @@ pub view Shell(children: view()) in Layout {
         <NavLink section="rulings" href={same_date("/rulings")}>
           <Icon name={icons.gavel}/>"Rulings"
         </NavLink>
+        if @me.may.has(:review_notes) { <ReviewLink/> }
         if @me.may.has(:write_notes) {
           <NavLink section="drafts" href="/drafts"><Icon name={icons.pen_line}/>"Drafts"</NavLink>
         }
@@ -71,6 +73,16 @@ view NavLink(section: Str, children: view(), ...a) {
   <a aria-current={if @is_current { "page" }} ...>
     children()
   </a>
+}
+
+view ReviewLink() {
+  live waiting = Server.reviews.count()
+
+  <NavLink section="review" href="/review">
+    <Icon name={icons.clipboard_check}/>
+    "Review"
+    if @waiting is some(count) and count > 0 { <span class="badge warning">"{count}"</span> }
+  </NavLink>
 }
 
 // An input and its label. If what's typed is refused, Stet puts the reason after the label, inside

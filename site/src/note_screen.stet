@@ -8,6 +8,7 @@ import ./history_screen { HistorySection }
 import ./layout { Shell }
 import ./note_editing { NoteButtons }
 import ./note_parts { Basis }
+import ./review_screen { PendingReview }
 import ./timeline { Lane, Timeline, stretches }
 
 view NoteScreen(id: Text, edit date: Date? = none) at "/notes/{id}" in Shell {
@@ -28,6 +29,7 @@ view NoteScreen(id: Text, edit date: Date? = none) at "/notes/{id}" in Shell {
     if @note.ends is some(end) { " It stops being current on {dates.written(end)}." }
   </Banner>
   <p class="prose">{@note.text.advice}</p>
+  if @me.may.has(:review_notes) { <PendingReview id={id}/> }
   <section><h2>"It rests on"</h2><Basis findings={@page.basis}/></section>
   <section>
     <h2>"Over time"</h2>

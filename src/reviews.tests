@@ -1,0 +1,210 @@
+import calls
+import tasks
+import test_tabs { css }
+import server/scenarios { TestClient, becomes_true, kill, start }
+import ../share/statuses { Verdict }
+import ./account { joined }
+import ./entries { correct_by, entered, entry, put_back_by, strike_out_by }
+import ./law { day }
+import ./main { play }
+import ./people { assistant, consultant }
+import ./publishing { published, verdict_on }
+import ./rulings
+
+// The note rests on A, which B sets aside from 2020.
+data Office { meera: TestClient, arjun: TestClient, ravi: TestClient, note: Text, a: Text, b: Text }
+
+fn with_a_fallen_note() -> Office {
+  (meera, arjun) = (consultant(), assistant())
+  a = entered(arjun, "A", :circular, "2018-01-01")
+  note = published(meera, "Sweets", [a])
+  b = entered(arjun, "B", :tribunal, "2020-01-01", sets_aside: [a])
+  Office { meera, arjun, ravi: joined("ravi"), note, a, b }
+}
+
+fn Office.restore(self, starts: Str = "2022-01-01") -> Text {
+  entered(@arjun, "C", :high_court, starts, sets_aside: [@b])
+}
+
+// Accepts the first review on the list, as it is now.
+fn Office.accepting(self) -> calls.ExportCall<()> {
+  Server.reviews.accept(Seen.of(@meera.send(Server.reviews.list())[0].changes))
+}
+
+fn Office.verdict(self, date: Str = "2027-03-01") -> Verdict { verdict_on(@ravi, @note, date) }
+
+test "restored support is current once it's reviewed, and not before, even after a restart"
+    with scenarios {
+  play(() => {
+    office = with_a_fallen_note()
+    _ = office.restore()
+    kill()
+    start([])
+    expect office.verdict() is :awaiting_review
+    office.meera.send(office.accepting())
+    expect office.verdict() is :current and office.verdict("2021-12-31") is :unsafe
+    expect office.meera.send(Server.reviews.count()) == 0
+  })
+}
+
+test "reviewing a loss doesn't approve the support's return in advance" with scenarios {
+  play(() => {
+    office = with_a_fallen_note()
+    office.meera.send(office.accepting())
+    expect office.verdict() is :unsafe and office.meera.send(Server.reviews.count()) == 0
+    _ = office.restore()
+    expect office.verdict() is :awaiting_review and office.meera.send(Server.reviews.count()) == 1
+  })
+}
+
+test "every way in which an assistant can bring support back needs a review" with scenarios {
+  play(() => {
+    office = with_a_fallen_note()
+    (arjun, b) = (office.arjun, office.b)
+    match each(0..5) {
+      0 => strike_out_by(arjun, b)
+      1 => correct_by(arjun, b, it => { it.rank = :advance })
+      2 => correct_by(arjun, b, it => { it.sets_aside = [] })
+      3 => correct_by(arjun, b, it => { it.starts = day("2030-01-01") })
+      else => correct_by(arjun, office.a, it => { it.rank = :supreme_court })
+    }
+
+    expect office.verdict() is :awaiting_review and office.verdict("2019-12-31") is :current
+    expect office.meera.send(Server.reviews.count()) == 1
+  })
+}
+
+test "an approval doesn't outlast a second loss, however short" with scenarios {
+  play(() => {
+    office = with_a_fallen_note()
+    c = office.restore()
+    office.meera.send(office.accepting())
+    strike_out_by(office.arjun, c)
+    put_back_by(office.arjun, c)
+    expect office.verdict() is :awaiting_review
+  })
+}
+
+test "a return that's still to come can be approved now, and counts from its own date"
+    with scenarios {
+  play(() => {
+    office = with_a_fallen_note()
+    _ = office.restore(starts: "2027-04-01")
+    expect office.verdict("2027-04-01") is :awaiting_review
+    office.meera.send(office.accepting())
+    expect office.verdict("2027-03-31") is :unsafe and office.verdict("2027-04-01") is :current
+  })
+}
+
+test "an entry that makes no difference to a note doesn't put it on the list" with scenarios {
+  play(() => {
+    office = with_a_fallen_note()
+    office.meera.send(office.accepting())
+    _ = entered(office.arjun, "Too low", :advance, "2022-01-01", sets_aside: [office.b])
+    _ = entered(office.arjun, "Agrees with B", :high_court, "2023-01-01", sets_aside: [office.a])
+    expect office.meera.send(Server.reviews.list()).is_empty() and office.verdict() is :unsafe
+  })
+}
+
+test "only the consultant sees the list, or reviews a note" with scenarios {
+  play(() => {
+    office = with_a_fallen_note()
+    _ = office.restore()
+    for other in [copy office.arjun, copy office.ravi] {
+      expect other.send(office.accepting()) fails e
+        and e.message == "Only the consultant can review a note."
+      expect other.send(Server.reviews.list()) fails e and e.kind is :forbidden
+      expect other.send(Server.reviews.of_note(office.note)) fails e and e.kind is :forbidden
+    }
+
+    expect office.verdict() is :awaiting_review
+  })
+}
+
+// ## Between people
+
+test "a review is refused if the same days have come to rest on another ruling" with scenarios {
+  play(() => {
+    office = with_a_fallen_note()
+    c = office.restore()
+    accepting = office.accepting()
+    strike_out_by(office.arjun, c)
+    _ = entered(office.arjun, "D", :high_court, "2022-01-01", sets_aside: [office.b])
+    expect office.meera.send(accepting) fails e and e.code == "changed_elsewhere"
+    expect office.verdict() is :awaiting_review
+  })
+}
+
+test "a review that races an entry never approves what that entry restores" with scenarios {
+  play(() => {
+    office = with_a_fallen_note()
+    accepting = office.accepting()
+    restoring = Server.entries.enter(entry("C", :high_court, "2022-01-01", sets_aside: [office.b]))
+    simulate(only: [], () => {
+      _ = tasks.map_index(2, i => if i == 0 {
+        office.meera.post_call(accepting)
+      } else {
+        office.arjun.post_call(restoring)
+      })
+    })
+
+    expect office.verdict() is :awaiting_review and office.meera.send(Server.reviews.count()) == 1
+  })
+}
+
+test "an entry and its effect on the notes are saved together, whatever goes wrong" with scenarios {
+  play(() => {
+    office = with_a_fallen_note()
+    c = office.restore()
+    office.meera.send(office.accepting())
+    overturning = Server.entries.enter(entry("D", :supreme_court, "2024-01-01", sets_aside: [c]))
+    _ = simulate(() => office.arjun.post_call(overturning))
+    is_saved = office.ravi.send(Server.rulings.list(none)).rulings.size == 4
+    expect office.verdict() == if is_saved { :unsafe } else { :current }
+    expect (office.meera.send(Server.reviews.count()) == 1) == is_saved
+  })
+}
+
+// ## Through the page
+
+test "the list says what has changed and why, with returned support first"
+    with scenarios, test_tabs {
+  play(() => {
+    office = with_a_fallen_note()
+    x = entered(office.arjun, "X", :circular, "2019-01-01")
+    _ = (published(office.meera, "Flour", [x]), published(office.meera, "Savouries", [office.b]))
+    correct_by(office.arjun, x, it => { it.holding = "Something else." })
+    _ = office.restore()
+
+    tab = office.meera.open_tab("/review")
+    expect tab.texts(css(".review h2")) == ["Sweets", "Savouries", "Flour"]
+      and tab.texts(css("nav .badge")) == ["3"]
+    expect tab.texts(css(".today .badge")) == ["Awaiting review", "Unsafe", "Current"]
+    expect tab.texts(css(".changed-days li")) == [
+      "Waiting for your approval: 1 Jan 2022 onwards",
+      "No longer supported: 1 Jan 2020 to 31 Dec 2021",
+      "No longer supported: 1 Jan 2022 onwards",
+      "It's supported on the same days as before. Check that the advice still fits.",
+    ]
+    expect tab.texts(css(".history p"))
+      == ["arjun entered B", "arjun entered C", "arjun entered C", "arjun corrected X"]
+
+    tab.click("Mark as reviewed: Savouries")
+    expect tab.texts(css(".review h2")) == ["Sweets", "Flour"]
+      and tab.texts(css("nav .badge")) == ["2"]
+  })
+}
+
+test "the consultant approves a note on its own screen, once, though the reply is lost"
+    with scenarios, test_tabs {
+  play(() => {
+    office = with_a_fallen_note()
+    _ = office.restore()
+    (hers, theirs) = (office.meera.open_tab("/notes/{office.note}"), office.ravi.open_tab("/"))
+    hers.set_network(:lost_reply(1))
+    hers.click("Approve as current: Sweets")
+    expect becomes_true(45s, () => hers.count(css(".review")) == 0)
+    expect hers.texts(css(".detail")) == ["Approved for 1 Jan 2022 onwards."]
+    expect theirs.texts(css(".note-card .badge")) == ["Current"]
+  })
+}
