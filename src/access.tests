@@ -7,6 +7,7 @@ import ./main { play }
 import ./people { assistant, consultant, invited }
 import ./publishing { published }
 import ./writing { drafted, note_text }
+import ./example
 
 // This fails if a user can see or change what's another's, or use what's only for staff. It finds
 // each export by itself. What the app is meant to share is listed here.
@@ -32,6 +33,7 @@ test "only staff can tell what a member's email address is" with scenarios {
       () => meera.post_call(Server.people.invite("Ann", "ann@example.com", :client)),
       () => meera.post_call(Server.people.invite("Ann", "amy@example.com", :client)),
     )
+    _ = bo.post_call(Server.example.load())
   })
 }
 
@@ -46,12 +48,13 @@ test "nobody but the consultant can tell what a draft says or rests on" with sce
       () => meera.post_call(Server.writing.start(note_text("Sweets", [ruling]))),
       () => meera.post_call(Server.writing.start(note_text("Savouries", []))),
     )
+    for outsider in [arjun, ravi] { _ = outsider.post_call(Server.example.load()) }
   })
 }
 
 // List what a lower role may use after `except`, so that a route that's added later is refused too.
 const only_for_the_consultant = """
-  /_calls/writing/* /_calls/publishing/* /_calls/reviews/*
+  /_calls/writing/* /_calls/publishing/* /_calls/reviews/* /_calls/example/*
   /_calls/people/* except /_calls/people/list /_calls/people/invite /_calls/people/withdraw
   /_calls/people/set_disabled
   """
@@ -71,7 +74,7 @@ fn set_up_users(name: Str) -> Customer {
     staff: [copy meera, copy clerk],  // They may see every user's data.
     staff_only: [
       "/_calls/people/*", "/_calls/entries/*", "/_calls/writing/*", "/_calls/publishing/*",
-      "/_calls/history/*", "/_calls/reviews/*",
+      "/_calls/history/*", "/_calls/example/*", "/_calls/reviews/*",
     ],
     refused: [(signed_out, "/_calls/account/me"), (clerk, only_for_the_consultant)],
     leavers: [(leaver, meera.new_call(Server.people.set_disabled(leaver_id, true)))],

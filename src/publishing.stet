@@ -18,8 +18,7 @@ export mutation publish(user: User, edit db: State, edit tx: Tx, seen: Seen<Prop
   }
 
   db.drafts.remove(id)
-  db.notes.insert(id, advice.reviewed(book, wording, tx.now))
-  _ = db.record(edit tx, id, :published, wording.title)
+  db.publish(edit tx, id, wording)
 }
 
 export query text_to_edit(user: User, db: State, id: Text) -> NoteText {

@@ -87,6 +87,13 @@ pub fn State.put_ruling(
   }
 }
 
+pub fn State.publish(edit self, edit tx: Tx, id: Str, wording: Wording) {
+  require not wording.rests_on.is_empty()
+
+  @notes.insert(id, advice.reviewed(@casebook(), wording, tx.now))
+  _ = @record(edit tx, id, :published, wording.title)
+}
+
 // Drafts belong to the role, so that a partner or a successor can carry on with them.
 pub fn State.put_draft(edit self, id: Str, take wording: Wording) {
   @drafts.put(id, Private(Role.consultant.name, wording))

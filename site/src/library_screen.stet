@@ -8,6 +8,7 @@ import ../../share/topics { Topic }
 import ../../src/account
 import ../../src/notes { ListedNote }
 import ./as_on { DateChooser, same_date }
+import ./first_steps { FirstSteps }
 import ./layout { Shell }
 import ./note_parts { VerdictBadge }
 
@@ -34,7 +35,11 @@ view LibraryScreen(
     }
   </header>
   if @library.notes.is_empty() {
-    <p class="empty">"The consultant hasn't published any notes yet."</p>
+    if @me.may.has(:keep_rulings) {
+      <FirstSteps writes_notes={@me.may.has(:write_notes)}/>
+    } else {
+      <p class="empty">"The consultant hasn't published any notes yet."</p>
+    }
     return
   }
 
