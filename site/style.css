@@ -76,3 +76,7 @@ main h1, main h2, main h3, .list a { overflow-wrap: anywhere }
 
 .history > li { align-items: start }
 .history .detail { max-width: 44rem; white-space: pre-wrap; overflow-wrap: anywhere; color: var(--foreground) }
+
+.preview { align-self: start }
+.impact h3 { font-size: .85rem; color: var(--muted-foreground) }
+.impact li { overflow-wrap: anywhere }

@@ -1,8 +1,10 @@
 import server/access_test { Customer }
-import server/scenarios { anonymous }
+import server/scenarios { TestClient, anonymous }
 import server/two_worlds
 import ./account { joined }
 import ./entries { entered }
+import ./impact { Outline }
+import ./law { day }
 import ./main { play }
 import ./people { assistant, consultant, invited }
 import ./publishing { published }
@@ -33,7 +35,7 @@ test "only staff can tell what a member's email address is" with scenarios {
       () => meera.post_call(Server.people.invite("Ann", "ann@example.com", :client)),
       () => meera.post_call(Server.people.invite("Ann", "amy@example.com", :client)),
     )
-    _ = bo.post_call(Server.example.load())
+    call_what_needs_arguments(bo, "nothing")
   })
 }
 
@@ -48,8 +50,15 @@ test "nobody but the consultant can tell what a draft says or rests on" with sce
       () => meera.post_call(Server.writing.start(note_text("Sweets", [ruling]))),
       () => meera.post_call(Server.writing.start(note_text("Savouries", []))),
     )
-    for outsider in [arjun, ravi] { _ = outsider.post_call(Server.example.load()) }
+    for outsider in [arjun, ravi] { call_what_needs_arguments(outsider, ruling) }
   })
+}
+
+// two_worlds can't make these calls up by itself.
+fn call_what_needs_arguments(outsider: TestClient, ruling: Text) {
+  overturning = Outline { rank: :supreme_court, starts: day("2020-01-01"), sets_aside: [ruling] }
+  _ = outsider.post_call(Server.impact.of_entry(none, overturning))
+  _ = outsider.post_call(Server.example.load())
 }
 
 // List what a lower role may use after `except`, so that a route that's added later is refused too.
@@ -74,7 +83,7 @@ fn set_up_users(name: Str) -> Customer {
     staff: [copy meera, copy clerk],  // They may see every user's data.
     staff_only: [
       "/_calls/people/*", "/_calls/entries/*", "/_calls/writing/*", "/_calls/publishing/*",
-      "/_calls/history/*", "/_calls/example/*", "/_calls/reviews/*",
+      "/_calls/history/*", "/_calls/impact/*", "/_calls/example/*", "/_calls/reviews/*",
     ],
     refused: [(signed_out, "/_calls/account/me"), (clerk, only_for_the_consultant)],
     leavers: [(leaver, meera.new_call(Server.people.set_disabled(leaver_id, true)))],

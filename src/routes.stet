@@ -6,6 +6,7 @@ import ./account_mail
 import ./entries
 import ./example
 import ./history
+import ./impact
 import ./notes
 import ./people
 import ./publishing
@@ -28,6 +29,7 @@ pub fn add(edit router: backend.Router) {
   entries.add_routes(edit router)
   example.add_routes(edit router)
   history.add_routes(edit router)
+  impact.add_routes(edit router)
   notes.add_routes(edit router)
   people.add_routes(edit router)
   publishing.add_routes(edit router)

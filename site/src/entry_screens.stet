@@ -4,7 +4,9 @@ import router
 import ../../share/ranks { Rank }
 import ../../src/entries { Entry }
 import ../../src/findings { ListedRuling }
+import ../../src/impact { Outline }
 import ../../src/rulings
+import ./impact_panel { EntryImpact }
 import ./layout { Field, Shell }
 import ./ruling_picker { RulingPicker }
 
@@ -14,18 +16,22 @@ view NewRulingScreen() at "/rulings/new" in Shell {
 
   <title>"Enter a ruling"</title>
   <h1>"Enter a ruling"</h1>
-  <form
-    edits={edit @draft}
-    key={1}
-    on.submit={
-      id = await Server.entries.enter(form)
-      form.reset()
-      router.push("/rulings/{id}")
-    }
-  >
-    <EntryFields entry={edit @draft} others={@library.rulings}/>
-    <footer><button class="primary">"Enter ruling"</button></footer>
-  </form>
+  <div class="columns">
+    <form
+      class="wide"
+      edits={edit @draft}
+      key={1}
+      on.submit={
+        id = await Server.entries.enter(form)
+        form.reset()
+        router.push("/rulings/{id}")
+      }
+    >
+      <EntryFields entry={edit @draft} others={@library.rulings}/>
+      <footer><button class="primary">"Enter ruling"</button></footer>
+    </form>
+    <Preview id={none} entry={@draft}/>
+  </div>
 }
 
 view CorrectionScreen(id: Text) at "/rulings/{id}/correct" in Shell {
@@ -40,20 +46,38 @@ view CorrectionScreen(id: Text) at "/rulings/{id}/correct" in Shell {
       "This is for mistakes in the entry. If the law has changed, enter the new ruling instead."
     </p>
   </hgroup>
-  <form
-    edits={edit @draft}
-    key={id}
-    on.submit={
-      await Server.entries.correct(id, form)
-      router.push("/rulings/{id}")
+  <div class="columns">
+    <form
+      class="wide"
+      edits={edit @draft}
+      key={id}
+      on.submit={
+        await Server.entries.correct(id, form)
+        router.push("/rulings/{id}")
+      }
+    >
+      <EntryFields entry={edit @draft} others={@library.rulings.filter(it => it.id != id)}/>
+      <footer>
+        <button class="primary">"Save correction"</button>
+        <button type="button" on.click={router.push("/rulings/{id}")}>"Cancel"</button>
+      </footer>
+    </form>
+    <Preview id={id} entry={@draft}/>
+  </div>
+}
+
+view Preview(id: Text?, entry: Draft<Entry>) {
+  <aside class="card stack preview">
+    <h2>"What this will change"</h2>
+    if entry.rank.value() is some(rank) and entry.starts.value() is some(starts) {
+      <EntryImpact
+        id={id}
+        outline={Outline { rank, starts, sets_aside: entry.sets_aside.value() else [] }}
+      />
+    } else {
+      <p class="muted">"Choose a rank and a starting date to see."</p>
     }
-  >
-    <EntryFields entry={edit @draft} others={@library.rulings.filter(it => it.id != id)}/>
-    <footer>
-      <button class="primary">"Save correction"</button>
-      <button type="button" on.click={router.push("/rulings/{id}")}>"Cancel"</button>
-    </footer>
-  </form>
+  </aside>
 }
 
 view EntryFields(edit entry: Draft<Entry>, others: [ListedRuling]) {

@@ -2,6 +2,7 @@
 import calls
 import widgets/dialog
 import ../../src/entries { SavedEntry }
+import ./impact_panel { StrikingImpact }
 import ./layout { Field }
 
 pub view RulingButtons(id: Text) {
@@ -36,6 +37,7 @@ view StrikeButton(id: Text, saved: SavedEntry) {
         <p>
           "Do this only if it was entered by mistake, since it will then count on no date at all. If it has been overturned, enter the ruling that sets it aside."
         </p>
+        <StrikingImpact id={id}/>
         <Field label="Reason" name="reason" required autofocus/>
         <footer>
           <button class="danger">"Strike it out"</button>

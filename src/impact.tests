@@ -1,0 +1,60 @@
+import test_tabs { css }
+import server/scenarios
+import ./account { joined }
+import ./entries { entered, pick }
+import ./main { play }
+import ./people { assistant, consultant }
+import ./publishing { published }
+
+// B sets A aside from 2020, and a note rests on each. Returns B's id.
+fn two_rulings_and_their_notes() -> Text {
+  meera = consultant()
+  a = entered(meera, "Circular 1", :circular, "2018-01-01")
+  b = entered(meera, "Kesar", :tribunal, "2020-01-01", sets_aside: [a])
+  _ = (published(meera, "Sweets", [a]), published(meera, "Savouries", [b]))
+  b
+}
+
+test "an assistant sees what an entry will do while they type it" with scenarios, test_tabs {
+  play(() => {
+    _ = two_rulings_and_their_notes()
+    tab = assistant().open_tab("/rulings/new")
+    tab.type("Rank", "advance")
+    tab.type("Starting date", "2022-01-01")
+    pick(tab, "Sets aside", "Kesar")
+    expect tab.texts(css(".impact p")) == [
+      "“Kesar” ranks higher, so this will be recorded but won't set it aside.",
+      "No other ruling, and no published note, is affected.",
+    ]
+
+    tab.type("Rank", "high_court")
+    expect tab.texts(css(".impact li")) == [
+      "Circular 1 Restored: 1 Jan 2022 onwards",
+      "Kesar Set aside: 1 Jan 2022 onwards",
+      "Sweets Supported, once the consultant has reviewed it: 1 Jan 2022 onwards",
+      "Savouries Loses its support: 1 Jan 2022 onwards",
+    ]
+
+    tab.type("Starting date", "2020-01-01")
+    expect tab.texts(css(".impact .alert"))
+      == ["“Kesar” doesn't start before this ruling, so it can't be set aside by it."]
+  })
+}
+
+test "and what a correction or a striking out will do" with scenarios, test_tabs {
+  play(() => {
+    b = two_rulings_and_their_notes()
+    tab = assistant().open_tab("/rulings/{b}/correct")
+    tab.type("Starting date", "2020-02-01")
+    expect tab.texts(css(".impact li small")) == [
+      "Restored: 1 Jan 2020 to 31 Jan 2020",
+      "Supported, once the consultant has reviewed it: 1 Jan 2020 to 31 Jan 2020",
+      "Loses its support: 1 Jan 2020 to 31 Jan 2020",
+    ]
+
+    tab.click("Cancel")
+    tab.click("Strike out")
+    expect tab.texts(css(".impact li")).last() == "Savouries Loses its support: 1 Jan 2020 onwards"
+    expect joined("ravi").send(Server.impact.of_striking_out(b)) fails e and e.kind is :forbidden
+  })
+}
