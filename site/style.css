@@ -80,3 +80,6 @@ main h1, main h2, main h3, .list a { overflow-wrap: anywhere }
 .preview { align-self: start }
 .impact h3 { font-size: .85rem; color: var(--muted-foreground) }
 .impact li { overflow-wrap: anywhere }
+
+.star[aria-pressed=true] svg { fill: #f2b21b; color: #b57d00 }
+.note-card .star { position: relative; margin-inline-start: auto }

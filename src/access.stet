@@ -2,7 +2,7 @@
 // test the user themselves.
 import calls
 import server/backend { User }
-import server/private_rows
+import server/private_rows { Private }
 import ./advice { Note, Wording }
 import ./casebook { Casebook }
 import ./law { Ruling }
@@ -81,4 +81,18 @@ pub fn event(db: State, user: User, key: EventKey) -> (Text, Event) {
   event =
     stored.read(private_rows.read_as(stored.owner)) else panic("an owner can read their own row")
   (stored.owner, event)
+}
+
+pub fn stars(db: State, user: User) -> List<Text> {
+  stored = db.stars.get(user.id) else return []
+  own(user, stored) else []
+}
+
+// Returns none if the row is someone else's.
+pub fn own<T>(user: User, stored: Private<T>) -> read T? {
+  from stored
+
+  claim if result is not none { stored.owner == user.id }
+
+  stored.read(private_rows.read_as(user.id))
 }

@@ -10,6 +10,7 @@ import ./people { assistant, consultant, invited }
 import ./publishing { published }
 import ./writing { drafted, note_text }
 import ./example
+import ./stars
 
 // This fails if a user can see or change what's another's, or use what's only for staff. It finds
 // each export by itself. What the app is meant to share is listed here.
@@ -20,6 +21,7 @@ test "each route keeps users apart" with scenarios {
     :shared("/_calls/reset/*"),
     :shared("/_calls/rulings/*"),
     :shared("/_calls/notes/*"),
+    :shared_input("/_calls/stars/set", "id"),
   ])
 }
 
@@ -76,8 +78,10 @@ fn set_up_users(name: Str) -> Customer {
   ((clerk, _), (leaver, leaver_id)) =
     (invited("clerk-{name}", :assistant), invited("left-{name}", :assistant))
   ruling = entered(leaver, "First of {name}", :circular, "2018-01-01")
-  _ = (published(meera, "Note of {name}", [ruling]), drafted(meera, "Draft of {name}", [ruling]))
+  note = published(meera, "Note of {name}", [ruling])
+  _ = drafted(meera, "Draft of {name}", [ruling])
   _ = entered(clerk, "Second of {name}", :circular, "2019-01-01", sets_aside: [ruling])
+  user.send(Server.stars.set(note, true))
   Customer {
     people: [user],
     staff: [copy meera, copy clerk],  // They may see every user's data.

@@ -13,6 +13,7 @@ import ./publishing
 import ./reset
 import ./reviews
 import ./rulings
+import ./stars
 import ./state { database }
 import ./writing
 
@@ -36,6 +37,7 @@ pub fn add(edit router: backend.Router) {
   reset.add_routes(edit router)
   reviews.add_routes(edit router)
   rulings.add_routes(edit router)
+  stars.add_routes(edit router)
   writing.add_routes(edit router)
   backend.add_sign_out(edit router, database)
   router.background(() => account_mail.send_codes(database))

@@ -42,6 +42,9 @@ pub type State {
 
   // An event's owner is whoever did it.
   pub history: store.Table<EventKey, Private<Event>, store.InMemory, EventIndexes> = store.Table(),
+
+  // The ids of the notes that each person has starred, by their id.
+  pub stars: store.Table<Text, Private<List<Text>>> = store.Table(),
 }
 
 pub State is store.Tables
@@ -118,7 +121,7 @@ pub State is saved_state.Stored {
   // This runs after every change, whichever mutation, job or sign-up made it. If a rule is broken,
   // nothing is saved. state.tests breaks each one on purpose.
   fn rules(before: State, after: State, edit tx: Tx) {
-    State { names, rulings, drafts, notes, history } = after
+    State { names, rulings, drafts, notes, history, stars } = after
     is_in_office = tx.role >= Role.assistant.rank()
     is_consultant = tx.role >= Role.consultant.rank()
 
@@ -161,6 +164,10 @@ pub State is saved_state.Stored {
     kept_history =
       tx.keeps_rule("the history is never rewritten, or written in another's name", only_grows)
     proved require kept_history
+
+    only_own_stars = stars.all_changes(before.stars, (member_id, _, _) => member_id == tx.user_id)
+    kept_stars = tx.keeps_rule("nobody changes another person's stars", only_own_stars)
+    proved require kept_stars
   }
 
   // These run after every change too, and on all the rows when a new release starts.

@@ -129,3 +129,8 @@ test "a ruling only sets aside earlier ones" {
     "nothing",
   ]))
 }
+
+test "nobody changes another person's stars" {
+  expect is_allowed(:client, current => current.stars.put("ann", Private("ann", ["n"])))
+  expect not is_allowed(:consultant, current => current.stars.put("bo", Private("bo", ["n"])))
+}

@@ -7,20 +7,27 @@ import ../../share/statuses { Verdict }
 import ../../share/topics { Topic }
 import ../../src/account
 import ../../src/notes { ListedNote }
+import ../../src/stars
 import ./as_on { DateChooser, same_date }
 import ./first_steps { FirstSteps }
 import ./layout { Shell }
 import ./note_parts { VerdictBadge }
+import ./star_button { StarButton }
 
 view LibraryScreen(
   edit date: Date? = none,
   edit search: Text = "",
   edit topic: Topic? = none,
   edit show: Verdict? = none,
+  edit starred: Bool = false,
 ) at "/" in Shell {
   live me = await Server.account.me()
   live library = await Server.notes.list(@date)
-  live found = @library.notes.filter(note => is_match(note, @search, @topic))
+  live my_stars = await Server.stars.mine()
+  live starred_notes = @library.notes.filter(note => @my_stars.has(note.id))
+  live found = (if @starred { @starred_notes } else { @library.notes }).filter(
+    note => is_match(note, @search, @topic)
+  )
   live shown = @found.filter(note => @show is none or @show == note.verdict)
 
   <title>"Advice notes"</title>
@@ -43,6 +50,7 @@ view LibraryScreen(
     return
   }
 
+  <StarredWarning notes={@starred_notes}/>
   <Tallies notes={@found} show={edit @show}/>
   <div class="row finders">
     <input type="search" aria-label="Search" placeholder="Search the notes" value={edit @search}/>
@@ -52,10 +60,21 @@ view LibraryScreen(
         <option value={choice.name}>{choice.label}</option>
       }
     </select>
+    <button class="star" aria-pressed={@starred} on.click={@starred = not @starred}>
+      <Icon name={icons.star}/>"Starred"
+    </button>
   </div>
-  if @shown.is_empty() { <p class="empty">"No notes match."</p> }
+  if @starred and @starred_notes.is_empty() {
+    <p class="empty">
+      "Star the notes that your shop relies on, and you'll be warned here if one isn't safe."
+    </p>
+  } else if @shown.is_empty() {
+    <p class="empty">"No notes match."</p>
+  }
   <ul class="note-cards">
-    for note in @shown { <NoteCard note={note}/> }
+    for note in @shown {
+      <NoteCard note={note} is_starred={@my_stars.has(note.id)}/>
+    }
   </ul>
 }
 
@@ -63,6 +82,22 @@ fn is_match(note: ListedNote, search: Str, topic: Topic?) -> Bool {
   words = "{note.text.title} {note.text.advice}"
   (topic is none or topic == note.text.topic)
     and search.words().all(word => text_search.contains(words, word))
+}
+
+view StarredWarning(notes: [ListedNote]) {
+  live shaky = notes.filter(note => note.verdict is :unsafe | :awaiting_review)
+
+  if @shaky.is_empty() { return }
+  <div class="alert danger">
+    <div>
+      <strong>
+        "Don't rely on {if @shaky.size == 1 { "this starred note" } else { "these starred notes" }} for this date"
+      </strong>
+      for note in @shaky {
+        <p><a href={same_date("/notes/{note.id}")}>{note.text.title}</a></p>
+      }
+    </div>
+  </div>
 }
 
 // How many notes have each verdict. Pressing one shows just those, and pressing it again shows all.
@@ -82,7 +117,7 @@ view Tallies(notes: [ListedNote], edit show: Verdict?) {
   </div>
 }
 
-view NoteCard(note: ListedNote) {
+view NoteCard(note: ListedNote, is_starred: Bool) {
   <li class="card note-card" data-tone={note.verdict.tone}>
     <h2><a href={same_date("/notes/{note.id}")}>{note.text.title}</a></h2>
     <p class="excerpt" class.muted={note.verdict is not :current}>{note.text.advice}</p>
@@ -92,6 +127,7 @@ view NoteCard(note: ListedNote) {
     <footer>
       <VerdictBadge verdict={note.verdict}/>
       <small class="muted">{note.text.topic.label}</small>
+      <StarButton id={note.id} title={note.text.title} is_starred={is_starred}/>
     </footer>
   </li>
 }

@@ -3,17 +3,20 @@ import time { Date }
 import ../../share/dates
 import ../../src/account
 import ../../src/notes { NotePage }
+import ../../src/stars
 import ./as_on { Banner }
 import ./history_screen { HistorySection }
 import ./layout { Shell }
 import ./note_editing { NoteButtons }
 import ./note_parts { Basis }
 import ./review_screen { PendingReview }
+import ./star_button { StarButton }
 import ./timeline { Lane, Timeline, stretches }
 
 view NoteScreen(id: Text, edit date: Date? = none) at "/notes/{id}" in Shell {
   live me = await Server.account.me()
   live page = await Server.notes.one(id, @date)
+  live my_stars = await Server.stars.mine()
   live note = @page.note
 
   <title>{@note.text.title}</title>
@@ -22,6 +25,7 @@ view NoteScreen(id: Text, edit date: Date? = none) at "/notes/{id}" in Shell {
       <h1>{@note.text.title}</h1>
       <p>"{@note.text.topic.label} · Last reviewed on {dates.written(@page.reviewed_on)}"</p>
     </hgroup>
+    <StarButton id={id} title={@note.text.title} is_starred={@my_stars.has(id)}/>
     if @me.may.has(:write_notes) { <NoteButtons id={id} text={@note.text}/> }
   </header>
   <Banner label={@note.verdict.label} tone={@note.verdict.tone} date={edit @date} day={@page.day}>

@@ -1,0 +1,41 @@
+import test_tabs { css }
+import server/scenarios { becomes_true }
+import ./account { joined }
+import ./entries { entered }
+import ./main { play }
+import ./people { consultant }
+import ./publishing { published }
+import ./writing { drafted }
+
+test "a client is warned when a note that they've starred isn't safe" with scenarios, test_tabs {
+  play(() => {
+    meera = consultant()
+    (a, x) =
+      (entered(meera, "A", :circular, "2018-01-01"), entered(meera, "X", :circular, "2018-01-01"))
+    _ = (
+      published(meera, "Sweets", [a]),
+      published(meera, "Savouries", [a]),
+      published(meera, "Flour", [x]),
+    )
+    tab = joined("ravi").open_tab("/")
+    for title in ["Sweets", "Savouries", "Flour", "Savouries"] { tab.click("Star {title}") }
+    expect tab.count(css(".alert")) == 0
+    tab.click("Starred")
+    expect tab.texts(css(".note-card h2")) == ["Flour", "Sweets"]
+
+    _ = entered(meera, "B", :high_court, "2020-01-01", sets_aside: [a])
+    expect becomes_true(5s, () => tab.texts(css(".alert a")) == ["Sweets"])
+    expect meera.send(Server.stars.mine()).is_empty()
+  })
+}
+
+test "only a published note can be starred, and only once" with scenarios {
+  play(() => {
+    (meera, ravi) = (consultant(), joined("ravi"))
+    expect ravi.send(Server.stars.set(drafted(meera, "Secret", []), true)) fails e
+      and e.kind is :not_found
+    id = published(meera, "Sweets", [entered(meera, "A", :circular, "2018-01-01")])
+    for _ in 0..2 { ravi.send(Server.stars.set(id, true)) }
+    expect ravi.send(Server.stars.mine()) == [id]
+  })
+}
