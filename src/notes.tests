@@ -74,6 +74,9 @@ test "a note's page shows which ruling has let it down, and when" with scenarios
       "Unsafe: 1 Jan 2020 to 31 Dec 2021",
       "Awaiting review: 1 Jan 2022 onwards",
     ]
+
+    tab.click(css(".basis a", text: "X"))
+    expect tab.texts(css("#notes li")) == ["Sweets Unsafe", "Flour Current"]
   })
 }
 

@@ -6,6 +6,7 @@ import ../share/dates
 import ./access
 import ./casebook { Casebook }
 import ./findings { Finding, ListedRuling, Thread }
+import ./notes { ListedNote }
 import ./state { State }
 
 pub data RulingList { day: Date, rulings: List<ListedRuling> }
@@ -25,11 +26,14 @@ pub data RulingPage {
   threads: List<Thread>,
   sets_aside: List<Challenge>,
   challenged_by: List<Challenge>,
+  notes: List<ListedNote>,  // the published ones that rest on it
 }
 
 export query one(user: User, db: State, now: Now, id: Text, date: Date?) -> RulingPage {
   (book, day) = (access.casebook(db, user), date else dates.today(now))
   ruling = book.rulings.get(id) else fail calls.not_found("There's no such ruling.")
+  var resting = access.notes(db, user)
+  resting.retain((_, note) => note.wording.rests_on.has(id))
   RulingPage {
     day,
     finding: findings.about(book, id, day),
@@ -42,5 +46,6 @@ export query one(user: User, db: State, now: Now, id: Text, date: Date?) -> Ruli
       other: findings.listed(book, other, day),
       has_effect: book.rulings[other].can_set_aside(ruling),
     }),
+    notes: resting.map((note_id, note) => notes.listed(book, note_id, note, day)),
   }
 }

@@ -1,10 +1,12 @@
 // One ruling: how it stands, and what bears on it.
 import time { Date }
 import ../../src/account
+import ../../src/notes { ListedNote }
 import ../../src/rulings { Challenge }
-import ./as_on { Banner }
+import ./as_on { Banner, same_date }
 import ./history_screen { HistorySection }
 import ./layout { Shell }
+import ./note_parts { VerdictBadge }
 import ./ruling_buttons { RulingButtons }
 import ./ruling_parts { RulingRow }
 import ./timeline { Timeline }
@@ -37,7 +39,23 @@ view RulingScreen(id: Text, edit date: Date? = none) at "/rulings/{id}" in Shell
       <Challenges challenges={@page.challenged_by}/>
     </section>
   </div>
+  <RestingNotes notes={@page.notes}/>
   if @me.may.has(:read_history) { <HistorySection id={id}/> }
+}
+
+view RestingNotes(notes: [ListedNote]) {
+  <section id="notes">
+    <h2>"Notes that rest on it"</h2>
+    if notes.is_empty() { <p class="muted">"None."</p> }
+    <ul class="list">
+      for note in notes {
+        <li>
+          <div><a href={same_date("/notes/{note.id}")}>{note.text.title}</a></div>
+          <VerdictBadge verdict={note.verdict}/>
+        </li>
+      }
+    </ul>
+  </section>
 }
 
 view Challenges(challenges: [Challenge]) {
