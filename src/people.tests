@@ -27,6 +27,7 @@ test "the consultant invites an assistant, demotes them, and disables them"
   play(() => {
     (office, since) = (consultant().open_tab("/account"), checkpoint())
     office.click("People")
+    office.click("Invite someone")
     office.type("Their name", "ann")
     office.type("Their email", "ann@example.com")
     office.type("Their role", "assistant")
@@ -35,9 +36,11 @@ test "the consultant invites an assistant, demotes them, and disables them"
 
     ann = signed_in("ann")
     expect ann.send(Server.people.list()).size == 2
-    office.click("Make ann@example.com client")
+    office.click("Change ann@example.com")
+    office.click("Make client")
     expect ann.send(Server.people.list()) fails e and e.kind is :forbidden
-    office.click("Disable ann@example.com")
+    office.click("Change ann@example.com")
+    office.click("Disable")
     expect ann.send(Server.people.list()) fails e and e.kind is :signed_out
   })
 }
@@ -59,5 +62,16 @@ test "a consultant can disable another, even the first, but not themselves" with
     ann.send(Server.people.set_disabled(id_of(ann, "meera"), true))
     expect first.send(Server.people.list()) fails e and e.kind is :signed_out
     expect ann.send(Server.people.set_disabled(ann_id, true)) fails e and e.kind is :forbidden
+  })
+}
+
+test "the consultant is asked before she makes someone her equal" with scenarios, test_tabs {
+  play(() => {
+    (arjun, office) = (assistant(), consultant().open_tab("/people"))
+    office.click("Change arjun@example.com")
+    office.click("Make consultant")
+    expect arjun.send(Server.account.me()).role is :assistant
+    office.click("OK")
+    expect arjun.send(Server.account.me()).role is :consultant
   })
 }
