@@ -4,13 +4,28 @@
 @palette { color: #2f3f8f; gray: warm }
 
 :root {
+  --font-size: 15px;
   --font-heading: "Iowan Old Style", "Palatino Linotype", Charter, Georgia, serif;
 }
 
-[data-tone=success] { --tone: light-dark(#1d7a46, #5cc98a) }
-[data-tone=warning] { --tone: light-dark(#96600a, #eab54a) }
-[data-tone=danger] { --tone: light-dark(#b3302a, #f2837b) }
-[data-tone=muted] { --tone: var(--muted-foreground) }
+/* A tone is dark enough for text, and its tint is mixed into backgrounds. */
+[data-tone=success] { --tone: light-dark(#1b7342, #5cc98a); --tint: #1fa85a }
+[data-tone=warning] { --tone: light-dark(#8d5906, #eab54a); --tint: #f7ae0c }
+[data-tone=danger] { --tone: light-dark(#b3302a, #f2837b); --tint: #e5483e }
+[data-tone=muted] { --tone: var(--muted-foreground); --tint: #8d877d }
+
+.shell nav .badge { background: var(--primary); color: var(--primary-foreground); font-weight: 600 }
+
+/* The consultant has six links, which have to share a tablet's top bar with her name. */
+.shell .brand { white-space: nowrap }
+.my-name { max-width: 11rem; overflow: hidden; text-overflow: ellipsis }
+@media (width < 76rem) { .my-name { display: none } }
+@media (48rem <= width < 66rem) { .shell > header nav svg { display: none } }
+@media (48rem <= width < 54rem) { .brand span { font-size: 0 } }
+
+/* The look cuts these short, but here they carry dates and warnings. */
+.list small { white-space: normal }
+.list small[data-tone] { color: var(--tone) }
 
 .narrow-form { max-width: 32rem }
 .long-form { max-width: 44rem }
@@ -53,8 +68,8 @@ fieldset[name=code] { display: contents }
 /* A ruling or a note */
 .ruling-cell { min-width: 14rem; padding-block: .25rem }
 .ruling-cell a { font-weight: 600 }
-.ruling-cell small { display: block; color: var(--muted-foreground); max-width: 44rem }
-.prose { max-width: 44rem; white-space: pre-wrap; overflow-wrap: anywhere; font-size: 1.08rem; line-height: 1.65 }
+.ruling-cell small { display: -webkit-box; -webkit-box-orient: vertical; -webkit-line-clamp: 2; overflow: hidden; color: var(--muted-foreground); max-width: 44rem }
+.prose { margin-block: 1.5rem; max-width: 44rem; white-space: pre-wrap; overflow-wrap: anywhere; font-size: 1.15rem; line-height: 1.65 }
 main h1, main h2, main h3, .list a { overflow-wrap: anywhere }
 
 .verdict {
@@ -65,7 +80,7 @@ main h1, main h2, main h3, .list a { overflow-wrap: anywhere }
   padding: 1rem 1.25rem;
   border-inline-start: 4px solid var(--tone);
   border-radius: var(--radius);
-  background: color-mix(in srgb, var(--tone) 9%, var(--card));
+  background: color-mix(in srgb, var(--tint) 12%, var(--card));
 }
 .verdict > div:first-child { flex: 1 1 20rem }
 .verdict strong { font-family: var(--font-heading); font-size: 1.3rem; color: var(--tone) }
@@ -74,12 +89,15 @@ main h1, main h2, main h3, .list a { overflow-wrap: anywhere }
 .basis p { max-width: 44rem; margin-top: .35rem; overflow-wrap: anywhere }
 .basis .reason { font-weight: 500 }
 
+/* The history */
 .history > li { align-items: start }
 .history .detail { max-width: 44rem; white-space: pre-wrap; overflow-wrap: anywhere; color: var(--foreground) }
 
-.preview { align-self: start }
+/* A ruling's form, beside what it will change */
+.with-preview { display: grid; grid-template-columns: minmax(0, 3fr) minmax(0, 2fr); align-items: start; gap: 2.5rem }
+@media (width < 56rem) { .with-preview { grid-template-columns: minmax(0, 1fr); gap: 1.5rem } }
 .impact h3 { font-size: .85rem; color: var(--muted-foreground) }
 .impact li { overflow-wrap: anywhere }
 
 .star[aria-pressed=true] svg { fill: #f2b21b; color: #b57d00 }
-.note-card .star { position: relative; margin-inline-start: auto }
+.note-card .star { position: relative; z-index: 1; margin-inline-start: auto }

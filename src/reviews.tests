@@ -182,8 +182,8 @@ test "the list says what has changed and why, with returned support first"
     expect tab.texts(css(".today .badge")) == ["Awaiting review", "Unsafe", "Current"]
     expect tab.texts(css(".changed-days li")) == [
       "Waiting for your approval: 1 Jan 2022 onwards",
-      "No longer supported: 1 Jan 2020 to 31 Dec 2021",
-      "No longer supported: 1 Jan 2022 onwards",
+      "Not supported: 1 Jan 2020 to 31 Dec 2021",
+      "Not supported: 1 Jan 2022 onwards",
       "It's supported on the same days as before. Check that the advice still fits.",
     ]
     expect tab.texts(css(".history p"))

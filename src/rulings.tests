@@ -77,3 +77,11 @@ test "a timeline draws each stretch, and the chosen date, in its place" with sce
     expect (tab.attribute(css(".marker"), "style") else "").contains("left: 50.02%")
   })
 }
+
+test "a timeline reaches the calendar's last day" with scenarios, test_tabs {
+  play(() => {
+    ids = enter_a_dispute(assistant())
+    tab = joined("ravi").open_tab("/rulings/{ids[0]}?date=9999-12-31")
+    expect tab.texts(css(".marker")) == ["31 Dec 9999"] and tab.count(css(".year")) == 8
+  })
+}

@@ -97,9 +97,9 @@ view DraftScreen(id: Text) at "/drafts/{id}" in Shell {
     <hgroup><h1>{@text.title}</h1><p>"Draft · {@text.topic.label}"</p></hgroup>
     <DraftButtons proposal={@proposal}/>
   </header>
-  <p class="alert" class.warning={not @proposal.support.has(@page.day)}>
+  <div class="alert" class.warning={not @proposal.support.has(@page.day)}>
     {outlook(@proposal, @page.day)}
-  </p>
+  </div>
   <p class="prose">{@text.advice}</p>
   if not @text.rests_on.is_empty() {
     <section><h2>"It rests on"</h2><Basis findings={@proposal.basis}/></section>

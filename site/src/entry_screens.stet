@@ -16,9 +16,8 @@ view NewRulingScreen() at "/rulings/new" in Shell {
 
   <title>"Enter a ruling"</title>
   <h1>"Enter a ruling"</h1>
-  <div class="columns">
+  <div class="with-preview">
     <form
-      class="wide"
       edits={edit @draft}
       key={1}
       on.submit={
@@ -46,9 +45,8 @@ view CorrectionScreen(id: Text) at "/rulings/{id}/correct" in Shell {
       "This is for mistakes in the entry. If the law has changed, enter the new ruling instead."
     </p>
   </hgroup>
-  <div class="columns">
+  <div class="with-preview">
     <form
-      class="wide"
       edits={edit @draft}
       key={id}
       on.submit={
@@ -67,7 +65,7 @@ view CorrectionScreen(id: Text) at "/rulings/{id}/correct" in Shell {
 }
 
 view Preview(id: Text?, entry: Draft<Entry>) {
-  <aside class="card stack preview">
+  <aside class="card stack">
     <h2>"What this will change"</h2>
     if entry.rank.value() is some(rank) and entry.starts.value() is some(starts) {
       <EntryImpact

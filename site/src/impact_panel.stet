@@ -42,10 +42,10 @@ view Shifts(heading: Str, shifts: [Shift], loss: Str, gain: Str) {
           <div>
             {shift.name}
             if not shift.lost.is_empty() {
-              <small class="danger">"{loss}: {shift.lost.written()}"</small>
+              <small data-tone="danger">"{loss}: {shift.lost.written()}"</small>
             }
             if not shift.gained.is_empty() {
-              <small class="success">"{gain}: {shift.gained.written()}"</small>
+              <small data-tone="success">"{gain}: {shift.gained.written()}"</small>
             }
           </div>
         </li>

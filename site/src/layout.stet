@@ -36,7 +36,7 @@ pub view Shell(children: view()) in Layout {
 
   <div class="shell">
     <header>
-      <a class="brand" href="/"><Icon name={icons.scale}/>"Still Standing"</a>
+      <a class="brand" href="/"><Icon name={icons.scale}/><span>"Still Standing"</span></a>
       <nav>
         <NavLink section="notes" href={same_date("/")}>
           <Icon name={icons.book_open}/>"Notes"
@@ -58,7 +58,7 @@ pub view Shell(children: view()) in Layout {
       <div class="row">
         <a class="button ghost" href="/account" aria-label="Your account">
           <Avatar name={@me.name}/>
-          <span class="wide-only">{@me.name}</span>
+          <span class="my-name">{@me.name}</span>
         </a>
         <button class="ghost" on.click={Server.sign_out("/")}>"Sign out"</button>
       </div>

@@ -119,15 +119,15 @@ view Tallies(notes: [ListedNote], edit show: Verdict?) {
 
 view NoteCard(note: ListedNote, is_starred: Bool) {
   <li class="card note-card" data-tone={note.verdict.tone}>
+    <div class="row">
+      <VerdictBadge verdict={note.verdict}/>
+      <small class="muted">{note.text.topic.label}</small>
+      <StarButton id={note.id} title={note.text.title} is_starred={is_starred}/>
+    </div>
     <h2><a href={same_date("/notes/{note.id}")}>{note.text.title}</a></h2>
     <p class="excerpt" class.muted={note.verdict is not :current}>{note.text.advice}</p>
     if note.ends is some(end) {
       <p class="ends warning">"Stops being current on {dates.written(end)}."</p>
     }
-    <footer>
-      <VerdictBadge verdict={note.verdict}/>
-      <small class="muted">{note.text.topic.label}</small>
-      <StarButton id={note.id} title={note.text.title} is_starred={is_starred}/>
-    </footer>
   </li>
 }

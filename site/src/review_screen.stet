@@ -34,8 +34,8 @@ pub view PendingReview(id: Text) {
 }
 
 table Kind | heading: Str               | tone: Literal | button: Str {
-  returned | "Support has returned"     | "warning"     | "Approve as current"
-  lost     | "Support has been lost"    | "danger"      | "Mark as reviewed"
+  returned | "Support returns"          | "warning"     | "Approve as current"
+  lost     | "Support ends"             | "danger"      | "Mark as reviewed"
   touched  | "Its rulings were changed" | "muted"       | "Mark as reviewed"
 }
 
@@ -85,7 +85,7 @@ view ChangedDays(changes: Changes) {
       <li>"Waiting for your approval: " <strong>{changes.returned.written()}</strong></li>
     }
     if not changes.lost.is_empty() {
-      <li>"No longer supported: " <strong>{changes.lost.written()}</strong></li>
+      <li>"Not supported: " <strong>{changes.lost.written()}</strong></li>
     }
     if kind_of(changes) is :touched {
       <li>"It's supported on the same days as before. Check that the advice still fits."</li>

@@ -64,7 +64,7 @@ view Challenges(challenges: [Challenge]) {
     for challenge in challenges key challenge.other.id {
       <RulingRow ruling={challenge.other}>
         if not challenge.has_effect {
-          <small class="warning">
+          <small data-tone="warning">
             "No effect: a lower-ranked ruling can't set aside a higher one."
           </small>
         }

@@ -22,18 +22,21 @@
   margin: 0;
   overflow: hidden;
   border-left: 3px solid var(--tone);
-  background: color-mix(in srgb, var(--tone) 24%, var(--card));
+  background: color-mix(in srgb, var(--tint) 26%, var(--card));
   font-size: .75rem;
   line-height: 1.75rem;
   white-space: nowrap;
 }
-.stretch span { display: block; padding-inline: .4rem; overflow: hidden; text-overflow: ellipsis }
+.stretch > span { display: block; padding-inline: .4rem; overflow: hidden; text-overflow: ellipsis }
 
 /* The stripes tell it from a safe stretch without the help of color. */
 .stretch[data-tone=danger] {
-  background-image: repeating-linear-gradient(135deg, transparent 0 6px, color-mix(in srgb, var(--tone) 14%, transparent) 6px 9px);
+  background-image: repeating-linear-gradient(135deg, transparent 0 6px, color-mix(in srgb, var(--tint) 16%, transparent) 6px 9px);
 }
-@container (width < 4rem) { .stretch span { opacity: 0 } }
+
+/* A short stretch shows only what fits. Its tooltip, and a screen reader, still have it all. */
+@container (width < 15rem) { .when { font-size: 0 } }
+@container (width < 3.5rem) { .stretch > span { opacity: 0 } }
 
 .markers { position: absolute; inset: 1.4rem 0 0 var(--names); pointer-events: none }
 .marker { position: absolute; inset-block: 0 1.4rem; border-left: 2px solid var(--primary) }

@@ -99,15 +99,14 @@ view LaneRow(lane: Lane, axis: Axis) {
       for i, stretch in lane.stretches.sorted_by(it => it.period.from) key i {
         left = axis.place(stretch.period.from.day_number())
         right = stretch.period.until.map(end => axis.place(end.day_number())) else 100.0
-        description = "{stretch.label}: {stretch.period.written()}"
         <li
           class="stretch"
           data-tone={stretch.tone}
-          title={description}
+          title="{stretch.label}: {stretch.period.written()}"
           style.left="{left.round_to(2)}%"
           style.width="{(right - left).round_to(2)}%"
         >
-          <span>{description}</span>
+          <span>{stretch.label} <span class="when">": {stretch.period.written()}"</span></span>
         </li>
       }
     </ul>
