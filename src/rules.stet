@@ -1,0 +1,104 @@
+// The rules that every change to the saved data has to follow.
+part of state
+
+pub State is saved_state.Stored {
+  keeps_members = true
+  keeps_jobs = true
+  staff_role = Role.assistant.rank()  // The lowest rank for an export that takes `Staff`.
+
+  // This runs after every change, whichever mutation, job or sign-up made it. If a rule is broken,
+  // nothing is saved. state.tests breaks each one on purpose.
+  fn rules(before: State, after: State, edit tx: Tx) {
+    State { names, rulings, drafts, notes, history, stars } = after
+    is_in_office = tx.role >= Role.assistant.rank()
+    is_consultant = tx.role >= Role.consultant.rank()
+
+    only_own_name = names.all_changes(before.names, (member_id, _, _) => member_id == tx.user_id)
+    tx.guard_rule("only the office can set someone else's name", only_own_name or is_in_office)
+
+    same_rulings = rulings.all_changes(before.rulings, (_, _, _) => false)
+    kept_office = tx.keeps_rule("only the office changes rulings", same_rulings or is_in_office)
+    proved require kept_office
+
+    none_deleted = rulings.all_changes(before.rulings, (_, _, ruling) => ruling is not none)
+    kept_rulings = tx.keeps_rule("a ruling is never deleted", none_deleted)
+    proved require kept_rulings
+
+    same_drafts = drafts.all_changes(before.drafts, (_, _, _) => false)
+    kept_drafts = tx.keeps_rule("only the consultant changes drafts", same_drafts or is_consultant)
+    proved require kept_drafts
+
+    only_less_approval = notes.all_changes(before.notes, (_, old_note, new_note) => {
+      old_note is some(was) and new_note is some(note) and only_loses_approval(was, note)
+    })
+
+    kept_approvals = tx.keeps_rule(
+      "only the consultant publishes, rewords, withdraws or approves a note",
+      only_less_approval or is_consultant,
+    )
+    proved require kept_approvals
+
+    is_recorded = rulings.all_changes(before.rulings, (id, _, _) => {
+      history.count_under(id) > before.history.count_under(id)
+    })
+
+    kept_recorded = tx.keeps_rule("every change to a ruling is in the history", is_recorded)
+    proved require kept_recorded
+
+    only_grows = history.all_changes(before.history, (_, old_event, new_event) => {
+      old_event is none and new_event?.owner == tx.user_id
+    })
+
+    kept_history =
+      tx.keeps_rule("the history is never rewritten, or written in another's name", only_grows)
+    proved require kept_history
+
+    only_own_stars = stars.all_changes(before.stars, (member_id, _, _) => member_id == tx.user_id)
+    kept_stars = tx.keeps_rule("nobody changes another person's stars", only_own_stars)
+    proved require kept_stars
+  }
+
+  // These run after every change too, and on all the rows when a new release starts.
+  fn invariants(before: State, after: State, edit checks: saved_state.Checks) {
+    State { rulings, notes, .. } = after
+    same_rulings = rulings.all_changes(before.rulings, (_, _, _) => false)
+    same_notes = notes.all_changes(before.notes, (_, _, _) => false)
+
+    checks.guard_rule(
+      "a ruling only sets aside earlier ones",
+      same_rulings or rulings.all().values().all(ruling => after.sets_aside_earlier_ones(ruling)),
+    )
+
+    rests_on_rulings = notes.all_new_values(
+      before.notes,
+      note => note.wording.rests_on,
+      ids => ids.all(id => rulings.has(id)),
+    )
+    checks.guard_rule("a note rests on rulings that are in the library", rests_on_rulings)
+
+    // Otherwise a day could lose its support and get it back, and be current with no review.
+    checks.guard_rule(
+      "a note is only approved for days on which it's supported",
+      (same_rulings and same_notes) or after.approvals_are_supported(),
+    )
+  }
+}
+
+fn only_loses_approval(was: Note, note: Note) -> Bool {
+  note.wording == was.wording
+    and note.reviewed_at == was.reviewed_at
+    and note.reviewed_support == was.reviewed_support
+    and note.approved.is_within(was.approved)
+    and note.causes.size >= was.causes.size
+}
+
+fn State.sets_aside_earlier_ones(self, ruling: Ruling) -> Bool {
+  ruling.sets_aside.all(id => @rulings.get(id) is some(other) and other.starts < ruling.starts)
+}
+
+fn State.approvals_are_supported(self) -> Bool {
+  book = @casebook()
+  @notes.all()
+    .values()
+    .all(note => note.approved.is_within(advice.support(book, note.wording.rests_on)))
+}
