@@ -63,6 +63,30 @@ pub fn Note.reassessed(self, book: Casebook) -> Note {
   Note { ..self, approved: @approved.shared_with(support(book, @wording.rests_on)) }
 }
 
+// The same, and the event is noted for the consultant if it has changed the note's support or one
+// of its own rulings. The first part of an event's key is the ruling's id.
+pub fn Note.after_event(self, event: (Text, Text), was: Casebook, book: Casebook) -> Note {
+  claim result.has_gained_nothing_since(self)
+
+  var note = @reassessed(book)
+  ids = @wording.rests_on
+  if ids.has(event.0) or support(was, ids) != support(book, ids) { note.causes.push(event) }
+  note
+}
+
+// This is all that a change by anyone but the consultant may do to a note.
+pub fn Note.has_gained_nothing_since(self, was: Note) -> Bool {
+  claim if result {
+    every day: Date { was.approved.has(day) or not @approved.has(day) }
+  }
+
+  @wording == was.wording
+    and @reviewed_at == was.reviewed_at
+    and @reviewed_support == was.reviewed_support
+    and @approved.is_within(was.approved)
+    and @causes.size >= was.causes.size
+}
+
 pub fn Note.verdict(self, book: Casebook, day: Date) -> Verdict {
   spec is_supported = all_stand(book, @wording.rests_on, day)
   claim (result is :current) == (is_supported and @approved.has(day))

@@ -29,7 +29,7 @@ pub State is saved_state.Stored {
     proved require kept_drafts
 
     only_less_approval = notes.all_changes(before.notes, (_, old_note, new_note) => {
-      old_note is some(was) and new_note is some(note) and only_loses_approval(was, note)
+      old_note is some(was) and new_note is some(note) and note.has_gained_nothing_since(was)
     })
 
     kept_approvals = tx.keeps_rule(
@@ -42,8 +42,7 @@ pub State is saved_state.Stored {
       history.count_under(id) > before.history.count_under(id)
     })
 
-    kept_recorded = tx.keeps_rule("every change to a ruling is in the history", is_recorded)
-    proved require kept_recorded
+    tx.guard_rule("every change to a ruling is in the history", is_recorded)
 
     only_grows = history.all_changes(before.history, (_, old_event, new_event) => {
       old_event is none and new_event?.owner == tx.user_id
@@ -82,14 +81,6 @@ pub State is saved_state.Stored {
       (same_rulings and same_notes) or after.approvals_are_supported(),
     )
   }
-}
-
-fn only_loses_approval(was: Note, note: Note) -> Bool {
-  note.wording == was.wording
-    and note.reviewed_at == was.reviewed_at
-    and note.reviewed_support == was.reviewed_support
-    and note.approved.is_within(was.approved)
-    and note.causes.size >= was.causes.size
 }
 
 fn State.sets_aside_earlier_ones(self, ruling: Ruling) -> Bool {

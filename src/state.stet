@@ -80,15 +80,27 @@ pub fn State.put_ruling(
   was = @casebook()
   @rulings.put(id, ruling)
   book = @casebook()
-  for note_id in @notes.all().keys() {
-    note = @notes.get(note_id) else continue
-    var reassessed = note.reassessed(book)
-    ids = note.wording.rests_on
-    if ids.has(id) or advice.support(was, ids) != advice.support(book, ids) {
-      reassessed.causes.push(event)
+  tell_notes(edit @notes, event, was, book)
+}
+
+fn tell_notes(edit notes: store.Table<Text, Note>, event: EventKey, was: Casebook, book: Casebook) {
+  claim every key: Text {
+    notes.row(key) == (old notes).row(key)
+      or ((old notes).row(key) is some(earlier)
+        and notes.row(key) is some(later)
+        and later.has_gained_nothing_since(earlier))
+  }
+
+  for id, note in notes.all().to_map() {
+    invariant every key: Text {
+      notes.row(key) == (old notes).row(key)
+        or ((old notes).row(key) is some(earlier)
+          and notes.row(key) is some(later)
+          and later.has_gained_nothing_since(earlier))
     }
 
-    if reassessed != note { @notes.put(note_id, reassessed) }
+    told = note.after_event(event, was, book)
+    if told != note { notes.put(id, told) }
   }
 }
 
