@@ -7,7 +7,7 @@ import ./advice { Note, Wording }
 import ./casebook { Casebook }
 import ./law { Ruling }
 import ./roles { Role }
-import ./state { Event, EventKey, State }
+import ./state { Event, EventKey, Star, State }
 
 pub type Action =
   | keep_rulings
@@ -83,7 +83,7 @@ pub fn event(db: State, user: User, key: EventKey) -> (Text, Event) {
   (stored.owner, event)
 }
 
-pub fn stars(db: State, user: User) -> List<Text> {
+pub fn stars(db: State, user: User) -> List<Star> {
   stored = db.stars.get(user.id) else return []
   own(user, stored) else []
 }

@@ -2,18 +2,21 @@
 import server/backend { Tx, User }
 import server/private_rows { Private }
 import ./access
-import ./state { State }
+import ./state { Star, State }
 
-// The ids of the notes.
-export query mine(user: User, db: State) -> List<Text> { access.stars(db, user) }
+// `title` is what the note was called when it was starred. If it has been withdrawn since, that's
+// all that its reader can be told of it.
+pub data StarredNote { key id: Text, title: Text }
 
-// A star outlasts a note's withdrawal, so it's still there if the note is published again.
+export query mine(user: User, db: State) -> List<StarredNote> {
+  access.stars(db, user).map(star => StarredNote { id: star.note_id, title: star.title })
+}
+
 export mutation set(user: User, edit db: State, edit tx: Tx, id: Text, is_starred: Bool) {
-  var ids = access.stars(db, user).filter(other => other != id)
+  var stars = access.stars(db, user).filter(star => star.note_id != id)
   if is_starred {
-    _ = access.note(db, user, id)
-    ids.push(id)
+    stars.push(Star { note_id: id, title: access.note(db, user, id).wording.title })
   }
 
-  db.stars.put(tx.user_id, Private(tx.user_id, ids))
+  db.stars.put(tx.user_id, Private(tx.user_id, stars))
 }

@@ -1,3 +1,4 @@
+import calls
 import test_tabs { css }
 import server/scenarios { becomes_true }
 import ./account { joined }
@@ -5,7 +6,7 @@ import ./entries { entered }
 import ./main { play }
 import ./people { consultant }
 import ./publishing { published }
-import ./writing { drafted }
+import ./writing { drafted, note_text }
 
 test "a client is warned when a note that they've starred isn't safe" with scenarios, test_tabs {
   play(() => {
@@ -36,6 +37,25 @@ test "only a published note can be starred, and only once" with scenarios {
       and e.kind is :not_found
     id = published(meera, "Sweets", [entered(meera, "A", :circular, "2018-01-01")])
     for _ in 0..2 { ravi.send(Server.stars.set(id, true)) }
-    expect ravi.send(Server.stars.mine()) == [id]
+    expect ravi.send(Server.stars.mine()).map(it => it.id) == [id]
+  })
+}
+
+test "a client is told when a note that they've starred is withdrawn" with scenarios, test_tabs {
+  play(() => {
+    meera = consultant()
+    a = entered(meera, "A", :circular, "2018-01-01")
+    id = published(meera, "Sweets", [a])
+    tab = joined("ravi").open_tab("/notes/{id}")
+    tab.click("Star Sweets")
+    meera.send(Server.publishing.withdraw(id, calls.Seen.of(note_text("Sweets", [a]))))
+    _ = meera.send(
+      Server.writing.change(id, calls.Edit.of(note_text("Sweets", [a]), note_text("Secret", [a])))
+    )
+    tab.visit("/")
+    expect tab.texts(css(".alert p"))
+      == ["“Sweets”, which you starred, has been withdrawn. Don't rely on it."]
+    tab.click("Dismiss Sweets")
+    expect tab.count(css(".alert")) == 0
   })
 }

@@ -35,6 +35,8 @@ pub EventIndexes is store.Indexes<EventKey, Private<Event>> {
   fn add_keys(edit self, key: EventKey, _event: Private<Event>) { @in_order.add(key.1) }
 }
 
+pub data Star { note_id: Text, title: Text }
+
 pub type State {
   // By user id. Show these to others, and not email addresses.
   pub names: store.Table<Text, UserName> = store.Table(),
@@ -44,9 +46,7 @@ pub type State {
 
   // An event's owner is whoever did it.
   pub history: store.Table<EventKey, Private<Event>, store.InMemory, EventIndexes> = store.Table(),
-
-  // The ids of the notes that each person has starred, by their id.
-  pub stars: store.Table<Text, Private<List<Text>>> = store.Table(),
+  pub stars: store.Table<Text, Private<List<Star>>> = store.Table(),  // by user id
 }
 
 pub State is store.Tables

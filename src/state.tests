@@ -131,6 +131,7 @@ test "a ruling only sets aside earlier ones" {
 }
 
 test "nobody changes another person's stars" {
-  expect is_allowed(:client, current => current.stars.put("ann", Private("ann", ["n"])))
-  expect not is_allowed(:consultant, current => current.stars.put("bo", Private("bo", ["n"])))
+  starred: List<Star> = [Star { note_id: "n", title: "Sweets" }]
+  expect is_allowed(:client, current => current.stars.put("ann", Private("ann", starred)))
+  expect not is_allowed(:consultant, current => current.stars.put("bo", Private("bo", starred)))
 }

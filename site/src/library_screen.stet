@@ -12,7 +12,7 @@ import ./as_on { DateChooser, same_date }
 import ./first_steps { FirstSteps }
 import ./layout { Shell }
 import ./note_parts { VerdictBadge }
-import ./star_button { StarButton }
+import ./star_parts { StarButton, UnsafeStars, WithdrawnStars }
 
 view LibraryScreen(
   edit date: Date? = none,
@@ -24,7 +24,8 @@ view LibraryScreen(
   live me = await Server.account.me()
   live library = await Server.notes.list(@date)
   live my_stars = await Server.stars.mine()
-  live starred_notes = @library.notes.filter(note => @my_stars.has(note.id))
+  live star_ids = @my_stars.map(star => star.id)
+  live starred_notes = @library.notes.filter(note => @star_ids.has(note.id))
   live found = (if @starred { @starred_notes } else { @library.notes }).filter(
     note => is_match(note, @search, @topic)
   )
@@ -41,6 +42,10 @@ view LibraryScreen(
       <a class="button primary" href="/drafts/new"><Icon name={icons.plus}/>"Write a note"</a>
     }
   </header>
+  <UnsafeStars notes={@starred_notes}/>
+  <WithdrawnStars
+    starred={@my_stars.filter(star => not @library.notes.any(note => note.id == star.id))}
+  />
   if @library.notes.is_empty() {
     if @me.may.has(:keep_rulings) {
       <FirstSteps writes_notes={@me.may.has(:write_notes)}/>
@@ -50,7 +55,6 @@ view LibraryScreen(
     return
   }
 
-  <StarredWarning notes={@starred_notes}/>
   <Tallies notes={@found} show={edit @show}/>
   <div class="row finders">
     <input type="search" aria-label="Search" placeholder="Search the notes" value={edit @search}/>
@@ -73,7 +77,7 @@ view LibraryScreen(
   }
   <ul class="note-cards">
     for note in @shown {
-      <NoteCard note={note} is_starred={@my_stars.has(note.id)}/>
+      <NoteCard note={note} is_starred={@star_ids.has(note.id)}/>
     }
   </ul>
 }
@@ -82,22 +86,6 @@ fn is_match(note: ListedNote, search: Str, topic: Topic?) -> Bool {
   words = "{note.text.title} {note.text.advice}"
   (topic is none or topic == note.text.topic)
     and search.words().all(word => text_search.contains(words, word))
-}
-
-view StarredWarning(notes: [ListedNote]) {
-  live shaky = notes.filter(note => note.verdict is :unsafe | :awaiting_review)
-
-  if @shaky.is_empty() { return }
-  <div class="alert danger">
-    <div>
-      <strong>
-        "Don't rely on {if @shaky.size == 1 { "this starred note" } else { "these starred notes" }} for this date"
-      </strong>
-      for note in @shaky {
-        <p><a href={same_date("/notes/{note.id}")}>{note.text.title}</a></p>
-      }
-    </div>
-  </div>
 }
 
 // How many notes have each verdict. Pressing one shows just those, and pressing it again shows all.

@@ -10,7 +10,7 @@ import ./layout { Shell }
 import ./note_editing { NoteButtons }
 import ./note_parts { Basis }
 import ./review_screen { PendingReview }
-import ./star_button { StarButton }
+import ./star_parts { StarButton }
 import ./timeline { Lane, Timeline, stretches }
 
 view NoteScreen(id: Text, edit date: Date? = none) at "/notes/{id}" in Shell {
@@ -25,7 +25,7 @@ view NoteScreen(id: Text, edit date: Date? = none) at "/notes/{id}" in Shell {
       <h1>{@note.text.title}</h1>
       <p>"{@note.text.topic.label} · Last reviewed on {dates.written(@page.reviewed_on)}"</p>
     </hgroup>
-    <StarButton id={id} title={@note.text.title} is_starred={@my_stars.has(id)}/>
+    <StarButton id={id} title={@note.text.title} is_starred={@my_stars.any(star => star.id == id)}/>
     if @me.may.has(:write_notes) { <NoteButtons id={id} text={@note.text}/> }
   </header>
   <Banner label={@note.verdict.label} tone={@note.verdict.tone} date={edit @date} day={@page.day}>
