@@ -27,6 +27,7 @@
 .list small { white-space: normal }
 .list small[data-tone] { color: var(--tone) }
 
+.problem { max-width: 36rem; margin: 4rem auto; padding-inline: 1rem; text-align: center }
 .narrow-form { max-width: 32rem }
 .long-form { max-width: 44rem }
 textarea.tall { min-height: 11rem }

@@ -1,5 +1,6 @@
+import tasks
 import test_tabs { BrowserTab, css }
-import server/scenarios { TestClient, anonymous, kill, start }
+import server/scenarios { TestClient, anonymous, kill, start, wait }
 import ./account { joined }
 import ./law { day }
 import ./main { play }
@@ -176,5 +177,44 @@ test "an assistant corrects a ruling, strikes it out and puts it back" with scen
     tab.click("Put back")
     expect ravi.send(Server.rulings.list(none)).rulings.map(it => it.status)
       == [:set_aside, :stands]
+  })
+}
+
+// ## Between people
+
+test "a form is only shown to those who could send it" with scenarios, test_tabs {
+  play(() => {
+    expect joined("ravi")
+      .open_tab("/rulings/new")
+      .is_visible("Only the office can enter or change a ruling.")
+    expect assistant().open_tab("/drafts/new").is_visible("Only the consultant can work on notes.")
+  })
+}
+
+test "of three assistants who enter the same ruling at once, one succeeds" with scenarios {
+  play(() => {
+    office = ["arjun", "divya", "farah"].map(name => assistant(name))
+    entering = Server.entries.enter(entry("Circular 1", :circular, "2018-01-01"))
+    simulate(only: [], () => {
+      replies = tasks.map_index(office.size, i => office[i].post_call(entering))
+      expect replies.count(reply => reply.status() == 200) == 1
+      expect replies.count(reply => reply.contains("is already in the library")) == 2
+    })
+  })
+}
+
+test "one assistant's correction doesn't silently undo another's" with scenarios, test_tabs {
+  play(() => {
+    (arjun, divya) = (assistant(), assistant("divya"))
+    a = entered(arjun, "A", :circular, "2018-01-01")
+    tab = arjun.open_tab("/rulings/{a}/correct")
+    tab.type("What it holds", "Sweets are goods.")
+    correct_by(divya, a, it => { it.rank = :tribunal })
+    wait(2s)
+    tab.click("Save correction")
+    expect tab.address() == "/rulings/{a}/correct" and tab.value("Rank") == "tribunal"
+    tab.click("Save correction")
+    ruling = arjun.send(Server.entries.saved(a)).entry
+    expect ruling.rank is :tribunal and ruling.holding == "Sweets are goods."
   })
 }

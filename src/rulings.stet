@@ -3,7 +3,7 @@ import calls
 import time { Date }
 import server/backend { Now, User }
 import ../share/dates
-import ./access
+import ./access { Action }
 import ./casebook { Casebook }
 import ./findings { Finding, ListedRuling, Thread }
 import ./notes { ListedNote }
@@ -48,4 +48,12 @@ export query one(user: User, db: State, now: Now, id: Text, date: Date?) -> Ruli
     }),
     notes: resting.map((note_id, note) => notes.listed(book, note_id, note, day)),
   }
+}
+
+// The rulings for a form to offer. Asking for them is also what keeps the form from anyone who
+// couldn't send it.
+export query to_pick_from(user: User, db: State, now: Now, purpose: Action) -> List<ListedRuling> {
+  access.permit(user.role, purpose)
+  book = access.casebook(db, user)
+  book.rulings.keys().map(id => findings.listed(book, id, dates.today(now)))
 }

@@ -42,7 +42,7 @@ view DraftsScreen() at "/drafts" in Shell {
 }
 
 view NewDraftScreen() at "/drafts/new" in Shell {
-  live library = await Server.rulings.list(none)
+  live choices = await Server.rulings.to_pick_from(:write_notes)
   var draft = Draft<NoteText>.blank()
 
   <title>"Write a note"</title>
@@ -57,7 +57,7 @@ view NewDraftScreen() at "/drafts/new" in Shell {
       router.push("/drafts/{id}")
     }
   >
-    <NoteFields text={edit @draft} rulings={@library.rulings}/>
+    <NoteFields text={edit @draft} rulings={@choices}/>
     <drafts.Autosave name="new note"/>
     <footer><button class="primary">"Save draft"</button></footer>
   </form>
@@ -65,7 +65,7 @@ view NewDraftScreen() at "/drafts/new" in Shell {
 
 view DraftEditor(id: Text) at "/drafts/{id}/edit" in Shell {
   live page = await Server.writing.one(id)
-  live library = await Server.rulings.list(none)
+  live choices = await Server.rulings.to_pick_from(:write_notes)
   var draft = Draft.of(@page.proposal.text)
 
   <title>"Edit a draft"</title>
@@ -79,7 +79,7 @@ view DraftEditor(id: Text) at "/drafts/{id}/edit" in Shell {
       router.push("/drafts/{id}")
     }
   >
-    <NoteFields text={edit @draft} rulings={@library.rulings}/>
+    <NoteFields text={edit @draft} rulings={@choices}/>
     <footer>
       <button class="primary">"Save draft"</button>
       <button type="button" on.click={router.push("/drafts/{id}")}>"Cancel"</button>

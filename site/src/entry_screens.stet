@@ -11,7 +11,7 @@ import ./layout { Field, Shell }
 import ./ruling_picker { RulingPicker }
 
 view NewRulingScreen() at "/rulings/new" in Shell {
-  live library = await Server.rulings.list(none)
+  live choices = await Server.rulings.to_pick_from(:keep_rulings)
   var draft = Draft<Entry>.blank()
 
   <title>"Enter a ruling"</title>
@@ -26,7 +26,7 @@ view NewRulingScreen() at "/rulings/new" in Shell {
         router.push("/rulings/{id}")
       }
     >
-      <EntryFields entry={edit @draft} others={@library.rulings}/>
+      <EntryFields entry={edit @draft} others={@choices}/>
       <footer><button class="primary">"Enter ruling"</button></footer>
     </form>
     <Preview id={none} entry={@draft}/>
@@ -35,7 +35,7 @@ view NewRulingScreen() at "/rulings/new" in Shell {
 
 view CorrectionScreen(id: Text) at "/rulings/{id}/correct" in Shell {
   live saved = await Server.entries.saved(id)
-  live library = await Server.rulings.list(none)
+  live choices = await Server.rulings.to_pick_from(:keep_rulings)
   var draft = Draft.of(@saved.entry)
 
   <title>"Correct a ruling"</title>
@@ -54,7 +54,7 @@ view CorrectionScreen(id: Text) at "/rulings/{id}/correct" in Shell {
         router.push("/rulings/{id}")
       }
     >
-      <EntryFields entry={edit @draft} others={@library.rulings.filter(it => it.id != id)}/>
+      <EntryFields entry={edit @draft} others={@choices.filter(it => it.id != id)}/>
       <footer>
         <button class="primary">"Save correction"</button>
         <button type="button" on.click={router.push("/rulings/{id}")}>"Cancel"</button>

@@ -29,7 +29,7 @@ pub view NoteButtons(id: Text, text: NoteText) {
 
 view NoteEditor(id: Text) at "/notes/{id}/edit" in Shell {
   live saved = await Server.publishing.text_to_edit(id)
-  live library = await Server.rulings.list(none)
+  live choices = await Server.rulings.to_pick_from(:write_notes)
   var draft = Draft.of(@saved)
 
   <title>"Edit a published note"</title>
@@ -45,7 +45,7 @@ view NoteEditor(id: Text) at "/notes/{id}/edit" in Shell {
       router.push("/notes/{id}")
     }
   >
-    <NoteFields text={edit @draft} rulings={@library.rulings}/>
+    <NoteFields text={edit @draft} rulings={@choices}/>
     <footer>
       <button class="primary">"Save"</button>
       <button type="button" on.click={router.push("/notes/{id}")}>"Cancel"</button>
