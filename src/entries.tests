@@ -135,6 +135,18 @@ test "a correction can't put rulings out of order, or make one a copy" with scen
   })
 }
 
+test "a ruling that's struck out stays so when it's corrected" with scenarios {
+  play(() => {
+    arjun = assistant()
+    a = entered(arjun, "A", :circular, "2018-01-01")
+    strike_out_by(arjun, a)
+    correct_by(arjun, a, it => { it.rank = :tribunal })
+    expect arjun.send(Server.entries.saved(a)).is_struck_out
+    expect entered(arjun, "A", :circular, "2018-01-01") fails e
+      and e.message.contains("can be put back")
+  })
+}
+
 test "a ruling isn't changed from a screen that's out of date, or by a client" with scenarios {
   play(() => {
     (arjun, ravi) = (assistant(), joined("ravi"))

@@ -40,6 +40,8 @@ test "the library shows each note's verdict on the chosen date, and counts them"
     expect tab.texts(css(".ends")) == ["Stops being current on 1 Jan 2020."]
     tab.click("Sweets")
     expect tab.value("As on") == "2019-06-01" and tab.texts(css(".verdict strong")) == ["Current"]
+    expect tab.has_text(css(".verdict"), "It stops being current on 1 Jan 2020.")
+    expect tab.is_visible("GST rates · Last reviewed on 1 Mar 2027")
   })
 }
 

@@ -60,6 +60,8 @@ test "a timeline draws each stretch, and the chosen date, in its place" with sce
     ids = enter_a_dispute(assistant())
     tab = joined("ravi").open_tab("/rulings/{ids[0]}?date=2021-01-01")
     expect tab.texts(css(".lane-name a")) == ["A", "B", "C"]
+    expect tab.texts(css(".lane-name small"))
+      == ["Board circular", "Appellate Tribunal, sets aside A", "High Court, sets aside B"]
     expect tab.texts(css(".stretch")) == [
       "Stands: 1 Jan 2018 to 31 Dec 2019",
       "Set aside: 1 Jan 2020 to 31 Dec 2021",

@@ -24,8 +24,14 @@ test "a client is warned when a note that they've starred isn't safe" with scena
     tab.click("Starred")
     expect tab.texts(css(".note-card h2")) == ["Flour", "Sweets"]
 
-    _ = entered(meera, "B", :high_court, "2020-01-01", sets_aside: [a])
+    b = entered(meera, "B", :high_court, "2020-01-01", sets_aside: [a])
     expect becomes_true(5s, () => tab.texts(css(".alert a")) == ["Sweets"])
+    _ = entered(meera, "C", :supreme_court, "2022-01-01", sets_aside: [b])
+    expect becomes_true(
+      5s,
+      () => tab.texts(css(".note-card .badge")) == ["Current", "Awaiting review"],
+    )
+    expect tab.texts(css(".alert a")) == ["Sweets"]
     expect meera.send(Server.stars.mine()).is_empty()
   })
 }

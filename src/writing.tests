@@ -54,6 +54,20 @@ test "the list of drafts says which are supported today" with scenarios, test_ta
   })
 }
 
+test "a draft's screen warns her if it isn't supported today" with scenarios, test_tabs {
+  play(() => {
+    meera = consultant()
+    a = entered(meera, "A", :circular, "2018-01-01")
+    b = entered(meera, "B", :circular, "2020-01-01", sets_aside: [a])
+    tab = meera.open_tab("/drafts/{drafted(meera, "Old", [a])}")
+    expect tab.texts(css(".alert")) == [
+      "It isn't supported today. Once it's published, clients will see it as current for 1 Jan 2018 to 31 Dec 2019.",
+    ]
+    tab.visit("/drafts/{drafted(meera, "Both", [a, b])}")
+    expect tab.texts(css(".alert")) == ["There's no day on which all its rulings stand."]
+  })
+}
+
 test "only the consultant reads or writes a draft" with scenarios {
   play(() => {
     (id, sweets) = (drafted(consultant(), "Sweets", []), note_text("Sweets", []))
