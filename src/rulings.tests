@@ -1,5 +1,5 @@
 import test_tabs { css }
-import server/scenarios { TestClient }
+import server/scenarios { TestClient, becomes_true }
 import ./account { joined }
 import ./entries { entered }
 import ./main { play }
@@ -77,6 +77,12 @@ test "a timeline draws each stretch, and the chosen date, in its place" with sce
       tab.attribute(css(".stretch", text: "Set aside: 1 Jan 2020 to 31 Dec 2021"), "style") else ""
     expect style.contains("left: 33.32%") and style.contains("width: 33.36%")
     expect (tab.attribute(css(".marker"), "style") else "").contains("left: 50.02%")
+
+    tab.hover(css(".stretch", text: "Set aside: 1 Jan 2022 onwards"))
+    expect becomes_true(
+      1s,
+      () => tab.texts(css("[role=tooltip]")) == ["Set aside: 1 Jan 2022 onwards"],
+    )
   })
 }
 

@@ -12,6 +12,7 @@ pub view StarButton(id: Text, title: Str, is_starred: Bool) {
     class="ghost icon star"
     aria-label="Star {title}"
     aria-pressed={@is_on}
+    data-tip="Star this note, to be warned if it isn't safe"
     on.click={Server.stars.set(id, not @is_on)}
   >
     <Icon name={icons.star}/>

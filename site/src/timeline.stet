@@ -102,7 +102,7 @@ view LaneRow(lane: Lane, axis: Axis) {
         <li
           class="stretch"
           data-tone={stretch.tone}
-          title="{stretch.label}: {stretch.period.written()}"
+          data-tip="{stretch.label}: {stretch.period.written()}"
           style.left="{left.round_to(2)}%"
           style.width="{(right - left).round_to(2)}%"
         >
