@@ -34,3 +34,22 @@ The brief doesn't settle these. Each says what the app does for now.
 - A client never sees a note as current on a day when it isn't supported. A loss of support shows at once, and waits for nobody.
 - When an entry restores a note's support, clients don't see it as current until the consultant has reviewed it. Nothing that an assistant does makes a note current on a day when it wasn't.
 - The consultant only approves what she saw. If a note or its support changes while she's looking, she's asked to look again.
+
+## Other rules that someone would notice
+- "Today" is the date in India, wherever the reader is.
+- A review approves days, and not the note as a whole. So after a loss and a return, the days before the loss stay current while the later ones wait.
+- Striking out or correcting a ruling can restore support too, and that needs a review like any other return.
+- Reviewing a loss doesn't approve a later return, and an approval doesn't outlast a second loss, however short.
+- A ruling may start in the future. The loss or the return that it will bring goes on the review list at once, and can be reviewed ahead of its date.
+- A note also goes on the list when one of its own rulings is corrected. If its support is the same, clients see no change meanwhile.
+- Publishing counts as a review. A note that isn't supported today can be published, for those who ask about earlier dates.
+- Editing a published note isn't a review. If the edit changes its support, it goes on the list.
+- A withdrawn note becomes a draft again, and those who had starred it are told.
+- Until the last of its rulings starts, a note is "not yet in force", and not "unsafe".
+- A ruling may name a higher one as set aside. That's recorded, and shown as having no effect.
+- A ruling that's struck out counts on no date, and is left out of the clients' list. It takes a reason, and can be put back.
+- A correction is refused if it would make a ruling start on or after one that sets it aside.
+- Two citations are the same if they differ only in capitals, spaces, commas and full stops.
+- A ruling starts between 1860 and 2100.
+- The history shows each person by their present name.
+- The example library only goes into a library with no rulings. Its rulings can be struck out afterwards, but not removed.
