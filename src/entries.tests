@@ -62,6 +62,20 @@ test "an assistant enters a ruling, and is stopped from entering it again"
   })
 }
 
+test "a citation that's pasted with another kind of space is still a copy" with scenarios {
+  play(() => {
+    arjun = assistant()
+    _ = entered(arjun, "Circular 1/2018", :circular, "2018-01-01")
+    other = entered(arjun, "Circular 2/2018", :circular, "2018-01-01")
+    for pasted in ["Circular\u{a0}1/2018", "Circular\t1/2018", "Circular \u{200b}1/2018"] {
+      expect entered(arjun, pasted, :circular, "2018-01-01") fails e
+        and e.message == "“Circular 1/2018” is already in the library."
+      expect correct_by(arjun, other, it => { it.citation = pasted }) fails e
+        and e.message == "“Circular 1/2018” is already in the library."
+    }
+  })
+}
+
 test "a ruling can only set aside one that's there, and that starts earlier" with scenarios {
   play(() => {
     arjun = assistant()

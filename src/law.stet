@@ -34,10 +34,24 @@ pub fn Ruling.can_set_aside(self, other: Ruling) -> Bool {
 
 // Two citations are the same if they differ only in capitals, spaces, commas and full stops.
 pub fn citation_key(citation: Str) -> Text {
-  unicode.name_key(citation).replace(" ", "").replace(".", "").replace(",", "")
+  unicode.name_key(Text.from_chars(citation.char_list().filter(tells_citations_apart)))
+}
+
+// Text that's pasted from a website may have any kind of space, and characters that can't be seen.
+fn tells_citations_apart(c: Char) -> Bool {
+  not (c is '.' | ',' or c.is_space() or unicode.is_default_ignorable(c))
 }
 
 pub fn without_repeats(ids: [Text]) -> List<Text> {
   var seen = Set<Text>()
   ids.filter(id => seen.add(id))
+}
+
+// ## The harm that mustn't happen
+
+// Whatever kind of space is put into a citation, and wherever, it doesn't become another one.
+pub proof fn a_space_makes_no_new_citation(plain: Str, spaced: Str, at: Size, space: Char) {
+  require is_blank_char(Int(space)) and at <= plain.char_list().size
+  require spaced.char_list() == plain.char_list()[..at] + [space] + plain.char_list()[at..]
+  claim citation_key(spaced) == citation_key(plain)
 }
