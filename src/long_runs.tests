@@ -1,0 +1,162 @@
+// Long runs of the office's work, in which the server has to answer as the plain model does.
+import random
+import server/scenarios { kill, start }
+import ./main { play }
+import ./plain_office { Person, PlainEntry, PlainOffice, PlainReview, PlainText, Step, day_count }
+import ./real_office { RealOffice }
+
+const run_length = 100
+
+// With so few, most steps make a difference to some note.
+const most_rulings = 8
+const most_notes = 3
+
+test "the server agrees with the plain model through a long run of work" (seed: u32)
+    with scenarios {
+  set_time_limit(5m)
+  play(() => {
+    var real = RealOffice(), plain = PlainOffice {}, dice = Dice(seed)
+    for _ in 0..run_length {
+      (by, step) = dice.next_step(plain)
+      next = plain.after(by, step)
+      expect real.takes(plain, by, step) == (next is not none)
+      if next is some(changed) { plain = changed }
+      if dice.one_in(50) {
+        kill()
+        start([])
+      }
+
+      real.check_day(plain, dice.below(day_count))
+      real.check_timelines(plain)
+      real.check_review_list(plain)
+    }
+
+    for day in 0..day_count { real.check_day(plain, day) }
+    real.check_history(plain)
+  })
+}
+
+// Otherwise the test above could pass by never getting anywhere.
+test "the runs reach each kind of step, refusal and answer" {
+  var reached = Set<Text>()
+  for seed in 0..4 {
+    var plain = PlainOffice {}, dice = Dice(u32(seed))
+    for _ in 0..run_length {
+      (by, step) = dice.next_step(plain)
+      if plain.after(by, step) is some(changed) {
+        plain = changed
+      } else if by is :meera {
+        if step is :review(_) { _ = reached.add("a stale review") }
+        if step is :enter(_) | :correct(_, _) { _ = reached.add("a bad entry") }
+      }
+
+      for note in plain.published() {
+        for day in 0..day_count { _ = reached.add("note {plain.verdict(note, day).name}") }
+      }
+
+      for ruling in 0..plain.rulings.size {
+        _ = reached.add("ruling {plain.status(ruling, 5).name}")
+      }
+    }
+
+    for (_, deed, _) in plain.history { _ = reached.add(deed.name) }
+  }
+
+  expect reached == Set.of<Text>([
+    "entered", "corrected", "struck_out", "put_back", "published", "reworded", "reviewed",
+    "withdrew",
+    "a stale review", "a bad entry",
+    "note current", "note awaiting_review", "note unsafe", "note not_started",
+    "ruling stands", "ruling restored", "ruling set_aside", "ruling not_started",
+    "ruling struck_out",
+  ])
+}
+
+// ## Drawing steps
+
+// `open_review` is the one that the consultant has on her screen.
+type Dice { rng: random.Rng, open_review: PlainReview? = none }
+
+fn Dice.new(seed: u32) -> Dice { Dice { rng: random.new(seed) } }
+fn Dice.below(edit self, count: Int) -> Int { @rng.below(count) }
+fn Dice.one_in(edit self, count: Int) -> Bool { @below(count) == 0 }
+
+// Most steps are by someone who may take them.
+fn Dice.next_step(edit self, plain: PlainOffice) -> (Person, Step) {
+  if @one_in(2) and @note_step(plain) is some(step) {
+    return (if @one_in(8) { Person.all[@below(4)] } else { :meera }, step)
+  }
+
+  (Person.all[@below(if @one_in(4) { 4 } else { 3 })], @ruling_step(plain))
+}
+
+fn Dice.ruling_step(edit self, plain: PlainOffice) -> Step {
+  count = plain.rulings.size
+  if count < 2 or (count < most_rulings and @one_in(3)) { return :enter(@entry(plain, count)) }
+  ruling = @below(count)
+  if plain.rulings[ruling].is_struck_out != @one_in(12) { return :put_back(ruling) }
+
+  var entry = copy plain.rulings[ruling].entry
+  other = @entry(plain, ruling)
+  match @below(7) {
+    0 | 1 => return :strike_out(ruling)
+    2 => entry.rank = other.rank
+    3 => entry.starts = other.starts
+    4 => entry.sets_aside = @earlier_than(plain, entry.starts)
+    5 => entry.holding = other.holding
+    else => entry = other
+  }
+
+  :correct(ruling, entry)
+}
+
+// Later entries tend to start later and rank higher, so that disputes go several deep. A few are
+// copies, or set aside a ruling that isn't earlier.
+fn Dice.entry(edit self, plain: PlainOffice, position: Int) -> PlainEntry {
+  starts = if @one_in(3) { 1 + @below(8) } else { 1 + position }
+  PlainEntry {
+    citation: if @one_in(10) { @below(most_rulings) } else { position },
+    holding: @below(3),
+    rank: if @one_in(3) { @below(6) } else { max(5 - starts, 0) },
+    starts,
+    sets_aside: @earlier_than(plain, if @one_in(8) { starts + 1 } else { starts }),
+  }
+}
+
+fn Dice.earlier_than(edit self, plain: PlainOffice, day: Int) -> List<Int> {
+  var chosen = List<Int>()
+  for ruling, it in plain.rulings {
+    gap = day - it.entry.starts
+    if gap > 0 and @below(gap * 3) < 2 { chosen.push(ruling) }
+  }
+
+  chosen
+}
+
+fn Dice.note_step(edit self, plain: PlainOffice) -> Step? {
+  if plain.rulings.is_empty() { return none }
+  if plain.notes.is_empty() or (plain.notes.size < most_notes and @one_in(3)) {
+    return :draft(@text(plain, 1 + @below(2)))
+  }
+
+  note = @below(plain.notes.size)
+  if not plain.notes[note].is_published() { return :publish(note) }
+  if @one_in(12) { return :withdraw(note) }
+  if @one_in(4) { return :reword(note, @text(plain, @below(3))) }
+  if @open_review.take() is some(seen) { return :review(seen) }
+
+  // She opens a review, and either accepts it at once or leaves it on her screen.
+  waiting = plain.to_review()
+  if waiting.is_empty() { return none }
+  seen = waiting[@below(waiting.size)]
+  if @one_in(2) { return :review(seen) }
+  @open_review = seen
+  none
+}
+
+fn Dice.text(edit self, plain: PlainOffice, ruling_count: Int) -> PlainText {
+  var rulings = List.filled_by(plain.rulings.size, ruling => ruling)
+  @rng.shuffle(edit rulings)
+  rulings.truncate(ruling_count)
+  PlainText { title: @below(2), rests_on: rulings }
+}

@@ -1,0 +1,165 @@
+// Takes the plain model's steps on the real server, and compares all that the two then say.
+import calls { Edit, Seen }
+import server/scenarios { TestClient }
+import ../share/days { Days, is_tidy, nth_day }
+import ../share/ranks { Rank }
+import ./account { joined }
+import ./entries { Entry }
+import ./history
+import ./notes
+import ./people { assistant, consultant }
+import ./plain_office { Person, PlainEntry, PlainOffice, PlainReview, PlainText, Step, days_where }
+import ./publishing
+import ./reviews { Changes }
+import ./rulings
+import ./writing { NoteText, note_text }
+
+pub data RealOffice {
+  clients: List<TestClient>,  // one for each Person
+  ruling_ids: List<Text> = [],
+  note_ids: List<Text> = [],
+  shown: List<(PlainReview, Changes)> = [],  // each review that the list has had
+}
+
+pub fn RealOffice.new() -> RealOffice {
+  RealOffice { clients: [consultant(), assistant("arjun"), assistant("divya"), joined("ravi")] }
+}
+
+pub fn RealOffice.client(self, person: Person) -> read TestClient { @clients[Int(person)] }
+
+pub fn RealOffice.entry(self, plain: PlainEntry) -> Entry {
+  ranks: [Rank] = [:supreme_court, :high_court, :tribunal, :circular, :appellate_advance, :advance]
+  Entry {
+    citation: "Ruling {plain.citation}",
+    holding: "It holds {plain.holding}.",
+    rank: ranks[plain.rank],
+    starts: nth_day(plain.starts),
+    sets_aside: plain.sets_aside.map(ruling => @ruling_ids[ruling]),
+  }
+}
+
+fn RealOffice.text(self, plain: PlainText) -> NoteText {
+  note_text("Note {plain.title}", plain.rests_on.map(ruling => @ruling_ids[ruling]))
+}
+
+// ## Steps
+
+// The step is taken from a screen that shows `was`. Returns false if it's refused, as a step may
+// be. Any other failure fails the test.
+pub fn RealOffice.takes(edit self, was: PlainOffice, by: Person, step: Step) -> Bool {
+  @send(was, copy @client(by), step) catch e {
+    expect e.kind is :invalid | :forbidden | :not_found or e.code == "changed_elsewhere"
+    return false
+  }
+
+  true
+}
+
+fn RealOffice.send(edit self, was: PlainOffice, by: TestClient, step: Step) {
+  match step {
+    :enter(entry) => @ruling_ids.push(by.send(Server.entries.enter(@entry(entry))))
+    :correct(ruling, entry) => {
+      change = Edit.of(@entry(was.rulings[ruling].entry), @entry(entry))
+      _ = by.send(Server.entries.correct(@ruling_ids[ruling], change))
+    }
+    :strike_out(ruling) => {
+      by.send(Server.entries.strike_out(@ruling_ids[ruling], @seen(was, ruling), "A mistake."))
+    }
+    :put_back(ruling) => by.send(Server.entries.put_back(@ruling_ids[ruling], @seen(was, ruling)))
+    :draft(text) => @note_ids.push(by.send(Server.writing.start(@text(text))))
+    :publish(note) => {
+      page = @client(:meera).send(Server.writing.one(@note_ids[note]))
+      by.send(Server.publishing.publish(Seen.of(page.proposal)))
+    }
+    :reword(note, text) => {
+      change = Edit.of(@text(was.notes[note].text), @text(text))
+      _ = by.send(Server.publishing.reword(@note_ids[note], change))
+    }
+    :withdraw(note) => {
+      by.send(Server.publishing.withdraw(@note_ids[note], Seen.of(@text(was.notes[note].text))))
+    }
+    :review(seen) => {
+      (_, changes) = @shown.last_where(it => it.0 == seen) else panic("she hasn't been shown that")
+      by.send(Server.reviews.accept(Seen.of(changes)))
+    }
+  }
+}
+
+fn RealOffice.seen(self, was: PlainOffice, ruling: Int) -> Seen<entries.SavedEntry> {
+  saved = was.rulings[ruling]
+  Seen.of(entries.SavedEntry { entry: @entry(saved.entry), is_struck_out: saved.is_struck_out })
+}
+
+// ## Answers
+
+pub fn numbered(days: Days) -> List<Int> {
+  expect is_tidy(days)
+  days_where(day => days.has(nth_day(day)))
+}
+
+// What a client is told on one day.
+pub fn RealOffice.check_day(self, plain: PlainOffice, day: Int) {
+  library = @client(:ravi).send(Server.notes.list(nth_day(day)))
+  expect library.notes.map(it => (it.id, it.text, it.verdict, it.ends)).sorted_by(it => it.0)
+    == plain.published().map(
+      note => (
+        @note_ids[note],
+        @text(plain.notes[note].text),
+        plain.verdict(note, day),
+        plain.ends(note, day).map(nth_day),
+      )
+    )
+
+  statuses =
+    List.filled_by(plain.rulings.size, ruling => (@ruling_ids[ruling], plain.status(ruling, day)))
+  listed = @client(:ravi).send(Server.rulings.list(nth_day(day))).rulings
+  expect listed.map(it => (it.id, it.status)) == statuses.filter(it => it.1 is not :struck_out)
+}
+
+// A note's page has every day's verdict, and its rulings' standing.
+pub fn RealOffice.check_timelines(self, plain: PlainOffice) {
+  for note in plain.published() {
+    page = @client(:ravi).send(Server.notes.one(@note_ids[note], none))
+    expect page.note.verdict == plain.verdict(note, plain_office.day_count - 1)
+    expect numbered(page.verdicts.current)
+      == days_where(day => plain.verdict(note, day) is :current)
+    expect numbered(page.verdicts.unsafe) == days_where(day => plain.verdict(note, day) is :unsafe)
+    expect numbered(page.verdicts.awaiting_review)
+      == days_where(day => plain.verdict(note, day) is :awaiting_review)
+    for thread in page.threads {
+      ruling = @ruling_ids.find(thread.id) else panic("not a ruling")
+      expect numbered(thread.stands) == days_where(day => plain.stands(ruling, day))
+    }
+  }
+}
+
+pub fn RealOffice.check_review_list(edit self, plain: PlainOffice) {
+  listed = @client(:meera).send(Server.reviews.list())
+  expected = plain.to_review().sorted_by(it => (it.returned.is_empty(), it.lost.is_empty()))
+  expect listed.map(it => it.changes.id) == expected.map(it => @note_ids[it.note])
+  for i, review in expected {
+    changes = listed[i].changes
+    expect changes.text == @text(review.text)
+    expect numbered(changes.lost) == review.lost and numbered(changes.returned) == review.returned
+    expect listed[i].causes.map(it => (it.deed, it.subject_id))
+      == review.causes.map(line => (plain.history[line].1, @ruling_ids[plain.history[line].2]))
+    if not @shown.any(it => it.0 == review) { @shown.push((review, changes)) }
+  }
+}
+
+pub fn RealOffice.check_history(self, plain: PlainOffice) {
+  var lines = List<history.Happening>(), next: Text? = none
+  loop {
+    page = @client(:meera).send(Server.history.latest(next))
+    lines += page.happenings
+    next = page.next else break
+  }
+
+  expect lines.reversed().map(it => (it.who, it.deed, it.subject_id)) == plain.history.map(
+    ((by, deed, subject)) => (
+      Text(if by is :meera { "The consultant" } else { by.name }),
+      deed,
+      if deed.is_about_a_ruling { @ruling_ids[subject] } else { @note_ids[subject] },
+    )
+  )
+}
