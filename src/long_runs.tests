@@ -18,9 +18,13 @@ test "the server agrees with the plain model through a long run of work" (seed: 
     var real = RealOffice(), plain = PlainOffice {}, dice = Dice(seed)
     for _ in 0..run_length {
       (by, step) = dice.next_step(plain)
-      next = plain.after(by, step)
+      (preview, next) = (real.preview(step), plain.after(by, step))
       expect real.takes(plain, by, step) == (next is not none)
-      if next is some(changed) { plain = changed }
+      if next is some(changed) {
+        if preview is some(shown) { real.check_preview(shown, plain, changed) }
+        plain = changed
+      }
+
       if dice.one_in(50) {
         kill()
         start([])

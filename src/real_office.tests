@@ -6,6 +6,7 @@ import ../share/ranks { Rank }
 import ./account { joined }
 import ./entries { Entry }
 import ./history
+import ./impact { Impact, Outline }
 import ./notes
 import ./people { assistant, consultant }
 import ./plain_office { Person, PlainEntry, PlainOffice, PlainReview, PlainText, Step, days_where }
@@ -162,4 +163,46 @@ pub fn RealOffice.check_history(self, plain: PlainOffice) {
       if deed.is_about_a_ruling { @ruling_ids[subject] } else { @note_ids[subject] },
     )
   )
+}
+
+// ## Previews
+
+// What an assistant is shown before taking this step, if it has a preview.
+pub fn RealOffice.preview(self, step: Step) -> Impact? {
+  @client(:arjun).send(match step {
+    :enter(entry) => Server.impact.of_entry(none, @outline(entry))
+    :correct(ruling, entry) => Server.impact.of_entry(@ruling_ids[ruling], @outline(entry))
+    :strike_out(ruling) => Server.impact.of_striking_out(@ruling_ids[ruling])
+    else => return none
+  })
+}
+
+fn RealOffice.outline(self, plain: PlainEntry) -> Outline {
+  Entry { rank, starts, sets_aside, .. } = @entry(plain)
+  Outline { rank, starts, sets_aside }
+}
+
+// A preview has each published note that the step went on to affect, and each other ruling.
+pub fn RealOffice.check_preview(self, shown: Impact, was: PlainOffice, plain: PlainOffice) {
+  expect shown.notes.map(it => (it.id, numbered(it.lost), numbered(it.gained)))
+    == was.published()
+      .filter_map(note => shift(@note_ids[note], was.support(note), plain.support(note)))
+
+  others = List
+    .filled_by(was.rulings.size, ruling => ruling)
+    .filter(ruling => was.rulings[ruling] == plain.rulings[ruling])
+  expect shown.rulings.map(it => (it.id, numbered(it.lost), numbered(it.gained)))
+    == others.filter_map(
+      ruling => shift(
+        @ruling_ids[ruling],
+        days_where(day => was.stands(ruling, day)),
+        days_where(day => plain.stands(ruling, day)),
+      )
+    )
+}
+
+// The id with the days that were lost and gained, unless there are none.
+fn shift(id: Text, before: List<Int>, after: List<Int>) -> (Text, List<Int>, List<Int>)? {
+  if before == after { return none }
+  (id, before.filter(day => not after.has(day)), after.filter(day => not before.has(day)))
 }
