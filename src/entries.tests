@@ -217,7 +217,9 @@ test "a form is only shown to those who could send it" with scenarios, test_tabs
   })
 }
 
-test "of three assistants who enter the same ruling at once, one succeeds" with scenarios {
+// Each input is run in another order, so this tries many more than `simulate` does by itself.
+test "of three assistants who enter the same ruling at once, one succeeds" (_order: u32)
+    with scenarios {
   play(() => {
     office = ["arjun", "divya", "farah"].map(name => assistant(name))
     entering = Server.entries.enter(entry("Circular 1", :circular, "2018-01-01"))

@@ -35,8 +35,7 @@ test "the server agrees with the plain model through a long run of work" (seed: 
       real.check_review_list(plain)
     }
 
-    for day in 0..day_count { real.check_day(plain, day) }
-    real.check_history(plain)
+    real.check_everything(plain)
   })
 }
 
@@ -74,6 +73,71 @@ test "the runs reach each kind of step, refusal and answer" {
     "ruling stands", "ruling restored", "ruling set_aside", "ruling not_started",
     "ruling struck_out",
   ])
+}
+
+// ## Between people
+
+test "a review and two changes to the rulings, all at once, end as they would in some order" (
+  seed: u32,
+) with scenarios {
+  set_time_limit(5m)
+  play(() => {
+    var real = RealOffice(), plain = PlainOffice {}, dice = Dice(seed)
+    for _ in 0..5 {
+      while plain.to_review().is_empty() or not dice.one_in(4) {
+        (by, step) = dice.next_step(plain)
+        next = plain.after(by, step) else continue
+        real.check_review_list(plain)
+        expect real.takes(plain, by, step)
+        plain = next
+      }
+
+      real.check_review_list(plain)
+      steps = dice.racing_steps(plain)
+      taken = real.races(plain, steps)
+
+      // The history tells apart the orders that would give the same replies.
+      authors = real.history().map(line => line.0)
+      plain = endings(plain, steps, taken)
+          .first_where(it => it.history.map(line => line.0) == authors)
+        else panic("no order of the steps gives these replies")
+      real.check_everything(plain)
+    }
+  })
+}
+
+// The office after each order of three steps in which just those that are marked would be taken.
+fn endings(was: PlainOffice, steps: [(Person, Step)], taken: [Bool]) -> List<PlainOffice> {
+  orders = [[0, 1, 2], [0, 2, 1], [1, 0, 2], [1, 2, 0], [2, 0, 1], [2, 1, 0]]
+  orders.filter_map(order => {
+    var plain = copy was
+    for i in order {
+      next = plain.after(steps[i].0, steps[i].1)
+      if (next is not none) != taken[i] { return none }
+      if next is some(changed) { plain = changed }
+    }
+
+    some(plain)
+  })
+}
+
+// The assistants work on different rulings, since the model doesn't know what's on their screens.
+// entries.tests has two who change the same one.
+fn Dice.racing_steps(edit self, plain: PlainOffice) -> List<(Person, Step)> {
+  his = @ruling_step(plain)
+  var hers = @ruling_step(plain)
+  while changed_ruling(his) is some(ruling) and changed_ruling(hers) == ruling {
+    hers = @ruling_step(plain)
+  }
+
+  [(:meera, :review(plain.to_review()[0])), (:arjun, his), (:divya, hers)]
+}
+
+fn changed_ruling(step: Step) -> Int? {
+  match step {
+    :correct(ruling, _) | :strike_out(ruling) | :put_back(ruling) => ruling
+    else => none
+  }
 }
 
 // ## Drawing steps

@@ -1,7 +1,9 @@
 // Takes the plain model's steps on the real server, and compares all that the two then say.
 import calls { Edit, Seen }
+import tasks
 import server/scenarios { TestClient }
 import ../share/days { Days, is_tidy, nth_day }
+import ../share/deeds { Deed }
 import ../share/ranks { Rank }
 import ./account { joined }
 import ./entries { Entry }
@@ -54,6 +56,18 @@ pub fn RealOffice.takes(edit self, was: PlainOffice, by: Person, step: Step) -> 
   }
 
   true
+}
+
+// Sends all the steps at the same time, and returns whether each was taken.
+pub fn RealOffice.races(edit self, was: PlainOffice, steps: [(Person, Step)]) -> List<Bool> {
+  office = copy self
+  taken = simulate(only: [], () => tasks.map_index(steps.size, i => {
+    var own = copy office
+    own.takes(was, steps[i].0, steps[i].1)
+  }))
+
+  @ruling_ids = @client(:meera).send(Server.rulings.list(none)).rulings.map(it => it.id)
+  taken
 }
 
 fn RealOffice.send(edit self, was: PlainOffice, by: TestClient, step: Step) {
@@ -148,7 +162,8 @@ pub fn RealOffice.check_review_list(edit self, plain: PlainOffice) {
   }
 }
 
-pub fn RealOffice.check_history(self, plain: PlainOffice) {
+// Who did what to which ruling or note, oldest first.
+pub fn RealOffice.history(self) -> List<(Person, Deed, Text)> {
   var lines = List<history.Happening>(), next: Text? = none
   loop {
     page = @client(:meera).send(Server.history.latest(next))
@@ -156,13 +171,20 @@ pub fn RealOffice.check_history(self, plain: PlainOffice) {
     next = page.next else break
   }
 
-  expect lines.reversed().map(it => (it.who, it.deed, it.subject_id)) == plain.history.map(
-    ((by, deed, subject)) => (
-      Text(if by is :meera { "The consultant" } else { by.name }),
-      deed,
-      if deed.is_about_a_ruling { @ruling_ids[subject] } else { @note_ids[subject] },
-    )
-  )
+  lines.reversed().map(it => (person_called(it.who), it.deed, it.subject_id))
+}
+
+fn person_called(name: Str) -> Person {
+  if name == "The consultant" { :meera } else { Person.from_name(name) else panic("a stranger") }
+}
+
+pub fn RealOffice.check_everything(edit self, plain: PlainOffice) {
+  for day in 0..plain_office.day_count { @check_day(plain, day) }
+  @check_timelines(plain)
+  @check_review_list(plain)
+  expect @history() == plain.history.map(((by, deed, subject)) => {
+    (by, deed, if deed.is_about_a_ruling { @ruling_ids[subject] } else { @note_ids[subject] })
+  })
 }
 
 // ## Previews

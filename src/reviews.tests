@@ -135,17 +135,22 @@ test "a review is refused if the same days have come to rest on another ruling" 
   })
 }
 
-test "a review that races an entry never approves what that entry restores" with scenarios {
+// Each input is run in another order, so this tries many more than `simulate` does by itself.
+test "a review that races an entry never approves what that entry restores" (_order: u32)
+    with scenarios {
   play(() => {
     office = with_a_fallen_note()
     accepting = office.accepting()
     restoring = Server.entries.enter(entry("C", :high_court, "2022-01-01", sets_aside: [office.b]))
     simulate(only: [], () => {
-      _ = tasks.map_index(2, i => if i == 0 {
+      replies = tasks.map_index(2, i => if i == 0 {
         office.meera.post_call(accepting)
       } else {
         office.arjun.post_call(restoring)
       })
+
+      expect replies[0].status() == 200 or replies[0].contains("changed_elsewhere")
+      expect replies[1].status() == 200
     })
 
     expect office.verdict() is :awaiting_review and office.meera.send(Server.reviews.count()) == 1
