@@ -1,5 +1,7 @@
 // Sets of days, such as those on which a ruling stands.
+import json { Json }
 import time { Date }
+import server/store
 import ./dates
 
 // `until` is the first day that's left out, or none if the period has no end.
@@ -29,9 +31,25 @@ fn Period.without(self, cut: Period) -> List<Period> {
   parts
 }
 
-// Every operation here keeps the periods in order, with a gap after each. Screens rely on that to
-// list them, but nothing that decides a note's safety does.
-pub data Days { periods: List<Period> = [] }
+// There's a day between the two that's in neither.
+fn Period.is_well_before(self, later: Period) -> Bool { @until is some(end) and end < later.from }
+
+fn are_in_order(periods: [Period]) -> Bool {
+  every i in 1..periods.size { periods[i - 1].is_well_before(periods[i]) }
+}
+
+// With a gap after each period, its ends are days on which something really changes.
+pub type Days { pub readonly periods: List<Period> = [] }
+  claim are_in_order(@periods)
+
+pub Days is Json
+pub Days is store.Row
+
+pub fn Days.empty() -> Days {
+  claim every day: Date { not result.has(day) }
+
+  Days {}
+}
 
 pub fn Days.since(first: Date) -> Days {
   claim every day: Date { result.has(day) == (first <= day) }
@@ -40,6 +58,27 @@ pub fn Days.since(first: Date) -> Days {
 }
 
 pub fn Days.has(self, day: Date) -> Bool { @periods.any(period => period.has(day)) }
+
+// The whole of the unbroken stretch that has this day.
+pub fn Days.period_of(self, day: Date) -> Period? {
+  claim (result is none) == not @has(day)
+  claim if result is some(period) {
+    period.has(day) and every other: Date { period.has(other) == @has_all_between(day, other) }
+  }
+
+  at = try @periods.find_where(period => period.has(day))
+  proof all_in_order(@periods)
+  prove if @periods[at].until is some(end) { not @has(end) }
+  prove if at > 0 { @periods[at - 1].until is some(end) and not @has(end) }
+  @periods[at]
+}
+
+// It has both of these days, and all that come between them.
+pub spec fn Days.has_all_between(self, one: Date, other: Date) -> Bool {
+  every day: Date {
+    if one <= day <= other or other <= day <= one { @has(day) }
+  }
+}
 
 pub fn Days.is_empty(self) -> Bool {
   claim result == (every day: Date { not @has(day) })
@@ -62,7 +101,22 @@ pub fn Days.without(self, other: Days) -> Days {
 fn Days.without_period(self, cut: Period) -> Days {
   claim every day: Date { result.has(day) == (@has(day) and not cut.has(day)) }
 
-  Days { periods: @periods.flat_map(period => period.without(cut)) }
+  var left = List<Period>()
+  for done, period in @periods {
+    invariant are_in_order(left)
+    invariant if left.last() is some(last) and @periods.get(done) is some(next) {
+      last.is_well_before(next)
+    }
+
+    invariant every day: Date {
+      left.any(part => part.has(day))
+        == (@periods[..done].any(it => it.has(day)) and not cut.has(day))
+    }
+
+    left += period.without(cut)
+  }
+
+  Days { periods: left }
 }
 
 pub fn Days.shared_with(self, other: Days) -> Days {
@@ -100,3 +154,22 @@ pub fn Period.written(self) -> Text {
 }
 
 pub fn Days.written(self) -> Text { @periods.map(period => period.written()).join(", and ") }
+
+proof fn all_in_order(periods: [Period]) {
+  require are_in_order(periods)
+  claim every j in 0..periods.size {
+    every i in 0..j { periods[i].is_well_before(periods[j]) }
+  }
+}
+
+// The same days can only be written in one way, so `==` compares the days themselves.
+pub proof fn same_days_are_equal(one: Days, other: Days) {
+  require every day: Date { one.has(day) == other.has(day) }
+  claim one == other
+
+  all_in_order(one.periods)
+  all_in_order(other.periods)
+  prove every i in 0..min(one.periods.size, other.periods.size) {
+    one.periods[i] == other.periods[i]
+  }
+}

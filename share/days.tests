@@ -37,3 +37,9 @@ test "a period is written with its last day" {
   expect days_between([0, 1, 3, 5, 7]).written()
     == "1 Jan 2020, and 4 Jan 2020 to 5 Jan 2020, and 8 Jan 2020 onwards"
 }
+
+test "periods that touch, overlap or are out of order aren't read" {
+  second = each("2020-01-01", "2020-01-03", "2020-01-05", "2020-01-06")
+  text = `{"periods":[{"from":"2020-01-02","until":"2020-01-05"},{"from":"` + second + `"}]}`
+  expect (json.try_decode<Days>(text) is not none) == (second == "2020-01-06")
+}

@@ -34,7 +34,7 @@ pub spec fn all_stand(book: Casebook, ids: [Text], day: Date) -> Bool {
 pub fn support(book: Casebook, ids: [Text]) -> Days {
   claim every day: Date { result.has(day) == all_stand(book, ids, day) }
 
-  first = ids.first() else return Days {}
+  first = ids.first() else return Days.empty()
   var shared = book.days_standing(first)
   for id in ids { shared = shared.shared_with(book.days_standing(id)) }
   shared
@@ -101,7 +101,7 @@ pub fn Note.verdict(self, book: Casebook, day: Date) -> Verdict {
 
 // A note is about the time from when the last of its rulings starts.
 fn all_started(book: Casebook, ids: [Text]) -> Days {
-  last = ids.filter_map(id => book.rulings.get(id)?.starts).max() else return Days {}
+  last = ids.filter_map(id => book.rulings.get(id)?.starts).max() else return Days.empty()
   Days.since(last)
 }
 

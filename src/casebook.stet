@@ -14,13 +14,13 @@ pub fn Casebook.new(take rulings: Rulings) -> Casebook {
   Casebook { standing: standing.work_out(rulings), rulings }
 }
 
-pub fn Casebook.days_standing(self, id: Str) -> Days { @standing.get(id) else Days {} }
+pub fn Casebook.days_standing(self, id: Str) -> Days { @standing.get(id) else Days.empty() }
 
 pub fn Casebook.status(self, id: Str, day: Date) -> RulingStatus {
   claim (result is :stands | :restored) == standing.stands(@standing, id, day)
 
   starts = @rulings[id].starts
-  if @standing[id].periods.first_where(period => period.has(day)) is some(period) {
+  if @standing[id].period_of(day) is some(period) {
     return if period.from == starts { :stands } else { :restored }
   }
 

@@ -22,7 +22,7 @@ pub fn listed(book: Casebook, id: Str, note: Note, day: Date) -> ListedNote {
     id,
     text: NoteText(note.wording),
     verdict: note.verdict(book, day),
-    ends: note.verdicts(book).current.periods.first_where(period => period.has(day))?.until,
+    ends: note.verdicts(book).current.period_of(day)?.until,
   }
 }
 

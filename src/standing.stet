@@ -61,7 +61,7 @@ fn if_unopposed(rulings: Rulings) -> Standing {
 
   var standing = Standing()
   for id, ruling in rulings {
-    standing[id] = if ruling.is_struck_out { Days {} } else { Days.since(ruling.starts) }
+    standing[id] = if ruling.is_struck_out { Days.empty() } else { Days.since(ruling.starts) }
   }
 
   standing

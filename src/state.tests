@@ -73,7 +73,7 @@ test "only the consultant publishes, rewords, withdraws or approves a note" {
   }))
 
   expect may == is_allowed(role, current => edit_note(edit current, note => {
-    note.reviewed_support = Days {}
+    note.reviewed_support = Days.empty()
   }))
 
   expect may == is_allowed(role, current => edit_note(edit current, note => {
