@@ -30,6 +30,11 @@ pub spec fn all_stand(book: Casebook, ids: [Text], day: Date) -> Bool {
   ids.size > 0 and (every id in ids { stands(book.standing, id, day) })
 }
 
+// One of these rulings only starts after this day.
+pub spec fn any_yet_to_start(book: Casebook, ids: [Text], day: Date) -> Bool {
+  any id in ids { book.rulings.get(id) is some(ruling) and day < ruling.starts }
+}
+
 // The days on which every one of these rulings stands.
 pub fn support(book: Casebook, ids: [Text]) -> Days {
   claim every day: Date { result.has(day) == all_stand(book, ids, day) }
@@ -92,6 +97,11 @@ pub fn Note.verdict(self, book: Casebook, day: Date) -> Verdict {
   claim (result is :current) == (is_supported and @approved.has(day))
   claim (result is :awaiting_review) == (is_supported and not @approved.has(day))
 
+  // `State.invariants` keeps every saved note resting on rulings that are in the library.
+  claim if @wording.rests_on.all(id => book.rulings.has(id)) {
+    (result is :not_started) == any_yet_to_start(book, @wording.rests_on, day)
+  }
+
   if support(book, @wording.rests_on).has(day) {
     return if @approved.has(day) { :current } else { :awaiting_review }
   }
@@ -110,6 +120,11 @@ pub data Verdicts { current: Days, awaiting_review: Days, unsafe: Days }
 
 pub fn Note.verdicts(self, book: Casebook) -> Verdicts {
   claim every day: Date { result.current.has(day) == (@verdict(book, day) is :current) }
+  claim every day: Date {
+    result.awaiting_review.has(day) == (@verdict(book, day) is :awaiting_review)
+  }
+
+  claim every day: Date { result.unsafe.has(day) == (@verdict(book, day) is :unsafe) }
 
   supported = support(book, @wording.rests_on)
   Verdicts {
@@ -117,6 +132,21 @@ pub fn Note.verdicts(self, book: Casebook) -> Verdicts {
     awaiting_review: supported.without(@approved),
     unsafe: all_started(book, @wording.rests_on).without(supported),
   }
+}
+
+// The first day after this one on which a note that's current will no longer be.
+pub fn Note.ends(self, book: Casebook, day: Date) -> Date? {
+  claim if result is some(end) { day < end and @verdict(book, end) is not :current }
+  claim if @verdict(book, day) is not :current { result is none }
+  claim every later: Date {
+    if @verdict(book, day) is :current
+        and day <= later
+        and not (result is some(end) and end <= later) {
+      @verdict(book, later) is :current
+    }
+  }
+
+  @verdicts(book).current.period_of(day)?.until
 }
 
 // ## Reviewing

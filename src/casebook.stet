@@ -17,7 +17,16 @@ pub fn Casebook.new(take rulings: Rulings) -> Casebook {
 pub fn Casebook.days_standing(self, id: Str) -> Days { @standing.get(id) else Days.empty() }
 
 pub fn Casebook.status(self, id: Str, day: Date) -> RulingStatus {
-  claim (result is :stands | :restored) == standing.stands(@standing, id, day)
+  spec ruling = @rulings[id]
+  spec is_standing = standing.stands(@standing, id, day)
+  spec has_always_stood = every earlier: Date {
+    if ruling.starts <= earlier <= day { standing.stands(@standing, id, earlier) }
+  }
+
+  claim (result is :stands | :restored) == is_standing
+  claim (result is :restored) == (is_standing and not has_always_stood)
+  claim (result is :struck_out) == ruling.is_struck_out
+  claim (result is :not_started) == (not ruling.is_struck_out and day < ruling.starts)
 
   starts = @rulings[id].starts
   if @standing[id].period_of(day) is some(period) {

@@ -20,6 +20,8 @@ pub data ListedRuling {
 pub ListedRuling is fields.Fields
 
 pub fn listed(book: Casebook, id: Str, day: Date) -> ListedRuling {
+  claim result.id == id and result.status == book.status(id, day)
+
   ruling = book.rulings[id]
   ListedRuling {
     id,

@@ -17,12 +17,14 @@ pub data ListedNote { key id: Text, text: NoteText, verdict: Verdict, ends: Date
 pub fn listed(book: Casebook, id: Str, note: Note, day: Date) -> ListedNote {
   claim (result.verdict is :current)
     == (advice.all_stand(book, note.wording.rests_on, day) and note.approved.has(day))
+  claim result.id == id and result.text == NoteText(note.wording)
+  claim result.verdict == note.verdict(book, day) and result.ends == note.ends(book, day)
 
   ListedNote {
     id,
     text: NoteText(note.wording),
     verdict: note.verdict(book, day),
-    ends: note.verdicts(book).current.period_of(day)?.until,
+    ends: note.ends(book, day),
   }
 }
 
