@@ -48,7 +48,7 @@ pub fn support(book: Casebook, ids: [Text]) -> Days {
 // The note as it is once the consultant has published or reviewed it.
 pub fn reviewed(book: Casebook, wording: Wording, now: Moment) -> Note {
   require not wording.rests_on.is_empty()
-  claim result.wording == wording
+  claim result.wording == wording and not result.needs_review(book)
   claim every day: Date {
     result.approved.has(day) == all_stand(book, wording.rests_on, day)
   }
@@ -72,11 +72,28 @@ pub fn Note.reassessed(self, book: Casebook) -> Note {
 // of its own rulings. The first part of an event's key is the ruling's id.
 pub fn Note.after_event(self, event: (Text, Text), was: Casebook, book: Casebook) -> Note {
   claim result.has_gained_nothing_since(self)
+  claim result.approved == @reassessed(book).approved
+  claim if @wording.rests_on.has(event.0) or not has_same_support(was, book, @wording.rests_on) {
+    result.causes == @causes + [event]
+  } else {
+    result.causes == @causes
+  }
 
   var note = @reassessed(book)
   ids = @wording.rests_on
-  if ids.has(event.0) or support(was, ids) != support(book, ids) { note.causes.push(event) }
+  if ids.has(event.0) or not has_same_support(was, book, ids) { note.causes.push(event) }
   note
+}
+
+fn has_same_support(was: Casebook, book: Casebook, ids: [Text]) -> Bool {
+  claim result == (every day: Date { all_stand(was, ids, day) == all_stand(book, ids, day) })
+
+  (before, after) = (support(was, ids), support(book, ids))
+  prove if every day: Date { before.has(day) == after.has(day) } { before == after } by {
+    days.same_days_are_equal(before, after)
+  }
+
+  before == after
 }
 
 // This is all that a change by anyone but the consultant may do to a note.
@@ -152,10 +169,16 @@ pub fn Note.ends(self, book: Casebook, day: Date) -> Date? {
 // ## Reviewing
 
 pub fn Note.lost(self, book: Casebook) -> Days {
+  claim every day: Date {
+    result.has(day) == (@reviewed_support.has(day) and not all_stand(book, @wording.rests_on, day))
+  }
+
   @reviewed_support.without(support(book, @wording.rests_on))
 }
 
 pub fn Note.returned(self, book: Casebook) -> Days {
+  claim every day: Date { result.has(day) == (@verdict(book, day) is :awaiting_review) }
+
   support(book, @wording.rests_on).without(@approved)
 }
 
@@ -168,6 +191,11 @@ pub fn Note.needs_review(self, book: Casebook) -> Bool {
     } else {
       not @reviewed_support.has(day) or result
     }
+  }
+
+  // Otherwise it's on the list just if an event has touched it.
+  claim if every day: Date { not @lost(book).has(day) and not @returned(book).has(day) } {
+    result == (not @causes.is_empty())
   }
 
   not (@causes.is_empty() and @lost(book).is_empty() and @returned(book).is_empty())

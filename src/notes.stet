@@ -32,6 +32,15 @@ pub data Library { day: Date, notes: List<ListedNote> }
 
 // The newest note comes first.
 export query list(user: User, db: State, now: Now, date: Date?) -> Library {
+  claim succeeds and result.day == (date else dates.today(now))
+  claim succeeds and every id: Text {
+    result.notes.any(it => it.id == id) == (db.notes.row(id) is not none)
+  }
+
+  claim succeeds and every it in result.notes {
+    db.notes.row(it.id) is some(note) and it == listed(db.casebook(), it.id, note, result.day)
+  }
+
   (book, day) = (access.casebook(db, user), date else dates.today(now))
   Library {
     day,
@@ -49,6 +58,13 @@ pub data NotePage {
 }
 
 export query one(user: User, db: State, now: Now, id: Text, date: Date?) -> NotePage {
+  claim succeeds == (db.notes.row(id) is not none)
+  claim if succeeds and db.notes.row(id) is some(saved) {
+    result.day == (date else dates.today(now))
+      and result.note == listed(db.casebook(), id, saved, result.day)
+      and result.verdicts == saved.verdicts(db.casebook())
+  }
+
   (book, day) = (access.casebook(db, user), date else dates.today(now))
   note = access.note(db, user, id)
   NotePage {

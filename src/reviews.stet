@@ -28,6 +28,8 @@ fn Changes.new(book: Casebook, id: Str, note: Note) -> Changes {
 pub data Review { changes: Changes, verdict_today: Verdict, causes: List<Happening> }
 
 fn review(db: State, user: User, book: Casebook, id: Str, now: Moment) -> Review {
+  claim if succeeds { result.changes.id == id }
+
   note = access.note(db, user, id)
   Review {
     changes: Changes(book, id, note),
@@ -37,6 +39,12 @@ fn review(db: State, user: User, book: Casebook, id: Str, now: Moment) -> Review
 }
 
 fn waiting_ids(db: State, user: User, book: Casebook) -> List<Text> {
+  claim if succeeds {
+    every id: Text {
+      result.has(id) == (db.notes.row(id) is some(note) and note.needs_review(book))
+    }
+  }
+
   access.permit(user.role, :review_notes)
   notes = access.notes(db, user)
   notes.keys().filter(id => notes[id].needs_review(book))
@@ -44,6 +52,13 @@ fn waiting_ids(db: State, user: User, book: Casebook) -> List<Text> {
 
 // Notes whose support has returned come first, since clients are waiting for those.
 export query list(user: User, db: State, now: Now) -> List<Review> {
+  claim if succeeds {
+    every id: Text {
+      result.any(it => it.changes.id == id)
+        == (db.notes.row(id) is some(note) and note.needs_review(db.casebook()))
+    }
+  }
+
   book = access.casebook(db, user)
   waiting = waiting_ids(db, user, book).map(id => review(db, user, book, id, now))
   waiting.sorted_by(it => (it.changes.returned.is_empty(), it.changes.lost.is_empty()))

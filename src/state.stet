@@ -51,7 +51,11 @@ pub type State {
 
 pub State is store.Tables
 
-pub fn State.casebook(self) -> Casebook { Casebook(@rulings.all().to_map()) }
+pub fn State.casebook(self) -> Casebook {
+  claim every id: Text { result.rulings.get(id) == @rulings.row(id) }
+
+  Casebook(@rulings.all().to_map())
+}
 
 // Adds a line to the history.
 pub fn State.record(
