@@ -45,10 +45,19 @@ pub fn support(book: Casebook, ids: [Text]) -> Days {
   shared
 }
 
+pub spec fn Note.is_approved_only_if_supported(self, book: Casebook) -> Bool {
+  opaque
+
+  every day: Date {
+    if @approved.has(day) { all_stand(book, @wording.rests_on, day) }
+  }
+}
+
 // The note as it is once the consultant has published or reviewed it.
 pub fn reviewed(book: Casebook, wording: Wording, now: Moment) -> Note {
   require not wording.rests_on.is_empty()
   claim result.wording == wording and not result.needs_review(book)
+  claim result.is_approved_only_if_supported(book)
   claim every day: Date {
     result.approved.has(day) == all_stand(book, wording.rests_on, day)
   }
@@ -61,6 +70,7 @@ pub fn reviewed(book: Casebook, wording: Wording, now: Moment) -> Note {
 // approval too, which doesn't come back when the support does.
 pub fn Note.reassessed(self, book: Casebook) -> Note {
   claim result == Note { ..self, approved: result.approved }
+  claim result.is_approved_only_if_supported(book)
   claim every day: Date {
     result.approved.has(day) == (@approved.has(day) and all_stand(book, @wording.rests_on, day))
   }
@@ -71,7 +81,7 @@ pub fn Note.reassessed(self, book: Casebook) -> Note {
 // The same, and the event is noted for the consultant if it has changed the note's support or one
 // of its own rulings. The first part of an event's key is the ruling's id.
 pub fn Note.after_event(self, event: (Text, Text), was: Casebook, book: Casebook) -> Note {
-  claim result.has_gained_nothing_since(self)
+  claim result.has_gained_nothing_since(self) and result.is_approved_only_if_supported(book)
   claim result.approved == @reassessed(book).approved
   claim if @wording.rests_on.has(event.0) or not has_same_support(was, book, @wording.rests_on) {
     result.causes == @causes + [event]

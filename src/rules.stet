@@ -55,6 +55,11 @@ pub State is saved_state.Stored {
     only_own_stars = stars.all_changes(before.stars, (member_id, _, _) => member_id == tx.user_id)
     kept_stars = tx.keeps_rule("nobody changes another person's stars", only_own_stars)
     proved require kept_stars
+
+    // No mutation ever trips the guard on approvals in `invariants`.
+    if not tx.skips_proof {
+      proved require if before.is_valid() { after.is_valid() }
+    }
   }
 
   // These run after every change too, and on all the rows when a new release starts.
@@ -80,6 +85,7 @@ pub State is saved_state.Stored {
       "a note is only approved for days on which it's supported",
       (same_rulings and same_notes) or after.approvals_are_supported(),
     )
+    proved require if before.is_valid() and checks.have_passed() { after.is_valid() }
   }
 }
 
@@ -87,7 +93,20 @@ fn State.sets_aside_earlier_ones(self, ruling: Ruling) -> Bool {
   ruling.sets_aside.all(id => @rulings.get(id) is some(other) and other.starts < ruling.starts)
 }
 
+// A note is only approved for days on which it's supported.
+pub spec fn State.is_valid(self) -> Bool {
+  every id: Text {
+    if @notes.row(id) is some(note) {
+      saved_support.approves_only_supported_days(note, @rulings.contents())
+    }
+  }
+}
+
+pub proof fn new_state_is_valid() { claim State {}.is_valid() }
+
 fn State.approvals_are_supported(self) -> Bool {
+  claim result == @is_valid()
+
   book = @casebook()
   @notes.all()
     .values()

@@ -11,6 +11,7 @@ import ./advice { Note, Wording }
 import ./casebook { Casebook }
 import ./law { Ruling }
 import ./roles { Role }
+import ./saved_support
 
 pub type UserName = Text
   where not it.is_blank() and it.char_count() <= 100, "Enter a name of up to 100 characters."
@@ -53,8 +54,14 @@ pub State is store.Tables
 
 pub fn State.casebook(self) -> Casebook {
   claim every id: Text { result.rulings.get(id) == @rulings.row(id) }
+  claim every note: Note {
+    note.is_approved_only_if_supported(result)
+      == saved_support.approves_only_supported_days(note, @rulings.contents())
+  }
 
-  Casebook(@rulings.all().to_map())
+  book = Casebook(@rulings.all().to_map())
+  proof saved_support.casebook_agrees(book, @rulings.contents())
+  book
 }
 
 // Adds a line to the history.
@@ -80,6 +87,8 @@ pub fn State.put_ruling(
   deed: Deed,
   detail: Str = "",
 ) {
+  claim @is_valid()
+
   event = @record(edit tx, id, deed, ruling.citation, detail: detail)
   was = @casebook()
   @rulings.put(id, ruling)
@@ -95,12 +104,22 @@ fn tell_notes(edit notes: store.Table<Text, Note>, event: EventKey, was: Caseboo
         and later.has_gained_nothing_since(earlier))
   }
 
-  for id, note in notes.all().to_map() {
+  claim every key: Text {
+    if notes.row(key) is some(note) { note.is_approved_only_if_supported(book) }
+  }
+
+  rows = notes.all().to_list()
+  for done, (id, note) in rows {
     invariant every key: Text {
       notes.row(key) == (old notes).row(key)
         or ((old notes).row(key) is some(earlier)
           and notes.row(key) is some(later)
           and later.has_gained_nothing_since(earlier))
+    }
+
+    invariant every i in done..rows.size { notes.row(rows[i].0) == rows[i].1 }
+    invariant every i in 0..done {
+      notes.row(rows[i].0) is some(it) and it.is_approved_only_if_supported(book)
     }
 
     told = note.after_event(event, was, book)

@@ -1,0 +1,77 @@
+// What the saved rulings support, said without any of the code that works it out. The rules for
+// saved data are proved in these terms.
+import time { Date }
+import ./advice { Note }
+import ./casebook { Casebook }
+import ./law { Ruling }
+import ./standing
+
+pub type SavedRulings = SpecMap<Text, Ruling>
+
+// A ruling stands once it has started, unless a later one of its rank or higher sets it aside, and
+// that one stands.
+spec fn stands_among(rulings: SavedRulings, id: Str, day: Date) -> Bool {
+  decreases time_left(rulings, id)
+
+  ruling = rulings.get(id) else return false
+  not ruling.is_struck_out
+    and ruling.starts <= day
+    and not (any later_id: Text {
+      rulings.get(later_id) is some(later)
+        and later.sets_aside.has(id)
+        and later.starts > ruling.starts
+        and later.rank.height >= ruling.rank.height
+        and stands_among(rulings, later_id, day)
+    })
+}
+
+// This gets smaller with each later ruling, so a chain of them comes to an end.
+spec fn time_left(rulings: SavedRulings, id: Str) -> Int {
+  starts = rulings.get(id)?.starts else return 0
+  (10_000 - Int(starts.year)) * 1_000 - Int(starts.month) * 32 - Int(starts.day)
+}
+
+pub spec fn is_supported(note: Note, rulings: SavedRulings, day: Date) -> Bool {
+  every id in note.wording.rests_on { stands_among(rulings, id, day) }
+}
+
+pub spec fn approves_only_supported_days(note: Note, rulings: SavedRulings) -> Bool {
+  opaque
+
+  every day: Date {
+    if note.approved.has(day) { is_supported(note, rulings, day) }
+  }
+}
+
+// A casebook of these rulings comes to the same answers.
+pub proof fn casebook_agrees(book: Casebook, rulings: SavedRulings) {
+  require every id: Text { book.rulings.get(id) == rulings.get(id) }
+  claim every note: Note, day: Date {
+    advice.all_stand(book, note.wording.rests_on, day) == is_supported(note, rulings, day)
+  }
+
+  claim every note: Note {
+    note.is_approved_only_if_supported(book) == approves_only_supported_days(note, rulings)
+  }
+
+  prove every id: Text, day: Date {
+    standing.stands(book.standing, id, day) == stands_among(rulings, id, day)
+  } by {
+    ruling_agrees(book, rulings, id, day)
+  }
+}
+
+proof fn ruling_agrees(book: Casebook, rulings: SavedRulings, id: Text, day: Date) {
+  require every other: Text { book.rulings.get(other) == rulings.get(other) }
+  claim standing.stands(book.standing, id, day) == stands_among(rulings, id, day)
+  decreases time_left(rulings, id)
+
+  ruling = rulings.get(id) else return
+  prove every later_id: Text {
+    if rulings.get(later_id) is some(later) and later.starts > ruling.starts {
+      standing.stands(book.standing, later_id, day) == stands_among(rulings, later_id, day)
+    }
+  } by {
+    ruling_agrees(book, rulings, later_id, day)
+  }
+}
