@@ -53,6 +53,10 @@ pub spec fn Note.is_approved_only_if_supported(self, book: Casebook) -> Bool {
   }
 }
 
+pub spec fn Note.approves_no_more_than(self, was: Note) -> Bool {
+  every day: Date { was.approved.has(day) or not @approved.has(day) }
+}
+
 // The note as it is once the consultant has published or reviewed it.
 pub fn reviewed(book: Casebook, wording: Wording, now: Moment) -> Note {
   require not wording.rests_on.is_empty()
@@ -82,7 +86,7 @@ pub fn Note.reassessed(self, book: Casebook) -> Note {
 // of its own rulings. The first part of an event's key is the ruling's id.
 pub fn Note.after_event(self, event: (Text, Text), was: Casebook, book: Casebook) -> Note {
   claim result.has_gained_nothing_since(self) and result.is_approved_only_if_supported(book)
-  claim result.approved == @reassessed(book).approved
+  claim result.approved == @reassessed(book).approved and result.approves_no_more_than(self)
   claim if @wording.rests_on.has(event.0) or not has_same_support(was, book, @wording.rests_on) {
     result.causes == @causes + [event]
   } else {
@@ -108,9 +112,7 @@ fn has_same_support(was: Casebook, book: Casebook, ids: [Text]) -> Bool {
 
 // This is all that a change by anyone but the consultant may do to a note.
 pub fn Note.has_gained_nothing_since(self, was: Note) -> Bool {
-  claim if result {
-    every day: Date { was.approved.has(day) or not @approved.has(day) }
-  }
+  claim if result { @approves_no_more_than(was) }
 
   @wording == was.wording
     and @reviewed_at == was.reviewed_at

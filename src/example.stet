@@ -17,6 +17,8 @@ export mutation load(edit db: State, edit tx: Tx) {
 
   var ids = Map<Text, Text>()  // by citation
   for step in example_story.steps(dates.today(tx.now)) {
+    invariant db.has_approved_nothing_since(old db) and db.has_recorded_changes_since(old db)
+
     id = tx.new_id()
     match step {
       :enter(ruling) => {

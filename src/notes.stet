@@ -41,6 +41,9 @@ export query list(user: User, db: State, now: Now, date: Date?) -> Library {
     db.notes.row(it.id) is some(note) and it == listed(db.casebook(), it.id, note, result.day)
   }
 
+  claim succeeds
+    and every it in result.notes { (it.verdict is :current) == db.is_current(it.id, result.day) }
+
   (book, day) = (access.casebook(db, user), date else dates.today(now))
   Library {
     day,
@@ -63,6 +66,10 @@ export query one(user: User, db: State, now: Now, id: Text, date: Date?) -> Note
     result.day == (date else dates.today(now))
       and result.note == listed(db.casebook(), id, saved, result.day)
       and result.verdicts == saved.verdicts(db.casebook())
+  }
+
+  claim if succeeds {
+    (result.note.verdict is :current) == db.is_current(id, result.day)
   }
 
   (book, day) = (access.casebook(db, user), date else dates.today(now))

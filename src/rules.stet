@@ -38,11 +38,23 @@ pub State is saved_state.Stored {
     )
     proved require kept_approvals
 
+    // So neither an edit nor the consultant's own entry can stand in for a review.
+    only_by_review = notes.all_changes(before.notes, (_, old_note, new_note) => {
+      was = old_note else return true
+      note = new_note else return true
+      is_review = same_rulings and note.wording == was.wording and note.reviewed_at == tx.now
+      is_review or note.approved.is_within(was.approved)
+    })
+
+    kept_reviews = tx.keeps_rule("only a review approves more days of a note", only_by_review)
+    proved require kept_reviews
+
     is_recorded = rulings.all_changes(before.rulings, (id, _, _) => {
       history.count_under(id) > before.history.count_under(id)
     })
 
-    tx.guard_rule("every change to a ruling is in the history", is_recorded)
+    kept_record = tx.keeps_rule("every change to a ruling is in the history", is_recorded)
+    proved require kept_record
 
     only_grows = history.all_changes(before.history, (_, old_event, new_event) => {
       old_event is none and new_event?.owner == tx.user_id
@@ -56,9 +68,14 @@ pub State is saved_state.Stored {
     kept_stars = tx.keeps_rule("nobody changes another person's stars", only_own_stars)
     proved require kept_stars
 
-    // No mutation ever trips the guard on approvals in `invariants`.
     if not tx.skips_proof {
+      // No mutation ever trips the guard on approvals in `invariants`.
       proved require if before.is_valid() { after.is_valid() }
+
+      // The harm that mustn't happen: someone other than the consultant makes a note current.
+      proved require if before.is_valid() and not is_consultant {
+        every id: Text, day: Date { before.is_current(id, day) or not after.is_current(id, day) }
+      }
     }
   }
 
@@ -99,6 +116,31 @@ pub spec fn State.is_valid(self) -> Bool {
     if @notes.row(id) is some(note) {
       saved_support.approves_only_supported_days(note, @rulings.contents())
     }
+  }
+}
+
+// What a client is told, as notes.stet proves.
+pub spec fn State.is_current(self, id: Str, day: Date) -> Bool {
+  @notes.row(id) is some(note)
+    and note.approved.has(day)
+    and saved_support.is_supported(note, @rulings.contents(), day)
+}
+
+// The next two carry a rule through a change that takes many steps, such as loading the example.
+// This one is about the notes that were already published.
+pub spec fn State.has_approved_nothing_since(self, before: State) -> Bool {
+  every id: Text {
+    if before.notes.row(id) is some(was) {
+      @notes.row(id) is some(note) and note.approves_no_more_than(was)
+    }
+  }
+}
+
+pub spec fn State.has_recorded_changes_since(self, before: State) -> Bool {
+  every id: Text {
+    @history.count_in(:under(id))
+      >= before.history.count_in(:under(id))
+        + if @rulings.row(id) == before.rulings.row(id) { 0 } else { 1 }
   }
 }
 

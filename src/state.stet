@@ -2,6 +2,7 @@
 // the reply is sent. rules.stet has the rules that every change follows.
 part rules
 
+import time { Date }
 import server/members
 import server/private_rows { Private }
 import server/saved_state { Tx }
@@ -59,6 +60,11 @@ pub fn State.casebook(self) -> Casebook {
       == saved_support.approves_only_supported_days(note, @rulings.contents())
   }
 
+  claim every note: Note, day: Date {
+    advice.all_stand(result, note.wording.rests_on, day)
+      == saved_support.is_supported(note, @rulings.contents(), day)
+  }
+
   book = Casebook(@rulings.all().to_map())
   proof saved_support.casebook_agrees(book, @rulings.contents())
   book
@@ -88,6 +94,7 @@ pub fn State.put_ruling(
   detail: Str = "",
 ) {
   claim @is_valid()
+  claim @has_approved_nothing_since(old self) and @has_recorded_changes_since(old self)
 
   event = @record(edit tx, id, deed, ruling.citation, detail: detail)
   was = @casebook()
@@ -101,7 +108,8 @@ fn tell_notes(edit notes: store.Table<Text, Note>, event: EventKey, was: Caseboo
     notes.row(key) == (old notes).row(key)
       or ((old notes).row(key) is some(earlier)
         and notes.row(key) is some(later)
-        and later.has_gained_nothing_since(earlier))
+        and later.has_gained_nothing_since(earlier)
+        and later.approves_no_more_than(earlier))
   }
 
   claim every key: Text {
@@ -114,7 +122,8 @@ fn tell_notes(edit notes: store.Table<Text, Note>, event: EventKey, was: Caseboo
       notes.row(key) == (old notes).row(key)
         or ((old notes).row(key) is some(earlier)
           and notes.row(key) is some(later)
-          and later.has_gained_nothing_since(earlier))
+          and later.has_gained_nothing_since(earlier)
+          and later.approves_no_more_than(earlier))
     }
 
     invariant every i in done..rows.size { notes.row(rows[i].0) == rows[i].1 }
@@ -129,6 +138,7 @@ fn tell_notes(edit notes: store.Table<Text, Note>, event: EventKey, was: Caseboo
 
 pub fn State.publish(edit self, edit tx: Tx, id: Str, wording: Wording) {
   require not wording.rests_on.is_empty()
+  claim @has_approved_nothing_since(old self) and @has_recorded_changes_since(old self)
 
   @notes.insert(id, advice.reviewed(@casebook(), wording, tx.now))
   _ = @record(edit tx, id, :published, wording.title)

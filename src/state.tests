@@ -81,6 +81,27 @@ test "only the consultant publishes, rewords, withdraws or approves a note" {
   }))
 }
 
+test "only a review approves more days of a note" {
+  rule = "only a review approves more days of a note"
+  all_days = Days.since(day("2018-01-01"))
+  expect is_allowed(:consultant, current => edit_note(edit current, note => {
+    note.approved = all_days
+  }))
+
+  expect broken_rule(:consultant, (edit current, edit _) => edit_note(edit current, note => {
+    (note.approved, note.wording.title) = (all_days, "Mithai")
+  })) == rule
+
+  expect broken_rule(:consultant, (edit current, edit tx) => edit_note(edit current, note => {
+    (note.approved, note.reviewed_at) = (all_days, tx.now - 1s)
+  })) == rule
+
+  expect broken_rule(:consultant, (edit current, edit tx) => {
+    current.put_ruling(edit tx, "b", ruling("B", :circular, "2019-01-01"), :entered)
+    edit_note(edit current, note => { note.approved = all_days })
+  }) == rule
+}
+
 test "a note is only approved for days on which it's supported" {
   overturning = ruling("B", :tribunal, "2020-01-01", sets_aside: ["a"])
   expect may_put(:assistant, "b", overturning)
