@@ -2,7 +2,7 @@ import test_tabs { css }
 import server/scenarios { TestClient, becomes_true }
 import ../share/statuses { Verdict }
 import ./account { joined }
-import ./entries { entered, pick }
+import ./entries { entered, pick, strike_out_by }
 import ./law { day }
 import ./main { play }
 import ./notes
@@ -60,6 +60,25 @@ test "a draft isn't published if its support fell and returned while she was loo
     b = entered(arjun, "B", :tribunal, "2020-01-01", sets_aside: [a])
     _ = entered(arjun, "C", :high_court, "2022-01-01", sets_aside: [b])
     expect meera.send(publishing) fails e and e.code == "changed_elsewhere"
+  })
+}
+
+test "a draft isn't published if the same days have come to rest on another ruling" with scenarios {
+  play(() => {
+    (meera, arjun) = (consultant(), assistant())
+    a = entered(arjun, "A", :circular, "2018-01-01")
+    b = entered(arjun, "B", :tribunal, "2020-01-01", sets_aside: [a])
+    c = entered(arjun, "C", :high_court, "2022-01-01", sets_aside: [b])
+    id = drafted(meera, "Sweets", [a])
+    publishing = publish_call(meera, id)
+    strike_out_by(arjun, c)
+    _ = entered(arjun, "D", :high_court, "2022-01-01", sets_aside: [b])
+    expect meera.send(publishing) fails e and e.code == "changed_elsewhere"
+
+    // An entry that has nothing to do with the draft doesn't hold her up.
+    after_looking_again = publish_call(meera, id)
+    _ = entered(arjun, "X", :high_court, "2023-01-01")
+    expect meera.send(after_looking_again) succeeds
   })
 }
 

@@ -45,18 +45,21 @@ export query list(user: User, db: State, now: Now) -> List<ListedDraft> {
   })
 }
 
-// All that the consultant goes by when she decides what to do with a draft.
-pub data Proposal { id: Text, text: NoteText, support: Days, basis: List<Finding> }
+// All that the consultant goes by when she decides what to do with a draft. `threads` has every
+// ruling that its support depends on, so one can't take another's place unseen.
+pub data Proposal {
+  id: Text,
+  text: NoteText,
+  support: Days,
+  basis: List<Finding>,
+  threads: List<Thread>,
+}
 
-pub data DraftPage { day: Date, proposal: Proposal, threads: List<Thread> }
+pub data DraftPage { day: Date, proposal: Proposal }
 
 export query one(user: User, db: State, now: Now, id: Text) -> DraftPage {
   (book, wording, day) = (access.casebook(db, user), access.draft(db, user, id), dates.today(now))
-  DraftPage {
-    day,
-    proposal: proposal(book, id, wording, day),
-    threads: findings.threads(book, wording.rests_on),
-  }
+  DraftPage { day, proposal: proposal(book, id, wording, day) }
 }
 
 pub fn proposal(book: Casebook, id: Str, wording: Wording, day: Date) -> Proposal {
@@ -65,6 +68,7 @@ pub fn proposal(book: Casebook, id: Str, wording: Wording, day: Date) -> Proposa
     text: NoteText(wording),
     support: advice.support(book, wording.rests_on),
     basis: wording.rests_on.map(ruling_id => findings.about(book, ruling_id, day)),
+    threads: findings.threads(book, wording.rests_on),
   }
 }
 

@@ -105,7 +105,7 @@ view DraftScreen(id: Text) at "/drafts/{id}" in Shell {
     <section><h2>"It rests on"</h2><Basis findings={@proposal.basis}/></section>
     <section>
       <h2>"Over time"</h2>
-      <Timeline lanes={@page.threads.map(timeline.ruling_lane)} day={@page.day}/>
+      <Timeline lanes={@proposal.threads.map(timeline.ruling_lane)} day={@page.day}/>
     </section>
   }
 }
