@@ -13,12 +13,19 @@ import server/http
 import server/private_rows
 import server/saved_state
 import ./access
+import ./advice
+import ./example
 import ./people
+import ./publishing
+import ./reviews
 import ./routes
 import ./state { database }
 
 // Only these functions can look inside a private row, and each claims whom it reads for.
 claim never uses private_rows.read_as except [access.draft, access.event, access.own]
+
+// A note is only approved by way of these. The first two claim that she approves what she saw.
+claim never uses advice.reviewed except [reviews.accept, publishing.publish, example.load]
 
 fn main() {
   system.private_file_modes()  // so that this machine's other users can't read what it saves

@@ -1,5 +1,6 @@
 // Putting a note before clients, changing it there, and taking it back.
 import calls { Edit, Seen }
+import time { Date }
 import server/backend { Tx, User }
 import ../share/dates
 import ./access
@@ -9,6 +10,17 @@ import ./writing { NoteText, Proposal }
 
 // Publishing counts as a review, so it's refused if the support isn't what the consultant saw.
 export mutation publish(user: User, edit db: State, edit tx: Tx, seen: Seen<Proposal>) {
+  spec shown = seen.value
+
+  // Clients get the words that she saw, as current on just the days that she was shown.
+  claim if succeeds {
+    db.notes.row(shown.id) is some(note)
+      and shown.text.is_of(note.wording)
+      and every day: Date { db.is_current(shown.id, day) == shown.support.has(day) }
+  }
+
+  claim db.notes.differs_only_at((old db).notes, shown.id)
+
   access.permit(tx.role, :write_notes)
   id = seen.value.id
   (book, wording) = (access.casebook(db, user), access.draft(db, user, id))

@@ -1,5 +1,6 @@
 // The consultant's list of notes whose rulings have changed under them.
 import calls { Seen }
+import time { Date }
 import server/backend { Now, Tx, User }
 import ../share/dates
 import ../share/days { Days }
@@ -8,6 +9,7 @@ import ./access
 import ./advice { Note }
 import ./casebook { Casebook }
 import ./history { Happening }
+import ./roles { Role }
 import ./state { State }
 import ./writing { NoteText }
 
@@ -16,6 +18,9 @@ import ./writing { NoteText }
 pub data Changes { id: Text, text: NoteText, lost: Days, returned: Days, cause_ids: List<Text> }
 
 fn Changes.new(book: Casebook, id: Str, note: Note) -> Changes {
+  claim result.text.is_of(note.wording) and result.cause_ids == note.causes.map(key => key.1)
+  claim result.lost == note.lost(book) and result.returned == note.returned(book)
+
   Changes {
     id,
     text: NoteText(note.wording),
@@ -76,6 +81,24 @@ export query of_note(user: User, db: State, now: Now, id: Text) -> Review? {
 
 // Clients then see the note as current on every day on which it's supported.
 export mutation accept(user: User, edit db: State, edit tx: Tx, seen: Seen<Changes>) {
+  spec shown = seen.value
+
+  // She only approves the words that she saw, on the days that she was shown as waiting.
+  claim if succeeds {
+    db.notes.row(shown.id) is some(note) and shown.text.is_of(note.wording) and every day: Date {
+      db.is_current(shown.id, day)
+        == ((old db).is_current(shown.id, day) or shown.returned.has(day))
+    }
+  }
+
+  claim db.notes.differs_only_at((old db).notes, shown.id)
+
+  // It goes through just when nothing that she was shown has changed, not even the list of causes.
+  claim succeeds
+    == (tx.role >= Role.consultant.rank()
+      and (old db).notes.row(shown.id) is some(note)
+      and shown == Changes((old db).casebook(), shown.id, note))
+
   access.permit(tx.role, :review_notes)
   id = seen.value.id
   (book, note) = (access.casebook(db, user), access.note(db, user, id))

@@ -15,7 +15,16 @@ import ./state { State }
 // A note's wording as the page has it, which is kept apart from how it's saved.
 pub data NoteText { title: Title, topic: Topic, advice: AdviceText, rests_on: List<Text> = [] }
 
+pub spec fn NoteText.is_of(self, wording: Wording) -> Bool {
+  @title == wording.title
+    and @topic == wording.topic
+    and @advice == wording.advice
+    and @rests_on == wording.rests_on
+}
+
 pub fn NoteText.new(wording: Wording) -> NoteText {
+  claim result.is_of(wording)
+
   Wording { title, topic, advice: words, rests_on } = wording
   NoteText { title, topic, advice: words, rests_on }
 }
