@@ -1,8 +1,11 @@
+import calls { Seen }
+import json
 import server/access_test { Customer }
 import server/scenarios { TestClient, anonymous }
 import server/two_worlds
+import ../share/ranks { Rank }
 import ./account { joined }
-import ./entries { entered }
+import ./entries { entered, entry }
 import ./impact { Outline }
 import ./law { day }
 import ./main { play }
@@ -10,6 +13,7 @@ import ./people { assistant, consultant, invited }
 import ./publishing { published }
 import ./writing { drafted, note_text }
 import ./example
+import ./reviews
 import ./stars
 
 // This fails if a user can see or change what's another's, or use what's only for staff. It finds
@@ -37,7 +41,7 @@ test "only staff can tell what a member's email address is" with scenarios {
       () => meera.post_call(Server.people.invite("Ann", "ann@example.com", :client)),
       () => meera.post_call(Server.people.invite("Ann", "amy@example.com", :client)),
     )
-    call_what_needs_arguments(bo, "nothing")
+    call_what_needs_arguments([bo, anonymous()], ["nothing"])
   })
 }
 
@@ -46,21 +50,71 @@ test "nobody but the consultant can tell what a draft says or rests on" with sce
   two_worlds.run(play, worlds => {
     (meera, arjun, ravi) = (consultant(), assistant(), joined("ravi"))
     ruling = entered(arjun, "A", :circular, "2018-01-01")
-    _ = worlds.secretly_either(
+    outsiders = [arjun, ravi, anonymous()]
+    started = worlds.secretly_either(
       owner: meera,
-      outsiders: [arjun, ravi, anonymous()],
+      outsiders: outsiders,
       () => meera.post_call(Server.writing.start(note_text("Sweets", [ruling]))),
       () => meera.post_call(Server.writing.start(note_text("Savouries", []))),
     )
-    for outsider in [arjun, ravi] { call_what_needs_arguments(outsider, ruling) }
+    call_what_needs_arguments(outsiders, [ruling, json.decode<Text>(started.body)])
   })
 }
 
-// two_worlds can't make these calls up by itself.
-fn call_what_needs_arguments(outsider: TestClient, ruling: Text) {
-  overturning = Outline { rank: :supreme_court, starts: day("2020-01-01"), sets_aside: [ruling] }
-  _ = outsider.post_call(Server.impact.of_entry(none, overturning))
-  _ = outsider.post_call(Server.example.load())
+test "nobody can tell which note another person has starred" with scenarios {
+  set_time_limit(5m)
+  two_worlds.run(play, worlds => {
+    (meera, ravi, (bo, _)) = (consultant(), joined("ravi"), invited("bo"))
+    meera.send(Server.example.load())
+    changes = copy meera.send(Server.reviews.list())[0].changes
+    outsiders = [copy meera, bo, anonymous()]
+    _ = worlds.secretly(
+      owner: ravi,
+      outsiders: outsiders,
+      () => ravi.post_call(Server.stars.set(changes.id, true)),
+    )
+    call_what_needs_arguments(outsiders, [changes.text.rests_on[0], changes.id])
+    for outsider in outsiders {
+      _ = outsider.post_call(Server.reviews.accept(Seen.of(changes)))
+    }
+  })
+}
+
+test "only the office can tell who entered a ruling" with scenarios {
+  set_time_limit(5m)
+  two_worlds.run(play, worlds => {
+    (meera, arjun, ravi) = (consultant(), assistant(), joined("ravi"))
+    ruling = entered(meera, "A", :circular, "2018-01-01")
+    _ = published(meera, "Sweets", [ruling])
+    overturning = Server.entries.enter(entry("B", :tribunal, "2020-01-01", sets_aside: [ruling]))
+    outsiders = [ravi, anonymous()]
+    _ = worlds.secretly_either(
+      owner: meera,
+      outsiders: outsiders,
+      () => meera.post_call(overturning),
+      () => arjun.post_call(overturning),
+    )
+    call_what_needs_arguments(outsiders, [ruling])
+  })
+}
+
+// two_worlds can't make all of these calls up by itself. Every outsider has to make them, even a
+// visitor. The previews correct each of the ids, and set it aside, with and without effect.
+fn call_what_needs_arguments(outsiders: [TestClient], ids: List<Text>) {
+  outlines = [Rank.supreme_court, :advance].flat_map(
+    rank => ["2017-01-01", "2020-01-01"].flat_map(starts => {
+      ids.map(id => Outline { rank, starts: day(starts), sets_aside: [id] })
+    })
+  )
+
+  for outsider in outsiders {
+    for outline in outlines {
+      _ = outsider.post_call(Server.impact.of_entry(none, outline))
+      for id in ids { _ = outsider.post_call(Server.impact.of_entry(id, outline)) }
+    }
+
+    _ = outsider.post_call(Server.example.load())
+  }
 }
 
 // List what a lower role may use after `except`, so that a route that's added later is refused too.
