@@ -19,6 +19,7 @@ import ./people
 import ./publishing
 import ./reviews
 import ./routes
+import ./secrecy
 import ./state { database }
 
 // Only these functions can look inside a private row, and each claims whom it reads for.
