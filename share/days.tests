@@ -33,6 +33,14 @@ test "sets of days combine day by day, and stay in order" (xs: List<SmallDay>, y
   expect is_tidy(a.without(b)) and is_tidy(a.shared_with(b))
 }
 
+test "the last change is the latest day that differs from its eve" (marks: List<SmallDay>) {
+  days = days_between(marks)
+  changes = some_days().filter(day => days.has(day) != days.has(day.plus_days(-1) else never))
+  for day in some_days() {
+    expect days.last_change(day) == changes.filter(change => change <= day).max()
+  }
+}
+
 test "a period is written with its last day" {
   expect days_between([0, 1, 3, 5, 7]).written()
     == "1 Jan 2020, and 4 Jan 2020 to 5 Jan 2020, and 8 Jan 2020 onwards"
