@@ -44,6 +44,7 @@ The brief doesn't settle these. Each says what the app does for now.
 - A ruling may start in the future. The loss or the return that it will bring goes on the review list at once, and can be reviewed ahead of its date.
 - A note also goes on the list when one of its own rulings is corrected. If its support is the same, clients see no change meanwhile.
 - Publishing counts as a review. A note that isn't supported today can be published, for those who ask about earlier dates.
+- Publishing is refused if the draft, or any ruling in its timeline, is no longer as she was shown it. A change that was exactly undone meanwhile doesn't stop it, though it does stop a review.
 - Editing a published note isn't a review. If the edit changes its support, it goes on the list.
 - A withdrawn note becomes a draft again, and those who had starred it are told.
 - Until the last of its rulings starts, a note is "not yet in force", and not "unsafe".

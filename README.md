@@ -21,26 +21,47 @@ Start reading at src/standing.stet, which works out what stands, and src/advice.
 
 ## What's proved, and what's only tested
 
+The proofs are about calls that return. They take Stet's store and sign-in on trust, and they stop at the server's reply.
+
 **Proved, for any rulings and any date:**
 - A ruling stands exactly when it has started, isn't struck out, and isn't set aside by a later one, of its own rank or higher, that stands. The order of the ranks is only tested.
 - Nothing that's done to lower-ranked rulings makes any difference to a higher one, even through a chain of others.
-- A note's verdict is "current" exactly when all its rulings stand and that day is approved. Loading the rows for that, and drawing the answer, are only tested.
-- A note counts as needing review whenever it has a supported day that isn't approved, or has lost one since its last review. That it then appears on the list, and that other notes don't, is only tested.
+- A ruling that stands is called "restored" exactly when there's been a day since its start on which it didn't. "Not yet in force", "set aside" and "struck out" are exact too. Which rulings a page lists, and their timelines, are only tested.
+- A note is "current" exactly when all its rulings stand and that day is approved, and "awaiting review" when they stand and it isn't. Otherwise it's "not yet in force" if one of them starts later, and "unsafe" if none does.
+- A note's timeline gives every day that same verdict. The date on which it "stops being current" is the first later day on which it isn't, and is left out only if there's none, or if it isn't current now.
+- The library has every published note and no other. It and a note's own page give those answers for the saved rows. Working out today's date in India is only tested.
+- The review list has just the notes that have a day awaiting review, have lost a day since their last review, or have a change noted against them. A change to a ruling is noted on a note exactly when it's one of the note's own, or alters its support. That every note is told of each change is only tested, as is the list's order.
+- A set of days is always in order, with a gap after each period.
+- Putting a space of any kind into a citation doesn't make it a new one. That capitals, commas, full stops and invisible marks don't, and that different citations stay apart, is only tested.
 
-**Proved, for every mutation:**
+**Proved, for every mutation, including any that's added later:**
+- A note is only approved for days on which it's supported, so a day that loses its support loses its approval. Rows that another release saved are checked for this when a new one starts.
+- Nothing that an assistant or a client does makes a note current on a day when it wasn't.
+- A published note only gains approved days in a change that marks it as reviewed, and leaves its wording and the rulings alone. So neither an edit nor the consultant's own entry approves any.
 - Only the consultant can approve a day, or publish, reword or withdraw a note, or change a draft.
 - Only the office changes rulings, and none is deleted.
-- The history is never rewritten, or written in another's name.
+- Each change to a ruling adds a line to its history. What the line says is only tested. The history is never rewritten, or written in another's name.
 - Nobody changes another person's stars.
 
-It's also proved that a saved draft can only be opened for a consultant, a line of the history for the office, and someone's stars for that person. Their ids and owners aren't covered, and nor is where their text goes next, so that no reply gives them away is only tested.
+**Proved, of reviewing and publishing:**
+- A review makes current just the days that the consultant was shown as waiting, for the words that she was shown, and touches no other note. It goes through exactly when those words, the lost and returned days, and the list of changes are all as she saw them.
+- Publishing gives clients the words that she was shown, as current on just the days that she was shown. That it goes through when nothing has changed, and is refused when the same days have come to rest on another ruling, is only tested.
+- "Shown" means what her browser sends back. That the page draws it is only tested. The example's notes are published unseen.
+
+**Proved, of secrets:**
+- No query's reply or refusal depends on the drafts unless the consultant asks, on the history if a client asks, or on anyone else's stars. That covers the queries listed in src/secrecy.stet, which today is all but the list of people, and includes every input of an entry's preview.
+- A saved draft can only be opened for a consultant, a line of the history for the office, and someone's stars for that person.
+- That no mutation gives these away, by its reply or by a copy, is only tested, and so is the secrecy of email addresses. Timing isn't covered at all.
 
 **Checked on every change,** which isn't saved if one is broken:
-- A note is only approved for days on which it's supported. Given that, it's proved that no change to the rulings makes a note current on a day when it wasn't.
-- A ruling only sets aside earlier ones, no citation is there twice, and each change to a ruling is in the history.
+- No citation is there twice, and a ruling only sets aside earlier ones.
 - A published note rests on at least one ruling, and on none that isn't in the library.
+- Only the office sets someone else's name.
 
-**Only tested:** everything on the page, including its sentences, counts and timelines. So are the preview of an entry, the refusal of a review from a screen that's out of date, signing in, and what happens in a race, a crash or a lost reply. The built server is tried with 2,000 rulings and 400 notes. Each query works out the whole library afresh, so it isn't meant for a great many more.
+**Only tested:** everything on the page, and the sentences that give a ruling's reason. So are what the preview of an entry says, signing in, and what happens in a race, a crash or a lost reply.
+- src/long_runs.tests draws runs of 100 entries, corrections, strikings out, edits and reviews, with restarts. After each step it sets the server's replies, verdicts, timelines, previews and review list against the plain model in src/plain_office.tests. The model has up to eight rulings, three notes and ten days.
+- It also sends a review and two changes at once, and they have to end as the model does in some order. `--thorough` tries about 200 runs of each of these, and about 200 orders of each of the two hand-written races.
+- The built server is tried with 2,000 rulings and 400 notes. Each query works out the whole library afresh, so it isn't meant for a great many more.
 
 ## Ready-made parts
 The page uses Stet's look, data_table, combobox's MultiSelect, dialog, menus, toasts, tooltips, avatar and icons. It leaves these:

@@ -61,7 +61,7 @@ pub spec fn Note.approves_no_more_than(self, was: Note) -> Bool {
 pub fn reviewed(book: Casebook, wording: Wording, now: Moment) -> Note {
   require not wording.rests_on.is_empty()
   claim result.wording == wording and not result.needs_review(book)
-  claim result.is_approved_only_if_supported(book)
+  claim result.reviewed_support == result.approved and result.is_approved_only_if_supported(book)
   claim every day: Date {
     result.approved.has(day) == all_stand(book, wording.rests_on, day)
   }
@@ -216,7 +216,7 @@ pub fn Note.needs_review(self, book: Casebook) -> Bool {
 // ## The harm that mustn't happen
 
 // Whatever is done to the rulings, no client is then told that a note is current on a day when it
-// wasn't before. `State.invariants` keeps every saved note as this requires.
+// wasn't before. rules.stet proves that every saved note is as this requires.
 pub proof fn no_entry_makes_a_note_current(
   note: Note,
   before: Casebook,
