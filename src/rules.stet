@@ -98,11 +98,14 @@ pub State is saved_state.Stored {
     checks.guard_rule("a note rests on rulings that are in the library", rests_on_rulings)
 
     // Otherwise a day could lose its support and get it back, and be current with no review.
-    checks.guard_rule(
-      "a note is only approved for days on which it's supported",
-      (same_rulings and same_notes) or after.approvals_are_supported(),
-    )
-    proved require if before.is_valid() and checks.have_passed() { after.is_valid() }
+    are_supported = (same_rulings and same_notes) or after.approvals_are_supported()
+    checks.guard_rule("a note is only approved for days on which it's supported", are_supported)
+
+    // That guard is enough for any rows that a new release starts on. The prover can't tell from
+    // `have_passed` alone that it held.
+    proved require if before.is_valid() and are_supported and checks.have_passed() {
+      after.is_valid()
+    }
   }
 }
 
