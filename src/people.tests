@@ -1,3 +1,4 @@
+import tasks
 import test_tabs { open_tab }
 import server/scenarios { TestClient, anonymous, checkpoint }
 import ./account { mailed_code, signed_in }
@@ -73,5 +74,28 @@ test "the consultant is asked before she makes someone her equal" with scenarios
     expect arjun.send(Server.account.me()).role is :assistant
     office.click("OK")
     expect arjun.send(Server.account.me()).role is :consultant
+  })
+}
+
+test "two consultants who remove each other at once leave one of them" (_order: u32)
+    with scenarios {
+  play(() => {
+    ((ann, ann_id), meera) = (invited("ann", :consultant), consultant())
+    sides = [(copy ann, id_of(ann, "meera")), (copy meera, ann_id)]
+    disables = [each(false, true), each(false, true)]
+    simulate(only: [], () => {
+      replies = tasks.map_index(2, i => {
+        (by, id) = sides[i]
+        by.post_call(
+          if disables[i] {
+            Server.people.set_disabled(id, true)
+          } else {
+            Server.people.set_role(id, :client)
+          }
+        )
+      })
+
+      expect replies.count(reply => reply.status() == 200) == 1
+    })
   })
 }
