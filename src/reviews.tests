@@ -74,6 +74,35 @@ test "every way in which an assistant can bring support back needs a review" wit
   })
 }
 
+// B has no effect on A until C is already there, so the days from 2022 are supported throughout.
+test "a loss and a return that come in one change need a review too" with scenarios {
+  play(() => {
+    (meera, arjun, ravi) = (consultant(), assistant(), joined("ravi"))
+    a = entered(arjun, "A", :circular, "2018-01-01")
+    note = published(meera, "Sweets", [a])
+    b = entered(arjun, "B", :advance, "2020-01-01")
+    _ = entered(arjun, "C", :high_court, "2022-01-01", sets_aside: [b])
+    match each(0..3) {
+      0 => correct_by(arjun, b, it => { (it.rank, it.sets_aside) = (:tribunal, [a]) })
+      1 => {
+        correct_by(arjun, b, it => { it.sets_aside = [a] })
+        correct_by(arjun, b, it => { it.rank = :tribunal })
+      }
+      else => {
+        strike_out_by(arjun, b)
+        correct_by(arjun, b, it => { (it.rank, it.sets_aside) = (:tribunal, [a]) })
+        put_back_by(arjun, b)
+      }
+    }
+
+    office = Office { meera, arjun, ravi, note, a, b }
+    expect ["2019-12-31", "2020-01-01", "2022-01-01"].map(date => office.verdict(date))
+      == [:current, :unsafe, :awaiting_review]
+    office.meera.send(office.accepting())
+    expect office.verdict() is :current
+  })
+}
+
 test "an approval doesn't outlast a second loss, however short" with scenarios {
   play(() => {
     office = with_a_fallen_note()
