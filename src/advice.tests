@@ -34,7 +34,7 @@ test "support that returns waits for a review, and the days before the loss stay
 }
 
 // The model remembers every version of the library since the note was published.
-test "a note is current on just the days that have been supported all along" (
+test "a note is current on just the days that have been supported all along, with no loss before" (
   versions: List<List<DrawnRuling>>,
   first: DrawnRuling,
 ) {
@@ -46,7 +46,11 @@ test "a note is current on just the days that have been supported all along" (
   verdicts = note.verdicts(latest)
   for on_day in some_days() {
     verdict = note.verdict(latest, on_day)
-    expect (verdict is :current) == books.all(book => slowly_stands(book.rulings, "0", on_day))
+    reviewed_days =
+      some_days().filter(it => it <= on_day and slowly_stands(books[0].rulings, "0", it))
+    expect (verdict is :current)
+      == (reviewed_days.has(on_day)
+        and books.all(book => reviewed_days.all(it => slowly_stands(book.rulings, "0", it))))
     expect (verdict is :current | :awaiting_review) == slowly_stands(latest.rulings, "0", on_day)
     expect (verdict is :awaiting_review) == verdicts.awaiting_review.has(on_day)
     expect (verdict is :unsafe) == verdicts.unsafe.has(on_day)

@@ -38,8 +38,8 @@ pub type Step =
 
 pub data PlainRuling { entry: PlainEntry, is_struck_out: Bool = false }
 
-// `supports` has the days that were supported at its last review, and then after each step since.
-// A draft has none.
+// `supports` has the days that were supported at its last review. Then, for each step since, it has
+// those that were supported without coming after a loss that she hadn't seen. A draft has none.
 pub data PlainNote { text: PlainText, supports: List<List<Int>> = [], causes: List<Int> = [] }
 
 pub fn PlainNote.is_published(self) -> Bool { not @supports.is_empty() }
@@ -128,7 +128,8 @@ pub fn PlainOffice.after(self, by: Person, step: Step) -> PlainOffice? {
       if is_its_own or supported != @support(note) { next.notes[note].causes.push(@history.size) }
     }
 
-    next.notes[note].supports.push(supported)
+    unseen_losses = next.notes[note].supports[0].filter(day => next.verdict(note, day) is :unsafe)
+    next.notes[note].supports.push(supported.filter(day => unseen_losses.all(fell => day < fell)))
   }
 
   next

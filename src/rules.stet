@@ -76,6 +76,10 @@ pub State is saved_state.Stored {
       proved require if before.is_valid() and not is_consultant {
         every id: Text, day: Date { before.is_current(id, day) or not after.is_current(id, day) }
       }
+
+      // Nor is a note left current after a loss that she hasn't seen, in whatever order the loss
+      // and the return were entered.
+      proved require if before.holds_back_returns() { after.holds_back_returns() }
     }
   }
 
@@ -122,6 +126,14 @@ pub spec fn State.is_valid(self) -> Bool {
   }
 }
 
+pub spec fn State.holds_back_returns(self) -> Bool {
+  every id: Text {
+    if @notes.row(id) is some(note) {
+      saved_support.approves_no_unseen_return(note, @rulings.contents())
+    }
+  }
+}
+
 // What a client is told, as notes.stet proves.
 pub spec fn State.is_current(self, id: Str, day: Date) -> Bool {
   @notes.row(id) is some(note)
@@ -147,7 +159,7 @@ pub spec fn State.has_recorded_changes_since(self, before: State) -> Bool {
   }
 }
 
-pub proof fn new_state_is_valid() { claim State {}.is_valid() }
+pub proof fn new_state_is_valid() { claim State {}.is_valid() and State {}.holds_back_returns() }
 
 fn State.approvals_are_supported(self) -> Bool {
   claim result == @is_valid()

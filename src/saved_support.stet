@@ -43,6 +43,23 @@ pub spec fn approves_only_supported_days(note: Note, rulings: SavedRulings) -> B
   }
 }
 
+// All of the note's rulings have started, and one of them doesn't stand.
+spec fn is_unsafe(note: Note, rulings: SavedRulings, day: Date) -> Bool {
+  not is_supported(note, rulings, day)
+    and every id in note.wording.rests_on { rulings.get(id) is some(it) and it.starts <= day }
+}
+
+// If the note is unsafe on a day that was supported at its last review, no later day is approved.
+pub spec fn approves_no_unseen_return(note: Note, rulings: SavedRulings) -> Bool {
+  opaque
+
+  every fell: Date, later: Date {
+    if fell < later and note.reviewed_support.has(fell) and is_unsafe(note, rulings, fell) {
+      not note.approved.has(later)
+    }
+  }
+}
+
 // A casebook of these rulings comes to the same answers.
 pub proof fn casebook_agrees(book: Casebook, rulings: SavedRulings) {
   require every id: Text { book.rulings.get(id) == rulings.get(id) }
