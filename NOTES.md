@@ -39,6 +39,7 @@ The brief doesn't settle these. Each says what the app does for now.
 ## Other rules that someone would notice
 - "Today" is the date in India, wherever the reader is.
 - A review approves days, and not the note as a whole. So after a loss and a return, the days before the loss stay current while the later ones wait.
+- That's so even if the loss and the return come in one change, as when a forgotten link is added, or if a correction only lengthens a gap that she has reviewed.
 - Striking out or correcting a ruling can restore support too, and that needs a review like any other return.
 - Reviewing a loss doesn't approve a later return, and an approval doesn't outlast a second loss, however short.
 - A ruling may start in the future. The loss or the return that it will bring goes on the review list at once, and can be reviewed ahead of its date.

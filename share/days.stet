@@ -131,6 +131,18 @@ pub fn Days.is_within(self, other: Days) -> Bool {
   @without(other).is_empty()
 }
 
+// Its first day, and all that follow.
+pub fn Days.onwards(self) -> Days {
+  claim every day: Date {
+    result.has(day) == (any earlier: Date { @has(earlier) and earlier <= day })
+  }
+
+  first = @periods.first() else return Days.empty()
+  proof all_in_order(@periods)
+  prove @has(first.from)
+  Days.since(first.from)
+}
+
 // The days on which a period begins or ends, in order.
 pub fn Days.changes(self) -> List<Date> {
   @periods.flat_map(period => if period.until is some(end) {

@@ -26,6 +26,7 @@ test "sets of days combine day by day, and stay in order" (xs: List<SmallDay>, y
   (a, b) = (days_between(xs), days_between(ys))
   for day in some_days() {
     expect a.without(b).has(day) == (a.has(day) and not b.has(day))
+    expect a.onwards().has(day) == some_days().any(earlier => earlier <= day and a.has(earlier))
     expect a.shared_with(b).has(day) == (a.has(day) and b.has(day))
   }
 

@@ -21,7 +21,7 @@ pub data Note {
   wording: Wording,
   reviewed_at: Moment,
   reviewed_support: Days,           // when it was supported, as things stood at that review
-  approved: Days,                   // those of these days that have never lost their support since
+  approved: Days,                   // what `reassessed` has left of those days since
   causes: List<(Text, Text)> = [],  // the keys of the events that have touched it since
 } where not wording.rests_on.is_empty()
 
@@ -53,6 +53,21 @@ pub spec fn Note.is_approved_only_if_supported(self, book: Casebook) -> Bool {
   }
 }
 
+// It was supported on this day at its last review, and is unsafe on it now.
+spec fn Note.has_fallen(self, book: Casebook, day: Date) -> Bool {
+  @reviewed_support.has(day)
+    and not all_stand(book, @wording.rests_on, day)
+    and every id in @wording.rests_on { book.rulings.get(id) is some(it) and it.starts <= day }
+}
+
+pub spec fn Note.approves_no_unseen_return(self, book: Casebook) -> Bool {
+  opaque
+
+  every fell: Date, later: Date {
+    if fell < later and @has_fallen(book, fell) { not @approved.has(later) }
+  }
+}
+
 pub spec fn Note.approves_no_more_than(self, was: Note) -> Bool {
   every day: Date { was.approved.has(day) or not @approved.has(day) }
 }
@@ -62,6 +77,7 @@ pub fn reviewed(book: Casebook, wording: Wording, now: Moment) -> Note {
   require not wording.rests_on.is_empty()
   claim result.wording == wording and not result.needs_review(book)
   claim result.reviewed_support == result.approved and result.is_approved_only_if_supported(book)
+  claim result.approves_no_unseen_return(book)
   claim every day: Date {
     result.approved.has(day) == all_stand(book, wording.rests_on, day)
   }
@@ -71,15 +87,21 @@ pub fn reviewed(book: Casebook, wording: Wording, now: Moment) -> Note {
 }
 
 // The note as it is after a change to its rulings. A day that has lost its support loses its
-// approval too, which doesn't come back when the support does.
+// approval too, which doesn't come back when the support does. So does every day after one that has
+// become unsafe, since the same change may have brought both the loss and a return.
 pub fn Note.reassessed(self, book: Casebook) -> Note {
   claim result == Note { ..self, approved: result.approved }
-  claim result.is_approved_only_if_supported(book)
+  claim result.is_approved_only_if_supported(book) and result.approves_no_unseen_return(book)
   claim every day: Date {
-    result.approved.has(day) == (@approved.has(day) and all_stand(book, @wording.rests_on, day))
+    result.approved.has(day)
+      == (@approved.has(day)
+        and all_stand(book, @wording.rests_on, day)
+        and not (any fell: Date { fell < day and @has_fallen(book, fell) }))
   }
 
-  Note { ..self, approved: @approved.shared_with(support(book, @wording.rests_on)) }
+  supported = support(book, @wording.rests_on)
+  fallen = @reviewed_support.shared_with(all_started(book, @wording.rests_on)).without(supported)
+  Note { ..self, approved: @approved.shared_with(supported).without(fallen.onwards()) }
 }
 
 // The same, and the event is noted for the consultant if it has changed the note's support or one
@@ -87,6 +109,7 @@ pub fn Note.reassessed(self, book: Casebook) -> Note {
 pub fn Note.after_event(self, event: (Text, Text), was: Casebook, book: Casebook) -> Note {
   claim result.has_gained_nothing_since(self) and result.is_approved_only_if_supported(book)
   claim result.approved == @reassessed(book).approved and result.approves_no_more_than(self)
+  claim result.approves_no_unseen_return(book)
   claim if @wording.rests_on.has(event.0) or not has_same_support(was, book, @wording.rests_on) {
     result.causes == @causes + [event]
   } else {

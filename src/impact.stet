@@ -8,7 +8,8 @@ import ./casebook { Casebook }
 import ./law { Ruling, StartingDate }
 import ./state { State }
 
-// The days that a ruling's standing, or a note's support, would lose and gain.
+// The days that a ruling's standing, or a note's support, would lose and gain. A note's gains are
+// the days that would come to await a review, which include those after a new gap in its support.
 pub data Shift { key id: Text, name: Text, lost: Days, gained: Days }
 
 // `warnings` has a sentence for each ruling that's named as set aside, but wouldn't be.
@@ -54,7 +55,12 @@ fn compare(db: State, user: User, id: Str, ruling: Ruling) -> Impact {
 
   note_shifts = access.notes(db, user).map((note_id, note) => {
     ids = note.wording.rests_on
-    shift(note_id, note.wording.title, advice.support(was, ids), advice.support(book, ids))
+    Shift {
+      id: note_id,
+      name: note.wording.title,
+      lost: advice.support(was, ids).without(advice.support(book, ids)),
+      gained: note.reassessed(book).returned(book).without(note.returned(was)),
+    }
   })
 
   Impact {

@@ -100,6 +100,22 @@ test "support that an entry restores isn't current, even after the note is rewor
   })
 }
 
+test "an edit that rests a note on a restored ruling doesn't approve the return" with scenarios {
+  play(() => {
+    meera = consultant()
+    (x, a) =
+      (entered(meera, "X", :circular, "2018-01-01"), entered(meera, "A", :circular, "2018-01-01"))
+    id = published(meera, "Sweets", [x])
+    b = entered(meera, "B", :tribunal, "2020-01-01", sets_aside: [a])
+    _ = entered(meera, "C", :high_court, "2022-01-01", sets_aside: [b])
+    _ = meera.send(
+      Server.publishing.reword(id, Edit.of(note_text("Sweets", [x]), note_text("Sweets", [a])))
+    )
+    expect ["2019-12-31", "2020-01-01", "2022-01-01"].map(date => verdict_on(meera, id, date))
+      == [:current, :unsafe, :awaiting_review]
+  })
+}
+
 test "only the consultant publishes, rewords or withdraws a note" with scenarios {
   play(() => {
     meera = consultant()

@@ -210,8 +210,16 @@ fn RealOffice.outline(self, plain: PlainEntry) -> Outline {
 // A preview has each published note that the step went on to affect, and each other ruling.
 pub fn RealOffice.check_preview(self, shown: Impact, was: PlainOffice, plain: PlainOffice) {
   expect shown.notes.map(it => (it.id, numbered(it.lost), numbered(it.gained)))
-    == was.published()
-      .filter_map(note => shift(@note_ids[note], was.support(note), plain.support(note)))
+    == was.published().filter_map(note => {
+      lost = was.support(note).filter(day => not plain.support(note).has(day))
+      held_back = days_where(day => {
+        plain.verdict(note, day) is :awaiting_review
+          and was.verdict(note, day) is not :awaiting_review
+      })
+
+      if lost.is_empty() and held_back.is_empty() { return none }
+      some((@note_ids[note], lost, held_back))
+    })
 
   others = List
     .filled_by(was.rulings.size, ruling => ruling)

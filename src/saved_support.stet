@@ -71,6 +71,10 @@ pub proof fn casebook_agrees(book: Casebook, rulings: SavedRulings) {
     note.is_approved_only_if_supported(book) == approves_only_supported_days(note, rulings)
   }
 
+  claim every note: Note {
+    note.approves_no_unseen_return(book) == approves_no_unseen_return(note, rulings)
+  }
+
   prove every id: Text, day: Date {
     standing.stands(book.standing, id, day) == stands_among(rulings, id, day)
   } by {

@@ -60,6 +60,11 @@ pub fn State.casebook(self) -> Casebook {
       == saved_support.approves_only_supported_days(note, @rulings.contents())
   }
 
+  claim every note: Note {
+    note.approves_no_unseen_return(result)
+      == saved_support.approves_no_unseen_return(note, @rulings.contents())
+  }
+
   claim every note: Note, day: Date {
     advice.all_stand(result, note.wording.rests_on, day)
       == saved_support.is_supported(note, @rulings.contents(), day)
@@ -93,7 +98,7 @@ pub fn State.put_ruling(
   deed: Deed,
   detail: Str = "",
 ) {
-  claim @is_valid()
+  claim @is_valid() and @holds_back_returns()
   claim @has_approved_nothing_since(old self) and @has_recorded_changes_since(old self)
 
   event = @record(edit tx, id, deed, ruling.citation, detail: detail)
@@ -113,7 +118,9 @@ fn tell_notes(edit notes: store.Table<Text, Note>, event: EventKey, was: Caseboo
   }
 
   claim every key: Text {
-    if notes.row(key) is some(note) { note.is_approved_only_if_supported(book) }
+    if notes.row(key) is some(note) {
+      note.is_approved_only_if_supported(book) and note.approves_no_unseen_return(book)
+    }
   }
 
   rows = notes.all().to_list()
@@ -128,7 +135,9 @@ fn tell_notes(edit notes: store.Table<Text, Note>, event: EventKey, was: Caseboo
 
     invariant every i in done..rows.size { notes.row(rows[i].0) == rows[i].1 }
     invariant every i in 0..done {
-      notes.row(rows[i].0) is some(it) and it.is_approved_only_if_supported(book)
+      notes.row(rows[i].0) is some(it)
+        and it.is_approved_only_if_supported(book)
+        and it.approves_no_unseen_return(book)
     }
 
     told = note.after_event(event, was, book)
