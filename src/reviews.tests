@@ -164,6 +164,38 @@ test "a review is refused if the same days have come to rest on another ruling" 
   })
 }
 
+// Each of these undoes or alters C, which restored the note, and leaves the same days supported.
+fn Office.undermine(self, c: Str) {
+  _ = entered(@arjun, "D", :high_court, "2022-01-01", sets_aside: [@b])
+  match each(0..4) {
+    0 => strike_out_by(@arjun, c)
+    1 => _ = entered(@arjun, "E", :supreme_court, "2024-01-01", sets_aside: [c])
+    2 => correct_by(@arjun, c, it => { it.sets_aside = [] })
+    else => correct_by(@arjun, c, it => { it.holding = "Something else." })
+  }
+}
+
+test "a review is refused if the ruling that restored the note has changed" with scenarios {
+  play(() => {
+    office = with_a_fallen_note()
+    c = office.restore()
+    accepting = office.accepting()
+    office.undermine(c)
+    expect office.meera.send(accepting) fails e and e.code == "changed_elsewhere"
+    expect office.verdict() is :awaiting_review
+  })
+}
+
+test "a note goes back on the list if the ruling that restored it has changed" with scenarios {
+  play(() => {
+    office = with_a_fallen_note()
+    c = office.restore()
+    office.meera.send(office.accepting())
+    office.undermine(c)
+    expect office.meera.send(Server.reviews.list()).map(it => it.causes.size) == [1]
+  })
+}
+
 // Each input is run in another order, so this tries many more than `simulate` does by itself.
 test "a review that races an entry never approves what that entry restores" (_order: u32)
     with scenarios {
