@@ -74,6 +74,20 @@ pub fn PlainOffice.status(self, ruling: Int, day: Int) -> RulingStatus {
   if every earlier in starts..day { @stands(ruling, earlier) } { :stands } else { :restored }
 }
 
+// The ruling itself, and every other that has a say in whether it stands.
+fn PlainOffice.behind(self, ruling: Int) -> List<Int> {
+  var found: List<Int> = [ruling]
+  for later, other in @rulings {
+    if other.entry.sets_aside.has(ruling)
+        and other.entry.rank <= @rulings[ruling].entry.rank
+        and not other.is_struck_out {
+      found += @behind(later)
+    }
+  }
+
+  found
+}
+
 pub fn PlainOffice.support(self, note: Int) -> List<Int> {
   days_where(day => @notes[note].text.rests_on.all(ruling => @stands(ruling, day)))
 }
@@ -124,8 +138,13 @@ pub fn PlainOffice.after(self, by: Person, step: Step) -> PlainOffice? {
   for note in next.published() {
     supported = next.support(note)
     if is_about_rulings and next.rulings != @rulings {
-      is_its_own = @notes[note].text.rests_on.has(next.history[@history.size].2)
-      if is_its_own or supported != @support(note) { next.notes[note].causes.push(@history.size) }
+      relied_on = @notes[note].text.rests_on.flat_map(ruling => @behind(ruling))
+      is_as_before = relied_on.all(ruling => {
+        next.rulings[ruling] == @rulings[ruling]
+          and days_where(day => next.stands(ruling, day) != @stands(ruling, day)).is_empty()
+      })
+
+      if not is_as_before { next.notes[note].causes.push(@history.size) }
     }
 
     unseen_losses = next.notes[note].supports[0].filter(day => next.verdict(note, day) is :unsafe)
