@@ -43,7 +43,7 @@ The brief doesn't settle these. Each says what the app does for now.
 - Striking out or correcting a ruling can restore support too, and that needs a review like any other return.
 - Reviewing a loss doesn't approve a later return, and an approval doesn't outlast a second loss, however short.
 - A ruling may start in the future. The loss or the return that it will bring goes on the review list at once, and can be reviewed ahead of its date.
-- A note also goes on the list when one of its own rulings is corrected. If its support is the same, clients see no change meanwhile.
+- A note also goes on the list when any ruling in its timeline is corrected or struck out, or comes to stand on other days. If its support is the same, clients see no change meanwhile.
 - Publishing counts as a review. A note that isn't supported today can be published, for those who ask about earlier dates.
 - Publishing is refused if the draft, or any ruling in its timeline, is no longer as she was shown it. A change that was exactly undone meanwhile doesn't stop it, though it does stop a review.
 - Editing a published note isn't a review. If the edit changes its support, it goes on the list.

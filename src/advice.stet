@@ -104,28 +104,46 @@ pub fn Note.reassessed(self, book: Casebook) -> Note {
   Note { ..self, approved: @approved.shared_with(supported).without(fallen.onwards()) }
 }
 
-// The same, and the event is noted for the consultant if it has changed the note's support or one
-// of its own rulings. The first part of an event's key is the ruling's id.
+// The same, and the event is noted for the consultant if it disturbs the note. The first part of an
+// event's key is the ruling's id.
 pub fn Note.after_event(self, event: (Text, Text), was: Casebook, book: Casebook) -> Note {
   claim result.has_gained_nothing_since(self) and result.is_approved_only_if_supported(book)
   claim result.approved == @reassessed(book).approved and result.approves_no_more_than(self)
   claim result.approves_no_unseen_return(book)
-  claim if @wording.rests_on.has(event.0) or not has_same_support(was, book, @wording.rests_on) {
+  claim if disturbs(event.0, was, book, @wording.rests_on) {
     result.causes == @causes + [event]
   } else {
     result.causes == @causes
   }
 
   var note = @reassessed(book)
-  ids = @wording.rests_on
-  if ids.has(event.0) or not has_same_support(was, book, ids) { note.causes.push(event) }
+  if disturbs(event.0, was, book, @wording.rests_on) { note.causes.push(event) }
   note
 }
 
-fn has_same_support(was: Casebook, book: Casebook, ids: [Text]) -> Bool {
-  claim result == (every day: Date { all_stand(was, ids, day) == all_stand(book, ids, day) })
+// The changed ruling was in the timeline of a note that rests on `ids`, or one that was now stands
+// on other days. The note's own days don't tell, since one ruling can take over from another.
+fn disturbs(changed_id: Str, was: Casebook, book: Casebook, ids: [Text]) -> Bool {
+  claim result == any id in was.chain(ids) {
+    id == changed_id or any day: Date {
+      stands(was.standing, id, day) != stands(book.standing, id, day)
+    }
+  }
 
-  (before, after) = (support(was, ids), support(book, ids))
+  claim if ids.has(changed_id) { result }
+  claim every day: Date {
+    all_stand(was, ids, day) == all_stand(book, ids, day) or result
+  }
+
+  was.chain(ids).any(id => id == changed_id or not stands_as_before(was, book, id))
+}
+
+fn stands_as_before(was: Casebook, book: Casebook, id: Str) -> Bool {
+  claim result == every day: Date {
+    stands(was.standing, id, day) == stands(book.standing, id, day)
+  }
+
+  (before, after) = (was.days_standing(id), book.days_standing(id))
   prove if every day: Date { before.has(day) == after.has(day) } { before == after } by {
     days.same_days_are_equal(before, after)
   }

@@ -5,13 +5,26 @@ import ../share/statuses { RulingStatus }
 import ./law { Ruling, Rulings }
 import ./standing { Standing }
 
-pub type Casebook { pub readonly rulings: Rulings, pub readonly standing: Standing }
+pub type Casebook {
+  pub readonly rulings: Rulings,
+  pub readonly standing: Standing,
+  named_by: Map<Text, List<Text>>,  // for each ruling, those that name it as set aside
+}
   claim standing.follows_the_rule(@rulings, @standing)
 
 pub fn Casebook.new(take rulings: Rulings) -> Casebook {
   claim identical(result.rulings, rulings)
 
-  Casebook { standing: standing.work_out(rulings), rulings }
+  Casebook { standing: standing.work_out(rulings), named_by: who_names_each(rulings), rulings }
+}
+
+fn who_names_each(rulings: Rulings) -> Map<Text, List<Text>> {
+  var named_by = Map<Text, List<Text>>()
+  for later_id, later in rulings {
+    for id in later.sets_aside { named_by.get_or_insert(id, []).push(later_id) }
+  }
+
+  named_by
 }
 
 pub fn Casebook.days_standing(self, id: Str) -> Days { @standing.get(id) else Days.empty() }
@@ -39,10 +52,8 @@ pub fn Casebook.status(self, id: Str, day: Date) -> RulingStatus {
 
 // The rulings that go against this one, whether or not their rank lets them, oldest first.
 pub fn Casebook.challengers(self, id: Str) -> List<Text> {
-  found = @rulings.keys().filter(other => {
-    @rulings[other].sets_aside.has(id) and not @rulings[other].is_struck_out
-  })
-
+  naming = @named_by.get(id) else return []
+  found = law.without_repeats(naming).filter(other => not @rulings[other].is_struck_out)
   found.sorted_by(other => @rulings[other].starts)
 }
 
@@ -53,6 +64,8 @@ pub fn Casebook.overturners(self, id: Str) -> List<Text> {
 
 // These rulings, and then every other that their standing depends on, oldest first.
 pub fn Casebook.chain(self, ids: [Text]) -> List<Text> {
+  claim every id in ids { result.has(id) }
+
   var found = Set.of(ids), to_visit: List<Text> = ids, others = List<Text>()
   while to_visit.pop() is some(id) {
     for other in @overturners(id) {

@@ -13,8 +13,8 @@ import ./roles { Role }
 import ./state { State }
 import ./writing { NoteText }
 
-// What the consultant is asked to accept. Each change to the note's rulings adds to `cause_ids`, so
-// she can't accept one unseen, even if it leaves the same days supported.
+// What the consultant is asked to accept. Each change to a ruling in the note's timeline adds to
+// `cause_ids`, so she can't accept one unseen, even if it leaves the same days supported.
 pub data Changes { id: Text, text: NoteText, lost: Days, returned: Days, cause_ids: List<Text> }
 
 fn Changes.new(book: Casebook, id: Str, note: Note) -> Changes {
