@@ -76,6 +76,24 @@ test "a citation that's pasted with another kind of space is still a copy" with 
   })
 }
 
+test "a citation that's pasted with another dash, quotation mark or digit is still a copy"
+    with scenarios {
+  play(() => {
+    arjun = assistant()
+    _ = entered(arjun, "Raju's case, 1/2018-GST", :circular, "2018-01-01")
+    pasted = each(
+      "Raju's case, 1/2018–GST",
+      "Raju's case, 1/2018\u{2011}GST",
+      "Raju’s case, 1/2018-GST",
+      "Raju's case, १/2018-GST",
+      "Raju's case， 1/2018-ＧＳＴ",
+      "Raju's case, 1/2018-GST\u{2}",
+    )
+    expect entered(arjun, pasted, :circular, "2018-01-01") fails e
+      and e.message == "“Raju's case, 1/2018-GST” is already in the library."
+  })
+}
+
 test "a ruling can only set aside one that's there, and that starts earlier" with scenarios {
   play(() => {
     arjun = assistant()
