@@ -9,7 +9,7 @@ The brief doesn't settle these. Each says what the app does for now.
 4. **Does setting a ruling aside reach back in time?** No. It counts from the later ruling's starting date, so an earlier date still shows the law as it stood then.
 5. **Does the consultant's own entry need a review too?** It does. She may enter a ruling without thinking of every note that it restores.
 6. **Who is a client?** Anyone who joins with an email address of their own. To have the office invite each client instead, change share/joining.stet.
-7. **Are two citations the same if they differ only in a dash, or in the script of their digits?** No. "1/2018-GST" and "1/2018–GST" count as two rulings, and so do "1/2018" and "१/2018".
+7. **Should a ruling be known by more than its citation's spelling?** It isn't. "Circular 1/2018" and "Circular No. 01/2018" count as two rulings, and setting one aside leaves the other standing. The other way round, "order of 1.11.2019" is refused as a copy of "order of 11.1.2019". Separate fields for the court, number and year would settle both.
 
 ## Rules that must always hold
 
@@ -52,7 +52,7 @@ The brief doesn't settle these. Each says what the app does for now.
 - A ruling may name a higher one as set aside. That's recorded, and shown as having no effect.
 - A ruling that's struck out counts on no date, and is left out of the clients' list. It takes a reason, and can be put back.
 - A correction is refused if it would make a ruling start on or after one that sets it aside.
-- Two citations are the same if they differ only in capitals, commas, full stops, spaces of any kind, and characters that can't be seen, such as a soft hyphen.
+- Two citations are the same if they differ only in capitals, commas, full stops, quotation marks, spaces of any kind, and characters that can't be seen, such as a soft hyphen. Nor does the kind of dash count, the script of a digit, or a letter's being wide or part of a ligature.
 - A ruling starts between 1860 and 2100.
 - The history shows each person by their present name.
 - The example library only goes into a library with no rulings. Its rulings can be struck out afterwards, but not removed.
