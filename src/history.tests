@@ -1,3 +1,4 @@
+import calls
 import test_tabs { css }
 import server/scenarios { wait }
 import ./account { joined }
@@ -27,6 +28,16 @@ test "the office sees who did what and when, and a client doesn't" with scenario
     expect not ravi.open_tab("/rulings/{a}").is_visible("History")
     expect ravi.send(Server.history.latest(none)) fails e and e.kind is :forbidden
     expect ravi.send(Server.history.of_one(a)) fails e and e.kind is :forbidden
+  })
+}
+
+test "an assistant who takes another's name doesn't pass for them in the history"
+    with scenarios, test_tabs {
+  play(() => {
+    (meera, arjun) = (consultant(), assistant())
+    _ = entered(arjun, "A", :circular, "2018-01-01")
+    _ = arjun.send(Server.account.rename(calls.Edit.of("arjun", "The consultant")))
+    expect meera.open_tab("/history").has_text(css(".history li"), "arjun@example.com")
   })
 }
 
