@@ -1,12 +1,13 @@
-import calls
+import calls { Edit, Seen }
 import test_tabs { css }
-import server/scenarios { wait }
+import server/scenarios { TestClient, wait }
 import ./account { joined }
-import ./entries { entered }
+import ./entries { correct_by, entered, put_back_by, strike_out_by }
 import ./main { play }
 import ./people { assistant, consultant }
 import ./publishing { published }
-import ./writing { drafted }
+import ./writing { drafted, note_text }
+import ./reviews
 
 test "the office sees who did what and when, and a client doesn't" with scenarios, test_tabs {
   play(() => {
@@ -36,9 +37,42 @@ test "an assistant who takes another's name doesn't pass for them in the history
   play(() => {
     (meera, arjun) = (consultant(), assistant())
     _ = entered(arjun, "A", :circular, "2018-01-01")
-    _ = arjun.send(Server.account.rename(calls.Edit.of("arjun", "The consultant")))
+    _ = arjun.send(Server.account.rename(Edit.of("arjun", "The consultant")))
     expect meera.open_tab("/history").has_text(css(".history li"), "arjun@example.com")
   })
+}
+
+test "every kind of line says whose account made it, on every screen, though all have one name"
+    with scenarios, test_tabs {
+  play(() => {
+    (meera, arjun, divya) = (consultant(), assistant(), assistant("divya"))
+    a = entered(arjun, "A", :circular, "2018-01-01")
+    (withdrawn, kept) = (published(meera, "Sweets", [a]), published(meera, "Flour", [a]))
+    correct_by(divya, a, it => { it.rank = :tribunal })
+    strike_out_by(arjun, a)
+    put_back_by(divya, a)
+    (sweets, mithai) = (note_text("Sweets", [a]), note_text("Mithai", [a]))
+    _ = meera.send(Server.publishing.reword(withdrawn, Edit.of(sweets, mithai)))
+    meera.send(Server.reviews.accept(Seen.of(meera.send(Server.reviews.list())[0].changes)))
+    meera.send(Server.publishing.withdraw(withdrawn, Seen.of(mithai)))
+    for person in [copy meera, arjun, divya] {
+      _ = person.send(Server.account.rename(Edit.of(person.send(Server.account.me()).name, "Sam")))
+    }
+
+    deeds = meera.send(Server.history.latest(none)).happenings.map(it => it.deed)
+    expect Deed.all.all(deed => deeds.has(deed))
+    expect accounts_shown(meera, "/history")
+      == "meera meera meera divya arjun divya meera meera arjun"
+    expect accounts_shown(meera, "/rulings/{a}") == "divya arjun divya arjun"
+    expect accounts_shown(meera, "/review") == "divya arjun divya"
+    expect accounts_shown(meera, "/notes/{kept}") == "divya arjun divya meera"
+  })
+}
+
+// The first part of each email address in a screen's lines of history.
+fn accounts_shown(reader: TestClient, path: Str) -> Text {
+  words = reader.open_tab(path).texts(css(".history li")).join(" ").words().list()
+  words.filter_map(word => word.strip_suffix("@example.com")).join(" ")
 }
 
 test "the second page of history starts where the first one ends" with scenarios {
