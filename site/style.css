@@ -91,7 +91,7 @@ main h1, main h2, main h3, .list a { overflow-wrap: anywhere }
 .basis .reason { font-weight: 500 }
 
 /* The history */
-.history > li { align-items: start }
+.history > li { align-items: start; overflow-wrap: anywhere }
 .history .detail { max-width: 44rem; white-space: pre-wrap; overflow-wrap: anywhere; color: var(--foreground) }
 
 /* A ruling's form, beside what it will change */

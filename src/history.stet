@@ -9,6 +9,7 @@ pub data Happening {
   key id: Text,
   at: Moment,
   who: Text,
+  email: Text?,
   deed: Deed,
   subject_id: Text,
   subject: Text,
@@ -21,6 +22,7 @@ pub fn happening(db: State, user: User, key: EventKey) -> Happening {
     id: key.1,
     at: event.at,
     who: account.name_of(db, author_id),
+    email: event.author_email,
     deed: event.deed,
     subject_id: key.0,
     subject: event.subject,

@@ -21,8 +21,11 @@ test "the office sees who did what and when, and a client doesn't" with scenario
     lines = css(".history p")
     expect tab.texts(lines)
       == ["arjun entered B", "The consultant published Sweets", "arjun entered A"]
-    expect tab.texts(css(".history small"))
-      == ["2 Mar 2027, 12:30 am", "2 Mar 2027, 12:30 am", "1 Mar 2027, 2:30 pm"]
+    expect tab.texts(css(".history small")) == [
+      "2 Mar 2027, 12:30 am · arjun@example.com",
+      "2 Mar 2027, 12:30 am · meera@example.com",
+      "1 Mar 2027, 2:30 pm · arjun@example.com",
+    ]
     tab.click("A")
     expect tab.texts(lines) == ["arjun entered A"]
 

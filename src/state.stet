@@ -25,8 +25,9 @@ pub RulingIndexes is store.Indexes<Text, Ruling> {
   }
 }
 
-// A line of the history. `subject` is what the ruling or the note was called at the time.
-pub data Event { at: Moment, deed: Deed, subject: Text, detail: Text }
+// A line of the history. `subject` is what the ruling or the note was called at the time. Anyone
+// can change their name, but not their email address, which the oldest lines don't have.
+pub data Event { at: Moment, deed: Deed, subject: Text, detail: Text, author_email: Text? = none }
 
 // The id of the ruling or the note, and then the event's own.
 pub type EventKey = (Text, Text)
@@ -85,7 +86,15 @@ pub fn State.record(
   detail: Str = "",
 ) -> EventKey {
   key: EventKey = (id, tx.new_id())
-  @history.insert(key, Private(tx.user_id, Event { at: tx.now, deed, subject, detail }))
+  author_email = tx.members.get(tx.user_id)?.name
+  @history.insert(key, Private(tx.user_id, Event {
+    at: tx.now,
+    deed,
+    subject,
+    detail,
+    author_email,
+  }))
+
   key
 }
 

@@ -41,7 +41,10 @@ pub view Happenings(happenings: [Happening]) {
           if not happening.detail.is_empty() {
             <small class="detail">{happening.detail}</small>
           }
-          <small>{dates.written_with_time(happening.at)}</small>
+          <small>
+            {dates.written_with_time(happening.at)}
+            if happening.email is some(email) { " · {email}" }
+          </small>
         </div>
       </li>
     }
