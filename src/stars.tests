@@ -1,6 +1,6 @@
 import calls
 import test_tabs { css }
-import server/scenarios { becomes_true }
+import server/scenarios { becomes_true, checkpoint, wait }
 import ./account { joined }
 import ./entries { entered }
 import ./main { play }
@@ -44,6 +44,18 @@ test "only a published note can be starred, and only once" with scenarios {
     id = published(meera, "Sweets", [entered(meera, "A", :circular, "2018-01-01")])
     for _ in 0..2 { ravi.send(Server.stars.set(id, true)) }
     expect ravi.send(Server.stars.mine()).map(it => it.id) == [id]
+  })
+}
+
+test "the server's log doesn't say which note someone has starred" with scenarios {
+  play(() => {
+    (meera, ravi) = (consultant(), joined("ravi"))
+    id = published(meera, "Sweets", [entered(meera, "A", :circular, "2018-01-01")])
+    wait(1m)
+    since = checkpoint()
+    ravi.send(Server.stars.set(id, each(true, false)))
+    wait(1m)
+    expect since.was_logged("stars/set") and not since.was_logged(id)
   })
 }
 
