@@ -1,7 +1,7 @@
-import calls { Seen }
+import calls { Edit, Seen }
 import json
 import server/access_test { Customer }
-import server/scenarios { TestClient, anonymous }
+import server/scenarios { TestClient, anonymous, checkpoint, wait }
 import server/two_worlds
 import ../share/ranks { Rank }
 import ./account { joined }
@@ -95,6 +95,31 @@ test "only the office can tell who entered a ruling" with scenarios {
       () => arjun.post_call(overturning),
     )
     call_what_needs_arguments(outsiders, [ruling])
+  })
+}
+
+// two_worlds doesn't compare the log, which has each mutation's caller and any argument called id.
+test "the log has nothing of what people star, draft or are called" with scenarios {
+  play(() => {
+    meera = consultant()
+    ruling = entered(meera, "A", :circular, "2018-01-01")
+    note = published(meera, "Sweets", [ruling])
+    wait(1m)
+    since = checkpoint()
+    for person in [joined("ravi"), assistant("arjun")] {
+      for is_starred in [true, false] { person.send(Server.stars.set(note, is_starred)) }
+      name = person.send(Server.account.me()).name
+      _ = person.send(Server.account.rename(Edit.of(name, "Chaudhry")))
+    }
+
+    (first, second) = (note_text("Mithai", [ruling]), note_text("Namkeen", [ruling]))
+    draft = meera.send(Server.writing.start(first))
+    _ = meera.send(Server.writing.change(draft, Edit.of(first, second)))
+    meera.send(Server.writing.discard(draft, Seen.of(second)))
+    wait(1m)
+    expect since.was_logged("writing/discard")
+    secrets = [note, ruling, "Mithai", "Namkeen", "ravi", "arjun", "Chaudhry", "a-password"]
+    expect secrets.filter(secret => since.was_logged(secret)) == []
   })
 }
 
