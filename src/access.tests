@@ -25,7 +25,7 @@ test "each route keeps users apart" with scenarios {
     :shared("/_calls/reset/*"),
     :shared("/_calls/rulings/*"),
     :shared("/_calls/notes/*"),
-    :shared_input("/_calls/stars/set", "id"),
+    :shared_input("/_calls/stars/set", "note_id"),
   ])
 }
 

@@ -12,10 +12,11 @@ export query mine(user: User, db: State) -> List<StarredNote> {
   access.stars(db, user).map(star => StarredNote { id: star.note_id, title: star.title })
 }
 
-export mutation set(user: User, edit db: State, edit tx: Tx, id: Text, is_starred: Bool) {
-  var stars = access.stars(db, user).filter(star => star.note_id != id)
+// An argument that's called `id` would go in the log, beside the caller.
+export mutation set(user: User, edit db: State, edit tx: Tx, note_id: Text, is_starred: Bool) {
+  var stars = access.stars(db, user).filter(star => star.note_id != note_id)
   if is_starred {
-    stars.push(Star { note_id: id, title: access.note(db, user, id).wording.title })
+    stars.push(Star { note_id, title: access.note(db, user, note_id).wording.title })
   }
 
   db.stars.put(tx.user_id, Private(tx.user_id, stars))
