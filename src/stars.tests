@@ -2,7 +2,8 @@ import calls
 import test_tabs { css }
 import server/scenarios { becomes_true, checkpoint, wait }
 import ./account { joined }
-import ./entries { entered }
+import ./entries { correct_by, entered }
+import ./law { day }
 import ./main { play }
 import ./people { consultant }
 import ./publishing { published }
@@ -33,6 +34,17 @@ test "a client is warned when a note that they've starred isn't safe" with scena
     )
     expect tab.texts(css(".alert a")) == ["Sweets"]
     expect meera.send(Server.stars.mine()).is_empty()
+  })
+}
+
+test "a client is warned when a starred note's ruling turns out not to have started"
+    with scenarios, test_tabs {
+  play(() => {
+    (meera, ravi) = (consultant(), joined("ravi"))
+    a = entered(meera, "A", :circular, "2018-01-01")
+    ravi.send(Server.stars.set(published(meera, "Sweets", [a]), true))
+    correct_by(meera, a, it => { it.starts = day("2028-01-01") })
+    expect ravi.open_tab("/").texts(css(".alert a")) == ["Sweets"]
   })
 }
 
