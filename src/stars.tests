@@ -1,6 +1,7 @@
 import calls
 import test_tabs { css }
 import server/scenarios { becomes_true, checkpoint, wait }
+import ../share/statuses { Verdict }
 import ./account { joined }
 import ./entries { correct_by, entered }
 import ./law { day }
@@ -45,6 +46,28 @@ test "a client is warned when a starred note's ruling turns out not to have star
     ravi.send(Server.stars.set(published(meera, "Sweets", [a]), true))
     correct_by(meera, a, it => { it.starts = day("2028-01-01") })
     expect ravi.open_tab("/").texts(css(".alert a")) == ["Sweets"]
+  })
+}
+
+test "a starred note has a warning with every verdict but current" with scenarios, test_tabs {
+  play(() => {
+    (meera, ravi) = (consultant(), joined("ravi"))
+    a = entered(meera, "A", :circular, "2018-01-01")
+    ravi.send(Server.stars.set(published(meera, "Sweets", [a]), true))
+    b = entered(meera, "B", :tribunal, "2020-01-01", sets_aside: [a])
+    _ = entered(meera, "C", :high_court, "2022-01-01", sets_aside: [b])
+    for verdict in Verdict.all {
+      year = match verdict {
+        :not_started => 2017
+        :current => 2019
+        :unsafe => 2021
+        :awaiting_review => 2023
+      }
+
+      tab = ravi.open_tab("/?date={year}-01-01")
+      expect tab.texts(css(".note-card .badge")) == [verdict.label]
+      expect (tab.count(css(".alert a")) == 1) == (verdict is not :current)
+    }
   })
 }
 
