@@ -47,6 +47,7 @@ The brief doesn't settle these. Each says what the app does for now.
 - Publishing counts as a review. A note that isn't supported today can be published, for those who ask about earlier dates.
 - Publishing is refused if the draft, or any ruling in its timeline, is no longer as she was shown it. A change that was exactly undone meanwhile doesn't stop it, though it does stop a review.
 - Editing a published note isn't a review. If the edit changes its support, it goes on the list.
+- A starred note has a warning on any date when it isn't current, even one before its rulings start.
 - A withdrawn note becomes a draft again, and those who had starred it are told.
 - Until the last of its rulings starts, a note is "not yet in force", and not "unsafe".
 - A ruling may name a higher one as set aside. That's recorded, and shown as having no effect.

@@ -20,7 +20,7 @@ pub view StarButton(id: Text, title: Str, is_starred: Bool) {
 }
 
 pub view UnsafeStars(notes: [ListedNote]) {
-  live shaky = notes.filter(note => note.verdict is :unsafe | :awaiting_review)
+  live shaky = notes.filter(note => note.verdict is not :current)
 
   if @shaky.is_empty() { return }
   <div class="alert danger">
