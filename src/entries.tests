@@ -133,6 +133,27 @@ test "an assistant picks the rulings that a new one sets aside" with scenarios, 
   })
 }
 
+test "an entry isn't saved while a ruling is typed under Sets aside, but not picked"
+    with scenarios, test_tabs {
+  play(() => {
+    arjun = assistant()
+    _ = entered(arjun, "Circular 1", :circular, "2018-01-01")
+    tab = arjun.open_tab("/rulings/new")
+    tab.type("Sets aside", "Circular 1")
+    tab.type("Citation", "Sharma v. State")
+    tab.type("Rank", "high_court")
+    tab.type("Starting date", "2020-01-01")
+    tab.type("What it holds", "The circular is wrong.")
+    tab.click("Enter ruling")
+    expect arjun.send(Server.rulings.list(none)).rulings.map(it => it.status) == [:stands]
+
+    pick(tab, "Sets aside", "Circular 1")
+    tab.click("Enter ruling")
+    expect arjun.send(Server.rulings.list(none)).rulings.map(it => it.status)
+      == [:set_aside, :stands]
+  })
+}
+
 // ## Mistakes
 
 pub fn correct_by(by: TestClient, id: Str, make_edit: fn(edit Entry)) {
