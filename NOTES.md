@@ -54,6 +54,7 @@ The brief doesn't settle these. Each says what the app does for now.
 - A ruling that's struck out counts on no date, and is left out of the clients' list. It takes a reason, and can be put back.
 - A correction is refused if it would make a ruling start on or after one that sets it aside.
 - Two citations are the same if they differ only in capitals, commas, full stops, quotation marks, spaces of any kind, and characters that can't be seen, such as a soft hyphen. Nor does the kind of dash count, the script of a digit, or a letter's being wide or part of a ligature.
+- A form isn't saved while its list of rulings has text that was typed but not picked.
 - A ruling starts between 1860 and 2100.
 - The history shows each person by their present name, and by their email address, which they can't change. Lines from before addresses were recorded have only the name.
 - The example library only goes into a library with no rulings. Its rulings can be struck out afterwards, but not removed.

@@ -20,9 +20,11 @@ pub view RulingPicker(
 
   <div class="picker" form-part={edit @ids}>
     <label for={field}>{label}</label>
+    // Text that's left in the field looks like a choice, so the pattern has it stop the form.
     <combobox.MultiSelect
       id={field}
       placeholder="Search the rulings"
+      pattern=" *"
       chosen={@chosen}
       options={@offered}
       on.search={@typed = value}
@@ -36,7 +38,9 @@ pub view RulingPicker(
         </div>
       }
     </combobox.MultiSelect>
-    <small class="muted">{hint}</small>
+    <small class="muted">
+      if @typed.is_blank() { {hint} } else { "Pick a ruling from the list, or clear what you've typed." }
+    </small>
   </div>
 }
 
