@@ -86,6 +86,21 @@ test "a timeline draws each stretch, and the chosen date, in its place" with sce
   })
 }
 
+test "the keyboard can get at the dates of a stretch that's too short to show them"
+    with scenarios, test_tabs {
+  play(() => {
+    arjun = assistant()
+    a = entered(arjun, "A", :circular, "2018-01-01")
+    _ = entered(arjun, "B", :tribunal, "2018-01-08", sets_aside: [a])
+    tab = joined("ravi").open_tab("/rulings/{a}")
+    tab.press_in(css(".lane-name a", text: "A"), "tab")
+    expect becomes_true(
+      1s,
+      () => tab.texts(css("[role=tooltip]")) == ["Stands: 1 Jan 2018 to 7 Jan 2018"],
+    )
+  })
+}
+
 test "a timeline reaches the calendar's last day" with scenarios, test_tabs {
   play(() => {
     ids = enter_a_dispute(assistant())
