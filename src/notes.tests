@@ -5,6 +5,7 @@ import ./entries { entered }
 import ./main { play }
 import ./people { assistant, consultant }
 import ./publishing { published }
+import ./writing { drafted }
 
 // Today, two notes are current, one is unsafe and one is awaiting review. Returns the last one's
 // id.
@@ -79,6 +80,20 @@ test "a note's page shows which ruling has let it down, and when" with scenarios
 
     tab.click(css(".basis a", text: "X"))
     expect tab.texts(css("#notes li")) == ["Sweets Unsafe", "Flour Current"]
+  })
+}
+
+test "everything that has a tooltip can take the keyboard's focus" with scenarios, test_tabs {
+  play(() => {
+    (id, meera) = (publish_four_notes(), consultant())
+    rests_on = meera.send(Server.notes.one(id, none)).note.text.rests_on
+    draft = drafted(meera, "Mithai", rests_on)
+    for path in ["/", "/notes/{id}", "/rulings/{rests_on[0]}", "/drafts/{draft}"] {
+      tab = meera.open_tab(path)
+      expect tab.count(css("[data-tip]")) > 0
+      expect tab.count(css("[data-tip]"))
+        == tab.count(css(`button[data-tip], [data-tip][tabindex="0"]`))
+    }
   })
 }
 
