@@ -101,6 +101,7 @@ view LaneRow(lane: Lane, axis: Axis) {
         right = stretch.period.until.map(end => axis.place(end.day_number())) else 100.0
         <li
           class="stretch"
+          tabindex="0"
           data-tone={stretch.tone}
           data-tip="{stretch.label}: {stretch.period.written()}"
           style.left="{left.round_to(2)}%"
