@@ -10,6 +10,7 @@ The brief doesn't settle these. Each says what the app does for now.
 5. **Does the consultant's own entry need a review too?** It does. She may enter a ruling without thinking of every note that it restores.
 6. **Who is a client?** Anyone who joins with an email address of their own. To have the office invite each client instead, change share/joining.stet.
 7. **Should a ruling be known by more than its citation's spelling?** It isn't. "Circular 1/2018" and "Circular No. 01/2018" count as two rulings, and setting one aside leaves the other standing. The other way round, "order of 1.11.2019" is refused as a copy of "order of 11.1.2019". Separate fields for the court, number and year would settle both.
+8. **Should a note stay current when its days are the same, but the reasons have changed?** It does, and goes on the review list. So an assistant can rewrite what one of its rulings holds, or strike out the ruling that restored it once another does the same job, and clients still see "current" until the consultant looks. The alternative is to show "awaiting review" meanwhile, even for a mended typing mistake.
 
 ## Rules that must always hold
 
@@ -20,7 +21,7 @@ The brief doesn't settle these. Each says what the app does for now.
 - The **consultant** can also write, publish, review and withdraw notes, and give out roles.
 - Only the consultant sees a draft.
 - Only the office sees who entered what.
-- Nobody sees or changes another person's stars.
+- Nobody sees or changes another person's stars, and the server's log doesn't name the starred notes.
 
 ### Rulings
 - A ruling stands from its starting date, except on the days when a ruling that sets it aside stands. So it's restored when that ruling is itself overturned.
@@ -33,8 +34,8 @@ The brief doesn't settle these. Each says what the app does for now.
 - A note is supported only while all its rulings stand.
 - A published note rests on at least one ruling.
 - A client never sees a note as current on a day when it isn't supported. A loss of support shows at once, and waits for nobody.
-- When an entry restores a note's support, clients don't see it as current until the consultant has reviewed it. Nothing that an assistant does makes a note current on a day when it wasn't.
-- The consultant only approves what she saw. If a note or its support changes while she's looking, she's asked to look again.
+- When an entry restores a note's support, clients don't see it as current until the consultant has reviewed it, in whatever order the rulings were entered. Nothing that an assistant does makes a note current on a day when it wasn't.
+- The consultant only approves what she saw. If a note, its support or a ruling behind it changes while she's looking, she's asked to look again.
 
 ## Other rules that someone would notice
 - "Today" is the date in India, wherever the reader is.

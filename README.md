@@ -30,17 +30,18 @@ The proofs are about calls that return. They take Stet's store and sign-in on tr
 - A note is "current" exactly when all its rulings stand and that day is approved, and "awaiting review" when they stand and it isn't. Otherwise it's "not yet in force" if one of them starts later, and "unsafe" if none does.
 - A note's timeline gives every day that same verdict. The date on which it "stops being current" is the first later day on which it isn't, and is left out only if there's none, or if it isn't current now.
 - The library has every published note and no other. It and a note's own page give those answers for the saved rows. Working out today's date in India is only tested.
-- The review list has just the notes that have a day awaiting review, have lost a day since their last review, or have a change noted against them. A change to a ruling is noted on a note exactly when it's one of the note's own, or alters its support. That every note is told of each change is only tested, as is the list's order.
+- The review list has just the notes that have a day awaiting review, have lost a day since their last review, or have a change noted against them. A change is noted on a note exactly when it's to a ruling that was found for the note's timeline, or alters the days on which one of those stands. That covers any change to the note's own rulings or to its support. Finding the timeline's other rulings is only tested, and so are the list's order, and that every note is told of each change.
 - A set of days is always in order, with a gap after each period.
-- Putting a space of any kind into a citation doesn't make it a new one. That capitals, commas, full stops and invisible marks don't, and that different citations stay apart, is only tested.
+- Putting a space of any kind into a citation doesn't make it a new one. That capitals, commas, full stops, quotation marks, invisible marks and other forms of a dash, a digit or a letter don't, and that different citations stay apart, is only tested.
 
 **Proved, for every mutation, including any that's added later:**
 - A note is only approved for days on which it's supported, so a day that loses its support loses its approval. Rows that another release saved are checked for this when a new one starts.
+- If a note has become unsafe on a day that was supported at its last review, it isn't current on any later day, in whatever order the rulings were entered. Rows that another release saved aren't checked for this, and come into line at the next change to any ruling.
 - Nothing that an assistant or a client does makes a note current on a day when it wasn't.
 - A published note only gains approved days in a change that marks it as reviewed, and leaves its wording and the rulings alone. So neither an edit nor the consultant's own entry approves any.
 - Only the consultant can approve a day, or publish, reword or withdraw a note, or change a draft.
 - Only the office changes rulings, and none is deleted.
-- Each change to a ruling adds a line to its history. What the line says is only tested. The history is never rewritten, or written in another's name.
+- Each change to a ruling adds a line to its history. What the line says is only tested. The history is never rewritten, or written under another's account. That the screen shows whose account it was is only tested.
 - Nobody changes another person's stars.
 
 **Proved, of reviewing and publishing:**
@@ -51,16 +52,16 @@ The proofs are about calls that return. They take Stet's store and sign-in on tr
 **Proved, of secrets:**
 - No query's reply or refusal depends on the drafts unless the consultant asks, on the history if a client asks, or on anyone else's stars. That covers the queries listed in src/secrecy.stet, which today is all but the list of people, and includes every input of an entry's preview.
 - A saved draft can only be opened for a consultant, a line of the history for the office, and someone's stars for that person.
-- That no mutation gives these away, by its reply or by a copy, is only tested, and so is the secrecy of email addresses. Timing isn't covered at all.
+- That no mutation gives these away, by its reply or by a copy, is only tested, and so are the secrecy of email addresses, and what's in the server's log. Timing isn't covered at all.
 
 **Checked on every change,** which isn't saved if one is broken:
 - No citation is there twice, and a ruling only sets aside earlier ones.
 - A published note rests on at least one ruling, and on none that isn't in the library.
 - Only the office sets someone else's name.
 
-**Only tested:** everything on the page, and the sentences that give a ruling's reason. So are what the preview of an entry says, signing in, and what happens in a race, a crash or a lost reply.
+**Only tested:** everything on the page, and the sentences that give a ruling's reason. So are what the preview of an entry says, signing in, who may give or take away a role, which rank each role has, and what happens in a race, a crash or a lost reply.
 - src/long_runs.tests draws runs of 100 entries, corrections, strikings out, edits and reviews, with restarts. After each step it sets the server's replies, verdicts, timelines, previews and review list against the plain model in src/plain_office.tests. The model has up to eight rulings, three notes and ten days.
-- It also sends a review and two changes at once, and they have to end as the model does in some order. `--thorough` tries about 200 runs of each of these, and about 200 orders of each of the two hand-written races.
+- It also sends a review and two changes at once, and they have to end as the model does in some order. `--thorough` tries about 200 runs of each of these, and about 200 orders of each of the three hand-written races.
 - The built server is tried with 2,000 rulings and 400 notes. Each query works out the whole library afresh, so it isn't meant for a great many more.
 
 ## Ready-made parts
@@ -81,3 +82,5 @@ For a hosting service, run `stet release --verify --target x86_64-linux-gnu` and
 - SMTP is the mail relay's HOST:PORT, and SMTP_LOGIN is user:password@HOST if it needs a login. MAIL_FROM is the sender's address, and SITE_URL is where a mail's links lead.
 
 **Upgrading an older library.** Earlier releases let a citation in twice if it was pasted with another kind of space, dash, quotation mark or digit. This one won't start on such a library, and changes nothing in it. Its log names the two rulings. In the earlier release, correct the copy's citation, as by adding "(copy)", and move whatever names it to the original. Striking it out isn't enough.
+
+Back the library up first, since an earlier release refuses it once this one has added to the history. Afterwards, go through the review list. A note that an earlier release left current after a gap in its support is already there, and stays current until she reviews it or any ruling changes.
