@@ -39,7 +39,11 @@ pub view RulingPicker(
       }
     </combobox.MultiSelect>
     <small class="muted">
-      if @typed.is_blank() { {hint} } else { "Pick a ruling from the list, or clear what you've typed." }
+      if @typed.is_blank() {
+        {hint}
+      } else {
+        "Pick a ruling from the list, or clear what you've typed."
+      }
     </small>
   </div>
 }
