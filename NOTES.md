@@ -1,21 +1,14 @@
 # Notes
 
 ## Open questions
-The brief doesn't settle these. Each says what the app does for now.
+This says what the app does for now.
 
-1. **Can a ruling set aside one of the same rank?** It can, as when a circular replaces a circular. The app doesn't know about the size of a bench, or which state's High Court binds whom.
-2. **Is the order of ranks right?** From the top: Supreme Court, High Court, Appellate Tribunal, Board circular, appellate advance ruling, advance ruling. Acts and notifications aren't rulings here.
-3. **Can a ruling set aside one that starts on the same day?** No. "Earlier" means an earlier starting date, so two rulings can never defeat each other.
-4. **Does setting a ruling aside reach back in time?** No. It counts from the later ruling's starting date, so an earlier date still shows the law as it stood then.
-5. **Does the consultant's own entry need a review too?** It does. She may enter a ruling without thinking of every note that it restores.
-6. **Who is a client?** Anyone who joins with an email address of their own. To have the office invite each client instead, change share/joining.stet.
-7. **Should a ruling be known by more than its citation's spelling?** It isn't. "Circular 1/2018" and "Circular No. 01/2018" count as two rulings, and setting one aside leaves the other standing. The other way round, "order of 1.11.2019" is refused as a copy of "order of 11.1.2019". Separate fields for the court, number and year would settle both.
-8. **Should a note stay current when its days are the same, but the reasons have changed?** It does, and goes on the review list. So an assistant can rewrite what one of its rulings holds, or strike out the ruling that restored it once another does the same job, and clients still see "current" until the consultant looks. The alternative is to show "awaiting review" meanwhile, even for a mended typing mistake.
+1. **Can a ruling "affect a note's support" if it only acts on days that a last day has already ruled out?** No. If a relief ended in 2020 and a court sets it aside in 2022, the relief is shown as "Set aside" and its reason names the court's ruling. But that ruling isn't in the note's timeline, and nothing that happens to it puts the note on the review list. It joins the timeline if the last day is corrected to reach it.
 
 ## Rules that must always hold
 
 ### Who may see and do what
-- A visitor sees nothing until they sign in.
+- A visitor sees nothing until they sign in. Anyone who joins with an email address of their own is a client.
 - A **client** reads the published notes and the rulings, on any date that they choose, and stars the notes that matter to their shop.
 - An **assistant** can also enter, correct and strike out rulings, read the office's history, and invite or disable clients.
 - The **consultant** can also write, publish, review and withdraw notes, and give out roles.
@@ -24,9 +17,15 @@ The brief doesn't settle these. Each says what the app does for now.
 - Nobody sees or changes another person's stars, and the server's log doesn't name the starred notes.
 
 ### Rulings
-- A ruling stands from its starting date, except on the days when a ruling that sets it aside stands. So it's restored when that ruling is itself overturned.
-- A lower-ranked ruling never defeats a higher one, directly or through other rulings.
-- A ruling only sets aside earlier ones.
+- A ruling *has effect* from its starting date, unless it's struck out, set aside or stayed.
+- It's *set aside* while a ruling that sets it aside has effect, and *replaced* while one that replaces it has effect. It's *stayed* while a ruling that stays it stands. It has *ended* from the day after its last day.
+- It *stands* when it has effect, and is neither replaced nor ended.
+- A ruling's being replaced, or ending, never brings back what it set aside or replaced. Overturning or staying it does.
+- None of this reaches back in time. It counts from the later ruling's starting date, so an earlier date still shows the law as it stood then.
+- A lower-ranked ruling never sets aside, replaces or stays a higher one, directly or through other rulings. One of the same rank can, whatever the size of the bench or the state of the High Court.
+- The ranks are, from the top: Supreme Court, High Court, Appellate Tribunal, Board circular, appellate advance ruling, advance ruling. Acts and notifications aren't rulings here.
+- A ruling only sets aside, replaces or stays those with an earlier starting date, and names none in two of those lists.
+- A ruling's last day, if it has one, is on or after its starting date.
 - No ruling is in the library twice, and none is ever deleted.
 - Every change to a ruling is in the history, under the name of whoever made it, and the history is never rewritten.
 
@@ -34,7 +33,7 @@ The brief doesn't settle these. Each says what the app does for now.
 - A note is supported only while all its rulings stand.
 - A published note rests on at least one ruling.
 - A client never sees a note as current on a day when it isn't supported. A loss of support shows at once, and waits for nobody.
-- When an entry restores a note's support, clients don't see it as current until the consultant has reviewed it, in whatever order the rulings were entered. Nothing that an assistant does makes a note current on a day when it wasn't.
+- When a note's support returns, clients don't see it as current until the consultant has reviewed it. That's so even if a stay simply runs out or the entry was her own, and in whatever order the rulings were entered. Nothing that an assistant does makes a note current on a day when it wasn't.
 - The consultant only approves what she saw. If a note, its support or a ruling behind it changes while she's looking, she's asked to look again.
 
 ## Other rules that someone would notice
@@ -43,19 +42,25 @@ The brief doesn't settle these. Each says what the app does for now.
 - That's so even if the loss and the return come in one change, as when a forgotten link is added, or if a correction only lengthens a gap that she has reviewed.
 - Striking out or correcting a ruling can restore support too, and that needs a review like any other return.
 - Reviewing a loss doesn't approve a later return, and an approval doesn't outlast a second loss, however short.
-- A ruling may start in the future. The loss or the return that it will bring goes on the review list at once, and can be reviewed ahead of its date.
-- A note also goes on the list when any ruling in its timeline is corrected or struck out, or comes to stand on other days. If its support is the same, clients see no change meanwhile.
-- Publishing counts as a review. A note that isn't supported today can be published, for those who ask about earlier dates.
+- A ruling may start or end in the future. The loss or the return that it will bring goes on the review list at once, and can be reviewed ahead of its date.
+- A note's timeline has just the rulings that can affect its support. So it has one that replaces the note's own ruling or a stay, but not one that replaces a ruling which only sets aside or replaces. Entering a ruling that isn't in the timeline never puts the note on the list.
+- A note also goes on the list when any ruling in its timeline is corrected or struck out, or comes to count on other days. The note's own rulings and stays count while they stand, and the others while they have effect.
+- If only the reasons for a note's support change, and its days are the same, it stays current while it's on the list.
+- Publishing counts as a review, even of a last day or a stay's end that's still to come. A note that isn't supported today can be published, for those who ask about earlier dates.
 - Publishing is refused if the draft, or any ruling in its timeline, is no longer as she was shown it. A change that was exactly undone meanwhile doesn't stop it, though it does stop a review.
 - Editing a published note isn't a review. If the edit changes its support, it goes on the list.
 - A starred note has a warning on any date when it isn't current, even one before its rulings start.
 - A withdrawn note becomes a draft again, and those who had starred it are told.
 - Until the last of its rulings starts, a note is "not yet in force", and not "unsafe".
-- A ruling may name a higher one as set aside. That's recorded, and shown as having no effect.
+- A ruling that doesn't stand is shown as the first that applies of struck out, not yet in force, set aside, replaced, ended and stayed. One that stands after any gap is "restored".
+- A ruling's reason gives everything that keeps it from standing, by which ruling and since when. It gives a stay's last day, and a stay that ran out is never called "overturned", even if its order was set aside afterwards.
+- A timeline tells those kinds apart by words and by pattern, at any width.
+- A ruling may name a higher one in any of its lists. That's recorded, and shown as having no effect.
+- The preview of an entry also lists a ruling that would only fall in another way, as from "Set aside" to "Replaced".
 - A ruling that's struck out counts on no date, and is left out of the clients' list. It takes a reason, and can be put back.
-- A correction is refused if it would make a ruling start on or after one that sets it aside.
-- Two citations are the same if they differ only in capitals, commas, full stops, quotation marks, spaces of any kind, and characters that can't be seen, such as a soft hyphen. Nor does the kind of dash count, the script of a digit, or a letter's being wide or part of a ligature.
+- A correction is refused if it would make a ruling start on or after one that names it.
+- A ruling is known only by its citation's spelling. Two citations are the same if they differ only in capitals, commas, full stops, quotation marks, spaces of any kind, and characters that can't be seen, such as a soft hyphen. Nor does the kind of dash count, the script of a digit, or a letter's being wide or part of a ligature.
 - A form isn't saved while its list of rulings has text that was typed but not picked.
-- A ruling starts between 1860 and 2100.
+- A ruling starts between 1860 and 2100, and its last day is in 2100 at the latest.
 - The history shows each person by their present name, and by their email address, which they can't change. Lines from before addresses were recorded have only the name.
 - The example library only goes into a library with no rulings. Its rulings can be struck out afterwards, but not removed.
