@@ -125,6 +125,14 @@ pub fn Days.shared_with(self, other: Days) -> Days {
   @without(@without(other))
 }
 
+pub fn Days.joined_with(self, other: Days) -> Days {
+  claim every day: Date { result.has(day) == (@has(day) or other.has(day)) }
+
+  if @is_empty() { return other }
+  always = Days.since(Date { year: 0, month: 1, day: 1 })
+  always.without(always.without(self).without(other))
+}
+
 pub fn Days.is_within(self, other: Days) -> Bool {
   claim result == (every day: Date { not @has(day) or other.has(day) })
 

@@ -28,10 +28,11 @@ test "sets of days combine day by day, and stay in order" (xs: List<SmallDay>, y
     expect a.without(b).has(day) == (a.has(day) and not b.has(day))
     expect a.onwards().has(day) == some_days().any(earlier => earlier <= day and a.has(earlier))
     expect a.shared_with(b).has(day) == (a.has(day) and b.has(day))
+    expect a.joined_with(b).has(day) == (a.has(day) or b.has(day))
   }
 
   expect a.is_within(b) == some_days().all(day => b.has(day) or not a.has(day))
-  expect is_tidy(a.without(b)) and is_tidy(a.shared_with(b))
+  expect is_tidy(a.without(b)) and is_tidy(a.shared_with(b)) and is_tidy(a.joined_with(b))
 }
 
 test "the last change is the latest day that differs from its eve" (marks: List<SmallDay>) {

@@ -3,6 +3,9 @@ pub table RulingStatus | label: Str         | tone: Literal {
   stands               | "Stands"           | "success"
   restored             | "Restored"         | "success"
   set_aside            | "Set aside"        | "danger"
+  replaced             | "Replaced"         | "danger"
+  ended                | "Ended"            | "danger"
+  stayed               | "Stayed"           | "danger"
   not_started          | "Not yet in force" | "muted"
   struck_out           | "Struck out"       | "danger"
 }

@@ -27,7 +27,7 @@ fn who_names_each(rulings: Rulings) -> Map<Text, List<Text>> {
   named_by
 }
 
-pub fn Casebook.days_standing(self, id: Str) -> Days { @standing.get(id) else Days.empty() }
+pub fn Casebook.days_standing(self, id: Str) -> Days { @standing.get(id)?.stands else Days.empty() }
 
 pub fn Casebook.status(self, id: Str, day: Date) -> RulingStatus {
   spec ruling = @rulings[id]
@@ -41,13 +41,27 @@ pub fn Casebook.status(self, id: Str, day: Date) -> RulingStatus {
   claim (result is :struck_out) == ruling.is_struck_out
   claim (result is :not_started) == (not ruling.is_struck_out and day < ruling.starts)
 
-  starts = @rulings[id].starts
-  if @standing[id].period_of(day) is some(period) {
-    return if period.from == starts { :stands } else { :restored }
+  // Of the other ways not to stand, it's the first that applies.
+  spec has_fallen = not is_standing and not ruling.is_struck_out and ruling.starts <= day
+  spec is_set_aside = standing.is_under(@standing, :sets_aside, id, day)
+  spec is_replaced = standing.is_under(@standing, :replaces, id, day)
+  spec has_ended = standing.has_ended(@rulings, id, day)
+  claim (result is :set_aside) == (has_fallen and is_set_aside)
+  claim (result is :replaced) == (has_fallen and is_replaced and not is_set_aside)
+  claim (result is :ended) == (has_fallen and has_ended and not (is_set_aside or is_replaced))
+  claim if result is :stayed { standing.is_under(@standing, :stays, id, day) }
+
+  asked = @rulings[id]
+  fate = @standing[id]
+  if fate.stands.period_of(day) is some(period) {
+    return if period.from == asked.starts { :stands } else { :restored }
   }
 
-  if @rulings[id].is_struck_out { return :struck_out }
-  if day < starts { :not_started } else { :set_aside }
+  if asked.is_struck_out { return :struck_out }
+  if day < asked.starts { return :not_started }
+  if fate.set_aside.has(day) { return :set_aside }
+  if fate.replaced.has(day) { return :replaced }
+  if asked.term().has(day) { :stayed } else { :ended }
 }
 
 // The rulings that go against this one, whether or not their rank lets them, oldest first.
@@ -59,7 +73,7 @@ pub fn Casebook.challengers(self, id: Str) -> List<Text> {
 
 // The challengers that do set this one aside, on the days when they stand.
 pub fn Casebook.overturners(self, id: Str) -> List<Text> {
-  @challengers(id).filter(other => @rulings[other].can_set_aside(@rulings[id]))
+  @challengers(id).filter(other => @rulings[other].can_act_on(@rulings[id]))
 }
 
 // These rulings, and then every other that their standing depends on, oldest first.

@@ -13,6 +13,21 @@ test "a ruling's status changes on the very day that another starts" {
   expect firsts == [:stands, :set_aside, :restored]
 }
 
+test "a ruling that has fallen in several ways is shown in the first of them" {
+  var rulings = library([
+    ruling("A", :circular, "2018-01-01", last_day: "2019-12-31"),
+    ruling("S", :high_court, "2019-01-01", stays: ["A"]),
+    ruling("R", :circular, "2021-01-01", replaces: ["A"]),
+    ruling("H", :high_court, "2022-01-01", sets_aside: ["A"]),
+  ])
+  book = Casebook(rulings)
+  expect List.filled_by(6, i => book.status("A", day("{2017 + i}-01-01")))
+    == [:not_started, :stands, :stayed, :ended, :replaced, :set_aside]
+
+  rulings["A"].is_struck_out = true
+  expect Casebook(rulings).status("A", day(each("2017-01-01", "2022-01-01"))) is :struck_out
+}
+
 test "a chain has each ruling that matters once, and no other" {
   book = Casebook(library([
     ruling("A", :circular, "2018-01-01"),

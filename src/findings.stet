@@ -41,16 +41,17 @@ pub fn about(book: Casebook, id: Str, day: Date) -> Finding {
 }
 
 fn reason(book: Casebook, id: Str, day: Date) -> Text {
-  since = dates.written(book.standing[id].last_change(day) else book.rulings[id].starts)
+  since = dates.written(book.standing[id].stands.last_change(day) else book.rulings[id].starts)
   started = book.overturners(id).filter(other => book.rulings[other].starts <= day)
   match book.status(id, day) {
     :not_started => "It comes into force on {since}."
     :struck_out => "It was entered by mistake, so it counts on no date."
     :stands => "It has stood since {since}."
     :set_aside => {
-      in_force = started.filter(other => book.standing[other].has(day))
+      in_force = started.filter(other => book.standing[other].stands.has(day))
       "It hasn't stood since {since}. It's set aside by {citations(book, in_force)}."
     }
+    :replaced | :ended | :stayed => "It hasn't stood since {since}."
     :restored => {
       fell = if started.size == 1 { "has itself" } else { "have themselves" }
       "It has stood again since {since}. It was set aside by {citations(book, started)}, which {fell} been overturned."
@@ -79,16 +80,15 @@ pub fn threads(book: Casebook, ids: [Text]) -> List<Thread> {
   chain = book.chain(ids)
   chain.map(id => {
     ruling = book.rulings[id]
-    acted_on = ruling.sets_aside.filter(
-      other => chain.has(other) and ruling.can_set_aside(book.rulings[other])
-    )
+    acted_on =
+      ruling.sets_aside.filter(other => chain.has(other) and ruling.can_act_on(book.rulings[other]))
     Thread {
       id,
       citation: ruling.citation,
       rank: ruling.rank,
       sets_aside: acted_on.map(other => book.rulings[other].citation),
-      stands: book.standing[id],
-      fallen: Days.since(ruling.starts).without(book.standing[id]),
+      stands: book.standing[id].stands,
+      fallen: Days.since(ruling.starts).without(book.standing[id].stands),
       is_struck_out: ruling.is_struck_out,
     }
   })

@@ -50,7 +50,12 @@ fn compare(db: State, user: User, id: Str, ruling: Ruling) -> Impact {
 
   others = was.rulings.keys().filter(other => other != id)
   ruling_shifts = others.map(other => {
-    shift(other, was.rulings[other].citation, was.standing[other], book.standing[other])
+    shift(
+      other,
+      was.rulings[other].citation,
+      was.standing[other].stands,
+      book.standing[other].stands,
+    )
   })
 
   note_shifts = access.notes(db, user).map((note_id, note) => {
@@ -77,7 +82,7 @@ fn shift(id: Str, name: Str, was: Days, will_be: Days) -> Shift {
 fn is_a_change(it: Shift) -> Bool { not (it.lost.is_empty() and it.gained.is_empty()) }
 
 fn warning(ruling: Ruling, other: Ruling) -> Text? {
-  if ruling.can_set_aside(other) { return none }
+  if ruling.can_act_on(other) { return none }
   if other.starts >= ruling.starts {
     return "“{other.citation}” doesn't start before this ruling, so it can't be set aside by it."
   }

@@ -1,6 +1,8 @@
 // What a ruling is.
 import time { Date }
 import unicode
+import ../share/days { Days }
+import ../share/links { Link }
 import ../share/ranks { Rank }
 
 // A form shows the message that follows each `where`.
@@ -13,9 +15,10 @@ pub type Holding = Text
 
 // India's first income tax dates from 1860, so anything outside this range is a slip in typing.
 pub type StartingDate = Date where 1860 <= it.year <= 2100, "Enter a date from 1860 to 2100."
+pub type LastDay = Date where it.year <= 2100, "Enter a date in 2100 at the latest."
 
-// `sets_aside` has the ids of the rulings that it goes against. standing.stet decides whether that
-// has any effect. One that was entered by mistake is struck out, and then never stands.
+// The three lists have the ids of earlier rulings, and standing.stet decides what comes of them. A
+// ruling that was entered by mistake is struck out, and then counts on no day.
 pub data Ruling {
   citation: Citation,
   holding: Holding,
@@ -23,13 +26,35 @@ pub data Ruling {
   starts: StartingDate,
   sets_aside: List<Text> = [],
   is_struck_out: Bool = false,
+  replaces: List<Text> = [],
+  stays: List<Text> = [],
+  last_day: LastDay? = none,
 }
 
 // By id.
 pub type Rulings = Map<Text, Ruling>
 
-pub fn Ruling.can_set_aside(self, other: Ruling) -> Bool {
+pub fn Ruling.named(self, link: Link) -> [Text] {
+  match link {
+    :sets_aside => @sets_aside
+    :replaces => @replaces
+    :stays => @stays
+  }
+}
+
+pub fn Ruling.can_act_on(self, other: Ruling) -> Bool {
   other.starts < @starts and other.rank.height <= @rank.height
+}
+
+// The days from its starting date to its last day.
+pub fn Ruling.term(self) -> Days {
+  claim every day: Date {
+    result.has(day) == (@starts <= day and not (@last_day is some(last) and last < day))
+  }
+
+  last = @last_day else return Days.since(@starts)
+  first_after = last.plus_days(1) else panic("the calendar goes on after 2100")
+  Days.since(@starts).without(Days.since(first_after))
 }
 
 // Two citations are the same if they differ only in capitals, spaces, commas, full stops and

@@ -1,7 +1,24 @@
 pub fn day(text: Str) -> Date { Date.parse(text) else panic("not a date") }
 
-pub fn ruling(citation: Str, rank: Rank, starts: Str, sets_aside: List<Text> = []) -> Ruling {
-  Ruling { citation, holding: "What {citation} holds.", rank, starts: day(starts), sets_aside }
+pub fn ruling(
+  citation: Str,
+  rank: Rank,
+  starts: Str,
+  sets_aside: List<Text> = [],
+  replaces: List<Text> = [],
+  stays: List<Text> = [],
+  last_day: Str = "",
+) -> Ruling {
+  Ruling {
+    citation,
+    holding: "What {citation} holds.",
+    rank,
+    starts: day(starts),
+    sets_aside,
+    replaces,
+    stays,
+    last_day: if last_day.is_empty() { none } else { day(last_day) },
+  }
 }
 
 expect citation_key(" Circular No. 12/2019") == citation_key("circular no 12/2019")

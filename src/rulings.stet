@@ -40,11 +40,11 @@ export query one(user: User, db: State, now: Now, id: Text, date: Date?) -> Ruli
     threads: findings.threads(book, [id]),
     sets_aside: ruling.sets_aside.map(other => Challenge {
       other: findings.listed(book, other, day),
-      has_effect: ruling.can_set_aside(book.rulings[other]),
+      has_effect: ruling.can_act_on(book.rulings[other]),
     }),
     challenged_by: book.challengers(id).map(other => Challenge {
       other: findings.listed(book, other, day),
-      has_effect: book.rulings[other].can_set_aside(ruling),
+      has_effect: book.rulings[other].can_act_on(ruling),
     }),
     notes: resting.map((note_id, note) => notes.listed(book, note_id, note, day)),
   }

@@ -8,21 +8,40 @@ import ./standing
 
 pub type SavedRulings = SpecMap<Text, Ruling>
 
-// A ruling stands once it has started, unless a later one of its rank or higher sets it aside, and
-// that one stands.
-spec fn stands_among(rulings: SavedRulings, id: Str, day: Date) -> Bool {
-  decreases time_left(rulings, id)
+// A ruling has effect once it has started, unless a later one of its rank or higher sets it aside
+// and has effect, or stays it and stands.
+spec fn has_effect_among(rulings: SavedRulings, id: Str, day: Date) -> Bool {
+  decreases (time_left(rulings, id), 0)
 
   ruling = rulings.get(id) else return false
   not ruling.is_struck_out
     and ruling.starts <= day
     and not (any later_id: Text {
       rulings.get(later_id) is some(later)
-        and later.sets_aside.has(id)
-        and later.starts > ruling.starts
-        and later.rank.height >= ruling.rank.height
-        and stands_among(rulings, later_id, day)
+        and prevails(later, ruling)
+        and ((later.sets_aside.has(id) and has_effect_among(rulings, later_id, day))
+          or (later.stays.has(id) and stands_among(rulings, later_id, day)))
     })
+}
+
+// It stands while it has effect, up to its last day, unless such a ruling replaces it and has
+// effect.
+spec fn stands_among(rulings: SavedRulings, id: Str, day: Date) -> Bool {
+  decreases (time_left(rulings, id), 1)
+
+  ruling = rulings.get(id) else return false
+  has_effect_among(rulings, id, day)
+    and not (ruling.last_day is some(last) and last < day)
+    and not (any later_id: Text {
+      rulings.get(later_id) is some(later)
+        and prevails(later, ruling)
+        and later.replaces.has(id)
+        and has_effect_among(rulings, later_id, day)
+    })
+}
+
+spec fn prevails(later: Ruling, ruling: Ruling) -> Bool {
+  later.starts > ruling.starts and later.rank.height >= ruling.rank.height
 }
 
 // This gets smaller with each later ruling, so a chain of them comes to an end.
@@ -85,12 +104,15 @@ pub proof fn casebook_agrees(book: Casebook, rulings: SavedRulings) {
 proof fn ruling_agrees(book: Casebook, rulings: SavedRulings, id: Text, day: Date) {
   require every other: Text { book.rulings.get(other) == rulings.get(other) }
   claim standing.stands(book.standing, id, day) == stands_among(rulings, id, day)
+  claim standing.has_effect(book.standing, id, day) == has_effect_among(rulings, id, day)
   decreases time_left(rulings, id)
 
   ruling = rulings.get(id) else return
   prove every later_id: Text {
     if rulings.get(later_id) is some(later) and later.starts > ruling.starts {
       standing.stands(book.standing, later_id, day) == stands_among(rulings, later_id, day)
+        and standing.has_effect(book.standing, later_id, day)
+          == has_effect_among(rulings, later_id, day)
     }
   } by {
     ruling_agrees(book, rulings, later_id, day)

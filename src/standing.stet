@@ -1,67 +1,136 @@
-// Works out the days on which each ruling stands.
+// Works out the days on which each ruling has effect, and those on which it stands.
 import time { Date }
 import ../share/days { Days }
+import ../share/links { Link }
 import ./law { Ruling, Rulings }
 
-// The days on which each ruling stands, by its id.
-pub type Standing = Map<Text, Days>
+// The days on which each of these is true of one ruling. Several may be true at once.
+pub data Fate {
+  has_effect: Days,
+  stands: Days,
+  set_aside: Days = Days.empty(),
+  replaced: Days = Days.empty(),
+  stayed: Days = Days.empty(),
+}
+
+// The days on which some later ruling acts on it in this way.
+pub fn Fate.under(self, link: Link) -> read Days {
+  match link {
+    :sets_aside => @set_aside
+    :replaces => @replaced
+    :stays => @stayed
+  }
+}
+
+// The days on which it acts on the rulings that it names in this way.
+pub fn Fate.acting(self, link: Link) -> read Days {
+  if link is :stays { @stands } else { @has_effect }
+}
+
+// Each ruling's fate, by its id.
+pub type Standing = Map<Text, Fate>
 
 // An id that isn't a ruling's never stands.
 pub fn stands(standing: Standing, id: Str, day: Date) -> Bool {
-  standing.get(id) is some(days) and days.has(day)
+  standing.get(id) is some(fate) and fate.stands.has(day)
 }
 
-// Only a later ruling, of the same rank or a higher one, can defeat another.
-spec fn defeats(rulings: Rulings, later_id: Str, id: Str) -> Bool {
+pub spec fn has_effect(standing: Standing, id: Str, day: Date) -> Bool {
+  standing.get(id) is some(fate) and fate.has_effect.has(day)
+}
+
+pub spec fn is_under(standing: Standing, link: Link, id: Str, day: Date) -> Bool {
+  standing.get(id) is some(fate) and fate.under(link).has(day)
+}
+
+// Only a later ruling, of the same rank or a higher one, can act on another.
+spec fn binds(rulings: Rulings, later_id: Str, link: Link, id: Str) -> Bool {
   rulings.get(later_id) is some(later)
     and rulings.get(id) is some(earlier)
-    and later.sets_aside.has(id)
+    and match link {
+      :sets_aside => later.sets_aside.has(id)
+      :replaces => later.replaces.has(id)
+      :stays => later.stays.has(id)
+    }
     and later.starts > earlier.starts
     and later.rank.height >= earlier.rank.height
+}
+
+// A stay lasts while its order stands. The others outlast their ruling's end or replacement.
+spec fn is_acting(standing: Standing, id: Str, link: Link, day: Date) -> Bool {
+  if link is :stays { stands(standing, id, day) } else { has_effect(standing, id, day) }
 }
 
 spec fn has_started(rulings: Rulings, id: Str, day: Date) -> Bool {
   rulings.get(id) is some(ruling) and not ruling.is_struck_out and ruling.starts <= day
 }
 
-// The rule itself. A ruling stands once it has started, unless one that defeats it stands.
+pub spec fn has_ended(rulings: Rulings, id: Str, day: Date) -> Bool {
+  rulings.get(id) is some(ruling) and ruling.last_day is some(last) and last < day
+}
+
+// The rule itself. A ruling is set aside, replaced or stayed while a later one is acting on it.
 pub spec fn follows_the_rule(rulings: Rulings, standing: Standing) -> Bool {
-  every id: Text, day: Date {
-    stands(standing, id, day)
-      == (has_started(rulings, id, day)
-        and not (any later: Text { defeats(rulings, later, id) and stands(standing, later, day) }))
+  adds_up(rulings, standing) and every id: Text, link: Link, day: Date {
+    is_under(standing, link, id, day) == (any later: Text {
+      binds(rulings, later, link, id) and is_acting(standing, later, link, day)
+    })
   }
 }
 
-// This goes from the newest ruling to the oldest. Only a later ruling can set one aside, so each
-// one's days are settled by the time that its turn comes.
+// A ruling has effect once it has started, unless it's set aside or stayed. It stands if it's also
+// neither replaced nor ended.
+spec fn adds_up(rulings: Rulings, standing: Standing) -> Bool {
+  every id: Text, day: Date {
+    has_effect(standing, id, day)
+        == (has_started(rulings, id, day)
+          and not is_under(standing, :sets_aside, id, day)
+          and not is_under(standing, :stays, id, day))
+      and stands(standing, id, day)
+        == (has_effect(standing, id, day)
+          and not is_under(standing, :replaces, id, day)
+          and not has_ended(rulings, id, day))
+  }
+}
+
+// This goes from the newest ruling to the oldest. Only a later ruling can act on one, so each one's
+// days are settled by the time that its turn comes.
 pub fn work_out(rulings: Rulings) -> Standing {
   claim follows_the_rule(rulings, result)
 
   var standing = if_unopposed(rulings)
   ids = newest_first(rulings)
   for done, later_id in ids {
-    invariant every id: Text, day: Date {
-      stands(standing, id, day)
-        == (has_started(rulings, id, day)
-          and not (any i in 0..done {
-            defeats(rulings, ids[i], id) and stands(standing, ids[i], day)
-          }))
+    invariant adds_up(rulings, standing)
+    invariant every id: Text, link: Link, day: Date {
+      is_under(standing, link, id, day) == (any i in 0..done {
+        binds(rulings, ids[i], link, id) and is_acting(standing, ids[i], link, day)
+      })
     }
 
-    prove every i in 0..=done { not defeats(rulings, later_id, ids[i]) }
-    apply(rulings, later_id, edit standing)
+    prove every i in 0..=done {
+      every link: Link { not binds(rulings, later_id, link, ids[i]) }
+    }
+
+    apply(rulings, later_id, :sets_aside, edit standing)
+    apply(rulings, later_id, :replaces, edit standing)
+    apply(rulings, later_id, :stays, edit standing)
   }
 
   standing
 }
 
 fn if_unopposed(rulings: Rulings) -> Standing {
-  claim every id: Text, day: Date { stands(result, id, day) == has_started(rulings, id, day) }
+  claim adds_up(rulings, result)
+  claim every id: Text, link: Link, day: Date { not is_under(result, link, id, day) }
 
   var standing = Standing()
   for id, ruling in rulings {
-    standing[id] = if ruling.is_struck_out { Days.empty() } else { Days.since(ruling.starts) }
+    standing[id] = if ruling.is_struck_out {
+      Fate { has_effect: Days.empty(), stands: Days.empty() }
+    } else {
+      Fate { has_effect: Days.since(ruling.starts), stands: ruling.term() }
+    }
   }
 
   standing
@@ -70,34 +139,55 @@ fn if_unopposed(rulings: Rulings) -> Standing {
 fn newest_first(rulings: Rulings) -> List<Text> {
   claim every id: Text { result.has(id) == rulings.has(id) }
   claim every j in 0..result.size {
-    every i in 0..=j { not defeats(rulings, result[j], result[i]) }
+    every i in 0..=j {
+      every link: Link { not binds(rulings, result[j], link, result[i]) }
+    }
   }
 
   rulings.keys().sorted_by(id => rulings[id].starts.day_number()).reversed()
 }
 
-// Takes the days on which this ruling stands away from each one that it defeats.
-fn apply(rulings: Rulings, later_id: Str, edit standing: Standing) {
-  claim every id: Text, day: Date {
-    stands(standing, id, day)
-      == (stands(old standing, id, day)
-        and not (defeats(rulings, later_id, id) and stands(old standing, later_id, day)))
+// Has this ruling act on each one in one of its lists, where its rank and date allow.
+fn apply(rulings: Rulings, later_id: Str, link: Link, edit standing: Standing) {
+  proved require adds_up(rulings, standing)
+  claim adds_up(rulings, standing)
+  claim every id: Text, kind: Link, day: Date {
+    is_under(standing, kind, id, day)
+      == (is_under(old standing, kind, id, day)
+        or (kind == link
+          and binds(rulings, later_id, link, id)
+          and is_acting(old standing, later_id, link, day)))
   }
 
-  (later, its_days) = (rulings[later_id], copy standing[later_id])
-  for done, id in later.sets_aside {
-    invariant every other: Text, day: Date {
-      stands(standing, other, day)
-        == (stands(old standing, other, day)
-          and not (later.sets_aside[..done].has(other)
-            and defeats(rulings, later_id, other)
+  later = rulings[later_id]
+  if later.named(link).is_empty() { return }
+  its_days = copy standing[later_id].acting(link)
+  for done, id in later.named(link) {
+    invariant adds_up(rulings, standing)
+    invariant every other: Text, kind: Link, day: Date {
+      is_under(standing, kind, other, day)
+        == (is_under(old standing, kind, other, day)
+          or (kind == link
+            and later.named(link)[..done].has(other)
+            and binds(rulings, later_id, link, other)
             and its_days.has(day)))
     }
 
-    if rulings.get(id) is some(earlier) and later.can_set_aside(earlier) {
-      standing[id] = standing[id].without(its_days)
+    if rulings.get(id) is some(earlier) and later.can_act_on(earlier) {
+      standing[id].put_under(link, its_days)
     }
   }
+}
+
+fn Fate.put_under(edit self, link: Link, days: Days) {
+  match link {
+    :sets_aside => @set_aside = @set_aside.joined_with(days)
+    :replaces => @replaced = @replaced.joined_with(days)
+    :stays => @stayed = @stayed.joined_with(days)
+  }
+
+  if link is not :replaces { @has_effect = @has_effect.without(days) }
+  @stands = @stands.without(days)
 }
 
 // ## The harm that mustn't happen
@@ -122,17 +212,27 @@ pub proof fn lower_ranks_make_no_difference(
 
   require reaches(before, id, height)
   claim stands(stood, id, day) == stands(standing, id, day)
+  claim has_effect(stood, id, day) == has_effect(standing, id, day)
+  claim every link: Link {
+    is_under(stood, link, id, day) == is_under(standing, link, id, day)
+  }
+
   decreases (
     2100 - before[id].starts.year,
     12 - before[id].starts.month,
     31 - before[id].starts.day,
   )
 
-  prove every later: Text { defeats(before, later, id) == defeats(after, later, id) }
-  prove every later: Text {
-    if defeats(before, later, id) { stands(stood, later, day) == stands(standing, later, day) }
+  prove every later: Text, link: Link {
+    binds(before, later, link, id) == binds(after, later, link, id)
+  }
+
+  prove every later: Text, link: Link {
+    if binds(before, later, link, id) {
+      is_acting(stood, later, link, day) == is_acting(standing, later, link, day)
+    }
   } by {
-    if defeats(before, later, id) {
+    if binds(before, later, link, id) {
       lower_ranks_make_no_difference(before, after, stood, standing, height, later, day)
     }
   }
