@@ -57,6 +57,12 @@ pub fn Days.since(first: Date) -> Days {
   Days { periods: [Period { from: first }] }
 }
 
+pub fn Days.always() -> Days {
+  claim every day: Date { result.has(day) }
+
+  Days.since(Date { year: 0, month: 1, day: 1 })
+}
+
 pub fn Days.has(self, day: Date) -> Bool { @periods.any(period => period.has(day)) }
 
 // The whole of the unbroken stretch that has this day.
@@ -129,14 +135,23 @@ pub fn Days.joined_with(self, other: Days) -> Days {
   claim every day: Date { result.has(day) == (@has(day) or other.has(day)) }
 
   if @is_empty() { return other }
-  always = Days.since(Date { year: 0, month: 1, day: 1 })
-  always.without(always.without(self).without(other))
+  Days.always().without(Days.always().without(self).without(other))
 }
 
 pub fn Days.is_within(self, other: Days) -> Bool {
   claim result == (every day: Date { not @has(day) or other.has(day) })
 
   @without(other).is_empty()
+}
+
+pub fn Days.is_same_as(self, other: Days) -> Bool {
+  claim result == (every day: Date { @has(day) == other.has(day) })
+
+  prove if every day: Date { @has(day) == other.has(day) } { self == other } by {
+    same_days_are_equal(self, other)
+  }
+
+  self == other
 }
 
 // Its first day, and all that follow.

@@ -3,7 +3,7 @@ import time { Date }
 import ../share/days { Days }
 import ../share/statuses { Verdict }
 import ../share/topics { Topic }
-import ./casebook { Casebook }
+import ./casebook { Casebook, Factor }
 import ./standing { stands }
 
 pub type Title = Text
@@ -121,34 +121,32 @@ pub fn Note.after_event(self, event: (Text, Text), was: Casebook, book: Casebook
   note
 }
 
-// The changed ruling was in the timeline of a note that rests on `ids`, or one that was now stands
-// on other days. The note's own days don't tell, since one ruling can take over from another.
+// The changed ruling was in the timeline of a note that rests on `ids`. Or it has joined it, and
+// one that was there now counts on other days. The note's own days don't tell, since one ruling can
+// take over from another. They're compared so that no change to them relies on finding the
+// timeline.
 fn disturbs(changed_id: Str, was: Casebook, book: Casebook, ids: [Text]) -> Bool {
-  claim result == any id in was.chain(ids) {
-    id == changed_id or any day: Date {
-      stands(was.standing, id, day) != stands(book.standing, id, day)
-    }
+  spec was_there = any it in was.behind_note(ids) { it.id == changed_id }
+  spec is_there = any it in book.behind_note(ids) { it.id == changed_id }
+  spec has_shifted = any it in was.behind_note(ids) {
+    any day: Date { was.counts(it, day) != book.counts(it, day) }
   }
 
+  spec has_other_support = any day: Date { all_stand(was, ids, day) != all_stand(book, ids, day) }
+  claim result == (was_there or (is_there and has_shifted) or has_other_support)
   claim if ids.has(changed_id) { result }
-  claim every day: Date {
-    all_stand(was, ids, day) == all_stand(book, ids, day) or result
-  }
 
-  was.chain(ids).any(id => id == changed_id or not stands_as_before(was, book, id))
+  factors = was.behind_note(ids)
+  if factors.any(it => it.id == changed_id) { return true }
+  if factors.all(it => counts_as_before(was, book, it)) { return false }
+  book.behind_note(ids).any(it => it.id == changed_id)
+    or not support(was, ids).is_same_as(support(book, ids))
 }
 
-fn stands_as_before(was: Casebook, book: Casebook, id: Str) -> Bool {
-  claim result == every day: Date {
-    stands(was.standing, id, day) == stands(book.standing, id, day)
-  }
+fn counts_as_before(was: Casebook, book: Casebook, factor: Factor) -> Bool {
+  claim result == every day: Date { was.counts(factor, day) == book.counts(factor, day) }
 
-  (before, after) = (was.days_standing(id), book.days_standing(id))
-  prove if every day: Date { before.has(day) == after.has(day) } { before == after } by {
-    days.same_days_are_equal(before, after)
-  }
-
-  before == after
+  was.days_counting(factor).is_same_as(book.days_counting(factor))
 }
 
 // This is all that a change by anyone but the consultant may do to a note.

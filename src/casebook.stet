@@ -1,6 +1,7 @@
 // The rulings together with their standing, which is what the screens ask about.
 import time { Date }
 import ../share/days { Days }
+import ../share/links { Link }
 import ../share/statuses { RulingStatus }
 import ./law { Ruling, Rulings }
 import ./standing { Standing }
@@ -8,7 +9,7 @@ import ./standing { Standing }
 pub type Casebook {
   pub readonly rulings: Rulings,
   pub readonly standing: Standing,
-  named_by: Map<Text, List<Text>>,  // for each ruling, those that name it as set aside
+  named_by: Map<Text, List<(Link, Text)>>,  // for each ruling, those that name it, and how
 }
   claim standing.follows_the_rule(@rulings, @standing)
 
@@ -18,10 +19,12 @@ pub fn Casebook.new(take rulings: Rulings) -> Casebook {
   Casebook { standing: standing.work_out(rulings), named_by: who_names_each(rulings), rulings }
 }
 
-fn who_names_each(rulings: Rulings) -> Map<Text, List<Text>> {
-  var named_by = Map<Text, List<Text>>()
+fn who_names_each(rulings: Rulings) -> Map<Text, List<(Link, Text)>> {
+  var named_by = Map<Text, List<(Link, Text)>>()
   for later_id, later in rulings {
-    for id in later.sets_aside { named_by.get_or_insert(id, []).push(later_id) }
+    for link in Link.all {
+      for id in later.named(link) { named_by.get_or_insert(id, []).push((link, later_id)) }
+    }
   }
 
   named_by
@@ -64,30 +67,78 @@ pub fn Casebook.status(self, id: Str, day: Date) -> RulingStatus {
   if asked.term().has(day) { :stayed } else { :ended }
 }
 
-// The rulings that go against this one, whether or not their rank lets them, oldest first.
-pub fn Casebook.challengers(self, id: Str) -> List<Text> {
+// The rulings that name this one in this way, whether or not their rank lets them, oldest first.
+pub fn Casebook.challengers(self, id: Str, link: Link) -> List<Text> {
   naming = @named_by.get(id) else return []
-  found = law.without_repeats(naming).filter(other => not @rulings[other].is_struck_out)
-  found.sorted_by(other => @rulings[other].starts)
+  found = law.without_repeats(naming.filter(it => it.0 == link).map(it => it.1))
+  found
+    .filter(other => not @rulings[other].is_struck_out)
+    .sorted_by(other => @rulings[other].starts)
 }
 
-// The challengers that do set this one aside, on the days when they stand.
-pub fn Casebook.overturners(self, id: Str) -> List<Text> {
-  @challengers(id).filter(other => @rulings[other].can_act_on(@rulings[id]))
+// The challengers whose rank does let them.
+pub fn Casebook.actors(self, id: Str, link: Link) -> List<Text> {
+  @challengers(id, link).filter(other => @rulings[other].can_act_on(@rulings[id]))
 }
 
-// These rulings, and then every other that their standing depends on, oldest first.
-pub fn Casebook.chain(self, ids: [Text]) -> List<Text> {
-  claim every id in ids { result.has(id) }
+// ## What depends on what
 
-  var found = Set.of(ids), to_visit: List<Text> = ids, others = List<Text>()
-  while to_visit.pop() is some(id) {
-    for other in @overturners(id) {
-      if not found.add(other) { continue }
-      others.push(other)
-      to_visit.push(other)
+// A ruling that something depends on. It counts while it stands, as a note's own ruling or a stay
+// does, or else while it has effect.
+pub data Factor { id: Text, must_stand: Bool }
+
+pub spec fn Casebook.counts(self, factor: Factor, day: Date) -> Bool {
+  if factor.must_stand {
+    standing.stands(@standing, factor.id, day)
+  } else {
+    standing.has_effect(@standing, factor.id, day)
+  }
+}
+
+pub fn Casebook.days_counting(self, factor: Factor) -> Days {
+  claim every day: Date { result.has(day) == @counts(factor, day) }
+
+  fate = @standing.get(factor.id) else return Days.empty()
+  if factor.must_stand { fate.stands } else { fate.has_effect }
+}
+
+// The rulings that can affect the support of a note that rests on `ids`. Nothing can on a day
+// that's outside the term of one of those.
+pub fn Casebook.behind_note(self, ids: [Text]) -> List<Factor> {
+  claim every id in ids { result.has(Factor { id, must_stand: true }) }
+
+  var days = Days.always()
+  for id in ids { days = days.shared_with(@rulings[id].term()) }
+  @behind(ids, days)
+}
+
+// These rulings, and then every other that has a say in them on any of these days, oldest first. A
+// ruling that counts in both ways is there twice.
+pub fn Casebook.behind(self, ids: [Text], days: Days) -> List<Factor> {
+  claim every id in ids { result.has(Factor { id, must_stand: true }) }
+
+  own = ids.map(id => Factor { id, must_stand: true })
+  var to_visit = own.map(factor => (factor, days)), found = Set.of(own), others = List<Factor>()
+  var visited = Map<Factor, Days>()  // A ruling is visited again only for other days.
+  while to_visit.pop() is some((factor, asked)) {
+    for next in @next_factors(factor) {
+      ruling = @rulings[next.id]
+      reach = if next.must_stand { ruling.term() } else { Days.since(ruling.starts) }
+      edit seen = visited.get_or_insert(next, Days.empty())
+      fresh = asked.shared_with(reach).without(seen)
+      if fresh.is_empty() { continue }
+      seen = seen.joined_with(fresh)
+      if found.add(next) { others.push(next) }
+      to_visit.push((next, fresh))
     }
   }
 
-  ids + others.sorted_by(id => @rulings[id].starts)
+  own + others.sorted_by(it => @rulings[it.id].starts)
+}
+
+// Being replaced doesn't take away a ruling's effect.
+fn Casebook.next_factors(self, factor: Factor) -> List<Factor> {
+  links = Link.all.filter(link => factor.must_stand or link is not :replaces)
+  links.flat_map(link => @actors(factor.id, link)
+    .map(id => Factor { id, must_stand: link is :stays }))
 }

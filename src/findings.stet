@@ -5,7 +5,8 @@ import ../share/dates
 import ../share/days { Days }
 import ../share/ranks { Rank }
 import ../share/statuses { RulingStatus }
-import ./casebook { Casebook }
+import ./casebook { Casebook, Factor }
+import ./law
 
 // A ruling as it stands on one day.
 pub data ListedRuling {
@@ -42,7 +43,7 @@ pub fn about(book: Casebook, id: Str, day: Date) -> Finding {
 
 fn reason(book: Casebook, id: Str, day: Date) -> Text {
   since = dates.written(book.standing[id].stands.last_change(day) else book.rulings[id].starts)
-  started = book.overturners(id).filter(other => book.rulings[other].starts <= day)
+  started = book.actors(id, :sets_aside).filter(other => book.rulings[other].starts <= day)
   match book.status(id, day) {
     :not_started => "It comes into force on {since}."
     :struck_out => "It was entered by mistake, so it counts on no date."
@@ -75,9 +76,18 @@ pub data Thread {
   is_struck_out: Bool,
 }
 
-// A line for each of these rulings, and for each that their standing depends on.
-pub fn threads(book: Casebook, ids: [Text]) -> List<Thread> {
-  chain = book.chain(ids)
+// A line for each ruling that can affect the support of a note that rests on `ids`.
+pub fn note_threads(book: Casebook, ids: [Text]) -> List<Thread> {
+  threads(book, book.behind_note(ids))
+}
+
+// A line for this ruling, and for each that has a say in its status, even after its last day.
+pub fn ruling_threads(book: Casebook, id: Str) -> List<Thread> {
+  threads(book, book.behind([id], Days.always()))
+}
+
+fn threads(book: Casebook, factors: [Factor]) -> List<Thread> {
+  chain = law.without_repeats(factors.map(it => it.id))
   chain.map(id => {
     ruling = book.rulings[id]
     acted_on =

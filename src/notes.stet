@@ -80,6 +80,6 @@ export query one(user: User, db: State, now: Now, id: Text, date: Date?) -> Note
     reviewed_on: dates.today(note.reviewed_at),
     basis: note.wording.rests_on.map(ruling_id => findings.about(book, ruling_id, day)),
     verdicts: note.verdicts(book),
-    threads: findings.threads(book, note.wording.rests_on),
+    threads: findings.note_threads(book, note.wording.rests_on),
   }
 }

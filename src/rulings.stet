@@ -37,12 +37,12 @@ export query one(user: User, db: State, now: Now, id: Text, date: Date?) -> Ruli
   RulingPage {
     day,
     finding: findings.about(book, id, day),
-    threads: findings.threads(book, [id]),
+    threads: findings.ruling_threads(book, id),
     sets_aside: ruling.sets_aside.map(other => Challenge {
       other: findings.listed(book, other, day),
       has_effect: ruling.can_act_on(book.rulings[other]),
     }),
-    challenged_by: book.challengers(id).map(other => Challenge {
+    challenged_by: book.challengers(id, :sets_aside).map(other => Challenge {
       other: findings.listed(book, other, day),
       has_effect: book.rulings[other].can_act_on(ruling),
     }),

@@ -77,7 +77,7 @@ pub fn proposal(book: Casebook, id: Str, wording: Wording, day: Date) -> Proposa
     text: NoteText(wording),
     support: advice.support(book, wording.rests_on),
     basis: wording.rests_on.map(ruling_id => findings.about(book, ruling_id, day)),
-    threads: findings.threads(book, wording.rests_on),
+    threads: findings.note_threads(book, wording.rests_on),
   }
 }
 
