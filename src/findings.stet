@@ -1,12 +1,12 @@
 // What the screens are told about a ruling: how it stands, why, and how that has changed over time.
 import fields
 import time { Date }
-import ../share/dates
 import ../share/days { Days }
 import ../share/ranks { Rank }
 import ../share/statuses { RulingStatus }
 import ./casebook { Casebook, Factor }
 import ./law
+import ./reasons
 
 // A ruling as it stands on one day.
 pub data ListedRuling {
@@ -34,34 +34,11 @@ pub fn listed(book: Casebook, id: Str, day: Date) -> ListedRuling {
   }
 }
 
-// `reason` is a sentence that says why the ruling stands or doesn't.
+// `reason` says why the ruling stands or doesn't.
 pub data Finding { ruling: ListedRuling, reason: Text }
 
 pub fn about(book: Casebook, id: Str, day: Date) -> Finding {
-  Finding { ruling: listed(book, id, day), reason: reason(book, id, day) }
-}
-
-fn reason(book: Casebook, id: Str, day: Date) -> Text {
-  since = dates.written(book.standing[id].stands.last_change(day) else book.rulings[id].starts)
-  started = book.actors(id, :sets_aside).filter(other => book.rulings[other].starts <= day)
-  match book.status(id, day) {
-    :not_started => "It comes into force on {since}."
-    :struck_out => "It was entered by mistake, so it counts on no date."
-    :stands => "It has stood since {since}."
-    :set_aside => {
-      in_force = started.filter(other => book.standing[other].stands.has(day))
-      "It hasn't stood since {since}. It's set aside by {citations(book, in_force)}."
-    }
-    :replaced | :ended | :stayed => "It hasn't stood since {since}."
-    :restored => {
-      fell = if started.size == 1 { "has itself" } else { "have themselves" }
-      "It has stood again since {since}. It was set aside by {citations(book, started)}, which {fell} been overturned."
-    }
-  }
-}
-
-fn citations(book: Casebook, ids: [Text]) -> Text {
-  ids.map(id => "“{book.rulings[id].citation}”").join(" and ")
+  Finding { ruling: listed(book, id, day), reason: reasons.reason(book, id, day) }
 }
 
 // One ruling's line on a timeline. `sets_aside` has the citations of the other lines that it acts
