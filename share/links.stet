@@ -1,6 +1,10 @@
 // What a ruling can do to an earlier one. Each case has the name of the field that lists them.
-pub table Link | done: Str {
-  sets_aside   | "set aside"
-  replaces     | "replaced"
-  stays        | "stayed"
+pub table Link | does: Str    | done: Str   | verb: Str | particle: Str {
+  sets_aside   | "sets aside" | "set aside" | "set"     | " aside"
+  replaces     | "replaces"   | "replaced"  | "replace" | ""
+  stays        | "stays"      | "stayed"    | "stay"    | ""
 }
+
+// As in "set it aside" and "replace it".
+pub fn Link.do_to(self, object: Str) -> Text { "{@verb} {object}{@particle}" }
+pub fn Link.does_to(self, object: Str) -> Text { "{@verb}s {object}{@particle}" }

@@ -2,9 +2,10 @@
 import calls { Edit, Seen }
 import server/backend { Tx, User }
 import ../share/dates
+import ../share/links { Link }
 import ../share/ranks { Rank }
 import ./access
-import ./law { Citation, Holding, Ruling, StartingDate }
+import ./law { Citation, Holding, LastDay, Ruling, StartingDate }
 import ./state { State }
 
 // A ruling as someone types it in.
@@ -14,16 +15,28 @@ pub data Entry {
   rank: Rank,
   starts: StartingDate,
   sets_aside: List<Text> = [],
+  replaces: List<Text> = [],
+  stays: List<Text> = [],
+  last_day: LastDay? = none,
 }
 
 fn Entry.new(ruling: Ruling) -> Entry {
-  Ruling { citation, holding, rank, starts, sets_aside, .. } = ruling
-  Entry { citation, holding, rank, starts, sets_aside }
+  Ruling { citation, holding, rank, starts, sets_aside, replaces, stays, last_day, .. } = ruling
+  Entry { citation, holding, rank, starts, sets_aside, replaces, stays, last_day }
 }
 
 fn Entry.to_ruling(self) -> Ruling {
-  Entry { citation, holding, rank, starts, sets_aside } = self
-  Ruling { citation, holding, rank, starts, sets_aside: law.without_repeats(sets_aside) }
+  Entry { citation, holding, rank, starts, sets_aside, replaces, stays, last_day } = self
+  Ruling {
+    citation,
+    holding,
+    rank,
+    starts,
+    sets_aside: law.without_repeats(sets_aside),
+    replaces: law.without_repeats(replaces),
+    stays: law.without_repeats(stays),
+    last_day,
+  }
 }
 
 export mutation enter(edit db: State, edit tx: Tx, entry: Entry) -> Text {
@@ -83,7 +96,18 @@ export mutation put_back(edit db: State, edit tx: Tx, id: Text, seen: Seen<Saved
 
 fn check_fits(db: State, id: Str, ruling: Ruling) {
   check_is_not_a_copy(db, id, ruling.citation)
-  check_sets_aside_earlier_ones(db, id, ruling)
+  if ruling.ends_before_it_starts() {
+    fail calls.invalid("The last day can't be before the starting date.", field: "last_day")
+  }
+
+  for link in Link.all { check_names_earlier_ones(db, id, ruling, link) }
+  if ruling.named_twice() is some((link, other_id)) {
+    fail calls.invalid(
+      "“{citation_of(db, other_id)}” is in two lists. Keep it in just one.",
+      field: link.name,
+    )
+  }
+
   check_comes_before_its_challengers(db, id, ruling)
 }
 
@@ -96,18 +120,18 @@ fn check_is_not_a_copy(db: State, id: Str, citation: Str) {
 }
 
 // A ruling may go against a higher one. That's worth recording, though it has no effect.
-fn check_sets_aside_earlier_ones(db: State, id: Str, ruling: Ruling) {
-  for other_id in ruling.sets_aside {
+fn check_names_earlier_ones(db: State, id: Str, ruling: Ruling, link: Link) {
+  for other_id in ruling.named(link) {
     if other_id == id {
-      fail calls.invalid("A ruling can't set itself aside.", field: "sets_aside")
+      fail calls.invalid("A ruling can't {link.do_to("itself")}.", field: link.name)
     }
 
     other = db.rulings.get(other_id)
-      else fail calls.invalid("One of those rulings isn't in the library.", field: "sets_aside")
+      else fail calls.invalid("One of those rulings isn't in the library.", field: link.name)
     if other.starts >= ruling.starts {
       fail calls.invalid(
-        "“{other.citation}” starts on {dates.written(other.starts)}. A ruling can only set aside one that starts earlier.",
-        field: "sets_aside",
+        "“{other.citation}” starts on {dates.written(other.starts)}. A ruling can only {link.verb}{link.particle} one that starts earlier.",
+        field: link.name,
       )
     }
   }
@@ -116,12 +140,12 @@ fn check_sets_aside_earlier_ones(db: State, id: Str, ruling: Ruling) {
 // Otherwise moving a date would quietly undo another ruling's effect.
 fn check_comes_before_its_challengers(db: State, id: Str, ruling: Ruling) {
   for later in db.rulings.all().values() {
-    if later.sets_aside.has(id) and later.starts <= ruling.starts {
-      fail calls.invalid(
-        "“{later.citation}” sets this ruling aside from {dates.written(later.starts)}, so this one has to start before then.",
-        field: "starts",
-      )
-    }
+    if later.starts > ruling.starts { continue }
+    link = Link.all.first_where(it => later.named(it).has(id)) else continue
+    fail calls.invalid(
+      "“{later.citation}” {link.does_to("this ruling")} from {dates.written(later.starts)}, so this one has to start before then.",
+      field: "starts",
+    )
   }
 }
 
@@ -135,16 +159,26 @@ fn differences(db: State, was: Ruling, ruling: Ruling) -> Text {
     lines.push("Starting date: {dates.written(was.starts)} → {dates.written(ruling.starts)}.")
   }
 
-  for id in ruling.sets_aside.filter(it => not was.sets_aside.has(it)) {
-    lines.push("It now sets aside “{citation_of(db, id)}”.")
+  if ruling.last_day != was.last_day {
+    lines.push("Last day: {written_last_day(was)} → {written_last_day(ruling)}.")
   }
 
-  for id in was.sets_aside.filter(it => not ruling.sets_aside.has(it)) {
-    lines.push("It no longer sets aside “{citation_of(db, id)}”.")
+  for link in Link.all {
+    for id in ruling.named(link).filter(it => not was.named(link).has(it)) {
+      lines.push("It now {link.does} “{citation_of(db, id)}”.")
+    }
+
+    for id in was.named(link).filter(it => not ruling.named(link).has(it)) {
+      lines.push("It no longer {link.does} “{citation_of(db, id)}”.")
+    }
   }
 
   if ruling.holding != was.holding { lines.push("It used to read: {was.holding}") }
   lines.join("\n")
+}
+
+fn written_last_day(ruling: Ruling) -> Text {
+  ruling.last_day.map(last => dates.written(last)) else "none"
 }
 
 fn citation_of(db: State, id: Str) -> Text {

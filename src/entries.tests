@@ -6,9 +6,10 @@ import ./law { day }
 import ./main { play }
 import ./people { assistant }
 import ./rulings
+import ./standing { naming }
 
 pub fn entry(citation: Str, rank: Rank, starts: Str, sets_aside: List<Text> = []) -> Entry {
-  Entry { citation, holding: "What {citation} holds.", rank, starts: day(starts), sets_aside }
+  Entry(law.ruling(citation, rank, starts, sets_aside: sets_aside))
 }
 
 // Enters a ruling, and returns its id.
@@ -18,8 +19,20 @@ pub fn entered(
   rank: Rank,
   starts: Str,
   sets_aside: List<Text> = [],
+  replaces: List<Text> = [],
+  stays: List<Text> = [],
+  last_day: Str = "",
 ) -> Text {
-  by.send(Server.entries.enter(entry(citation, rank, starts, sets_aside: sets_aside)))
+  ruling = law.ruling(
+    citation,
+    rank,
+    starts,
+    sets_aside: sets_aside,
+    replaces: replaces,
+    stays: stays,
+    last_day: last_day,
+  )
+  by.send(Server.entries.enter(Entry(ruling)))
 }
 
 test "a ruling is entered once, even if it's sent again after a crash" with scenarios {
@@ -151,6 +164,84 @@ test "an entry isn't saved while a ruling is typed under Sets aside, but not pic
     tab.click("Enter ruling")
     expect arjun.send(Server.rulings.list(none)).rulings.map(it => it.status)
       == [:set_aside, :stands]
+  })
+}
+
+test "the new lists only name earlier rulings, in an entry or a correction" with scenarios {
+  play(() => {
+    (arjun, link) = (assistant(), each(Link.replaces, :stays))
+    a = entered(arjun, "A", :circular, "2018-01-01")
+    too_soon = Entry(naming("B", :high_court, "2018-01-01", link, a))
+    expect arjun.send(Server.entries.enter(too_soon)) fails e
+      and e.field == link.name
+      and e.message
+        == "“A” starts on 1 Jan 2018. A ruling can only {link.verb} one that starts earlier."
+    expect arjun.send(
+      Server.entries.enter(Entry(naming("B", :high_court, "2019-01-01", link, "nothing")))
+    ) fails e and e.field == link.name
+
+    b = arjun.send(Server.entries.enter(Entry { ..too_soon, starts: day("2018-01-02") }))
+    expect correct_by(arjun, b, it => { it.starts = day("2018-01-01") }) fails e
+      and e.field == link.name
+    expect correct_by(arjun, b, it => {
+      it = Entry(naming("B", :high_court, "2019-01-01", link, b))
+    }) fails e and e.message == "A ruling can't {link.verb} itself."
+
+    expect correct_by(arjun, a, it => { it.starts = day("2018-01-02") }) fails e
+      and e.message
+        == "“B” {link.name} this ruling from 2 Jan 2018, so this one has to start before then."
+    expect correct_by(arjun, b, it => { it.sets_aside = [a] }) fails e
+      and e.field == link.name
+      and e.message == "“A” is in two lists. Keep it in just one."
+
+    // Naming one twice in the same list is harmless.
+    correct_by(arjun, b, it => {
+      (it.replaces, it.stays) = (it.replaces + it.replaces, it.stays + it.stays)
+    })
+
+    saved = arjun.send(Server.entries.saved(b)).entry
+    expect saved.replaces + saved.stays == [a]
+  })
+}
+
+pub fn fill_in(tab: BrowserTab, citation: Str, rank: Rank, starts: Str) {
+  tab.type("Citation", citation)
+  tab.type("Rank", rank.name)
+  tab.type("Starting date", starts)
+  tab.type("What it holds", "What {citation} holds.")
+}
+
+test "an assistant enters each new field, then changes and clears it, and the history says how"
+    with scenarios, test_tabs {
+  play(() => {
+    arjun = assistant()
+    for citation in ["Circular 1", "Circular 2"] {
+      _ = entered(arjun, citation, :circular, "2018-01-01")
+    }
+
+    tab = arjun.open_tab("/rulings/new")
+    fill_in(tab, "Order", :high_court, "2020-01-01")
+    tab.type("Last day", "2020-06-30")
+    pick(tab, "Replaces", "Circular 1")
+    pick(tab, "Stays", "Circular 2")
+    tab.click("Enter ruling")
+    listed = arjun.send(Server.rulings.list(day("2020-06-30"))).rulings
+    expect listed.map(it => it.status) == [:replaced, :stayed, :stands]
+
+    for last_day in ["2020-09-30", "", "2100-12-31"] {
+      tab.click("Correct")
+      tab.type("Last day", last_day)
+      tab.click("Save correction")
+    }
+
+    correct_by(arjun, listed[2].id, it => { (it.replaces, it.stays) = (copy it.stays, []) })
+    tab.reload()
+    expect tab.texts(css(".detail")) == [
+      "It now replaces “Circular 2”. It no longer replaces “Circular 1”. It no longer stays “Circular 2”.",
+      "Last day: none → 31 Dec 2100.",
+      "Last day: 30 Sep 2020 → none.",
+      "Last day: 30 Jun 2020 → 30 Sep 2020.",
+    ]
   })
 }
 

@@ -42,6 +42,14 @@ pub fn Ruling.named(self, link: Link) -> [Text] {
   }
 }
 
+// A ruling that's in two of its lists, if there is one, and the second of those.
+pub fn Ruling.named_twice(self) -> (Link, Text)? {
+  if @replaces.first_where(id => @sets_aside.has(id)) is some(id) { return (:replaces, id) }
+  (:stays, try @stays.first_where(id => @sets_aside.has(id) or @replaces.has(id)))
+}
+
+pub fn Ruling.ends_before_it_starts(self) -> Bool { @last_day is some(last) and last < @starts }
+
 pub fn Ruling.can_act_on(self, other: Ruling) -> Bool {
   other.starts < @starts and other.rank.height <= @rank.height
 }

@@ -90,8 +90,21 @@ pub State is saved_state.Stored {
     same_notes = notes.all_changes(before.notes, (_, _, _) => false)
 
     checks.guard_rule(
-      "a ruling only sets aside earlier ones",
-      same_rulings or rulings.all().values().all(ruling => after.sets_aside_earlier_ones(ruling)),
+      "a ruling only sets aside, replaces or stays earlier ones",
+      same_rulings or rulings.all().values().all(ruling => after.names_earlier_ones(ruling)),
+    )
+
+    checks.guard_rule(
+      "a ruling names none in two lists",
+      rulings.all_changes(before.rulings, (_, _, ruling) => ruling?.named_twice() is none),
+    )
+
+    checks.guard_rule(
+      "a ruling's last day isn't before its starting date",
+      rulings.all_changes(
+        before.rulings,
+        (_, _, ruling) => ruling?.ends_before_it_starts() != true,
+      ),
     )
 
     rests_on_rulings = notes.all_new_values(
@@ -113,8 +126,10 @@ pub State is saved_state.Stored {
   }
 }
 
-fn State.sets_aside_earlier_ones(self, ruling: Ruling) -> Bool {
-  ruling.sets_aside.all(id => @rulings.get(id) is some(other) and other.starts < ruling.starts)
+fn State.names_earlier_ones(self, ruling: Ruling) -> Bool {
+  Link.all.all(link => {
+    ruling.named(link).all(id => @rulings.get(id) is some(other) and other.starts < ruling.starts)
+  })
 }
 
 // A note is only approved for days on which it's supported.

@@ -8,6 +8,7 @@ import server/private_rows { Private }
 import server/saved_state { Tx }
 import server/store
 import ../share/deeds { Deed }
+import ../share/links { Link }
 import ./advice { Note, Wording }
 import ./casebook { Casebook }
 import ./law { Ruling }

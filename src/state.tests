@@ -3,6 +3,7 @@
 import ../share/days { Days }
 import ./advice { wording }
 import ./law { day, ruling }
+import ./standing { naming }
 
 // A note rests on A. It was approved from 2019, and so 2018 is waiting for a review.
 fn sample_state() -> State {
@@ -144,11 +145,25 @@ test "the history is never rewritten, or written in another's name" {
   expect not is_allowed(:consultant, current => current.history.remove(("a", "1")))
 }
 
-test "a ruling only sets aside earlier ones" {
-  expect not may_put(:consultant, "b", ruling("B", :tribunal, "2018-01-01", sets_aside: ["a"]))
-  expect not may_put(:consultant, "b", ruling("B", :tribunal, "2020-01-01", sets_aside: [
-    "nothing",
-  ]))
+test "a ruling only sets aside, replaces or stays earlier ones" {
+  link: Link = each(:sets_aside, :replaces, :stays)
+  expect may_put(:consultant, "b", naming("B", :tribunal, "2018-01-02", link, "a"))
+  expect not may_put(:consultant, "b", naming("B", :tribunal, "2018-01-01", link, "a"))
+  expect not may_put(:consultant, "b", naming("B", :tribunal, "2020-01-01", link, "nothing"))
+}
+
+test "a ruling names none in two lists" {
+  twice = each(
+    ruling("B", :tribunal, "2020-01-01", sets_aside: ["a"], replaces: ["a"]),
+    ruling("B", :tribunal, "2020-01-01", sets_aside: ["a"], stays: ["a"]),
+    ruling("B", :tribunal, "2020-01-01", replaces: ["a"], stays: ["a"]),
+  )
+  expect not may_put(:consultant, "b", twice)
+}
+
+test "a ruling's last day isn't before its starting date" {
+  expect may_put(:consultant, "b", ruling("B", :tribunal, "2020-01-01", last_day: "2020-01-01"))
+  expect not may_put(:consultant, "b", ruling("B", :tribunal, "2020-01-01", last_day: "2019-12-31"))
 }
 
 test "nobody changes another person's stars" {

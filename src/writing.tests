@@ -47,10 +47,12 @@ test "no form is saved while its list of rulings has text that wasn't picked"
     meera = consultant()
     _ = entered(meera, "Circular 1", :circular, "2018-01-01")
     b = entered(meera, "B", :tribunal, "2020-01-01")
-    (path, field, save) = match each(0..4) {
+    (path, field, save) = match each(0..6) {
       0 => ("/rulings/{b}/correct", "Sets aside", "Save correction")
       1 => ("/drafts/{drafted(meera, "Sweets", [b])}/edit", "Rests on", "Save draft")
       2 => ("/notes/{published(meera, "Sweets", [b])}/edit", "Rests on", "Save")
+      3 => ("/rulings/{b}/correct", "Replaces", "Save correction")
+      4 => ("/rulings/{b}/correct", "Stays", "Save correction")
       else => ("/drafts/new", "Rests on", "Save draft")
     }
 

@@ -98,6 +98,17 @@ view EntryFields(edit entry: Draft<Entry>, others: [ListedRuling]) {
       </label>
     </div>
     <Field label="Starting date" type="date" value={edit @entry.starts} required/>
+    <div>
+      <Field
+        label="Last day"
+        type="date"
+        value={edit @entry.last_day}
+        aria-describedby="last-day-hint"
+      />
+      <small id="last-day-hint" class="muted">
+        "Only if it runs out, as a relief or a stay may."
+      </small>
+    </div>
   </div>
   <div>
     <label>
@@ -106,9 +117,23 @@ view EntryFields(edit entry: Draft<Entry>, others: [ListedRuling]) {
   </div>
   <RulingPicker
     label="Sets aside"
-    hint="The earlier rulings that it overturns, quashes or replaces, if there are any."
+    hint="Use this for earlier rulings that it overturns or quashes as wrong."
     field="sets-aside"
     ids={edit @entry.sets_aside}
+    rulings={others}
+  />
+  <RulingPicker
+    label="Replaces"
+    hint="Use this for those that it takes over from, as a new circular does from last year's."
+    field="replaces"
+    ids={edit @entry.replaces}
+    rulings={others}
+  />
+  <RulingPicker
+    label="Stays"
+    hint="Use this for those that it only puts on hold, until this order ends or is replaced."
+    field="stays"
+    ids={edit @entry.stays}
     rulings={others}
   />
 }

@@ -35,7 +35,7 @@ view StrikeButton(id: Text, saved: SavedEntry) {
       >
         <h2>"Strike out this ruling?"</h2>
         <p>
-          "Do this only if it was entered by mistake, since it will then count on no date at all. If it has been overturned, enter the ruling that sets it aside."
+          "Do this only if it was entered by mistake, since it will then count on no date at all. If it has been overturned, replaced or stayed, enter the ruling that did that. If it has run out, give it a last day."
         </p>
         <StrikingImpact id={id}/>
         <Field label="Reason" name="reason" required autofocus/>
