@@ -1,8 +1,8 @@
 // What a ruling can do to an earlier one. Each case has the name of the field that lists them.
-pub table Link | does: Str    | done: Str   | verb: Str | particle: Str {
-  sets_aside   | "sets aside" | "set aside" | "set"     | " aside"
-  replaces     | "replaces"   | "replaced"  | "replace" | ""
-  stays        | "stays"      | "stayed"    | "stay"    | ""
+pub table Link | label: Str   | label_back: Str | does: Str    | done: Str   | verb: Str | particle: Str {
+  sets_aside   | "Sets aside" | "Set aside by"  | "sets aside" | "set aside" | "set"     | " aside"
+  replaces     | "Replaces"   | "Replaced by"   | "replaces"   | "replaced"  | "replace" | ""
+  stays        | "Stays"      | "Stayed by"     | "stays"      | "stayed"    | "stay"    | ""
 }
 
 // As in "set it aside" and "replace it".

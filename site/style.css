@@ -86,6 +86,9 @@ main h1, main h2, main h3, .list a { overflow-wrap: anywhere }
 .verdict > div:first-child { flex: 1 1 20rem }
 .verdict strong { font-family: var(--font-heading); font-size: 1.3rem; color: var(--tone) }
 
+.link-kind { font-size: .85rem; color: var(--muted-foreground) }
+.link-kind + .list { margin-top: 0 }
+
 .basis > li { align-items: start }
 .basis p { max-width: 44rem; margin-top: .35rem; overflow-wrap: anywhere }
 .basis .reason { font-weight: 500 }

@@ -67,6 +67,35 @@ pub fn Casebook.status(self, id: Str, day: Date) -> RulingStatus {
   if asked.term().has(day) { :stayed } else { :ended }
 }
 
+// The days on which a ruling has started, and is shown as not standing in one way.
+pub data Fall { key status: RulingStatus, days: Days }
+
+// It has one for each way in which the ruling ever falls.
+pub fn Casebook.falls(self, id: Str) -> List<Fall> {
+  claim every fall in result {
+    every day: Date {
+      fall.days.has(day) == (@rulings[id].starts <= day and @status(id, day) == fall.status)
+    }
+  }
+
+  claim every day: Date {
+    result.any(fall => fall.days.has(day))
+      == (@rulings[id].starts <= day and not standing.stands(@standing, id, day))
+  }
+
+  ruling = @rulings[id]
+  fate = @standing[id]
+  fallen = Days.since(ruling.starts).without(fate.stands)
+  if ruling.is_struck_out { return [Fall { status: :struck_out, days: fallen }] }
+  rest = fallen.without(fate.set_aside).without(fate.replaced)
+  [
+    Fall { status: :set_aside, days: fallen.shared_with(fate.set_aside) },
+    Fall { status: :replaced, days: fallen.without(fate.set_aside).shared_with(fate.replaced) },
+    Fall { status: :ended, days: rest.without(ruling.term()) },
+    Fall { status: :stayed, days: rest.shared_with(ruling.term()) },
+  ].filter(fall => not fall.days.is_empty())
+}
+
 // The rulings that name this one in this way, whether or not their rank lets them, oldest first.
 pub fn Casebook.challengers(self, id: Str, link: Link) -> List<Text> {
   naming = @named_by.get(id) else return []

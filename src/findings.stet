@@ -2,9 +2,10 @@
 import fields
 import time { Date }
 import ../share/days { Days }
+import ../share/links { Link }
 import ../share/ranks { Rank }
 import ../share/statuses { RulingStatus }
-import ./casebook { Casebook, Factor }
+import ./casebook { Casebook, Factor, Fall }
 import ./law
 import ./reasons
 
@@ -15,6 +16,7 @@ pub data ListedRuling {
   holding: Text,
   rank: Rank,
   starts: Date,
+  last_day: Date?,
   status: RulingStatus,
 }
 
@@ -30,6 +32,7 @@ pub fn listed(book: Casebook, id: Str, day: Date) -> ListedRuling {
     holding: ruling.holding,
     rank: ruling.rank,
     starts: ruling.starts,
+    last_day: ruling.last_day,
     status: book.status(id, day),
   }
 }
@@ -41,16 +44,14 @@ pub fn about(book: Casebook, id: Str, day: Date) -> Finding {
   Finding { ruling: listed(book, id, day), reason: reasons.reason(book, id, day) }
 }
 
-// One ruling's line on a timeline. `sets_aside` has the citations of the other lines that it acts
-// on.
+// One ruling's line on a timeline. `acts_on` has the citations of the other lines that it acts on.
 pub data Thread {
   key id: Text,
   citation: Text,
   rank: Rank,
-  sets_aside: List<Text>,
+  acts_on: List<(Link, Text)>,
   stands: Days,
-  fallen: Days,
-  is_struck_out: Bool,
+  falls: List<Fall>,
 }
 
 // A line for each ruling that can affect the support of a note that rests on `ids`.
@@ -67,16 +68,19 @@ fn threads(book: Casebook, factors: [Factor]) -> List<Thread> {
   chain = law.without_repeats(factors.map(it => it.id))
   chain.map(id => {
     ruling = book.rulings[id]
-    acted_on =
-      ruling.sets_aside.filter(other => chain.has(other) and ruling.can_act_on(book.rulings[other]))
+    acts_on = Link.all.flat_map(link => {
+      ruling.named(link)
+        .filter(other => chain.has(other) and ruling.can_act_on(book.rulings[other]))
+        .map(other => (link, "{book.rulings[other].citation}"))
+    })
+
     Thread {
       id,
       citation: ruling.citation,
       rank: ruling.rank,
-      sets_aside: acted_on.map(other => book.rulings[other].citation),
+      acts_on,
       stands: book.standing[id].stands,
-      fallen: Days.since(ruling.starts).without(book.standing[id].stands),
-      is_struck_out: ruling.is_struck_out,
+      falls: book.falls(id),
     }
   })
 }

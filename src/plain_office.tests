@@ -74,6 +74,19 @@ pub fn PlainOffice.status(self, ruling: Int, day: Int) -> RulingStatus {
   if every earlier in starts..day { @stands(ruling, earlier) } { :stands } else { :restored }
 }
 
+// Each way in which it doesn't stand once it has started, with the days.
+pub fn PlainOffice.falls(self, ruling: Int) -> List<(RulingStatus, List<Int>)> {
+  ways: [RulingStatus] = [:struck_out, :set_aside, :replaced, :ended, :stayed]
+  ways
+    .map(
+      way => (
+        way,
+        days_where(day => day >= @rulings[ruling].entry.starts and @status(ruling, day) == way),
+      )
+    )
+    .filter(it => not it.1.is_empty())
+}
+
 // The ruling itself, and every other that has a say in whether it stands.
 fn PlainOffice.behind(self, ruling: Int) -> List<Int> {
   var found: List<Int> = [ruling]

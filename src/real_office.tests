@@ -144,9 +144,7 @@ pub fn RealOffice.check_timelines(self, plain: PlainOffice) {
     for thread in page.threads {
       ruling = @ruling_ids.find(thread.id) else panic("not a ruling")
       expect numbered(thread.stands) == days_where(day => plain.stands(ruling, day))
-      expect numbered(thread.fallen) == days_where(
-        day => day >= plain.rulings[ruling].entry.starts and not plain.stands(ruling, day)
-      )
+      expect thread.falls.map(it => (it.status, numbered(it.days))) == plain.falls(ruling)
     }
   }
 }

@@ -3,6 +3,7 @@ import calls
 import time { Date }
 import server/backend { Now, User }
 import ../share/dates
+import ../share/links { Link }
 import ./access { Action }
 import ./casebook { Casebook }
 import ./findings { Finding, ListedRuling, Thread }
@@ -17,14 +18,14 @@ export query list(user: User, db: State, now: Now, date: Date?) -> RulingList {
   RulingList { day, rulings: ids.map(id => findings.listed(book, id, day)) }
 }
 
-// One end of "this sets that aside". It has no effect if the later ruling ranks below the earlier.
-pub data Challenge { other: ListedRuling, has_effect: Bool }
+// One end of a link. It has no effect if the later ruling ranks below the earlier.
+pub data Challenge { other: ListedRuling, link: Link, has_effect: Bool }
 
 pub data RulingPage {
   day: Date,
   finding: Finding,
   threads: List<Thread>,
-  sets_aside: List<Challenge>,
+  names: List<Challenge>,
   challenged_by: List<Challenge>,
   notes: List<ListedNote>,  // the published ones that rest on it
 }
@@ -38,14 +39,16 @@ export query one(user: User, db: State, now: Now, id: Text, date: Date?) -> Ruli
     day,
     finding: findings.about(book, id, day),
     threads: findings.ruling_threads(book, id),
-    sets_aside: ruling.sets_aside.map(other => Challenge {
+    names: Link.all.flat_map(link => ruling.named(link).map(other => Challenge {
       other: findings.listed(book, other, day),
+      link,
       has_effect: ruling.can_act_on(book.rulings[other]),
-    }),
-    challenged_by: book.challengers(id, :sets_aside).map(other => Challenge {
+    })),
+    challenged_by: Link.all.flat_map(link => book.challengers(id, link).map(other => Challenge {
       other: findings.listed(book, other, day),
+      link,
       has_effect: book.rulings[other].can_act_on(ruling),
-    }),
+    })),
     notes: resting.map((note_id, note) => notes.listed(book, note_id, note, day)),
   }
 }

@@ -48,10 +48,9 @@ test "a ruling's page says why it stands or doesn't" with scenarios, test_tabs {
     ]
 
     tab.visit("/rulings/{ids[2]}")
-    expect tab.texts(css("#sets-aside li a")) == ["B"]
-      and tab.texts(css("#challenged-by li a")) == ["D"]
+    expect tab.texts(css("#names li a")) == ["B"] and tab.texts(css("#challenged-by li a")) == ["D"]
     expect tab.has_text(css("#challenged-by"), "No effect")
-    expect not tab.has_text(css("#sets-aside"), "No effect")
+    expect not tab.has_text(css("#names"), "No effect")
   })
 }
 
@@ -106,5 +105,74 @@ test "a timeline reaches the calendar's last day" with scenarios, test_tabs {
     ids = enter_a_dispute(assistant())
     tab = joined("ravi").open_tab("/rulings/{ids[0]}?date=9999-12-31")
     expect tab.texts(css(".marker")) == ["31 Dec 9999"] and tab.count(css(".year")) == 8
+  })
+}
+
+// A is stayed, stands again, ends, is replaced and is then set aside. Returns its id.
+fn enter_every_fall(by: TestClient) -> Text {
+  (u, v) = (entered(by, "U", :advance, "2016-01-01"), entered(by, "V", :advance, "2016-01-01"))
+  w = entered(by, "W", :supreme_court, "2016-01-01")
+  a = entered(
+    by,
+    "A",
+    :circular,
+    "2018-01-01",
+    sets_aside: [u],
+    replaces: [v],
+    stays: [w],
+    last_day: "2020-12-31",
+  )
+  _ = entered(by, "S", :high_court, "2019-01-01", stays: [a], last_day: "2019-01-07")
+  _ = entered(by, "R", :circular, "2022-01-01", replaces: [a])
+  _ = entered(by, "H", :high_court, "2023-01-01", sets_aside: [a])
+  a
+}
+
+test "a ruling's page has its last day, and each kind of link in both directions"
+    with scenarios, test_tabs {
+  play(() => {
+    a = enter_every_fall(assistant())
+    tab = joined("ravi").open_tab("/rulings/{a}?date=2021-01-01")
+    expect tab.texts(css("hgroup p")) == ["Board circular · 1 Jan 2018 · Last day 31 Dec 2020"]
+    expect tab.texts(css(".verdict strong")) == ["Ended"]
+    expect tab.texts(css("#names h3, #names li")) == [
+      "Sets aside",
+      "U Advance ruling · 1 Jan 2016 Set aside",
+      "Replaces",
+      "V Advance ruling · 1 Jan 2016 Replaced",
+      "Stays",
+      "W Supreme Court · 1 Jan 2016 No effect: a lower-ranked ruling can't stay a higher one. Stands",
+    ]
+    expect tab.texts(css("#challenged-by h3, #challenged-by li")) == [
+      "Set aside by",
+      "H High Court · 1 Jan 2023 Not yet in force",
+      "Replaced by",
+      "R Board circular · 1 Jan 2022 Not yet in force",
+      "Stayed by",
+      "S High Court · 1 Jan 2019 · Last day 7 Jan 2019 Ended",
+    ]
+  })
+}
+
+test "a timeline tells each kind of fall apart, by words and by pattern" with scenarios, test_tabs {
+  play(() => {
+    a = enter_every_fall(assistant())
+    tab = joined("ravi").open_tab("/rulings/{a}")
+    expect tab.texts(css(".lane-name small")) == [
+      "Board circular",
+      "High Court, stays A",
+      "Board circular, replaces A",
+      "High Court, sets aside A",
+    ]
+    falls: List<(Text, Text)> = [
+      ("set_aside", "Set aside: 1 Jan 2023 onwards"),
+      ("replaced", "Replaced: 1 Jan 2022 to 31 Dec 2022"),
+      ("ended", "Ended: 1 Jan 2021 to 31 Dec 2021"),
+      ("stayed", "Stayed: 1 Jan 2019 to 7 Jan 2019"),
+    ]
+    expect tab.texts(css(".key li")) == falls.map(it => it.1) + ["Ended: 8 Jan 2019 onwards"]
+    for (pattern, words) in falls {
+      expect tab.attribute(css(".stretch", text: words), "data-pattern") == pattern
+    }
   })
 }

@@ -9,7 +9,8 @@ pub view StatusBadge(status: RulingStatus) {
 }
 
 pub fn rank_and_date(ruling: ListedRuling) -> Text {
-  "{ruling.rank.label} · {dates.written(ruling.starts)}"
+  ending = ruling.last_day.map(last => " · Last day {dates.written(last)}") else ""
+  "{ruling.rank.label} · {dates.written(ruling.starts)}{ending}"
 }
 
 // A row of a list. Its children go under the citation.

@@ -1,5 +1,6 @@
 // One ruling: how it stands, and what bears on it.
 import time { Date }
+import ../../share/links { Link }
 import ../../src/account
 import ../../src/notes { ListedNote }
 import ../../src/rulings { Challenge }
@@ -30,13 +31,13 @@ view RulingScreen(id: Text, edit date: Date? = none) at "/rulings/{id}" in Shell
     <Timeline lanes={@page.threads.map(timeline.ruling_lane)} day={@page.day}/>
   </section>
   <div class="columns">
-    <section id="sets-aside">
-      <h2>"Earlier rulings that it goes against"</h2>
-      <Challenges challenges={@page.sets_aside}/>
+    <section id="names">
+      <h2>"Earlier rulings that it names"</h2>
+      <Challenges challenges={@page.names} are_later={false}/>
     </section>
     <section id="challenged-by">
-      <h2>"Later rulings that go against it"</h2>
-      <Challenges challenges={@page.challenged_by}/>
+      <h2>"Later rulings that name it"</h2>
+      <Challenges challenges={@page.challenged_by} are_later={true}/>
     </section>
   </div>
   <RestingNotes notes={@page.notes}/>
@@ -58,17 +59,22 @@ view RestingNotes(notes: [ListedNote]) {
   </section>
 }
 
-view Challenges(challenges: [Challenge]) {
+view Challenges(challenges: [Challenge], are_later: Bool) {
   if challenges.is_empty() { <p class="muted">"None."</p> }
-  <ul class="list">
-    for challenge in challenges key challenge.other.id {
-      <RulingRow ruling={challenge.other}>
-        if not challenge.has_effect {
-          <small data-tone="warning">
-            "No effect: a lower-ranked ruling can't set aside a higher one."
-          </small>
-        }
-      </RulingRow>
-    }
-  </ul>
+  for link in Link.all if challenges.any(it => it.link == link) {
+    <h3 class="link-kind">
+      {if are_later { link.label_back } else { link.label }}
+    </h3>
+    <ul class="list">
+      for challenge in challenges.filter(it => it.link == link) key challenge.other.id {
+        <RulingRow ruling={challenge.other}>
+          if not challenge.has_effect {
+            <small data-tone="warning">
+              "No effect: a lower-ranked ruling can't {link.verb}{link.particle} a higher one."
+            </small>
+          }
+        </RulingRow>
+      }
+    </ul>
+  }
 }

@@ -13,7 +13,7 @@
 .lane-name { padding-right: 1.25rem; font-size: .9rem; line-height: 1.3; overflow-wrap: anywhere }
 .lane-name small { display: block; color: var(--muted-foreground) }
 
-.track { position: relative; height: 1.75rem; margin: 0; padding: 0; list-style: none; border-radius: 4px; background: var(--muted) }
+.track { position: relative; isolation: isolate; height: 1.75rem; margin: 0; padding: 0; list-style: none; border-radius: 4px; background: var(--muted) }
 .stretch {
   container-type: inline-size;
   position: absolute;
@@ -29,10 +29,21 @@
 }
 .stretch > span { display: block; padding-inline: .4rem; overflow: hidden; text-overflow: ellipsis }
 
-/* The stripes tell it from a safe stretch without the help of color. */
-.stretch[data-tone=danger] {
-  background-image: repeating-linear-gradient(135deg, transparent 0 6px, color-mix(in srgb, var(--tint) 16%, transparent) 6px 9px);
+/* A fall of a few days would otherwise be hidden by the stretch that follows it. */
+.stretch[data-tone=danger] { z-index: 1 }
+
+/* The patterns tell it from a safe stretch, and each kind from the others, without the help of color. */
+:is(.stretch, .swatch)[data-tone=danger] {
+  --ink: color-mix(in srgb, var(--tint) 30%, transparent);
+  background-image: repeating-linear-gradient(135deg, transparent 0 6px, var(--ink) 6px 9px);
 }
+:is(.stretch, .swatch)[data-pattern=replaced] { background-image: repeating-linear-gradient(transparent 0 4px, var(--ink) 4px 6px) }
+:is(.stretch, .swatch)[data-pattern=stayed] { background-image: repeating-linear-gradient(90deg, transparent 0 4px, var(--ink) 4px 7px) }
+:is(.stretch, .swatch)[data-pattern=ended] { background-image: radial-gradient(var(--ink) 2px, transparent 2.5px); background-size: 7px 7px }
+
+.key { grid-column: -2; display: flex; flex-wrap: wrap; gap: .1rem 1rem; margin: .2rem 0 0; padding: 0; list-style: none; font-size: .75rem }
+.key li { position: relative; z-index: 1; display: flex; align-items: center; gap: .35rem; margin: 0; background: var(--background) }
+.swatch { flex: none; width: 1.5rem; height: .9rem; background-color: color-mix(in srgb, var(--tint) 26%, var(--card)) }
 
 /* A short stretch shows only what fits. Its tooltip, and a screen reader, still have it all. */
 @container (width < 15rem) { .when { font-size: 0 } }

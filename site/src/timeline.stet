@@ -2,32 +2,43 @@
 import time { Date }
 import ../../share/dates
 import ../../share/days { Days, Period }
+import ../../share/links { Link }
+import ../../src/casebook { Fall }
 import ../../src/findings { Thread }
 import ./as_on { same_date }
 
-pub data Stretch { period: Period, label: Text, tone: Literal }
+// `pattern` names the way in which a ruling has fallen, for timeline.css.
+pub data Stretch { period: Period, label: Text, tone: Literal, pattern: Text? = none }
 
-// A lane with a `ruling_id` links to that ruling.
-pub data Lane { title: Text, caption: Text, ruling_id: Text? = none, stretches: List<Stretch> }
+// A lane with a `ruling_id` links to that ruling. Its `falls` are spelled out under it.
+pub data Lane {
+  title: Text,
+  caption: Text,
+  ruling_id: Text? = none,
+  stretches: List<Stretch>,
+  falls: List<Fall> = [],
+}
 
-pub fn stretches(when: Days, label: Str, tone: Literal) -> List<Stretch> {
-  when.periods.map(period => Stretch { period, label, tone })
+pub fn stretches(when: Days, label: Str, tone: Literal, pattern: Text? = none) -> List<Stretch> {
+  when.periods.map(period => Stretch { period, label, tone, pattern })
 }
 
 pub fn ruling_lane(thread: Thread) -> Lane {
-  effect = if thread.sets_aside.is_empty() {
-    ""
-  } else {
-    ", sets aside {thread.sets_aside.join("; ")}"
-  }
+  effects = Link.all.filter_map(link => {
+    citations = thread.acts_on.filter(it => it.0 == link).map(it => it.1)
+    if citations.is_empty() { none } else { some(", {link.does} {citations.join("; ")}") }
+  })
 
-  fall = if thread.is_struck_out { "Struck out" } else { "Set aside" }
+  fallen = thread.falls.flat_map(fall => {
+    stretches(fall.days, fall.status.label, fall.status.tone, pattern: fall.status.name)
+  })
+
   Lane {
     title: thread.citation,
-    caption: "{thread.rank.label}{effect}",
+    caption: "{thread.rank.label}{effects.join("")}",
     ruling_id: thread.id,
-    stretches: stretches(thread.stands, "Stands", "success")
-      + stretches(thread.fallen, fall, "danger"),
+    stretches: stretches(thread.stands, "Stands", "success") + fallen,
+    falls: thread.falls,
   }
 }
 
@@ -103,6 +114,7 @@ view LaneRow(lane: Lane, axis: Axis) {
           class="stretch"
           tabindex="0"
           data-tone={stretch.tone}
+          data-pattern={stretch.pattern}
           data-tip="{stretch.label}: {stretch.period.written()}"
           style.left="{left.round_to(2)}%"
           style.width="{(right - left).round_to(2)}%"
@@ -111,5 +123,21 @@ view LaneRow(lane: Lane, axis: Axis) {
         </li>
       }
     </ul>
+    // A stretch can be too short for its words or its pattern. A screen reader has the words
+    // anyway.
+    if not lane.falls.is_empty() {
+      <ul class="key" aria-hidden="true">
+        for fall in lane.falls {
+          <li>
+            <span
+              class="swatch"
+              data-tone={fall.status.tone}
+              data-pattern={fall.status.name}
+            ></span>
+            "{fall.status.label}: {fall.days.written()}"
+          </li>
+        }
+      </ul>
+    }
   </div>
 }
