@@ -1,33 +1,47 @@
 // What a change to a ruling would do, so that the office can see that before saving it.
 import server/backend { User }
 import ../share/days { Days }
+import ../share/links { Link }
 import ../share/ranks { Rank }
 import ./access
 import ./advice
-import ./casebook { Casebook }
-import ./law { Ruling, StartingDate }
+import ./casebook { Casebook, Fall }
+import ./law { LastDay, Ruling, StartingDate }
 import ./state { State }
 
-// The days that a ruling's standing, or a note's support, would lose and gain. A note's gains are
-// the days that would come to await a review, which include those after a new gap in its support.
-pub data Shift { key id: Text, name: Text, lost: Days, gained: Days }
+// The days on which a ruling would come to fall in each way, and those on which it would be back.
+pub data RulingShift { key id: Text, name: Text, falls: List<Fall>, gained: Days }
 
-// `warnings` has a sentence for each ruling that's named as set aside, but wouldn't be.
-pub data Impact { rulings: List<Shift>, notes: List<Shift>, warnings: List<Text> }
+// The days that a note's support would lose and gain. Its gains are the days that would come to
+// await a review, which include those after a new gap in its support.
+pub data NoteShift { key id: Text, name: Text, lost: Days, gained: Days }
+
+// `warnings` has a sentence for each part of the entry that would be refused, or have no effect.
+pub data Impact { rulings: List<RulingShift>, notes: List<NoteShift>, warnings: List<Text> }
 
 // The parts of an entry that bear on what stands.
-pub data Outline { rank: Rank, starts: StartingDate, sets_aside: List<Text> }
+pub data Outline {
+  rank: Rank,
+  starts: StartingDate,
+  sets_aside: List<Text>,
+  replaces: List<Text> = [],
+  stays: List<Text> = [],
+  last_day: LastDay? = none,
+}
 
 // `id` is that of the ruling that's being corrected, or none for a new one.
 export query of_entry(user: User, db: State, id: Text?, outline: Outline) -> Impact {
   access.permit(user.role, :keep_rulings)
-  Outline { rank, starts, sets_aside } = outline
+  Outline { rank, starts, sets_aside, replaces, stays, last_day } = outline
   var ruling = Ruling {
     citation: "This ruling",
     holding: "Not saved yet.",
     rank,
     starts,
     sets_aside,
+    replaces,
+    stays,
+    last_day,
   }
 
   if id is some(saved_id) {
@@ -39,7 +53,13 @@ export query of_entry(user: User, db: State, id: Text?, outline: Outline) -> Imp
 
 export query of_striking_out(user: User, db: State, id: Text) -> Impact {
   ruling = access.ruling_to_change(db, user.role, id)
-  compare(db, user, id, Ruling { ..ruling, sets_aside: [], is_struck_out: true })
+  compare(db, user, id, Ruling {
+    ..ruling,
+    sets_aside: [],
+    replaces: [],
+    stays: [],
+    is_struck_out: true,
+  })
 }
 
 fn compare(db: State, user: User, id: Str, ruling: Ruling) -> Impact {
@@ -48,19 +68,12 @@ fn compare(db: State, user: User, id: Str, ruling: Ruling) -> Impact {
   changed[id] = ruling
   book = Casebook(changed)
 
-  others = was.rulings.keys().filter(other => other != id)
-  ruling_shifts = others.map(other => {
-    shift(
-      other,
-      was.rulings[other].citation,
-      was.standing[other].stands,
-      book.standing[other].stands,
-    )
-  })
-
+  others =
+    was.rulings.keys().filter(other => other != id and was.standing[other] != book.standing[other])
+  ruling_shifts = others.map(other => ruling_shift(was, book, other))
   note_shifts = access.notes(db, user).map((note_id, note) => {
     ids = note.wording.rests_on
-    Shift {
+    NoteShift {
       id: note_id,
       name: note.wording.title,
       lost: advice.support(was, ids).without(advice.support(book, ids)),
@@ -69,23 +82,48 @@ fn compare(db: State, user: User, id: Str, ruling: Ruling) -> Impact {
   })
 
   Impact {
-    rulings: ruling_shifts.filter(is_a_change),
-    notes: note_shifts.filter(is_a_change),
-    warnings: ruling.sets_aside.filter_map(other => warning(ruling, try was.rulings.get(other))),
+    rulings: ruling_shifts.filter(it => not (it.falls.is_empty() and it.gained.is_empty())),
+    notes: note_shifts.filter(it => not (it.lost.is_empty() and it.gained.is_empty())),
+    warnings: warnings(was, ruling),
   }
 }
 
-fn shift(id: Str, name: Str, was: Days, will_be: Days) -> Shift {
-  Shift { id, name, lost: was.without(will_be), gained: will_be.without(was) }
+fn ruling_shift(was: Casebook, book: Casebook, id: Str) -> RulingShift {
+  old_falls = was.falls(id)
+  new_falls = book.falls(id).map(fall => {
+    already = old_falls.first_where(it => it.status == fall.status)?.days else Days.empty()
+    Fall { status: fall.status, days: fall.days.without(already) }
+  })
+
+  RulingShift {
+    id,
+    name: was.rulings[id].citation,
+    falls: new_falls.filter(fall => not fall.days.is_empty()),
+    gained: book.days_standing(id).without(was.days_standing(id)),
+  }
 }
 
-fn is_a_change(it: Shift) -> Bool { not (it.lost.is_empty() and it.gained.is_empty()) }
+fn warnings(book: Casebook, ruling: Ruling) -> List<Text> {
+  var found = Link.all.flat_map(link => {
+    ruling.named(link).filter_map(id => warning(ruling, link, try book.rulings.get(id)))
+  })
 
-fn warning(ruling: Ruling, other: Ruling) -> Text? {
+  if ruling.named_twice() is some((_, id)) and book.rulings.get(id) is some(other) {
+    found.push("“{other.citation}” is in two lists, so this can't be saved.")
+  }
+
+  if ruling.ends_before_it_starts() {
+    found.push("The last day is before the starting date, so this can't be saved.")
+  }
+
+  found
+}
+
+fn warning(ruling: Ruling, link: Link, other: Ruling) -> Text? {
   if ruling.can_act_on(other) { return none }
   if other.starts >= ruling.starts {
-    return "“{other.citation}” doesn't start before this ruling, so it can't be set aside by it."
+    return "“{other.citation}” doesn't start before this ruling, so it can't be {link.done} by it."
   }
 
-  "“{other.citation}” ranks higher, so this will be recorded but won't set it aside."
+  "“{other.citation}” ranks higher, so this will be recorded but won't {link.do_to("it")}."
 }

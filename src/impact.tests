@@ -58,3 +58,45 @@ test "and what a correction or a striking out will do" with scenarios, test_tabs
     expect joined("ravi").send(Server.impact.of_striking_out(b)) fails e and e.kind is :forbidden
   })
 }
+
+test "the preview covers what's replaced or stayed, and the last day" with scenarios, test_tabs {
+  play(() => {
+    _ = two_rulings_and_their_notes()
+    tab = assistant().open_tab("/rulings/new")
+    tab.type("Rank", "high_court")
+    tab.type("Starting date", "2022-01-01")
+    pick(tab, "Replaces", "Kesar")
+    expect tab.texts(css(".impact li"))
+      == ["Kesar Replaced: 1 Jan 2022 onwards", "Savouries Loses its support: 1 Jan 2022 onwards"]
+
+    pick(tab, "Stays", "Kesar")
+    expect tab.texts(css(".impact .alert")) == ["“Kesar” is in two lists, so this can't be saved."]
+    tab.click(css(`.picker:has(#replaces) [aria-label="Remove: Kesar"]`))
+    tab.type("Last day", "2022-06-30")
+    expect tab.texts(css(".impact li")) == [
+      "Circular 1 Restored: 1 Jan 2022 to 30 Jun 2022",
+      "Kesar Stayed: 1 Jan 2022 to 30 Jun 2022",
+      "Sweets Supported, once the consultant has reviewed it: 1 Jan 2022 to 30 Jun 2022",
+      "Savouries Loses its support: 1 Jan 2022 to 30 Jun 2022 Supported, once the consultant has reviewed it: 1 Jul 2022 onwards",
+    ]
+
+    tab.type("Last day", "2021-12-31")
+    expect tab.texts(css(".impact .alert"))
+      == ["The last day is before the starting date, so this can't be saved."]
+    tab.type("Last day", "2101-01-01")
+    expect tab.texts(css("aside p"))
+      == ["Give a last day in 2100 at the latest, or clear it, to see."]
+    tab.type("Last day", "")
+    expect tab.texts(css(".impact li"))[1] == "Kesar Stayed: 1 Jan 2022 onwards"
+  })
+}
+
+test "the preview shows a ruling that would only fall in another way" with scenarios, test_tabs {
+  play(() => {
+    b = two_rulings_and_their_notes()
+    tab = assistant().open_tab("/rulings/{b}/correct")
+    tab.click("Remove: Circular 1")
+    pick(tab, "Replaces", "Circular 1")
+    expect tab.texts(css(".impact li")) == ["Circular 1 Replaced: 1 Jan 2020 onwards"]
+  })
+}

@@ -222,18 +222,15 @@ pub fn RealOffice.check_preview(self, shown: Impact, was: PlainOffice, plain: Pl
   others = List
     .filled_by(was.rulings.size, ruling => ruling)
     .filter(ruling => was.rulings[ruling] == plain.rulings[ruling])
-  expect shown.rulings.map(it => (it.id, numbered(it.lost), numbered(it.gained)))
-    == others.filter_map(
-      ruling => shift(
-        @ruling_ids[ruling],
-        days_where(day => was.stands(ruling, day)),
-        days_where(day => plain.stands(ruling, day)),
-      )
-    )
-}
-
-// The id with the days that were lost and gained, unless there are none.
-fn shift(id: Text, before: List<Int>, after: List<Int>) -> (Text, List<Int>, List<Int>)? {
-  if before == after { return none }
-  (id, before.filter(day => not after.has(day)), after.filter(day => not before.has(day)))
+  expect shown.rulings.map(
+    it => (it.id, it.falls.map(fall => (fall.status, numbered(fall.days))), numbered(it.gained))
+  )
+    == others.filter_map(ruling => {
+      falls = plain.falls(ruling)
+        .map(((way, days)) => (way, days.filter(day => was.status(ruling, day) != way)))
+        .filter(it => not it.1.is_empty())
+      gained = days_where(day => plain.stands(ruling, day) and not was.stands(ruling, day))
+      if falls.is_empty() and gained.is_empty() { return none }
+      some((@ruling_ids[ruling], falls, gained))
+    })
 }

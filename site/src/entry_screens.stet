@@ -67,11 +67,18 @@ view CorrectionScreen(id: Text) at "/rulings/{id}/correct" in Shell {
 view Preview(id: Text?, entry: Draft<Entry>) {
   <aside class="card stack">
     <h2>"What this will change"</h2>
-    if entry.rank.value() is some(rank) and entry.starts.value() is some(starts) {
-      <EntryImpact
-        id={id}
-        outline={Outline { rank, starts, sets_aside: entry.sets_aside.value() else [] }}
-      />
+    if entry.last_day.value() is none and not entry.last_day.text().is_empty() {
+      <p class="muted">"Give a last day in 2100 at the latest, or clear it, to see."</p>
+    } else if entry.rank.value() is some(rank) and entry.starts.value() is some(starts) {
+      outline = Outline {
+        rank,
+        starts,
+        sets_aside: entry.sets_aside.value() else [],
+        replaces: entry.replaces.value() else [],
+        stays: entry.stays.value() else [],
+        last_day: entry.last_day.value(),
+      }
+      <EntryImpact id={id} outline={outline}/>
     } else {
       <p class="muted">"Choose a rank and a starting date to see."</p>
     }

@@ -1,6 +1,7 @@
 // Says what saving a change to a ruling will do.
 import calls
-import ../../src/impact { Impact, Outline, Shift }
+import ../../share/days { Days }
+import ../../src/impact { Impact, Outline }
 
 pub view EntryImpact(id: Text?, outline: Outline) {
   live latest = Server.impact.of_entry(id, outline)
@@ -21,35 +22,43 @@ view ImpactList(found: Impact) {
     if found.rulings.is_empty() and found.notes.is_empty() {
       <p class="muted">"No other ruling, and no published note, is affected."</p>
     }
-    <Shifts heading="Rulings" shifts={found.rulings} loss="Set aside" gain="Restored"/>
-    <Shifts
-      heading="Published notes"
-      shifts={found.notes}
-      loss="Loses its support"
-      gain="Supported, once the consultant has reviewed it"
-    />
+    if not found.rulings.is_empty() {
+      <Shifts heading="Rulings">
+        for shift in found.rulings {
+          <Shift name={shift.name}>
+            for fall in shift.falls {
+              <Change label={fall.status.label} tone="danger" days={fall.days}/>
+            }
+            <Change label="Restored" tone="success" days={shift.gained}/>
+          </Shift>
+        }
+      </Shifts>
+    }
+    if not found.notes.is_empty() {
+      <Shifts heading="Published notes">
+        for shift in found.notes {
+          <Shift name={shift.name}>
+            <Change label="Loses its support" tone="danger" days={shift.lost}/>
+            <Change
+              label="Supported, once the consultant has reviewed it"
+              tone="success"
+              days={shift.gained}
+            />
+          </Shift>
+        }
+      </Shifts>
+    }
   </div>
 }
 
-view Shifts(heading: Str, shifts: [Shift], loss: Str, gain: Str) {
-  if shifts.is_empty() { return }
+view Shifts(heading: Str, children: view()) {
+  <div><h3>{heading}</h3><ul class="list">children()</ul></div>
+}
 
-  <div>
-    <h3>{heading}</h3>
-    <ul class="list">
-      for shift in shifts {
-        <li>
-          <div>
-            {shift.name}
-            if not shift.lost.is_empty() {
-              <small data-tone="danger">"{loss}: {shift.lost.written()}"</small>
-            }
-            if not shift.gained.is_empty() {
-              <small data-tone="success">"{gain}: {shift.gained.written()}"</small>
-            }
-          </div>
-        </li>
-      }
-    </ul>
-  </div>
+view Shift(name: Str, children: view()) { <li><div>{name} children()</div></li> }
+
+view Change(label: Str, tone: Literal, days: Days) {
+  if not days.is_empty() {
+    <small data-tone={tone}>"{label}: {days.written()}"</small>
+  }
 }
