@@ -71,7 +71,7 @@ test "the runs reach each kind of step, refusal and answer" {
     "a stale review", "a bad entry",
     "note current", "note awaiting_review", "note unsafe", "note not_started",
     "ruling stands", "ruling restored", "ruling set_aside", "ruling not_started",
-    "ruling struck_out",
+    "ruling struck_out", "ruling replaced", "ruling ended", "ruling stayed",
   ])
 }
 
@@ -166,12 +166,16 @@ fn Dice.ruling_step(edit self, plain: PlainOffice) -> Step {
 
   var entry = copy plain.rulings[ruling].entry
   other = @entry(plain, ruling)
-  match @below(7) {
+  match @below(9) {
     0 | 1 => return :strike_out(ruling)
     2 => entry.rank = other.rank
     3 => entry.starts = other.starts
-    4 => entry.sets_aside = @earlier_than(plain, entry.starts)
-    5 => entry.holding = other.holding
+    4 => entry.holding = other.holding
+    5 => entry.last_day = @last_day(entry.starts)
+    6 | 7 => {
+      named = @earlier_than(plain, entry.starts)
+      @link(edit entry, named)
+    }
     else => entry = other
   }
 
@@ -179,15 +183,38 @@ fn Dice.ruling_step(edit self, plain: PlainOffice) -> Step {
 }
 
 // Later entries tend to start later and rank higher, so that disputes go several deep. A few are
-// copies, or set aside a ruling that isn't earlier.
+// copies, name a ruling that isn't earlier or is in another list, or end before they start.
 fn Dice.entry(edit self, plain: PlainOffice, position: Int) -> PlainEntry {
   starts = if @one_in(3) { 1 + @below(8) } else { 1 + position }
-  PlainEntry {
+  var entry = PlainEntry {
     citation: if @one_in(10) { @below(most_rulings) } else { position },
     holding: @below(3),
     rank: if @one_in(3) { @below(6) } else { max(5 - starts, 0) },
     starts,
-    sets_aside: @earlier_than(plain, if @one_in(8) { starts + 1 } else { starts }),
+    sets_aside: [],
+    replaces: [],
+    stays: [],
+    last_day: @last_day(starts),
+  }
+
+  named = @earlier_than(plain, if @one_in(8) { starts + 1 } else { starts })
+  @link(edit entry, named)
+  entry
+}
+
+fn Dice.last_day(edit self, starts: Int) -> Int? {
+  if not @one_in(3) { return none }
+  if @one_in(8) { starts - 1 } else { min(starts + @below(4), 8) }
+}
+
+// Shares these rulings out among the entry's lists.
+fn Dice.link(edit self, edit entry: PlainEntry, named: [Int]) {
+  (entry.sets_aside, entry.replaces, entry.stays) = ([], [], [])
+  for ruling in named {
+    (kind, also) = (@below(3), @below(60))
+    if kind == 0 or also == 0 { entry.sets_aside.push(ruling) }
+    if kind == 1 or also == 1 { entry.replaces.push(ruling) }
+    if kind == 2 or also == 2 { entry.stays.push(ruling) }
   }
 }
 

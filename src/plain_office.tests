@@ -3,7 +3,7 @@
 import ../share/deeds { Deed }
 import ../share/statuses { RulingStatus, Verdict }
 
-// Rulings start on days 1 to 8, so there's a day before them all and a day after.
+// Rulings start and end on days 1 to 8, so there's a day before them all and a day after.
 pub const day_count = 10
 
 pub fn days_where(is_wanted: fn(Int) -> Bool) -> List<Int> {
@@ -13,7 +13,19 @@ pub fn days_where(is_wanted: fn(Int) -> Bool) -> List<Int> {
 pub type Person = meera | arjun | divya | ravi  // the consultant, two assistants and a client
 
 // `rank` counts down from the Supreme Court, which is 0.
-pub data PlainEntry { citation: Int, holding: Int, rank: Int, starts: Int, sets_aside: List<Int> }
+pub data PlainEntry {
+  citation: Int,
+  holding: Int,
+  rank: Int,
+  starts: Int,
+  sets_aside: List<Int>,
+  replaces: List<Int>,
+  stays: List<Int>,
+  last_day: Int?,
+}
+
+fn PlainEntry.has_ended(self, day: Int) -> Bool { @last_day is some(last) and day > last }
+
 pub data PlainText { title: Int, rests_on: List<Int> }
 
 // What the review list says of a note. `causes` are positions in the history.
@@ -52,25 +64,46 @@ pub data PlainOffice {
 
 // ## What it says
 
-pub fn PlainOffice.stands(self, ruling: Int, day: Int) -> Bool {
-  PlainRuling { entry, is_struck_out } = @rulings[ruling]
-  if is_struck_out or day < entry.starts { return false }
-  for later, other in @rulings {
-    if other.entry.sets_aside.has(ruling)
-        and other.entry.rank <= entry.rank
-        and @stands(later, day) {
-      return false
-    }
-  }
+// The rulings, of this one's rank or higher, that have it in some list.
+fn PlainOffice.over(self, ruling: Int, list_of: fn(PlainEntry) -> List<Int>) -> List<Int> {
+  List.filled_by(@rulings.size, later => later).filter(later => {
+    PlainRuling { entry, is_struck_out } = @rulings[later]
+    list_of(entry).has(ruling) and entry.rank <= @rulings[ruling].entry.rank and not is_struck_out
+  })
+}
 
-  true
+fn PlainOffice.is_set_aside(self, ruling: Int, day: Int) -> Bool {
+  @over(ruling, it => it.sets_aside).any(later => @has_effect(later, day))
+}
+
+fn PlainOffice.is_replaced(self, ruling: Int, day: Int) -> Bool {
+  @over(ruling, it => it.replaces).any(later => @has_effect(later, day))
+}
+
+fn PlainOffice.is_stayed(self, ruling: Int, day: Int) -> Bool {
+  @over(ruling, it => it.stays).any(later => @stands(later, day))
+}
+
+fn PlainOffice.has_effect(self, ruling: Int, day: Int) -> Bool {
+  PlainRuling { entry, is_struck_out } = @rulings[ruling]
+  day >= entry.starts
+    and not (is_struck_out or @is_set_aside(ruling, day) or @is_stayed(ruling, day))
+}
+
+pub fn PlainOffice.stands(self, ruling: Int, day: Int) -> Bool {
+  @has_effect(ruling, day)
+    and not @is_replaced(ruling, day)
+    and not @rulings[ruling].entry.has_ended(day)
 }
 
 pub fn PlainOffice.status(self, ruling: Int, day: Int) -> RulingStatus {
   starts = @rulings[ruling].entry.starts
   if @rulings[ruling].is_struck_out { return :struck_out }
   if day < starts { return :not_started }
-  if not @stands(ruling, day) { return :set_aside }
+  if @is_set_aside(ruling, day) { return :set_aside }
+  if @is_replaced(ruling, day) { return :replaced }
+  if @rulings[ruling].entry.has_ended(day) { return :ended }
+  if @is_stayed(ruling, day) { return :stayed }
   if every earlier in starts..day { @stands(ruling, earlier) } { :stands } else { :restored }
 }
 
@@ -87,18 +120,46 @@ pub fn PlainOffice.falls(self, ruling: Int) -> List<(RulingStatus, List<Int>)> {
     .filter(it => not it.1.is_empty())
 }
 
-// The ruling itself, and every other that has a say in whether it stands.
-fn PlainOffice.behind(self, ruling: Int) -> List<Int> {
-  var found: List<Int> = [ruling]
-  for later, other in @rulings {
-    if other.entry.sets_aside.has(ruling)
-        and other.entry.rank <= @rulings[ruling].entry.rank
-        and not other.is_struck_out {
-      found += @behind(later)
-    }
+// What someone may have to find out about a ruling.
+type Question = does_it_stand(Int) | has_it_effect(Int)
+
+fn Question.ruling(self) -> Int {
+  match self {
+    :does_it_stand(ruling) | :has_it_effect(ruling) => ruling
+  }
+}
+
+fn PlainOffice.answer(self, question: Question) -> List<Int> {
+  match question {
+    :does_it_stand(ruling) => days_where(day => @stands(ruling, day))
+    :has_it_effect(ruling) => days_where(day => @has_effect(ruling, day))
+  }
+}
+
+// This question and all that it leads to on one day, unless its own ruling's dates settle it.
+fn PlainOffice.to_ask(self, question: Question, day: Int) -> List<Question> {
+  ruling = question.ruling()
+  if day < @rulings[ruling].entry.starts { return [] }
+  var next = @over(ruling, it => it.sets_aside).map(later => Question.has_it_effect(later))
+  next += @over(ruling, it => it.stays).map(later => Question.does_it_stand(later))
+  if question is :does_it_stand(_) {
+    if @rulings[ruling].entry.has_ended(day) { return [] }
+    next += @over(ruling, it => it.replaces).map(later => Question.has_it_effect(later))
   }
 
-  found
+  [question] + next.flat_map(it => @to_ask(it, day))
+}
+
+// Whether each of a note's rulings stands, and what that leads to on any day that their own dates
+// leave open.
+fn PlainOffice.questions(self, note: Int) -> List<Question> {
+  own = @notes[note].text.rests_on.map(ruling => Question.does_it_stand(ruling))
+  open_days = days_where(day => own.all(it => not @to_ask(it, day).is_empty()))
+  own + open_days.flat_map(day => own.flat_map(it => @to_ask(it, day)))
+}
+
+pub fn PlainOffice.timeline(self, note: Int) -> Set<Int> {
+  Set.of(@questions(note).map(it => it.ruling()))
 }
 
 pub fn PlainOffice.support(self, note: Int) -> List<Int> {
@@ -151,13 +212,11 @@ pub fn PlainOffice.after(self, by: Person, step: Step) -> PlainOffice? {
   for note in next.published() {
     supported = next.support(note)
     if is_about_rulings and next.rulings != @rulings {
-      relied_on = @notes[note].text.rests_on.flat_map(ruling => @behind(ruling))
-      is_as_before = relied_on.all(ruling => {
-        next.rulings[ruling] == @rulings[ruling]
-          and days_where(day => next.stands(ruling, day) != @stands(ruling, day)).is_empty()
-      })
-
-      if not is_as_before { next.notes[note].causes.push(@history.size) }
+      changed = next.history[@history.size].2
+      has_shifted = @questions(note).any(it => next.answer(it) != @answer(it))
+      if @timeline(note).has(changed) or (next.timeline(note).has(changed) and has_shifted) {
+        next.notes[note].causes.push(@history.size)
+      }
     }
 
     unseen_losses = next.notes[note].supports[0].filter(day => next.verdict(note, day) is :unsafe)
@@ -217,6 +276,10 @@ fn PlainOffice.start_afresh(edit self, note: Int) {
 fn PlainOffice.is_in_order(self) -> Bool {
   entries = @rulings.map(it => it.entry)
   entries.all(it => entries.count(other => other.citation == it.citation) == 1)
-    and entries.all(it => it.sets_aside.all(other => entries[other].starts < it.starts))
+    and entries.all(it => {
+      named = it.sets_aside + it.replaces + it.stays
+      named.all(other => entries[other].starts < it.starts and named.count(n => n == other) == 1)
+    })
+    and entries.all(it => not it.has_ended(it.starts))
     and @published().all(note => not @notes[note].text.rests_on.is_empty())
 }

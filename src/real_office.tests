@@ -38,6 +38,9 @@ pub fn RealOffice.entry(self, plain: PlainEntry) -> Entry {
     rank: ranks[plain.rank],
     starts: nth_day(plain.starts),
     sets_aside: plain.sets_aside.map(ruling => @ruling_ids[ruling]),
+    replaces: plain.replaces.map(ruling => @ruling_ids[ruling]),
+    stays: plain.stays.map(ruling => @ruling_ids[ruling]),
+    last_day: plain.last_day.map(day => nth_day(day)),
   }
 }
 
@@ -141,6 +144,8 @@ pub fn RealOffice.check_timelines(self, plain: PlainOffice) {
     expect numbered(page.verdicts.unsafe) == days_where(day => plain.verdict(note, day) is :unsafe)
     expect numbered(page.verdicts.awaiting_review)
       == days_where(day => plain.verdict(note, day) is :awaiting_review)
+    expect Set.of(page.threads.filter_map(it => @ruling_ids.find(it.id)).map(it => Int(it)))
+      == plain.timeline(note)
     for thread in page.threads {
       ruling = @ruling_ids.find(thread.id) else panic("not a ruling")
       expect numbered(thread.stands) == days_where(day => plain.stands(ruling, day))
@@ -201,8 +206,8 @@ pub fn RealOffice.preview(self, step: Step) -> Impact? {
 }
 
 fn RealOffice.outline(self, plain: PlainEntry) -> Outline {
-  Entry { rank, starts, sets_aside, .. } = @entry(plain)
-  Outline { rank, starts, sets_aside }
+  Entry { rank, starts, sets_aside, replaces, stays, last_day, .. } = @entry(plain)
+  Outline { rank, starts, sets_aside, replaces, stays, last_day }
 }
 
 // A preview has each published note that the step went on to affect, and each other ruling.
