@@ -64,6 +64,7 @@ fieldset[name=code] { display: contents }
 
 /* Choosing rulings */
 .picker { display: grid; gap: .375rem }
+.picker + .field-error { margin-top: -.75rem } /* so that it isn't taken for the next list's */
 [role=option] small { display: block; color: var(--muted-foreground) }
 
 /* A ruling or a note */
