@@ -112,9 +112,13 @@ pub fn work_out(rulings: Rulings) -> Standing {
       every link: Link { not binds(rulings, later_id, link, ids[i]) }
     }
 
-    apply(rulings, later_id, :sets_aside, edit standing)
-    apply(rulings, later_id, :replaces, edit standing)
-    apply(rulings, later_id, :stays, edit standing)
+    spec before = standing
+    apply(rulings, later_id, edit standing)
+    prove every i in 0..=done {
+      every link: Link, day: Date {
+        is_acting(standing, ids[i], link, day) == is_acting(before, ids[i], link, day)
+      }
+    }
   }
 
   standing
@@ -126,6 +130,14 @@ fn if_unopposed(rulings: Rulings) -> Standing {
 
   var standing = Standing()
   for id, ruling in rulings {
+    invariant every other: Text, link: Link, day: Date { not is_under(standing, link, other, day) }
+    invariant every other: Text, day: Date {
+      has_effect(standing, other, day)
+          == (not _rest.has(other) and has_started(rulings, other, day))
+        and stands(standing, other, day)
+          == (has_effect(standing, other, day) and not has_ended(rulings, other, day))
+    }
+
     standing[id] = if ruling.is_struck_out {
       Fate { has_effect: Days.empty(), stands: Days.empty() }
     } else {
@@ -147,8 +159,22 @@ fn newest_first(rulings: Rulings) -> List<Text> {
   rulings.keys().sorted_by(id => rulings[id].starts.day_number()).reversed()
 }
 
-// Has this ruling act on each one in one of its lists, where its rank and date allow.
-fn apply(rulings: Rulings, later_id: Str, link: Link, edit standing: Standing) {
+// Has this ruling act on each one that it names, where its rank and date allow.
+fn apply(rulings: Rulings, later_id: Str, edit standing: Standing) {
+  proved require adds_up(rulings, standing)
+  claim adds_up(rulings, standing)
+  claim every id: Text, link: Link, day: Date {
+    is_under(standing, link, id, day)
+      == (is_under(old standing, link, id, day)
+        or (binds(rulings, later_id, link, id) and is_acting(old standing, later_id, link, day)))
+  }
+
+  apply_list(rulings, later_id, :sets_aside, edit standing)
+  apply_list(rulings, later_id, :replaces, edit standing)
+  apply_list(rulings, later_id, :stays, edit standing)
+}
+
+fn apply_list(rulings: Rulings, later_id: Str, link: Link, edit standing: Standing) {
   proved require adds_up(rulings, standing)
   claim adds_up(rulings, standing)
   claim every id: Text, kind: Link, day: Date {
@@ -236,8 +262,38 @@ pub proof fn lower_ranks_make_no_difference(
       lower_ranks_make_no_difference(before, after, stood, standing, height, later, day)
     }
   }
+
+  prove every link: Link {
+    is_under(stood, link, id, day) == is_under(standing, link, id, day)
+  }
+
+  prove has_effect(stood, id, day) == has_effect(standing, id, day)
 }
 
 spec fn reaches(rulings: Rulings, id: Str, height: Int) -> Bool {
   rulings.get(id) is some(ruling) and ruling.rank.height >= height
+}
+
+// A ruling that's replaced or has ended still holds down all that it set aside or replaced. Only
+// its being struck out, set aside or stayed can let one of those stand.
+pub proof fn replacing_or_ending_brings_nothing_back(
+  rulings: Rulings,
+  standing: Standing,
+  later_id: Text,
+  id: Text,
+  day: Date,
+) {
+  require follows_the_rule(rulings, standing)
+  require rulings.has(later_id) and rulings.has(id)
+
+  spec (later, earlier) = (rulings[later_id], rulings[id])
+
+  require later.sets_aside.has(id) or later.replaces.has(id)
+  require earlier.starts < later.starts <= day and earlier.rank.height <= later.rank.height
+
+  claim if stands(standing, id, day) {
+    later.is_struck_out
+      or is_under(standing, :sets_aside, later_id, day)
+      or is_under(standing, :stays, later_id, day)
+  }
 }
