@@ -13,21 +13,39 @@ fn is_before(day: Date, end: Date?) -> Bool {
 
 pub fn Period.has(self, day: Date) -> Bool { @from <= day and is_before(day, @until) }
 
-// Returns what's left on each side of `cut`.
-fn Period.without(self, cut: Period) -> List<Period> {
+// Returns what's left before, between and after the cuts.
+fn Period.without(self, cuts: [Period]) -> List<Period> {
+  proved require are_in_order(cuts)
+  claim are_in_order(result)
   claim every day: Date {
-    result.any(part => part.has(day)) == (@has(day) and not cut.has(day))
+    result.any(part => part.has(day)) == (@has(day) and not cuts.any(cut => cut.has(day)))
   }
 
-  var parts = List<Period>()
-  if @from < cut.from {
-    parts.push(Period { from: @from, until: min(cut.from, @until else cut.from) })
+  claim every part in result {
+    @from <= part.from and if @until is some(end) { part.until is some(it) and it <= end }
   }
 
-  if cut.until is some(cut_end) and is_before(cut_end, @until) {
-    parts.push(Period { from: max(cut_end, @from), until: @until })
+  proof all_in_order(cuts)
+  var parts = List<Period>(), from = @from
+  for done, cut in cuts {
+    invariant @has(from) and are_in_order(parts)
+    invariant every part in parts {
+      @from <= part.from and part.until is some(end) and end < from
+    }
+
+    invariant every i in 0..done { cuts[i].until is some(end) and end <= from }
+    invariant every day: Date {
+      parts.any(part => part.has(day)) == (@from <= day < from and not cuts.any(it => it.has(day)))
+    }
+
+    if not is_before(cut.from, @until) { break }
+    if from < cut.from { parts.push(Period { from, until: cut.from }) }
+    cut_end = cut.until else return parts
+    if not is_before(cut_end, @until) { return parts }
+    from = max(from, cut_end)
   }
 
+  parts.push(Period { from, until: @until })
   parts
 }
 
@@ -99,14 +117,6 @@ pub fn Days.is_empty(self) -> Bool {
 pub fn Days.without(self, other: Days) -> Days {
   claim every day: Date { result.has(day) == (@has(day) and not other.has(day)) }
 
-  var left = copy self
-  for cut in other.periods { left = left.without_period(cut) }
-  left
-}
-
-fn Days.without_period(self, cut: Period) -> Days {
-  claim every day: Date { result.has(day) == (@has(day) and not cut.has(day)) }
-
   var left = List<Period>()
   for done, period in @periods {
     invariant are_in_order(left)
@@ -116,10 +126,10 @@ fn Days.without_period(self, cut: Period) -> Days {
 
     invariant every day: Date {
       left.any(part => part.has(day))
-        == (@periods[..done].any(it => it.has(day)) and not cut.has(day))
+        == (@periods[..done].any(it => it.has(day)) and not other.has(day))
     }
 
-    left += period.without(cut)
+    left += period.without(other.periods)
   }
 
   Days { periods: left }

@@ -146,7 +146,8 @@ fn disturbs(changed_id: Str, was: Casebook, book: Casebook, ids: [Text]) -> Bool
 fn counts_as_before(was: Casebook, book: Casebook, factor: Factor) -> Bool {
   claim result == every day: Date { was.counts(factor, day) == book.counts(factor, day) }
 
-  was.days_counting(factor).is_same_as(book.days_counting(factor))
+  was.standing.get(factor.id) == book.standing.get(factor.id)
+    or was.days_counting(factor).is_same_as(book.days_counting(factor))
 }
 
 // This is all that a change by anyone but the consultant may do to a note.

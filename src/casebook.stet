@@ -147,7 +147,7 @@ pub fn Casebook.behind(self, ids: [Text], days: Days) -> List<Factor> {
   claim every id in ids { result.has(Factor { id, must_stand: true }) }
 
   own = ids.map(id => Factor { id, must_stand: true })
-  var to_visit = own.map(factor => (factor, days)), found = Set.of(own), others = List<Factor>()
+  var to_visit = own.map(factor => (factor, days)), others = List<Factor>()
   var visited = Map<Factor, Days>()  // A ruling is visited again only for other days.
   while to_visit.pop() is some((factor, asked)) {
     for next in @next_factors(factor) {
@@ -156,8 +156,8 @@ pub fn Casebook.behind(self, ids: [Text], days: Days) -> List<Factor> {
       edit seen = visited.get_or_insert(next, Days.empty())
       fresh = asked.shared_with(reach).without(seen)
       if fresh.is_empty() { continue }
+      if seen.is_empty() and not own.has(next) { others.push(next) }
       seen = seen.joined_with(fresh)
-      if found.add(next) { others.push(next) }
       to_visit.push((next, fresh))
     }
   }
@@ -165,9 +165,19 @@ pub fn Casebook.behind(self, ids: [Text], days: Days) -> List<Factor> {
   own + others.sorted_by(it => @rulings[it.id].starts)
 }
 
-// Being replaced doesn't take away a ruling's effect.
+// The rulings that act on this one, oldest first. Being replaced doesn't take away its effect.
 fn Casebook.next_factors(self, factor: Factor) -> List<Factor> {
-  links = Link.all.filter(link => factor.must_stand or link is not :replaces)
-  links.flat_map(link => @actors(factor.id, link)
-    .map(id => Factor { id, must_stand: link is :stays }))
+  naming = @named_by.get(factor.id) else return []
+  ruling = @rulings[factor.id]
+  var next = List<Factor>()
+  for (link, id) in naming {
+    if link is :replaces and not factor.must_stand { continue }
+    later = @rulings[id]
+    if later.can_act_on(ruling) and not later.is_struck_out {
+      next.push(Factor { id, must_stand: link is :stays })
+    }
+  }
+
+  if next.size > 1 { next.sort_by(it => @rulings[it.id].starts) }
+  next
 }
