@@ -1,12 +1,16 @@
 # Tax Notes Still Standing
 
-A tax consultant's advice library, which marks a note as unsafe when a ruling behind it is overturned, and notices when its support returns.
+A tax consultant's advice library, which marks a note as unsafe when a ruling behind it is overturned, replaced or stayed, or comes to an end, and notices when its support returns.
 
-- **Assistants** enter rulings, each with its rank, its starting date and the earlier ones that it sets aside. They see what an entry will change before they save it.
+- **Assistants** enter rulings, each with its rank, its starting date, any last day, and the earlier ones that it sets aside, replaces or stays. They see what an entry will change before they save it.
 - **Clients** choose a date and see whether each note is current, awaiting review or unsafe, with the reason and a timeline. They're warned about the notes that they've starred.
 - **The consultant** writes and publishes the notes, and has a list of those whose support has ended or returned. A restored note isn't shown as current until she approves it.
 
-NOTES.md has the rules, and the questions that the brief left open.
+NOTES.md has the rules, and one open question.
+
+## Limits
+- **A citation is known only by its spelling.** "Circular 1/2018" and "Circular No. 01/2018" count as two rulings, and setting one aside leaves the other standing. The other way round, "order of 1.11.2019" is refused as a copy of "order of 11.1.2019".
+- **A note stays current when only its reasons change.** An assistant can rewrite what one of its rulings holds, or strike out the ruling that restored it once another does the same job. The note goes on the review list, but clients see "current" meanwhile.
 
 ## Starting it
 
@@ -24,13 +28,15 @@ Start reading at src/standing.stet, which works out what stands, and src/advice.
 The proofs are about calls that return. They take Stet's store and sign-in on trust, and they stop at the server's reply.
 
 **Proved, for any rulings and any date:**
-- A ruling stands exactly when it has started, isn't struck out, and isn't set aside by a later one, of its own rank or higher, that stands. The order of the ranks is only tested.
-- Nothing that's done to lower-ranked rulings makes any difference to a higher one, even through a chain of others.
-- A ruling that stands is called "restored" exactly when there's been a day since its start on which it didn't. "Not yet in force", "set aside" and "struck out" are exact too. Which rulings a page lists, and their timelines, are only tested.
+- A ruling has effect exactly when it has started, and isn't struck out, set aside or stayed. It stands exactly when it has effect, isn't replaced, and isn't past its last day.
+- It's set aside or replaced exactly while a later ruling that says so, of its own rank or higher, has effect, and stayed while such a ruling stands. The order of the ranks is only tested.
+- What a ruling sets aside or replaces can only stand again while that ruling is struck out, set aside or stayed. So its being replaced, or ending, brings nothing back.
+- Nothing that's done to lower-ranked rulings makes any difference to whether a higher one stands, or is set aside, replaced or stayed, even through a chain of others.
+- A ruling that stands is called "restored" exactly when there's been a day since its start on which it didn't. One that doesn't is called the first that applies of "struck out", "not yet in force", "set aside", "replaced", "ended" and "stayed". The days that are worked out for each of those on a timeline agree with that. Which rulings a page or a timeline lists is only tested.
 - A note is "current" exactly when all its rulings stand and that day is approved, and "awaiting review" when they stand and it isn't. Otherwise it's "not yet in force" if one of them starts later, and "unsafe" if none does.
 - A note's timeline gives every day that same verdict. The date on which it "stops being current" is the first later day on which it isn't, and is left out only if there's none, or if it isn't current now.
 - The library has every published note and no other. It and a note's own page give those answers for the saved rows. Working out today's date in India is only tested.
-- The review list has just the notes that have a day awaiting review, have lost a day since their last review, or have a change noted against them. A change is noted on a note exactly when it's to a ruling that was found for the note's timeline, or alters the days on which one of those stands. That covers any change to the note's own rulings or to its support. Finding the timeline's other rulings is only tested, and so are the list's order, and that every note is told of each change.
+- The review list has just the notes that have a day awaiting review, have lost a day since their last review, or have a change noted against them. A change is noted on a note in just three cases: it alters the note's support, it's to a ruling that was found for the note's timeline, or it brings a ruling into the timeline and alters the days on which one that was there counts. That covers any change to the note's own rulings. Finding the timeline's other rulings, and whether each counts by standing or by having effect, is only tested, and so are the list's order, and that every note is told of each change.
 - A set of days is always in order, with a gap after each period.
 - Putting a space of any kind into a citation doesn't make it a new one. That capitals, commas, full stops, quotation marks, invisible marks and other forms of a dash, a digit or a letter don't, and that different citations stay apart, is only tested.
 
@@ -55,18 +61,19 @@ The proofs are about calls that return. They take Stet's store and sign-in on tr
 - That no mutation gives these away, by its reply or by a copy, is only tested, and so are the secrecy of email addresses, and what's in the server's log. Timing isn't covered at all.
 
 **Checked on every change,** which isn't saved if one is broken:
-- No citation is there twice, and a ruling only sets aside earlier ones.
+- No citation is there twice. A ruling only sets aside, replaces or stays earlier ones, names none in two lists, and doesn't end before it starts.
 - A published note rests on at least one ruling, and on none that isn't in the library.
 - Only the office sets someone else's name.
 
 **Only tested:** everything on the page, and the sentences that give a ruling's reason. So are what the preview of an entry says, signing in, who may give or take away a role, which rank each role has, and what happens in a race, a crash or a lost reply.
-- src/long_runs.tests draws runs of 100 entries, corrections, strikings out, edits and reviews, with restarts. After each step it sets the server's replies, verdicts, timelines, previews and review list against the plain model in src/plain_office.tests. The model has up to eight rulings, three notes and ten days.
-- It also sends a review and two changes at once, and they have to end as the model does in some order. `--thorough` tries about 200 runs of each of these, and about 200 orders of each of the three hand-written races.
+- src/long_runs.tests draws runs of 100 entries, corrections, strikings out, edits and reviews, with restarts. After each step it sets the server's replies, verdicts, timelines, previews and review list against the plain model in src/plain_office.tests. The model has up to eight rulings, three notes and ten days, with every kind of link and last days.
+- It also sends a review and two changes at once, and they have to end as the model does in some order. `--thorough` tries about 200 runs of each of these, and about 200 orders of each of the four hand-written races.
+- src/worked_cases.tests has the consultant's own cases. test/old_library.py opens and corrects a library that the release before these links saved.
 - The built server is tried with 2,000 rulings and 400 notes. Each query works out the whole library afresh, so it isn't meant for a great many more.
 
 ## Ready-made parts
 The page uses Stet's look, data_table, combobox's MultiSelect, dialog, menus, toasts, tooltips, avatar and icons. It leaves these:
-- tree_view, since one ruling can set aside several, so a dispute isn't a tree, and its dates matter most. Stet has no part for a timeline.
+- tree_view, since one ruling can act on several, so a dispute isn't a tree, and its dates matter most. Stet has no part for a timeline.
 - diff_view, since a correction is nearly always to a rank, a date or a link, which a sentence says better.
 - tabs, since the verdicts above the library are counts that filter one list, and usually none is chosen.
 - relative_time, since the history is a record, and needs the exact time in India.
@@ -81,6 +88,8 @@ For a hosting service, run `stet release --verify --target x86_64-linux-gnu` and
 - ADMIN_EMAIL and ADMIN_PASSWORD add the consultant. Use an address that's hers, since its mail can reset the password. If no consultant can sign in, a new address adds another. Any consultant can demote or disable any other.
 - SMTP is the mail relay's HOST:PORT, and SMTP_LOGIN is user:password@HOST if it needs a login. MAIL_FROM is the sender's address, and SITE_URL is where a mail's links lead.
 
-**Upgrading an older library.** Earlier releases let a citation in twice if it was pasted with another kind of space, dash, quotation mark or digit. This one won't start on such a library, and changes nothing in it. Its log names the two rulings. In the earlier release, correct the copy's citation, as by adding "(copy)", and move whatever names it to the original. Striking it out isn't enough.
+**Upgrading a library from before "Replaces" and "Stays".** It opens with every answer, approval and review as before, and all its links are "Sets aside". To mend a run of yearly circulars, correct each one, moving its link to "Replaces". Back the library up first, since an earlier release refuses it once this one has saved a ruling.
+
+**Upgrading a still older library.** Earlier releases let a citation in twice if it was pasted with another kind of space, dash, quotation mark or digit. This one won't start on such a library, and changes nothing in it. Its log names the two rulings. In the earlier release, correct the copy's citation, as by adding "(copy)", and move whatever names it to the original. Striking it out isn't enough.
 
 Back the library up first, since an earlier release refuses it once this one has added to the history. Afterwards, go through the review list. A note that an earlier release left current after a gap in its support is already there, and stays current until she reviews it or any ruling changes.
