@@ -67,6 +67,8 @@ test "nobody can tell which note another person has starred" with scenarios {
     (meera, ravi, (bo, _)) = (consultant(), joined("ravi"), invited("bo"))
     meera.send(Server.example.load())
     changes = copy meera.send(Server.reviews.list())[0].changes
+    draft = drafted(meera, "Sweets", changes.text.rests_on)
+    proposal = meera.send(Server.writing.one(draft)).proposal
     outsiders = [copy meera, bo, anonymous()]
     _ = worlds.secretly(
       owner: ravi,
@@ -76,6 +78,7 @@ test "nobody can tell which note another person has starred" with scenarios {
     call_what_needs_arguments(outsiders, [changes.text.rests_on[0], changes.id])
     for outsider in outsiders {
       _ = outsider.post_call(Server.reviews.accept(Seen.of(changes)))
+      _ = outsider.post_call(Server.publishing.publish(Seen.of(proposal)))
     }
   })
 }
