@@ -88,7 +88,7 @@ For a hosting service, run `stet release --verify --target x86_64-linux-gnu` and
 - ADMIN_EMAIL and ADMIN_PASSWORD add the consultant. Use an address that's hers, since its mail can reset the password. If no consultant can sign in, a new address adds another. Any consultant can demote or disable any other.
 - SMTP is the mail relay's HOST:PORT, and SMTP_LOGIN is user:password@HOST if it needs a login. MAIL_FROM is the sender's address, and SITE_URL is where a mail's links lead.
 
-**Upgrading a library from before "Replaces" and "Stays".** It opens with every answer, approval and review as before, and all its links are "Sets aside". To mend a run of yearly circulars, correct each one, moving its link to "Replaces". Back the library up first, since an earlier release refuses it once this one has saved a ruling.
+**Upgrading a library from before "Replaces" and "Stays".** It opens with every answer, approval and review as before, and all its links are "Sets aside". To mend a run of yearly circulars, correct each one, moving its link to "Replaces". Back the library up first, since an earlier release refuses it once a ruling replaces or stays another, or has a last day.
 
 **Upgrading a still older library.** Earlier releases let a citation in twice if it was pasted with another kind of space, dash, quotation mark or digit. This one won't start on such a library, and changes nothing in it. Its log names the two rulings. In the earlier release, correct the copy's citation, as by adding "(copy)", and move whatever names it to the original. Striking it out isn't enough.
 
