@@ -6,7 +6,7 @@ A tax consultant's advice library, which marks a note as unsafe when a ruling be
 - **Clients** choose a date and see whether each note is current, awaiting review or unsafe, with the reason and a timeline. They're warned about the notes that they've starred.
 - **The consultant** writes and publishes the notes, and has a list of those whose support has ended or returned. A restored note isn't shown as current until she approves it.
 
-NOTES.md has the rules, and one open question.
+NOTES.md has the rules, and two open questions.
 
 ## Limits
 - **A citation is known only by its spelling.** "Circular 1/2018" and "Circular No. 01/2018" count as two rulings, and setting one aside leaves the other standing. The other way round, "order of 1.11.2019" is refused as a copy of "order of 11.1.2019".
