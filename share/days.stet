@@ -164,6 +164,12 @@ pub fn Days.is_same_as(self, other: Days) -> Bool {
   self == other
 }
 
+pub fn Days.first(self) -> Date {
+  require not @is_empty()
+
+  @periods[0].from
+}
+
 // Its first day, and all that follow.
 pub fn Days.onwards(self) -> Days {
   claim every day: Date {

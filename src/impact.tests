@@ -100,3 +100,22 @@ test "the preview shows a ruling that would only fall in another way" with scena
     expect tab.texts(css(".impact li")) == ["Circular 1 Replaced: 1 Jan 2020 onwards"]
   })
 }
+
+test "a note's return comes before its loss in the preview, if it starts first"
+    with scenarios, test_tabs {
+  play(() => {
+    meera = consultant()
+    a = entered(meera, "A", :circular, "2018-01-01")
+    stay = entered(meera, "S", :high_court, "2019-01-01", stays: [a], last_day: "2019-12-31")
+    _ = published(meera, "Sweets", [a])
+    tab = meera.open_tab("/rulings/{stay}/correct")
+    tab.type("Last day", "2021-12-31")
+    tab.type("Starting date", "2021-01-01")
+    expect tab.texts(css(".impact li small")) == [
+      "Restored: 1 Jan 2019 to 31 Dec 2019",
+      "Stayed: 1 Jan 2021 to 31 Dec 2021",
+      "Supported, once the consultant has reviewed it: 1 Jan 2019 to 31 Dec 2019, and 1 Jan 2022 onwards",
+      "Loses its support: 1 Jan 2021 to 31 Dec 2021",
+    ]
+  })
+}

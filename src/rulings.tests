@@ -165,10 +165,10 @@ test "a timeline tells each kind of fall apart, by words and by pattern" with sc
       "High Court, sets aside A",
     ]
     falls: List<(Text, Text)> = [
-      ("set_aside", "Set aside: 1 Jan 2023 onwards"),
-      ("replaced", "Replaced: 1 Jan 2022 to 31 Dec 2022"),
-      ("ended", "Ended: 1 Jan 2021 to 31 Dec 2021"),
       ("stayed", "Stayed: 1 Jan 2019 to 7 Jan 2019"),
+      ("ended", "Ended: 1 Jan 2021 to 31 Dec 2021"),
+      ("replaced", "Replaced: 1 Jan 2022 to 31 Dec 2022"),
+      ("set_aside", "Set aside: 1 Jan 2023 onwards"),
     ]
     expect tab.texts(css(".key li")) == falls.map(it => it.1) + ["Ended: 8 Jan 2019 onwards"]
     for (pattern, words) in falls {

@@ -38,7 +38,7 @@ pub fn ruling_lane(thread: Thread) -> Lane {
     caption: "{thread.rank.label}{effects.join("")}",
     ruling_id: thread.id,
     stretches: stretches(thread.stands, "Stands", "success") + fallen,
-    falls: thread.falls,
+    falls: thread.falls.sorted_by(fall => fall.days.first()),
   }
 }
 
