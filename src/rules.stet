@@ -9,7 +9,7 @@ pub State is saved_state.Stored {
   // This runs after every change, whichever mutation, job or sign-up made it. If a rule is broken,
   // nothing is saved. state.tests breaks each one on purpose.
   fn rules(before: State, after: State, edit tx: Tx) {
-    State { names, rulings, drafts, notes, history, stars } = after
+    State { names, rulings, drafts, notes, history, stars, undoable } = after
     is_in_office = tx.role >= Role.assistant.rank()
     is_consultant = tx.role >= Role.consultant.rank()
 
@@ -63,6 +63,13 @@ pub State is saved_state.Stored {
     kept_history =
       tx.keeps_rule("the history is never rewritten, or written in another's name", only_grows)
     proved require kept_history
+
+    // Otherwise an undo could put back something else, or discard a later change.
+    only_latest = rulings.all_changes(
+      before.rulings,
+      (id, _, _) => after.can_only_undo_to(before, id),
+    ) and undoable.all_changes(before.undoable, (id, _, _) => after.can_only_undo_to(before, id))
+    tx.guard_rule("only a ruling's latest change can be undone", only_latest)
 
     only_own_stars = stars.all_changes(before.stars, (member_id, _, _) => member_id == tx.user_id)
     kept_stars = tx.keeps_rule("nobody changes another person's stars", only_own_stars)
@@ -124,6 +131,13 @@ pub State is saved_state.Stored {
       after.is_valid()
     }
   }
+}
+
+// If this ruling has a correction to undo, that's new since `before`, and leads back to it.
+fn State.can_only_undo_to(self, before: State, id: Str) -> Bool {
+  correction = @undoable.get(id) else return true
+  event: EventKey = (id, correction.id)
+  before.rulings.get(id) == correction.was and @history.has(event) and not before.history.has(event)
 }
 
 fn State.names_earlier_ones(self, ruling: Ruling) -> Bool {

@@ -16,7 +16,7 @@ import ./reviews
 import ./roles { Role }
 import ./rulings
 import ./stars
-import ./state { Event, EventIndexes, EventKey, Star, State }
+import ./state { Correction, Event, EventIndexes, EventKey, Star, State }
 import ./writing
 
 // Every query that's given the State, with its arguments. Add a case for each new one.
@@ -56,19 +56,22 @@ pub fn drafts_change_no_answer(
   has_same_answer(was, db, user, now, query)
 }
 
-// A client wouldn't get another answer if the history were any other, with other names in it.
+// A client wouldn't get another answer if the history were any other, with other names in it and
+// other corrections to undo.
 pub fn history_changes_no_answer(
   edit db: State,
   user: User,
   now: Now,
   query: Query,
   take events: store.Table<EventKey, Private<Event>, store.InMemory, EventIndexes>,
+  take undoable: store.Table<Text, Correction>,
 ) -> ProofOnly<Bool> fails nothing {
   claim result
 
   if user.role >= Role.assistant.rank() { return proof_only(true) }
   was = copy db
   db.history = events
+  db.undoable = undoable
   has_same_answer(was, db, user, now, query)
 }
 

@@ -39,6 +39,10 @@ pub EventIndexes is store.Indexes<EventKey, Private<Event>> {
   fn add_keys(edit self, key: EventKey, _event: Private<Event>) { @in_order.add(key.1) }
 }
 
+// A correction that can be undone. `id` is that of its event, and `was` is the ruling just before
+// it.
+pub data Correction { id: Text, was: Ruling }
+
 pub data Star { note_id: Text, title: Text }
 
 pub type State {
@@ -51,6 +55,9 @@ pub type State {
   // An event's owner is whoever did it.
   pub history: store.Table<EventKey, Private<Event>, store.InMemory, EventIndexes> = store.Table(),
   pub stars: store.Table<Text, Private<List<Star>>> = store.Table(),  // by user id
+
+  // By ruling id, for each ruling whose latest change is a correction.
+  pub undoable: store.Table<Text, Correction> = store.Table(),
 }
 
 pub State is store.Tables
@@ -99,7 +106,8 @@ pub fn State.record(
   key
 }
 
-// Every change to a ruling goes through here, so that the notes hear of it.
+// Every change to a ruling goes through here, so that the notes hear of it, and no earlier
+// correction can be undone over it.
 pub fn State.put_ruling(
   edit self,
   edit tx: Tx,
@@ -112,6 +120,12 @@ pub fn State.put_ruling(
   claim @has_approved_nothing_since(old self) and @has_recorded_changes_since(old self)
 
   event = @record(edit tx, id, deed, ruling.citation, detail: detail)
+  if deed is :corrected and @rulings.get(id) is some(earlier) {
+    @undoable.put(id, Correction { id: event.1, was: earlier })
+  } else {
+    @undoable.remove(id)
+  }
+
   was = @casebook()
   @rulings.put(id, ruling)
   book = @casebook()

@@ -171,3 +171,32 @@ test "nobody changes another person's stars" {
   expect is_allowed(:client, current => current.stars.put("ann", Private("ann", starred)))
   expect not is_allowed(:consultant, current => current.stars.put("bo", Private("bo", starred)))
 }
+
+test "only a ruling's latest change can be undone" {
+  rule = "only a ruling's latest change can be undone"
+  (first, second) = (ruling("A", :circular, "2018-01-01"), ruling("B", :circular, "2018-01-01"))
+  var corrected = sample_state()
+  var tx = saved_state.fake_tx("ann", Moment.epoch(), Role.assistant.rank())
+  corrected.put_ruling(edit tx, "a", second, :corrected)
+  saved_state.run_rules(sample_state(), corrected, edit tx)
+  expect tx.broken_rule is none and corrected.undoable.get("a")?.was == first
+
+  // What's kept isn't what the ruling was.
+  expect broken_rule(:assistant, (edit current, edit own_tx) => {
+    current.put_ruling(edit own_tx, "a", second, :corrected)
+    _ = current.undoable.update("a", it => { it.was.rank = :tribunal })
+  }) == rule
+
+  // It's kept for an old line of the history, or for none.
+  line = each("1", "nothing")
+  expect broken_rule(:assistant, (edit current, edit _) => {
+    current.undoable.put("a", Correction { id: line, was: first })
+  }) == rule
+
+  // A later change leaves it there.
+  var later = copy corrected
+  later.rulings.put("a", Ruling { ..second, is_struck_out: true })
+  _ = later.record(edit tx, "a", :struck_out, "B")
+  saved_state.run_rules(corrected, later, edit tx)
+  expect tx.broken_rule.map(it => "{it.text()}") == rule
+}
