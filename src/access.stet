@@ -7,7 +7,7 @@ import ./advice { Note, Wording }
 import ./casebook { Casebook }
 import ./law { Ruling }
 import ./roles { Role }
-import ./state { Event, EventKey, Star, State }
+import ./state { Correction, Event, EventKey, Star, State }
 
 pub type Action =
   | keep_rulings
@@ -49,6 +49,11 @@ pub fn lists_ruling(user: User, ruling: Ruling) -> Bool {
 pub fn ruling_to_change(db: State, rank: Int, id: Str) -> Ruling {
   permit(rank, :keep_rulings)
   db.rulings.get(id) else fail calls.not_found("There's no such ruling.")
+}
+
+pub fn correction_to_undo(db: State, rank: Int, id: Str) -> Correction? {
+  permit(rank, :keep_rulings)
+  db.undoable.get(id)
 }
 
 // A published note is written for every client.

@@ -5,6 +5,7 @@ import ../share/dates
 import ../share/links { Link }
 import ../share/ranks { Rank }
 import ./access
+import ./impact { Outline }
 import ./law { Citation, Holding, LastDay, Ruling, StartingDate }
 import ./state { State }
 
@@ -92,6 +93,41 @@ export mutation put_back(edit db: State, edit tx: Tx, id: Text, seen: Seen<Saved
   db.put_ruling(edit tx, id, Ruling { ..was, is_struck_out: false }, :put_back)
 }
 
+// ## Undoing a correction
+
+// `detail` says what would be put back, and `outline` is for the preview.
+pub data Undo { correction_id: Text, detail: Text, outline: Outline }
+
+// This is none unless the ruling's latest change is a correction that can be undone.
+export query to_undo(user: User, db: State, id: Text) -> Undo? {
+  correction = try access.correction_to_undo(db, user.role, id)
+  Ruling { rank, starts, sets_aside, replaces, stays, last_day, .. } = correction.was
+  Undo {
+    correction_id: correction.id,
+    detail: what_is_put_back(db, access.ruling_to_change(db, user.role, id), correction.was),
+    outline: Outline { rank, starts, sets_aside, replaces, stays, last_day },
+  }
+}
+
+// It goes by the correction's id, since a ruling may have changed and still look as it did.
+export mutation undo(edit db: State, edit tx: Tx, id: Text, correction_id: Text) {
+  corrected = access.ruling_to_change(db, tx.role, id)
+  correction = access.correction_to_undo(db, tx.role, id) else fail changed_meanwhile()
+  if correction.id != correction_id { fail changed_meanwhile() }
+
+  // The other rulings may have changed since. There's no form here, so this names no field.
+  check_fits(db, id, correction.was) catch refusal {
+    fail calls.invalid("This can't be undone as the library now stands. {refusal.message}")
+  }
+
+  detail = what_is_put_back(db, corrected, correction.was)
+  db.put_ruling(edit tx, id, correction.was, :undid, detail: detail)
+}
+
+fn changed_meanwhile() -> calls.CallError {
+  calls.invalid("This ruling has changed since you pressed “Undo”, so nothing was undone.")
+}
+
 // ## What's refused
 
 fn check_fits(db: State, id: Str, ruling: Ruling) {
@@ -149,11 +185,33 @@ fn check_comes_before_its_challengers(db: State, id: Str, ruling: Ruling) {
   }
 }
 
-// ## What the history says of a correction
+// ## What the history says of a correction or an undo
 
 fn differences(db: State, was: Ruling, ruling: Ruling) -> Text {
   var lines = List<Text>()
   if ruling.citation != was.citation { lines.push("It was cited as “{was.citation}”.") }
+  lines += outline_differences(db, was, ruling)
+  if ruling.holding != was.holding { lines.push("It used to read: {was.holding}") }
+  lines.join("\n")
+}
+
+// This gives the mistaken words too, since no other line of the history has them.
+fn what_is_put_back(db: State, corrected: Ruling, ruling: Ruling) -> Text {
+  var lines = List<Text>()
+  if ruling.citation != corrected.citation {
+    lines.push("Citation: “{corrected.citation}” → “{ruling.citation}”")
+  }
+
+  lines += outline_differences(db, corrected, ruling)
+  if ruling.holding != corrected.holding {
+    lines.push("What it holds: “{corrected.holding}” → “{ruling.holding}”")
+  }
+
+  if lines.is_empty() { "Only the order of the rulings that it names." } else { lines.join("\n") }
+}
+
+fn outline_differences(db: State, was: Ruling, ruling: Ruling) -> List<Text> {
+  var lines = List<Text>()
   if ruling.rank != was.rank { lines.push("Rank: {was.rank.label} → {ruling.rank.label}.") }
   if ruling.starts != was.starts {
     lines.push("Starting date: {dates.written(was.starts)} → {dates.written(ruling.starts)}.")
@@ -173,8 +231,7 @@ fn differences(db: State, was: Ruling, ruling: Ruling) -> Text {
     }
   }
 
-  if ruling.holding != was.holding { lines.push("It used to read: {was.holding}") }
-  lines.join("\n")
+  lines
 }
 
 fn written_last_day(ruling: Ruling) -> Text {

@@ -2,7 +2,7 @@ import calls { Edit, Seen }
 import test_tabs { css }
 import server/scenarios { TestClient, wait }
 import ./account { joined }
-import ./entries { correct_by, entered, put_back_by, strike_out_by }
+import ./entries { correct_by, entered, put_back_by, strike_out_by, undo_by }
 import ./main { play }
 import ./people { assistant, consultant }
 import ./publishing { published }
@@ -52,6 +52,7 @@ test "every kind of line says whose account made it, on every screen, though all
     a = entered(arjun, "A", :circular, "2018-01-01")
     (withdrawn, kept) = (published(meera, "Sweets", [a]), published(meera, "Flour", [a]))
     correct_by(divya, a, it => { it.rank = :tribunal })
+    undo_by(meera, a)
     strike_out_by(arjun, a)
     put_back_by(divya, a)
     (sweets, mithai) = (note_text("Sweets", [a]), note_text("Mithai", [a]))
@@ -65,10 +66,10 @@ test "every kind of line says whose account made it, on every screen, though all
     deeds = meera.send(Server.history.latest(none)).happenings.map(it => it.deed)
     expect Deed.all.all(deed => deeds.has(deed))
     expect accounts_shown(meera, "/history")
-      == "meera meera meera divya arjun divya meera meera arjun"
-    expect accounts_shown(meera, "/rulings/{a}") == "divya arjun divya arjun"
-    expect accounts_shown(meera, "/review") == "divya arjun divya"
-    expect accounts_shown(meera, "/notes/{kept}") == "divya arjun divya meera"
+      == "meera meera meera divya arjun meera divya meera meera arjun"
+    expect accounts_shown(meera, "/rulings/{a}") == "divya arjun meera divya arjun"
+    expect accounts_shown(meera, "/review") == "divya meera arjun divya"
+    expect accounts_shown(meera, "/notes/{kept}") == "divya meera arjun divya meera"
   })
 }
 

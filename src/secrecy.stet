@@ -23,6 +23,7 @@ import ./writing
 pub type Query =
   | me
   | saved_entry(id: Text)
+  | to_undo(id: Text)
   | latest_history(before: Text?)
   | history_of(id: Text)
   | impact_of_entry(id: Text?, outline: Outline)
@@ -102,6 +103,7 @@ fn has_same_answer(
   match query {
     :me => agree(one, other, db => account.me(user, db))
     :saved_entry(id) => agree(one, other, db => entries.saved(user, db, id))
+    :to_undo(id) => agree(one, other, db => entries.to_undo(user, db, id))
     :latest_history(before) => agree(one, other, db => history.latest(user, db, before))
     :history_of(id) => agree(one, other, db => history.of_one(user, db, id))
     :impact_of_entry(id, outline) => agree(one, other, db => impact.of_entry(user, db, id, outline))
