@@ -106,26 +106,32 @@ pub fn Note.reassessed(self, book: Casebook) -> Note {
 
 // The same, and the event is noted for the consultant if it disturbs the note. The first part of an
 // event's key is the ruling's id.
-pub fn Note.after_event(self, event: (Text, Text), was: Casebook, book: Casebook) -> Note {
+pub fn Note.after_event(
+  self,
+  event: (Text, Text),
+  was: Casebook,
+  book: Casebook,
+  is_undo: Bool = false,
+) -> Note {
   claim result.has_gained_nothing_since(self) and result.is_approved_only_if_supported(book)
   claim result.approved == @reassessed(book).approved and result.approves_no_more_than(self)
   claim result.approves_no_unseen_return(book)
-  claim if disturbs(event.0, was, book, @wording.rests_on) {
+  claim if disturbs(event.0, is_undo, was, book, @wording.rests_on) {
     result.causes == @causes + [event]
   } else {
     result.causes == @causes
   }
 
   var note = @reassessed(book)
-  if disturbs(event.0, was, book, @wording.rests_on) { note.causes.push(event) }
+  if disturbs(event.0, is_undo, was, book, @wording.rests_on) { note.causes.push(event) }
   note
 }
 
 // The changed ruling was in the timeline of a note that rests on `ids`. Or it has joined it, and
 // one that was there now counts on other days. The note's own days don't tell, since one ruling can
 // take over from another. They're compared so that no change to them relies on finding the
-// timeline.
-fn disturbs(changed_id: Str, was: Casebook, book: Casebook, ids: [Text]) -> Bool {
+// timeline. For an undo, joining is enough, or she'd see the correction and not that it was undone.
+fn disturbs(changed_id: Str, is_undo: Bool, was: Casebook, book: Casebook, ids: [Text]) -> Bool {
   spec was_there = any it in was.behind_note(ids) { it.id == changed_id }
   spec is_there = any it in book.behind_note(ids) { it.id == changed_id }
   spec has_shifted = any it in was.behind_note(ids) {
@@ -133,11 +139,12 @@ fn disturbs(changed_id: Str, was: Casebook, book: Casebook, ids: [Text]) -> Bool
   }
 
   spec has_other_support = any day: Date { all_stand(was, ids, day) != all_stand(book, ids, day) }
-  claim result == (was_there or (is_there and has_shifted) or has_other_support)
+  claim result == (was_there or (is_there and (is_undo or has_shifted)) or has_other_support)
   claim if ids.has(changed_id) { result }
 
   factors = was.behind_note(ids)
   if factors.any(it => it.id == changed_id) { return true }
+  if is_undo and book.behind_note(ids).any(it => it.id == changed_id) { return true }
   if factors.all(it => counts_as_before(was, book, it)) { return false }
   book.behind_note(ids).any(it => it.id == changed_id)
     or not support(was, ids).is_same_as(support(book, ids))

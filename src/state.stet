@@ -129,10 +129,16 @@ pub fn State.put_ruling(
   was = @casebook()
   @rulings.put(id, ruling)
   book = @casebook()
-  tell_notes(edit @notes, event, was, book)
+  tell_notes(edit @notes, event, deed is :undid, was, book)
 }
 
-fn tell_notes(edit notes: store.Table<Text, Note>, event: EventKey, was: Casebook, book: Casebook) {
+fn tell_notes(
+  edit notes: store.Table<Text, Note>,
+  event: EventKey,
+  is_undo: Bool,
+  was: Casebook,
+  book: Casebook,
+) {
   claim every key: Text {
     notes.row(key) == (old notes).row(key)
       or ((old notes).row(key) is some(earlier)
@@ -164,7 +170,7 @@ fn tell_notes(edit notes: store.Table<Text, Note>, event: EventKey, was: Caseboo
         and it.approves_no_unseen_return(book)
     }
 
-    told = note.after_event(event, was, book)
+    told = note.after_event(event, was, book, is_undo: is_undo)
     if told != note { notes.put(id, told) }
   }
 }
