@@ -30,6 +30,7 @@ test "the server agrees with the plain model through a long run of work" (seed: 
         start([])
       }
 
+      if changed_ruling(step) is some(ruling) { real.check_entry(plain, ruling) }
       real.check_day(plain, dice.below(day_count))
       real.check_timelines(plain)
       real.check_review_list(plain)
@@ -51,6 +52,7 @@ test "the runs reach each kind of step, refusal and answer" {
       } else if by is :meera {
         if step is :review(_) { _ = reached.add("a stale review") }
         if step is :enter(_) | :correct(_, _) { _ = reached.add("a bad entry") }
+        if step is :undo(_, _) { _ = reached.add("a refused undo") }
       }
 
       for note in plain.published() {
@@ -67,8 +69,8 @@ test "the runs reach each kind of step, refusal and answer" {
 
   expect reached == Set.of<Text>([
     "entered", "corrected", "struck_out", "put_back", "published", "reworded", "reviewed",
-    "withdrew",
-    "a stale review", "a bad entry",
+    "withdrew", "undid",
+    "a stale review", "a bad entry", "a refused undo",
     "note current", "note awaiting_review", "note unsafe", "note not_started",
     "ruling stands", "ruling restored", "ruling set_aside", "ruling not_started",
     "ruling struck_out", "ruling replaced", "ruling ended", "ruling stayed",
@@ -135,7 +137,7 @@ fn Dice.racing_steps(edit self, plain: PlainOffice) -> List<(Person, Step)> {
 
 fn changed_ruling(step: Step) -> Int? {
   match step {
-    :correct(ruling, _) | :strike_out(ruling) | :put_back(ruling) => ruling
+    :correct(ruling, _) | :strike_out(ruling) | :put_back(ruling) | :undo(ruling, _) => ruling
     else => none
   }
 }
@@ -163,6 +165,9 @@ fn Dice.ruling_step(edit self, plain: PlainOffice) -> Step {
   if count < 2 or (count < most_rulings and @one_in(3)) { return :enter(@entry(plain, count)) }
   ruling = @below(count)
   if plain.rulings[ruling].is_struck_out != @one_in(12) { return :put_back(ruling) }
+  if plain.to_undo(ruling) is some(line) and @one_in(2) { return :undo(ruling, line) }
+  lines = plain.lines_about(ruling)
+  if @one_in(12) { return :undo(ruling, lines[@below(lines.size)]) }
 
   var entry = copy plain.rulings[ruling].entry
   other = @entry(plain, ruling)

@@ -42,13 +42,19 @@ pub type Step =
   | correct(Int, PlainEntry)
   | strike_out(Int)
   | put_back(Int)
+  | undo(ruling: Int, line: Int)  // `line` is a position in the history
   | draft(PlainText)
   | publish(Int)
   | reword(Int, PlainText)
   | withdraw(Int)
   | review(PlainReview)  // as she saw it, perhaps some time ago
 
-pub data PlainRuling { entry: PlainEntry, is_struck_out: Bool = false }
+// `earlier` has its entry as it was before each correction.
+pub data PlainRuling {
+  entry: PlainEntry,
+  is_struck_out: Bool = false,
+  earlier: List<PlainEntry> = [],
+}
 
 // `supports` has the days that were supported at its last review. Then, for each step since, it has
 // those that were supported without coming after a loss that she hadn't seen. A draft has none.
@@ -67,7 +73,7 @@ pub data PlainOffice {
 // The rulings, of this one's rank or higher, that have it in some list.
 fn PlainOffice.over(self, ruling: Int, list_of: fn(PlainEntry) -> List<Int>) -> List<Int> {
   List.filled_by(@rulings.size, later => later).filter(later => {
-    PlainRuling { entry, is_struck_out } = @rulings[later]
+    PlainRuling { entry, is_struck_out, .. } = @rulings[later]
     list_of(entry).has(ruling) and entry.rank <= @rulings[ruling].entry.rank and not is_struck_out
   })
 }
@@ -85,7 +91,7 @@ fn PlainOffice.is_stayed(self, ruling: Int, day: Int) -> Bool {
 }
 
 fn PlainOffice.has_effect(self, ruling: Int, day: Int) -> Bool {
-  PlainRuling { entry, is_struck_out } = @rulings[ruling]
+  PlainRuling { entry, is_struck_out, .. } = @rulings[ruling]
   day >= entry.starts
     and not (is_struck_out or @is_set_aside(ruling, day) or @is_stayed(ruling, day))
 }
@@ -200,12 +206,25 @@ pub fn PlainOffice.to_review(self) -> List<PlainReview> {
     .filter(it => it.lost.size + it.returned.size + it.causes.size > 0)
 }
 
+// The positions in the history of the changes to this ruling.
+pub fn PlainOffice.lines_about(self, ruling: Int) -> List<Int> {
+  List
+    .filled_by(@history.size, line => line)
+    .filter(line => @history[line].1.is_about_a_ruling and @history[line].2 == ruling)
+}
+
+pub fn PlainOffice.to_undo(self, ruling: Int) -> Int? {
+  latest = try @lines_about(ruling).last()
+  if @history[latest].1 is :corrected { latest } else { none }
+}
+
 // ## What it does
 
 // Returns none if the step is refused.
 pub fn PlainOffice.after(self, by: Person, step: Step) -> PlainOffice? {
   var next = copy self
-  is_about_rulings = step is :enter(_) | :correct(_, _) | :strike_out(_) | :put_back(_)
+  is_about_rulings =
+    step is :enter(_) | :correct(_, _) | :strike_out(_) | :put_back(_) | :undo(_, _)
   may = if is_about_rulings { by is not :ravi } else { by is :meera }
   if not (may and next.try_step(by, step) and next.is_in_order()) { return none }
 
@@ -214,9 +233,8 @@ pub fn PlainOffice.after(self, by: Person, step: Step) -> PlainOffice? {
     if is_about_rulings and next.rulings != @rulings {
       changed = next.history[@history.size].2
       has_shifted = @questions(note).any(it => next.answer(it) != @answer(it))
-      if @timeline(note).has(changed) or (next.timeline(note).has(changed) and has_shifted) {
-        next.notes[note].causes.push(@history.size)
-      }
+      has_joined = next.timeline(note).has(changed) and (has_shifted or step is :undo(_, _))
+      if @timeline(note).has(changed) or has_joined { next.notes[note].causes.push(@history.size) }
     }
 
     unseen_losses = next.notes[note].supports[0].filter(day => next.verdict(note, day) is :unsafe)
@@ -233,8 +251,15 @@ fn PlainOffice.try_step(edit self, by: Person, step: Step) -> Bool {
       @rulings.push(PlainRuling { entry })
     }
     :correct(ruling, entry) => {
-      if entry != @rulings[ruling].entry { @history.push((by, :corrected, ruling)) }
+      if entry == @rulings[ruling].entry { return true }
+      @history.push((by, :corrected, ruling))
+      @rulings[ruling].earlier.push(@rulings[ruling].entry)
       @rulings[ruling].entry = entry
+    }
+    :undo(ruling, line) => {
+      if @to_undo(ruling) != line { return false }
+      @history.push((by, :undid, ruling))
+      @rulings[ruling].entry = @rulings[ruling].earlier.pop() else panic("it was corrected")
     }
     :strike_out(ruling) => {
       if @rulings[ruling].is_struck_out { return false }

@@ -84,6 +84,12 @@ fn RealOffice.send(edit self, was: PlainOffice, by: TestClient, step: Step) {
       by.send(Server.entries.strike_out(@ruling_ids[ruling], @seen(was, ruling), "A mistake."))
     }
     :put_back(ruling) => by.send(Server.entries.put_back(@ruling_ids[ruling], @seen(was, ruling)))
+    :undo(ruling, line) => {
+      id = @ruling_ids[ruling]
+      lines = @client(:meera).send(Server.history.of_one(id)).reversed()
+      position = was.lines_about(ruling).find(line) else panic("that line is about another")
+      by.send(Server.entries.undo(id, lines[position].id))
+    }
     :draft(text) => @note_ids.push(by.send(Server.writing.start(@text(text))))
     :publish(note) => {
       page = @client(:meera).send(Server.writing.one(@note_ids[note]))
@@ -132,6 +138,14 @@ pub fn RealOffice.check_day(self, plain: PlainOffice, day: Int) {
     List.filled_by(plain.rulings.size, ruling => (@ruling_ids[ruling], plain.status(ruling, day)))
   listed = @client(:ravi).send(Server.rulings.list(nth_day(day))).rulings
   expect listed.map(it => (it.id, it.status)) == statuses.filter(it => it.1 is not :struck_out)
+}
+
+// Every field of a ruling, and whether it has a correction to undo.
+pub fn RealOffice.check_entry(self, plain: PlainOffice, ruling: Int) {
+  id = @ruling_ids[ruling]
+  expect @client(:arjun).send(Server.entries.saved(id)) == @seen(plain, ruling).value
+  expect (@client(:arjun).send(Server.entries.to_undo(id)) is none)
+    == (plain.to_undo(ruling) is none)
 }
 
 // A note's page has every day's verdict, and its rulings' standing.
@@ -186,6 +200,7 @@ fn person_called(name: Str) -> Person {
 
 pub fn RealOffice.check_everything(edit self, plain: PlainOffice) {
   for day in 0..plain_office.day_count { @check_day(plain, day) }
+  for ruling in 0..plain.rulings.size { @check_entry(plain, ruling) }
   @check_timelines(plain)
   @check_review_list(plain)
   expect @history() == plain.history.map(((by, deed, subject)) => {
@@ -201,6 +216,10 @@ pub fn RealOffice.preview(self, step: Step) -> Impact? {
     :enter(entry) => Server.impact.of_entry(none, @outline(entry))
     :correct(ruling, entry) => Server.impact.of_entry(@ruling_ids[ruling], @outline(entry))
     :strike_out(ruling) => Server.impact.of_striking_out(@ruling_ids[ruling])
+    :undo(ruling, _) => {
+      shown = try @client(:arjun).send(Server.entries.to_undo(@ruling_ids[ruling]))
+      Server.impact.of_entry(@ruling_ids[ruling], shown.outline)
+    }
     else => return none
   })
 }
