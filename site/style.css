@@ -95,13 +95,14 @@ main h1, main h2, main h3, .list a { overflow-wrap: anywhere }
 .basis .reason { font-weight: 500 }
 
 /* The history */
-.history > li { align-items: start; overflow-wrap: anywhere }
+.history > li { align-items: start; gap: .75rem; overflow-wrap: anywhere }
 .history .detail { max-width: 44rem; white-space: pre-wrap; overflow-wrap: anywhere; color: var(--foreground) }
+.put-back p { white-space: pre-wrap; overflow-wrap: anywhere }
 
 /* A ruling's form, beside what it will change */
 .with-preview { display: grid; grid-template-columns: minmax(0, 3fr) minmax(0, 2fr); align-items: start; gap: 2.5rem }
 @media (width < 56rem) { .with-preview { grid-template-columns: minmax(0, 1fr); gap: 1.5rem } }
-.impact h3 { font-size: .85rem; color: var(--muted-foreground) }
+.impact h3, .put-back h3 { font-size: .85rem; color: var(--muted-foreground) }
 .impact li { overflow-wrap: anywhere }
 
 .star[aria-pressed=true] svg { fill: #f2b21b; color: #b57d00 }

@@ -190,7 +190,17 @@ fn check_comes_before_its_challengers(db: State, id: Str, ruling: Ruling) {
 fn differences(db: State, was: Ruling, ruling: Ruling) -> Text {
   var lines = List<Text>()
   if ruling.citation != was.citation { lines.push("It was cited as “{was.citation}”.") }
-  lines += outline_differences(db, was, ruling)
+  lines += rank_and_date_differences(was, ruling)
+  for link in Link.all {
+    for id in ruling.named(link).filter(it => not was.named(link).has(it)) {
+      lines.push("It now {link.does} “{citation_of(db, id)}”.")
+    }
+
+    for id in was.named(link).filter(it => not ruling.named(link).has(it)) {
+      lines.push("It no longer {link.does} “{citation_of(db, id)}”.")
+    }
+  }
+
   if ruling.holding != was.holding { lines.push("It used to read: {was.holding}") }
   lines.join("\n")
 }
@@ -202,15 +212,22 @@ fn what_is_put_back(db: State, corrected: Ruling, ruling: Ruling) -> Text {
     lines.push("Citation: “{corrected.citation}” → “{ruling.citation}”")
   }
 
-  lines += outline_differences(db, corrected, ruling)
+  lines += rank_and_date_differences(corrected, ruling)
+  for link in Link.all {
+    (mistaken, right) = (corrected.named(link), ruling.named(link))
+    if mistaken != right {
+      lines.push("{link.label}: {written_list(db, mistaken)} → {written_list(db, right)}.")
+    }
+  }
+
   if ruling.holding != corrected.holding {
     lines.push("What it holds: “{corrected.holding}” → “{ruling.holding}”")
   }
 
-  if lines.is_empty() { "Only the order of the rulings that it names." } else { lines.join("\n") }
+  lines.join("\n")
 }
 
-fn outline_differences(db: State, was: Ruling, ruling: Ruling) -> List<Text> {
+fn rank_and_date_differences(was: Ruling, ruling: Ruling) -> List<Text> {
   var lines = List<Text>()
   if ruling.rank != was.rank { lines.push("Rank: {was.rank.label} → {ruling.rank.label}.") }
   if ruling.starts != was.starts {
@@ -221,21 +238,15 @@ fn outline_differences(db: State, was: Ruling, ruling: Ruling) -> List<Text> {
     lines.push("Last day: {written_last_day(was)} → {written_last_day(ruling)}.")
   }
 
-  for link in Link.all {
-    for id in ruling.named(link).filter(it => not was.named(link).has(it)) {
-      lines.push("It now {link.does} “{citation_of(db, id)}”.")
-    }
-
-    for id in was.named(link).filter(it => not ruling.named(link).has(it)) {
-      lines.push("It no longer {link.does} “{citation_of(db, id)}”.")
-    }
-  }
-
   lines
 }
 
 fn written_last_day(ruling: Ruling) -> Text {
   ruling.last_day.map(last => dates.written(last)) else "none"
+}
+
+fn written_list(db: State, ids: [Text]) -> Text {
+  if ids.is_empty() { "none" } else { ids.map(id => "“{citation_of(db, id)}”").join(", ") }
 }
 
 fn citation_of(db: State, id: Str) -> Text {

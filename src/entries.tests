@@ -474,8 +474,7 @@ test "a list's order is put back, and a correction that changes nothing doesn't 
       correct_by(arjun, t, it => { it.sets_aside = both.reversed() })
     }
 
-    expect arjun.send(Server.entries.to_undo(t))?.detail
-      == "Only the order of the rulings that it names."
+    expect arjun.send(Server.entries.to_undo(t))?.detail == "Sets aside: “B”, “A” → “A”, “B”."
     undo_by(arjun, t)
     expect arjun.send(Server.entries.saved(t)).entry.sets_aside == both
   })

@@ -17,18 +17,18 @@ import ./rulings
 
 const today = "2027-03-01"
 
-data Office { meera: TestClient, arjun: TestClient, ravi: TestClient }
+pub data Office { meera: TestClient, arjun: TestClient, ravi: TestClient }
 
-fn Office.new() -> Office {
+pub fn Office.new() -> Office {
   Office { meera: consultant(), arjun: assistant(), ravi: joined("ravi") }
 }
 
 // In the order that they were entered.
-fn Office.statuses(self, date: Str) -> List<RulingStatus> {
+pub fn Office.statuses(self, date: Str) -> List<RulingStatus> {
   @ravi.send(Server.rulings.list(day(date))).rulings.map(it => it.status)
 }
 
-fn Office.verdicts(self, note: Str, dates: [Str]) -> List<Verdict> {
+pub fn Office.verdicts(self, note: Str, dates: [Str]) -> List<Verdict> {
   dates.map(date => verdict_on(@ravi, note, date))
 }
 
@@ -36,7 +36,7 @@ fn Office.to_review(self) -> List<Text> {
   @meera.send(Server.reviews.list()).map(it => it.changes.id)
 }
 
-fn Office.accepting(self, note: Str) -> calls.ExportCall<()> {
+pub fn Office.accepting(self, note: Str) -> calls.ExportCall<()> {
   review = @meera.send(Server.reviews.of_note(note)) else panic("it isn't on her list")
   Server.reviews.accept(Seen.of(review.changes))
 }

@@ -21,7 +21,7 @@ view HistoryScreen(before: Text? = none) at "/history" in Shell {
   </nav>
 }
 
-// The history of one ruling or note.
+// The history of one note.
 pub view HistorySection(id: Text) {
   live happenings = Server.history.of_one(id)
 
@@ -30,25 +30,29 @@ pub view HistorySection(id: Text) {
 
 pub view Happenings(happenings: [Happening]) {
   <ul class="list history">
-    for happening in happenings {
-      <li>
-        <Avatar name={happening.who}/>
-        <div>
-          <p>
-            "{happening.who} {happening.deed.verb} "
-            <a href={link(happening)}>{happening.subject}</a>
-          </p>
-          if not happening.detail.is_empty() {
-            <small class="detail">{happening.detail}</small>
-          }
-          <small>
-            {dates.written_with_time(happening.at)}
-            if happening.email is some(email) { " · {email}" }
-          </small>
-        </div>
-      </li>
-    }
+    for happening in happenings { <HappeningRow happening={happening}/> }
   </ul>
+}
+
+// Its children go beside it.
+pub view HappeningRow(happening: Happening, children: view()) {
+  <li>
+    <Avatar name={happening.who}/>
+    <div>
+      <p>
+        "{happening.who} {happening.deed.verb} "
+        <a href={link(happening)}>{happening.subject}</a>
+      </p>
+      if not happening.detail.is_empty() {
+        <small class="detail">{happening.detail}</small>
+      }
+      <small>
+        {dates.written_with_time(happening.at)}
+        if happening.email is some(email) { " · {email}" }
+      </small>
+    </div>
+    children()
+  </li>
 }
 
 fn link(happening: Happening) -> Href {

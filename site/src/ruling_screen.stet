@@ -5,10 +5,10 @@ import ../../src/account
 import ../../src/notes { ListedNote }
 import ../../src/rulings { Challenge }
 import ./as_on { Banner, same_date }
-import ./history_screen { HistorySection }
 import ./layout { Shell }
 import ./note_parts { VerdictBadge }
 import ./ruling_buttons { RulingButtons }
+import ./ruling_history { RulingHistory }
 import ./ruling_parts { RulingRow }
 import ./timeline { Timeline }
 
@@ -41,7 +41,7 @@ view RulingScreen(id: Text, edit date: Date? = none) at "/rulings/{id}" in Shell
     </section>
   </div>
   <RestingNotes notes={@page.notes}/>
-  if @me.may.has(:read_history) { <HistorySection id={id}/> }
+  if @me.may.has(:read_history) { <RulingHistory id={id}/> }
 }
 
 view RestingNotes(notes: [ListedNote]) {
