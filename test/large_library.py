@@ -3,7 +3,8 @@
 
 It has 2,000 rulings, in disputes of five, and 400 notes of the greatest length. A dispute's rulings
 set each other aside, replace or stay each other, or are stays that run out. The answers have to be
-right, both before and after the server is killed.
+right, both before and after the server is killed. A correction to a ruling that names them all is
+undone too.
 """
 import tempfile, time
 from built_server import call, start
@@ -35,6 +36,23 @@ def fill():
             ruling = enter(dispute, step, [ruling])
 
 
+def undo_the_largest_slip():
+    everything = [it["id"] for it in call("rulings/list", date=None)["rulings"]]
+    ruling = call("entries/enter", entry={
+        "citation": "c" * 200, "holding": "h" * 2000, "rank": "supreme_court",
+        "starts": "2020-01-01", "sets_aside": everything,
+    })
+    was = call("entries/saved", id=ruling)["entry"]
+    slip = {**was, "citation": "d" * 200, "holding": "i" * 2000, "sets_aside": [], "stays": everything}
+    call("entries/correct", id=ruling, entry={"was": was, "now": slip})
+    began = time.monotonic()
+    undo = call("entries/to_undo", id=ruling)
+    assert call("impact/of_entry", id=ruling, outline=undo["outline"])["rulings"]
+    call("entries/undo", id=ruling, correction_id=undo["correction_id"])
+    print(f"previewed and undone in {time.monotonic() - began:.3f} s")
+    assert call("entries/saved", id=ruling)["entry"] == was
+
+
 def check():
     for step in range(DEPTH):
         year = 2010 + step
@@ -48,7 +66,7 @@ def check():
 
 
 with tempfile.TemporaryDirectory() as folder:
-    for steps in [(fill, check), (check,)]:
+    for steps in [(fill, undo_the_largest_slip, check), (check,)]:
         server = start(f"{folder}/data")
         try:
             for step in steps:

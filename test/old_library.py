@@ -1,8 +1,11 @@
 #!/usr/bin/env python3
-"""Starts the built server on a library that was saved before rulings could be replaced.
+"""Starts the built server on libraries that earlier releases saved.
 
-That release wrote old_library.tar.gz. It has circulars A, B and C, of 1 April 2019, 2020 and 2021,
-each of which sets aside the last, and a note on A.
+old_library.tar.gz is from before rulings could be replaced. It has circulars A, B and C, of 1 April
+2019, 2020 and 2021, each of which sets aside the last, and a note on A.
+
+corrected_library.tar.gz is from before a correction could be undone. It has one circular, whose
+holding was corrected from "One" to "Two".
 """
 import pathlib, subprocess, tempfile
 from built_server import call, start
@@ -35,14 +38,40 @@ def check_corrected():
     assert answers("2021-04-01") == (["set_aside", "replaced", "stands"], ["unsafe"])
 
 
-with tempfile.TemporaryDirectory() as folder:
-    saved = pathlib.Path(__file__).with_name("old_library.tar.gz")
-    subprocess.run(["tar", "-xzf", saved, "--no-same-owner", "-C", folder], check=True)
-    for steps in [(check_as_before, correct, check_corrected), (check_corrected,)]:
-        server = start(f"{folder}/data")
-        try:
-            for step in steps:
-                step()
-        finally:
-            server.kill()
-            server.wait()
+def holding_and_undo():
+    [ruling] = call("rulings/list", date=None)["rulings"]
+    return ruling["id"], ruling["holding"], call("entries/to_undo", id=ruling["id"])
+
+
+def correct_again():
+    a, holding, undo = holding_and_undo()
+    assert (holding, undo) == ("Two", None)
+    assert call("history/of_one", id=a)[0]["deed"] == "corrected"
+    was = call("entries/saved", id=a)["entry"]
+    call("entries/correct", id=a, entry={"was": was, "now": {**was, "holding": "Three"}})
+
+
+def undo_that():
+    a, holding, undo = holding_and_undo()
+    assert holding == "Three"
+    call("entries/undo", id=a, correction_id=undo["correction_id"])
+    assert holding_and_undo() == (a, "Two", None)
+
+
+def play(library, *runs):
+    """The server is killed after each run of steps."""
+    with tempfile.TemporaryDirectory() as folder:
+        saved = pathlib.Path(__file__).with_name(library)
+        subprocess.run(["tar", "-xzf", saved, "--no-same-owner", "-C", folder], check=True)
+        for steps in runs:
+            server = start(f"{folder}/data")
+            try:
+                for step in steps:
+                    step()
+            finally:
+                server.kill()
+                server.wait()
+
+
+play("old_library.tar.gz", [check_as_before, correct, check_corrected], [check_corrected])
+play("corrected_library.tar.gz", [correct_again], [undo_that])
