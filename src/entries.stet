@@ -59,6 +59,10 @@ export query saved(user: User, db: State, id: Text) -> SavedEntry {
 }
 
 export mutation correct(edit db: State, edit tx: Tx, id: Text, entry: Edit<Entry>) -> Entry {
+  claim if db.rulings.row(id) != (old db).rulings.row(id) {
+    db.undoable.row(id) is some(correction) and (old db).rulings.row(id) == correction.was
+  }
+
   was = access.ruling_to_change(db, tx.role, id)
   ruling = Ruling { ..entry.over(Entry(was)).to_ruling(), is_struck_out: was.is_struck_out }
   if ruling != was {
@@ -111,6 +115,16 @@ export query to_undo(user: User, db: State, id: Text) -> Undo? {
 
 // It goes by the correction's id, since a ruling may have changed and still look as it did.
 export mutation undo(edit db: State, edit tx: Tx, id: Text, correction_id: Text) {
+  // rules.stet proves that `was` is the ruling as it was just before its latest change.
+  claim if succeeds {
+    (old db).undoable.row(id) is some(latest)
+      and latest.id == correction_id
+      and db.rulings.row(id) == latest.was
+      and db.undoable.row(id) is none
+  }
+
+  claim db.rulings.differs_only_at((old db).rulings, id)
+
   corrected = access.ruling_to_change(db, tx.role, id)
   correction = access.correction_to_undo(db, tx.role, id) else fail changed_meanwhile()
   if correction.id != correction_id { fail changed_meanwhile() }

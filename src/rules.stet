@@ -69,7 +69,8 @@ pub State is saved_state.Stored {
       before.rulings,
       (id, _, _) => after.can_only_undo_to(before, id),
     ) and undoable.all_changes(before.undoable, (id, _, _) => after.can_only_undo_to(before, id))
-    tx.guard_rule("only a ruling's latest change can be undone", only_latest)
+    kept_latest = tx.keeps_rule("only a ruling's latest change can be undone", only_latest)
+    proved require kept_latest
 
     only_own_stars = stars.all_changes(before.stars, (member_id, _, _) => member_id == tx.user_id)
     kept_stars = tx.keeps_rule("nobody changes another person's stars", only_own_stars)

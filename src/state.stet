@@ -117,6 +117,8 @@ pub fn State.put_ruling(
   detail: Str = "",
 ) {
   claim @is_valid() and @holds_back_returns()
+  claim @undoable.differs_only_at(old @undoable, id)
+  claim deed is :corrected or @undoable.row(id) is none
   claim @has_approved_nothing_since(old self) and @has_recorded_changes_since(old self)
 
   event = @record(edit tx, id, deed, ruling.citation, detail: detail)
