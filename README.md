@@ -2,7 +2,7 @@
 
 A tax consultant's advice library, which marks a note as unsafe when a ruling behind it is overturned, replaced or stayed, or comes to an end, and notices when its support returns.
 
-- **Assistants** enter rulings, each with its rank, its starting date, any last day, and the earlier ones that it sets aside, replaces or stays. They see what an entry will change before they save it.
+- **Assistants** enter rulings, each with its rank, its starting date, any last day, and the earlier ones that it sets aside, replaces or stays. They see what an entry will change before they save it, and can undo a correction while it's a ruling's latest change.
 - **Clients** choose a date and see whether each note is current, awaiting review or unsafe, with the reason and a timeline. They're warned about the notes that they've starred.
 - **The consultant** writes and publishes the notes, and has a list of those whose support has ended or returned. A restored note isn't shown as current until she approves it.
 
@@ -11,6 +11,7 @@ NOTES.md has the rules, and two open questions.
 ## Limits
 - **A citation is known only by its spelling.** "Circular 1/2018" and "Circular No. 01/2018" count as two rulings, and setting one aside leaves the other standing. The other way round, "order of 1.11.2019" is refused as a copy of "order of 11.1.2019".
 - **A note stays current when only its reasons change.** An assistant can rewrite what one of its rulings holds, or strike out the ruling that restored it once another does the same job. The note goes on the review list, but clients see "current" meanwhile.
+- **An undo doesn't give back an approval.** If a slip took away a note's support, undoing it brings the support back at once, but those days await the consultant's review like any other return.
 
 ## Starting it
 
@@ -36,7 +37,7 @@ The proofs are about calls that return. They take Stet's store and sign-in on tr
 - A note is "current" exactly when all its rulings stand and that day is approved, and "awaiting review" when they stand and it isn't. Otherwise it's "not yet in force" if one of them starts later, and "unsafe" if none does.
 - A note's timeline gives every day that same verdict. The date on which it "stops being current" is the first later day on which it isn't, and is left out only if there's none, or if it isn't current now.
 - The library has every published note and no other. It and a note's own page give those answers for the saved rows. Working out today's date in India is only tested.
-- The review list has just the notes that have a day awaiting review, have lost a day since their last review, or have a change noted against them. A change is noted on a note in just three cases: it alters the note's support, it's to a ruling that was found for the note's timeline, or it brings a ruling into the timeline and alters the days on which one that was there counts. That covers any change to the note's own rulings. Finding the timeline's other rulings, and whether each counts by standing or by having effect, is only tested, and so are the list's order, and that every note is told of each change.
+- The review list has just the notes that have a day awaiting review, have lost a day since their last review, or have a change noted against them. A change is noted on a note in just three cases: it alters the note's support, it's to a ruling that was found for the note's timeline, or it brings a ruling into the timeline and either is an undo or alters the days on which one that was there counts. That covers any change to the note's own rulings. Finding the timeline's other rulings, and whether each counts by standing or by having effect, is only tested, and so are the list's order, and that every note is told of each change.
 - A set of days is always in order, with a gap after each period.
 - Putting a space of any kind into a citation doesn't make it a new one. That capitals, commas, full stops, quotation marks, invisible marks and other forms of a dash, a digit or a letter don't, and that different citations stay apart, is only tested.
 
@@ -48,7 +49,13 @@ The proofs are about calls that return. They take Stet's store and sign-in on tr
 - Only the consultant can approve a day, or publish, reword or withdraw a note, or change a draft.
 - Only the office changes rulings, and none is deleted.
 - Each change to a ruling adds a line to its history. What the line says is only tested. The history is never rewritten, or written under another's account. That the screen shows whose account it was is only tested.
+- Whatever is kept for an undo is the ruling exactly as it was just before its latest change, under the id of a line that this change added to the history.
 - Nobody changes another person's stars.
+
+**Proved, of undoing:**
+- Each correction keeps the ruling as it was, for an undo. Entering, striking out, putting back and undoing leave nothing to undo.
+- An undo only goes through if it names the ruling's latest change, so it never discards a later one. The ruling is then exactly as it was just before that correction, and no other ruling's entry is altered.
+- That it does go through when it should is only tested, and so is what the confirmation and the history say.
 
 **Proved, of reviewing and publishing:**
 - A review makes current just the days that the consultant was shown as waiting, for the words that she was shown, and touches no other note. It goes through exactly when those words, the lost and returned days, and the list of changes are all as she saw them.
@@ -56,7 +63,7 @@ The proofs are about calls that return. They take Stet's store and sign-in on tr
 - "Shown" means what her browser sends back. That the page draws it is only tested. The example's notes are published unseen.
 
 **Proved, of secrets:**
-- No query's reply or refusal depends on the drafts unless the consultant asks, on the history if a client asks, or on anyone else's stars. That covers the queries listed in src/secrecy.stet, which today is all but the list of people, and includes every input of an entry's preview.
+- No query's reply or refusal depends on the drafts unless the consultant asks, on the history or what's kept for an undo if a client asks, or on anyone else's stars. That covers the queries listed in src/secrecy.stet, which today is all but the list of people, and includes every input of an entry's preview.
 - A saved draft can only be opened for a consultant, a line of the history for the office, and someone's stars for that person.
 - That no mutation gives these away, by its reply or by a copy, is only tested, and so are the secrecy of email addresses, and what's in the server's log. Timing isn't covered at all.
 
@@ -66,9 +73,9 @@ The proofs are about calls that return. They take Stet's store and sign-in on tr
 - Only the office sets someone else's name.
 
 **Only tested:** everything on the page, and the sentences that give a ruling's reason. So are what the preview of an entry says, signing in, who may give or take away a role, which rank each role has, and what happens in a race, a crash or a lost reply.
-- src/long_runs.tests draws runs of 100 entries, corrections, strikings out, edits and reviews, with restarts. After each step it sets the server's replies, verdicts, timelines, previews and review list against the plain model in src/plain_office.tests. The model has up to eight rulings, three notes and ten days, with every kind of link and last days.
-- It also sends a review and two changes at once, and they have to end as the model does in some order. `--thorough` tries about 200 runs of each of these, and about 200 orders of each of the four hand-written races.
-- src/worked_cases.tests has the consultant's own cases. test/old_library.py opens and corrects a library that the release before these links saved.
+- src/long_runs.tests draws runs of 100 entries, corrections, undos, strikings out, edits and reviews, with restarts. After each step it sets the server's replies, verdicts, timelines, previews and review list against the plain model in src/plain_office.tests. The model has up to eight rulings, three notes and ten days, with every kind of link and last days.
+- It also sends a review and two changes at once, and they have to end as the model does in some order. `--thorough` tries about 200 runs of each of these, and about 200 orders of each of the five hand-written races.
+- src/worked_cases.tests and src/undo_cases.tests have the consultant's own cases. test/old_library.py opens and corrects libraries that two earlier releases saved, and undoes a correction after a restart.
 - The built server is tried with 2,000 rulings and 400 notes. Each query works out the whole library afresh, so it isn't meant for a great many more.
 
 ## Ready-made parts
@@ -87,6 +94,8 @@ For a hosting service, run `stet release --verify --target x86_64-linux-gnu` and
 - DATA is the folder that it saves in, which has to be on a disk that lasts. After the first start, set DATA_THERE=1, so that it won't start empty if that disk is missing. Back it up with `out/backup --from FOLDER --to NEW_FOLDER`, and never with cp.
 - ADMIN_EMAIL and ADMIN_PASSWORD add the consultant. Use an address that's hers, since its mail can reset the password. If no consultant can sign in, a new address adds another. Any consultant can demote or disable any other.
 - SMTP is the mail relay's HOST:PORT, and SMTP_LOGIN is user:password@HOST if it needs a login. MAIL_FROM is the sender's address, and SITE_URL is where a mail's links lead.
+
+**Upgrading a library from before "Undo".** It opens as before, and the corrections that it already has can't be undone. Back it up first, since an earlier release refuses it once this one has saved a correction.
 
 **Upgrading a library from before "Replaces" and "Stays".** It opens with every answer, approval and review as before, and all its links are "Sets aside". To mend a run of yearly circulars, correct each one, moving its link to "Replaces". Back the library up first, since an earlier release refuses it once a ruling replaces or stays another, or has a last day.
 
