@@ -6,7 +6,7 @@ A tax consultant's advice library, which marks a note as unsafe when a ruling be
 - **Clients** choose a date and see whether each note is current, awaiting review or unsafe, with the reason and a timeline. They're warned about the notes that they've starred.
 - **The consultant** writes and publishes the notes, and has a list of those whose support has ended or returned. A restored note isn't shown as current until she approves it.
 
-NOTES.md has the rules, and two open questions.
+NOTES.md has the rules, and two open questions. REVIEWS.md has what reviewers have found.
 
 ## Limits
 - **A citation is known only by its spelling.** "Circular 1/2018" and "Circular No. 01/2018" count as two rulings, and setting one aside leaves the other standing. The other way round, "order of 1.11.2019" is refused as a copy of "order of 11.1.2019".
@@ -26,46 +26,57 @@ Start reading at src/standing.stet, which works out what stands, and src/advice.
 
 ## What's proved, and what's only tested
 
-The proofs are about calls that return. They take Stet's store and sign-in on trust, and they stop at the server's reply.
+The proofs are about calls that return. They take Stet's store and sign-in on trust, and cover nothing on the page. They start from the saved rulings and notes, so that a form saves just what was typed is only tested.
 
-**Proved, for any rulings and any date:**
+**Proved, of rulings, on any date:**
 - A ruling has effect exactly when it has started, and isn't struck out, set aside or stayed. It stands exactly when it has effect, isn't replaced, and isn't past its last day.
-- It's set aside or replaced exactly while a later ruling that says so, of its own rank or higher, has effect, and stayed while such a ruling stands. The order of the ranks is only tested.
-- What a ruling sets aside or replaces can only stand again while that ruling is struck out, set aside or stayed. So its being replaced, or ending, brings nothing back.
-- Nothing that's done to lower-ranked rulings makes any difference to whether a higher one stands, or is set aside, replaced or stayed, even through a chain of others.
-- A ruling that stands is called "restored" exactly when there's been a day since its start on which it didn't. One that doesn't is called the first that applies of "struck out", "not yet in force", "set aside", "replaced", "ended" and "stayed". The days that are worked out for each of those on a timeline agree with that. Which rulings a page or a timeline lists is only tested.
-- A note is "current" exactly when all its rulings stand and that day is approved, and "awaiting review" when they stand and it isn't. Otherwise it's "not yet in force" if one of them starts later, and "unsafe" if none does.
-- A note's timeline gives every day that same verdict. The date on which it "stops being current" is the first later day on which it isn't, and is left out only if there's none, or if it isn't current now.
-- The library has every published note and no other. It and a note's own page give those answers for the saved rows. Working out today's date in India is only tested.
-- The review list has just the notes that have a day awaiting review, have lost a day since their last review, or have a change noted against them. A change is noted on a note in just three cases: it alters the note's support, it's to a ruling that was found for the note's timeline, or it brings a ruling into the timeline and either is an undo or alters the days on which one that was there counts. That covers any change to the note's own rulings. Finding the timeline's other rulings, and whether each counts by standing or by having effect, is only tested, and so are the list's order, and that every note is told of each change.
-- A set of days is always in order, with a gap after each period.
-- Putting a space of any kind into a citation doesn't make it a new one. That capitals, commas, full stops, quotation marks, invisible marks and other forms of a dash, a digit or a letter don't, and that different citations stay apart, is only tested.
+- It's set aside or replaced exactly while a later ruling that says so, of its own rank or higher, has effect. It's stayed while such a ruling stands.
+- Replacing a ruling, or its ending, never brings back what it set aside or replaced. Only striking it out, setting it aside or staying it can.
+- Nothing that's done to lower-ranked rulings changes how a higher one stands, even through a chain of others.
+- A ruling that stands is called "restored" exactly when there's been a day since its start on which it didn't. One that doesn't stand is called the first that applies of "struck out", "not yet in force", "set aside", "replaced", "ended" and "stayed". The days that are worked out for its timeline agree with that.
+- Putting a space of any kind into a citation doesn't make it a new one. The other differences that don't count, such as capitals and dashes, are only tested, and so is keeping different citations apart.
 
-**Proved, for every mutation, including any that's added later:**
-- A note is only approved for days on which it's supported, so a day that loses its support loses its approval. Rows that another release saved are checked for this when a new one starts.
-- If a note has become unsafe on a day that was supported at its last review, it isn't current on any later day, in whatever order the rulings were entered. Rows that another release saved aren't checked for this, and come into line at the next change to any ruling.
+The order of the ranks is only tested. So is the step from these answers to the server's replies about rulings: which rulings a page or a timeline lists, and that each comes with its own status and days.
+
+**Proved, of notes, on any date:**
+- A note is "current" exactly when all its rulings stand and that day is approved, and "awaiting review" when they stand and it isn't. Otherwise it's "not yet in force" if one of them starts later, and "unsafe" if none does. Its timeline gives every day that same verdict.
+- The date on which it "stops being current" is the first later day on which it isn't. That's left out only if there's no such day, or if it isn't current on the chosen date.
+- The library has every published note and no other. The server's replies for the library and for a note's page give those answers. Working out today's date in India is only tested.
+- The review list has just the notes that have a day awaiting review, have lost a day since their last review, or have a change noted against them. Its order is only tested.
+- A change to a ruling is noted against a note in just these cases:
+  - It alters the days on which the note is supported.
+  - The ruling was already in the note's timeline, as the note's own rulings always are.
+  - It brings the ruling into the timeline, and either is an undo, or alters the days on which another ruling there counts.
+
+  Finding the timeline's other rulings, and how each counts, is only tested. So is putting each change to every note.
+- Any list of periods is in date order, with a gap after each.
+
+**Proved, for every change to the saved data, including any kind that's added later:**
+- A note is only approved for days on which it's supported, so a day that loses its support loses its approval. A library that another release saved is checked for this when a new one starts.
+- Support that returns waits for the consultant, in whatever order the rulings were entered. That's proved only where the note became unsafe on a day that was supported when she last reviewed or published it: no later day is then current. **A loss on any other day isn't covered,** and can leave a restored note current (REVIEWS.md, bug 1). A library that another release saved only comes into line at the next change to a ruling.
 - Nothing that an assistant or a client does makes a note current on a day when it wasn't.
-- A published note only gains approved days in a change that marks it as reviewed, and leaves its wording and the rulings alone. So neither an edit nor the consultant's own entry approves any.
+- Only a review approves more days of a published note. Editing it doesn't, and nor does a ruling that the consultant enters herself.
 - Only the consultant can approve a day, or publish, reword or withdraw a note, or change a draft.
 - Only the office changes rulings, and none is deleted.
-- Each change to a ruling adds a line to its history. What the line says is only tested. The history is never rewritten, or written under another's account. That the screen shows whose account it was is only tested.
-- Whatever is kept for an undo is the ruling exactly as it was just before its latest change, under the id of a line that this change added to the history.
+- Each change to a ruling adds a line to its history. The history is never rewritten, or written under another's account. What a line says, and the name that's shown with it, are only tested.
 - Nobody changes another person's stars.
 
 **Proved, of undoing:**
-- Each correction keeps the ruling as it was, for an undo. Entering, striking out, putting back and undoing leave nothing to undo.
-- An undo only goes through if it names the ruling's latest change, so it never discards a later one. The ruling is then exactly as it was just before that correction, and no other ruling's entry is altered.
-- That it does go through when it should is only tested, and so is what the confirmation and the history say.
+- Each correction keeps a copy of the ruling as it was, and the ruling's next change drops or replaces that copy.
+- An undo only goes through if it names the ruling's latest change, so it never discards a later one. The ruling is then exactly as it was just before that change, and no other ruling's entry is altered.
+- Only a correction can be undone. It's proved that a new entry and an undo can't be. That striking out and putting back can't be is only tested.
 
-**Proved, of reviewing and publishing:**
+That an undo does go through when it should is only tested, and so is what its confirmation says.
+
+**Proved, of reviewing and publishing.** Here "shown" means what her browser sends back. That the page draws it is only tested.
 - A review makes current just the days that the consultant was shown as waiting, for the words that she was shown, and touches no other note. It goes through exactly when those words, the lost and returned days, and the list of changes are all as she saw them.
-- Publishing gives clients the words that she was shown, as current on just the days that she was shown. That it goes through when nothing has changed, and is refused when the same days have come to rest on another ruling, is only tested.
-- "Shown" means what her browser sends back. That the page draws it is only tested. The example's notes are published unseen.
+- Publishing gives clients the words that she was shown, as current on just the days that she was shown. That it goes through when nothing has changed is only tested, and so is its refusal when the same days have come to rest on another ruling. The example's notes are published unseen.
 
 **Proved, of secrets:**
-- No query's reply or refusal depends on the drafts unless the consultant asks, on the history or what's kept for an undo if a client asks, or on anyone else's stars. That covers the queries listed in src/secrecy.stet, which today is all but the list of people, and includes every input of an entry's preview.
+- Nothing that the server gives a reader, even a refusal, depends on what they may not see. That's the drafts for anyone but the consultant, the history and the copies kept for an undo for a client, and other people's stars for everyone. It covers the queries in src/secrecy.stet, which today is all but the list of people.
 - A saved draft can only be opened for a consultant, a line of the history for the office, and someone's stars for that person.
-- That no mutation gives these away, by its reply or by a copy, is only tested, and so are the secrecy of email addresses, and what's in the server's log. Timing isn't covered at all.
+
+That saving a change gives none of these away, by its reply or by a copy, is only tested. So are the secrecy of email addresses, and what's in the server's log. Timing isn't covered at all, and nor is the unsaved note that a browser keeps.
 
 **Checked on every change,** which isn't saved if one is broken:
 - No citation is there twice. A ruling only sets aside, replaces or stays earlier ones, names none in two lists, and doesn't end before it starts.
