@@ -1,0 +1,113 @@
+// The consultant's own cases of what waits for her review, and of what her card says.
+import test_tabs { css }
+import server/scenarios { kill, start }
+import ./entries { correct_by, entered, undo_by }
+import ./law { day }
+import ./main { play }
+import ./notes
+import ./publishing { published }
+import ./standing { spans }
+import ./worked_cases { Office }
+
+// The days on which a client is told that the note is current, awaiting review and unsafe.
+fn told(office: Office, note: Str) -> (Text, Text, Text) {
+  verdicts = office.ravi.send(Server.notes.one(note, none)).verdicts
+  (spans(verdicts.current), spans(verdicts.awaiting_review), spans(verdicts.unsafe))
+}
+
+fn days_on_her_cards(office: Office) -> List<Text> {
+  office.meera.open_tab("/review").texts(css(".changed-days li"))
+}
+
+// ## Gaps in a note's support
+
+test "a gap on days that a corrected start has added holds back every later day"
+    with scenarios, test_tabs {
+  play(() => {
+    office = Office()
+    a = entered(office.arjun, "A", :circular, "2021-01-01")
+    note = published(office.meera, "Sweets", [a])
+    h = entered(office.arjun, "H", :high_court, "2018-01-01")
+    _ = entered(office.arjun, "S", :supreme_court, "2019-01-01", sets_aside: [h])
+    correct_by(office.arjun, a, it => { it.starts = day("2017-01-01") })
+    expect told(office, note) == ("2021-01-01..", "2017-01-01..2021-01-01", "")
+
+    kill()
+    start([])
+    correct_by(office.arjun, h, it => { it.sets_aside = [a] })
+    expect told(office, note)
+      == ("", "2017-01-01..2018-01-01 2019-01-01..", "2018-01-01..2019-01-01")
+    expect office.ravi.open_tab("/notes/{note}").texts(css(".verdict strong"))
+      == ["Awaiting review"]
+    expect days_on_her_cards(office) == [
+      "Waiting for your approval: 1 Jan 2017 to 31 Dec 2017, and 1 Jan 2019 onwards",
+      "Not supported: 1 Jan 2018 to 31 Dec 2018",
+    ]
+
+    office.meera.send(office.accepting(note))
+    expect told(office, note)
+      == ("2017-01-01..2018-01-01 2019-01-01..", "", "2018-01-01..2019-01-01")
+  })
+}
+
+test "an old stay holds a note back, whether it's entered before or after the start is corrected"
+    with scenarios, test_tabs {
+  play(() => {
+    (office, is_stay_first) = (Office(), each(true, false))
+    b = entered(office.arjun, "B", :circular, "2017-01-01")
+    if is_stay_first { stay_in_2019(office, b) }
+    a = entered(office.arjun, "A", :circular, "2021-01-01")
+    note = published(office.meera, "Sweets", [a, b])
+    expect told(office, note) == ("2021-01-01..", "", "")
+
+    correct_by(office.arjun, a, it => { it.starts = day("2018-01-01") })
+    if not is_stay_first { stay_in_2019(office, each(a, b)) }
+    expect told(office, note)
+      == ("", "2018-01-01..2019-03-01 2019-04-16..", "2019-03-01..2019-04-16")
+    expect days_on_her_cards(office).last() == "Not supported: 1 Mar 2019 to 15 Apr 2019"
+  })
+}
+
+fn stay_in_2019(office: Office, id: Text) {
+  _ = entered(office.arjun, "Stay", :high_court, "2019-03-01", stays: [id], last_day: "2019-04-15")
+}
+
+// She has approved a note on A, which H set aside for 2020 and 2021. Returns the note, A and H.
+fn with_a_reviewed_gap(office: Office) -> (Text, Text, Text) {
+  a = entered(office.arjun, "A", :circular, "2018-01-01")
+  note = published(office.meera, "Sweets", [a])
+  h = entered(office.arjun, "H", :high_court, "2020-01-01", sets_aside: [a])
+  _ = entered(office.arjun, "S", :supreme_court, "2022-01-01", sets_aside: [h])
+  office.meera.send(office.accepting(note))
+  (note, a, h)
+}
+
+test "a gap that she has reviewed takes nothing away when it comes back" with scenarios {
+  play(() => {
+    office = Office()
+    (note, _, h) = with_a_reviewed_gap(office)
+    (around, gap) = ("2018-01-01..2020-01-01 2022-01-01..", "2020-01-01..2022-01-01")
+    correct_by(office.arjun, h, it => { it.rank = :advance })
+    expect told(office, note) == (around, gap, "")
+    undo_by(office.arjun, h)
+    expect told(office, note) == (around, "", gap)
+  })
+}
+
+test "publishing reviews a gap, even one before the first day that's supported"
+    with scenarios, test_tabs {
+  play(() => {
+    office = Office()
+    b = entered(office.arjun, "B", :circular, "2017-01-01")
+    stay_in_2019(office, b)
+    a = entered(office.arjun, "A", :circular, "2019-04-01")
+    note = published(office.meera, "Sweets", [a, b])
+    correct_by(office.arjun, a, it => { it.holding = "Something else." })
+    expect told(office, note) == ("2019-04-16..", "", "2019-04-01..2019-04-16")
+
+    // She hasn't seen the note unsafe in March, though B was stayed then.
+    correct_by(office.arjun, a, it => { it.starts = day("2019-03-31") })
+    expect told(office, note) == ("", "2019-04-16..", "2019-03-31..2019-04-16")
+    expect days_on_her_cards(office).last() == "Not supported: 31 Mar 2019"
+  })
+}
