@@ -275,3 +275,24 @@ pub proof fn no_entry_makes_a_note_current(
     note.verdict(before, day) is :current
   }
 }
+
+// Whatever she reviewed, and whatever was changed in between, a client who is told that a note is
+// unsafe on some day isn't told that it's current on a later one, unless she saw it unsafe that day.
+pub proof fn no_unseen_gap_is_followed_by_current_days(
+  wording: Wording,
+  now: Moment,
+  first: Casebook,
+  between: Casebook,
+  last: Casebook,
+  fell: Date,
+  later: Date,
+) {
+  require not wording.rests_on.is_empty() and fell < later
+  require wording.rests_on.all(id => first.rulings.has(id) and last.rulings.has(id))
+
+  spec seen = reviewed(first, wording, now)
+  spec note = seen.reassessed(between).reassessed(last)
+  claim if note.verdict(last, fell) is :unsafe and note.verdict(last, later) is :current {
+    seen.verdict(first, fell) is :unsafe
+  }
+}

@@ -57,6 +57,9 @@ test "the runs reach each kind of step, refusal and answer" {
 
       for note in plain.published() {
         for day in 0..day_count { _ = reached.add("note {plain.verdict(note, day).name}") }
+        if plain.unseen_losses(note).any(day => not plain.notes[note].supports[0].has(day)) {
+          _ = reached.add("a loss before the note's time at its review")
+        }
       }
 
       for ruling in 0..plain.rulings.size {
@@ -68,12 +71,31 @@ test "the runs reach each kind of step, refusal and answer" {
   }
 
   expect reached == Set.of<Text>([
-    "entered", "corrected", "struck_out", "put_back", "published", "reworded", "reviewed",
-    "withdrew", "undid",
-    "a stale review", "a bad entry", "a refused undo",
-    "note current", "note awaiting_review", "note unsafe", "note not_started",
-    "ruling stands", "ruling restored", "ruling set_aside", "ruling not_started",
-    "ruling struck_out", "ruling replaced", "ruling ended", "ruling stayed",
+    "entered",
+    "corrected",
+    "struck_out",
+    "put_back",
+    "published",
+    "reworded",
+    "reviewed",
+    "withdrew",
+    "undid",
+    "a stale review",
+    "a bad entry",
+    "a refused undo",
+    "a loss before the note's time at its review",
+    "note current",
+    "note awaiting_review",
+    "note unsafe",
+    "note not_started",
+    "ruling stands",
+    "ruling restored",
+    "ruling set_aside",
+    "ruling not_started",
+    "ruling struck_out",
+    "ruling replaced",
+    "ruling ended",
+    "ruling stayed",
   ])
 }
 

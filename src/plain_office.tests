@@ -58,7 +58,12 @@ pub data PlainRuling {
 
 // `supports` has the days that were supported at its last review. Then, for each step since, it has
 // those that were supported without coming after a loss that she hadn't seen. A draft has none.
-pub data PlainNote { text: PlainText, supports: List<List<Int>> = [], causes: List<Int> = [] }
+pub data PlainNote {
+  text: PlainText,
+  supports: List<List<Int>> = [],
+  unsafe_at_review: List<Int> = [],
+  causes: List<Int> = [],
+}
 
 pub fn PlainNote.is_published(self) -> Bool { not @supports.is_empty() }
 
@@ -188,13 +193,20 @@ pub fn PlainOffice.published(self) -> List<Int> {
   List.filled_by(@notes.size, note => note).filter(note => @notes[note].is_published())
 }
 
+// The days on which it's unsafe, and wasn't at its last review.
+pub fn PlainOffice.unseen_losses(self, note: Int) -> List<Int> {
+  days_where(day => @verdict(note, day) is :unsafe and not @notes[note].unsafe_at_review.has(day))
+}
+
 fn PlainOffice.review_of(self, note: Int) -> PlainReview {
-  PlainNote { text, supports, causes } = @notes[note]
+  PlainNote { text, supports, causes, .. } = @notes[note]
   supported = @support(note)
   PlainReview {
     note,
     text,
-    lost: supports[0].filter(day => not supported.has(day)),
+    lost: days_where(day => {
+      (supports[0].has(day) and not supported.has(day)) or @unseen_losses(note).has(day)
+    }),
     returned: days_where(day => @verdict(note, day) is :awaiting_review),
     causes,
   }
@@ -237,7 +249,7 @@ pub fn PlainOffice.after(self, by: Person, step: Step) -> PlainOffice? {
       if @timeline(note).has(changed) or has_joined { next.notes[note].causes.push(@history.size) }
     }
 
-    unseen_losses = next.notes[note].supports[0].filter(day => next.verdict(note, day) is :unsafe)
+    unseen_losses = next.unseen_losses(note)
     next.notes[note].supports.push(supported.filter(day => unseen_losses.all(fell => day < fell)))
   }
 
@@ -295,7 +307,11 @@ fn PlainOffice.try_step(edit self, by: Person, step: Step) -> Bool {
 }
 
 fn PlainOffice.start_afresh(edit self, note: Int) {
-  @notes[note] = PlainNote { text: @notes[note].text, supports: [@support(note)] }
+  @notes[note] = PlainNote {
+    text: @notes[note].text,
+    supports: [@support(note)],
+    unsafe_at_review: days_where(day => @verdict(note, day) is :unsafe),
+  }
 }
 
 fn PlainOffice.is_in_order(self) -> Bool {
