@@ -38,12 +38,15 @@ This says what the app does for now.
 - A published note rests on at least one ruling.
 - A client never sees a note as current on a day when it isn't supported. A loss of support shows at once, and waits for nobody.
 - When a note's support returns, clients don't see it as current until the consultant has reviewed it. That's so even if a stay simply runs out or the entry was her own, and in whatever order the rulings were entered. Nothing that an assistant does makes a note current on a day when it wasn't.
+- Whenever a note is unsafe on a day when it wasn't at her last review, no later day is current until she reviews it again, whatever was corrected first.
 - The consultant only approves what she saw. If a note, its support or a ruling behind it changes while she's looking, she's asked to look again.
 
 ## Other rules that someone would notice
 - "Today" is the date in India, wherever the reader is.
 - A review approves days, and not the note as a whole. So after a loss and a return, the days before the loss stay current while the later ones wait.
 - That's so even if the loss and the return come in one change, as when a forgotten link is added, or if a correction only lengthens a gap that she has reviewed.
+- A gap that she has reviewed takes nothing away from the days after it, even if it goes and comes back.
+- Her card gives as not supported the days that were supported at her last review and aren't now, and those that are unsafe now and weren't then.
 - Striking out or correcting a ruling, or undoing a correction, can restore support too, and that needs a review like any other return.
 - Reviewing a loss doesn't approve a later return, and an approval doesn't outlast a second loss, however short.
 - A ruling may start or end in the future. The loss or the return that it will bring goes on the review list at once, and can be reviewed ahead of its date.
@@ -52,7 +55,7 @@ This says what the app does for now.
 - A note also goes on the list when any ruling in its timeline is corrected or struck out, or comes to count on other days. The note's own rulings and stays count while they stand, and the others while they have effect.
 - An undo is listed among a note's changes if its ruling is in the note's timeline just before or just after it. The correction stays listed too, until she reviews the note.
 - If only the reasons for a note's support change, and its days are the same, it stays current while it's on the list.
-- Publishing counts as a review, even of a last day or a stay's end that's still to come. A note that isn't supported today can be published, for those who ask about earlier dates.
+- Publishing counts as a review, even of a gap, or of a last day or a stay's end that's still to come. A note that isn't supported today can be published, for those who ask about earlier dates.
 - Publishing is refused if the draft, or any ruling in its timeline, is no longer as she was shown it. A change that was exactly undone meanwhile doesn't stop it, though it does stop a review.
 - Editing a published note isn't a review. If the edit changes its support, it goes on the list.
 - A starred note has a warning on any date when it isn't current, even one before its rulings start.

@@ -12,6 +12,7 @@ NOTES.md has the rules, and two open questions. REVIEWS.md has what reviewers ha
 - **A citation is known only by its spelling.** "Circular 1/2018" and "Circular No. 01/2018" count as two rulings, and setting one aside leaves the other standing. The other way round, "order of 1.11.2019" is refused as a copy of "order of 11.1.2019".
 - **A note stays current when only its reasons change.** An assistant can rewrite what one of its rulings holds, or strike out the ruling that restored it once another does the same job. The note goes on the review list, but clients see "current" meanwhile.
 - **An undo doesn't give back an approval.** If a slip took away a note's support, undoing it brings the support back at once, but those days await the consultant's review like any other return.
+- **Earlier releases didn't record which days were unsafe at a review.** So a gap that a note already has at the upgrade counts as reviewed, unless those days were supported at its last review. A note that was wrongly current after such a gap stays so until she reviews it. Any gap that opens after the upgrade holds it back as usual.
 
 ## Starting it
 
@@ -42,7 +43,8 @@ The order of the ranks is only tested. So is the step from these answers to the 
 - A note is "current" exactly when all its rulings stand and that day is approved, and "awaiting review" when they stand and it isn't. Otherwise it's "not yet in force" if one of them starts later, and "unsafe" if none does. Its timeline gives every day that same verdict.
 - The date on which it "stops being current" is the first later day on which it isn't. That's left out only if there's no such day, or if it isn't current on the chosen date.
 - The library has every published note and no other. The server's replies for the library and for a note's page give those answers. Working out today's date in India is only tested.
-- The review list has just the notes that have a day awaiting review, have lost a day since their last review, or have a change noted against them. Its order is only tested.
+- A review's lost days are those that were supported at the last review and aren't now, and those that are unsafe now and weren't then.
+- The review list has just the notes that have a day awaiting review, have a lost day, or have a change noted against them. Its order is only tested.
 - A change to a ruling is noted against a note in just these cases:
   - It alters the days on which the note is supported.
   - The ruling was already in the note's timeline, as the note's own rulings always are.
@@ -53,7 +55,7 @@ The order of the ranks is only tested. So is the step from these answers to the 
 
 **Proved, for every change to the saved data, including any kind that's added later:**
 - A note is only approved for days on which it's supported, so a day that loses its support loses its approval. A library that another release saved is checked for this when a new one starts.
-- Support that returns waits for the consultant, in whatever order the rulings were entered. That's proved only where the note became unsafe on a day that was supported when she last reviewed or published it: no later day is then current. **A loss on any other day isn't covered,** and can leave a restored note current (REVIEWS.md, bug 1). A library that another release saved only comes into line at the next change to a ruling.
+- Support that returns waits for the consultant, in whatever order the rulings were entered. If a note is unsafe on a day when it wasn't as she last reviewed or published it, no later day is current. Only a review changes which days count as unsafe then. For a review from an earlier release those days are worked out by the rule under Limits, and the note only comes into line at the next change to a ruling.
 - Nothing that an assistant or a client does makes a note current on a day when it wasn't.
 - Only a review approves more days of a published note. Editing it doesn't, and nor does a ruling that the consultant enters herself.
 - Only the consultant can approve a day, or publish, reword or withdraw a note, or change a draft.
@@ -86,7 +88,7 @@ That saving a change gives none of these away, by its reply or by a copy, is onl
 **Only tested:** everything on the page, and the sentences that give a ruling's reason. So are what the preview of an entry says, signing in, who may give or take away a role, which rank each role has, and what happens in a race, a crash or a lost reply.
 - src/long_runs.tests draws runs of 100 entries, corrections, undos, strikings out, edits and reviews, with restarts. After each step it sets the server's replies, verdicts, timelines, previews and review list against the plain model in src/plain_office.tests. The model has up to eight rulings, three notes and ten days, with every kind of link and last days.
 - It also sends a review and two changes at once, and they have to end as the model does in some order. `--thorough` tries about 200 runs of each of these, and about 200 orders of each of the five hand-written races.
-- src/worked_cases.tests and src/undo_cases.tests have the consultant's own cases. test/old_library.py opens and corrects libraries that two earlier releases saved, and undoes a correction after a restart.
+- src/worked_cases.tests, src/undo_cases.tests and src/review_cases.tests have the consultant's own cases. test/old_library.py opens and corrects libraries that three earlier releases saved, and undoes a correction after a restart.
 - The built server is tried with 2,000 rulings and 400 notes. Each query works out the whole library afresh, so it isn't meant for a great many more.
 
 ## Ready-made parts
@@ -105,6 +107,8 @@ For a hosting service, run `stet release --verify --target x86_64-linux-gnu` and
 - DATA is the folder that it saves in, which has to be on a disk that lasts. After the first start, set DATA_THERE=1, so that it won't start empty if that disk is missing. Back it up with `out/backup --from FOLDER --to NEW_FOLDER`, and never with cp.
 - ADMIN_EMAIL and ADMIN_PASSWORD add the consultant. Use an address that's hers, since its mail can reset the password. If no consultant can sign in, a new address adds another. Any consultant can demote or disable any other.
 - SMTP is the mail relay's HOST:PORT, and SMTP_LOGIN is user:password@HOST if it needs a login. MAIL_FROM is the sender's address, and SITE_URL is where a mail's links lead.
+
+**Upgrading a library from before a review's gaps were recorded.** It opens with the same answers and the same review list. Go through that list, and look at each note's timeline for a gap that the card doesn't give (see Limits). Back the library up first, since an earlier release refuses it once this one has saved a note, as any change to a ruling may.
 
 **Upgrading a library from before "Undo".** It opens as before, and the corrections that it already has can't be undone. Back it up first, since an earlier release refuses it once this one has saved a correction.
 

@@ -23,6 +23,7 @@ pub data Note {
   reviewed_support: Days,           // when it was supported, as things stood at that review
   approved: Days,                   // what `reassessed` has left of those days since
   causes: List<(Text, Text)> = [],  // the keys of the events that have touched it since
+  reviewed_gaps: Days? = none,      // when it was unsafe at that review, if that was recorded
 } where not wording.rests_on.is_empty()
 
 // A note that rests on nothing isn't supported.
@@ -35,6 +36,14 @@ pub spec fn any_yet_to_start(book: Casebook, ids: [Text], day: Date) -> Bool {
   any id in ids { book.rulings.get(id) is some(ruling) and day < ruling.starts }
 }
 
+spec fn have_started(book: Casebook, ids: [Text], day: Date) -> Bool {
+  every id in ids { book.rulings.get(id) is some(it) and it.starts <= day }
+}
+
+spec fn is_unsafe(book: Casebook, ids: [Text], day: Date) -> Bool {
+  have_started(book, ids, day) and not all_stand(book, ids, day)
+}
+
 // The days on which every one of these rulings stands.
 pub fn support(book: Casebook, ids: [Text]) -> Days {
   claim every day: Date { result.has(day) == all_stand(book, ids, day) }
@@ -45,6 +54,12 @@ pub fn support(book: Casebook, ids: [Text]) -> Days {
   shared
 }
 
+fn unsafe_days(book: Casebook, ids: [Text]) -> Days {
+  claim every day: Date { result.has(day) == is_unsafe(book, ids, day) }
+
+  all_started(book, ids).without(support(book, ids))
+}
+
 pub spec fn Note.is_approved_only_if_supported(self, book: Casebook) -> Bool {
   opaque
 
@@ -53,11 +68,10 @@ pub spec fn Note.is_approved_only_if_supported(self, book: Casebook) -> Bool {
   }
 }
 
-// It was supported on this day at its last review, and is unsafe on it now.
+// It's unsafe on this day, and wasn't at its last review.
 spec fn Note.has_fallen(self, book: Casebook, day: Date) -> Bool {
-  @reviewed_support.has(day)
-    and not all_stand(book, @wording.rests_on, day)
-    and every id in @wording.rests_on { book.rulings.get(id) is some(it) and it.starts <= day }
+  is_unsafe(book, @wording.rests_on, day)
+    and if @reviewed_gaps is some(gaps) { not gaps.has(day) } else { @reviewed_support.has(day) }
 }
 
 pub spec fn Note.approves_no_unseen_return(self, book: Casebook) -> Bool {
@@ -69,7 +83,11 @@ pub spec fn Note.approves_no_unseen_return(self, book: Casebook) -> Bool {
 }
 
 pub spec fn Note.approves_no_more_than(self, was: Note) -> Bool {
-  every day: Date { was.approved.has(day) or not @approved.has(day) }
+  @keeps_the_gaps_of(was) and every day: Date { was.approved.has(day) or not @approved.has(day) }
+}
+
+pub fn Note.keeps_the_gaps_of(self, was: Note) -> Bool {
+  was.reviewed_gaps is none or @reviewed_gaps == was.reviewed_gaps
 }
 
 // The note as it is once the consultant has published or reviewed it.
@@ -82,14 +100,53 @@ pub fn reviewed(book: Casebook, wording: Wording, now: Moment) -> Note {
     result.approved.has(day) == all_stand(book, wording.rests_on, day)
   }
 
+  claim result.reviewed_gaps is some(gaps)
+    and every day: Date { gaps.has(day) == (result.verdict(book, day) is :unsafe) }
+
   supported = support(book, wording.rests_on)
-  Note { wording, reviewed_at: now, reviewed_support: supported, approved: supported }
+  Note {
+    wording,
+    reviewed_at: now,
+    reviewed_support: supported,
+    approved: supported,
+    reviewed_gaps: unsafe_days(book, wording.rests_on),
+  }
+}
+
+// Earlier releases didn't record a review's gaps, so this has to come before any change to a note
+// or its rulings. Of the days that weren't supported then, those after one that was were unsafe.
+// There's no telling with the rest, so she's taken to have seen those that are unsafe now.
+pub fn Note.with_gaps_recorded(self, book: Casebook) -> Note {
+  claim result == Note { ..self, reviewed_gaps: result.reviewed_gaps }
+  claim result.reviewed_gaps is not none and result.keeps_the_gaps_of(self)
+  claim if @reviewed_gaps is none and result.reviewed_gaps is some(gaps) {
+    every day: Date {
+      gaps.has(day)
+        == (not @reviewed_support.has(day)
+          and (is_unsafe(book, @wording.rests_on, day)
+            or any earlier: Date { earlier < day and @reviewed_support.has(earlier) }))
+    }
+  }
+
+  if @reviewed_gaps is not none { return self }
+  in_force = @reviewed_support.onwards().joined_with(unsafe_days(book, @wording.rests_on))
+  Note { ..self, reviewed_gaps: in_force.without(@reviewed_support) }
+}
+
+// The days on which it's unsafe, and wasn't at its last review.
+fn Note.fallen(self, book: Casebook) -> Days {
+  claim every day: Date { result.has(day) == @has_fallen(book, day) }
+
+  unsafe = unsafe_days(book, @wording.rests_on)
+  gaps = @reviewed_gaps else return unsafe.shared_with(@reviewed_support)
+  unsafe.without(gaps)
 }
 
 // The note as it is after a change to its rulings. A day that has lost its support loses its
 // approval too, which doesn't come back when the support does. So does every day after one that has
 // become unsafe, since the same change may have brought both the loss and a return.
 pub fn Note.reassessed(self, book: Casebook) -> Note {
+  proved require @reviewed_gaps is not none
   claim result == Note { ..self, approved: result.approved }
   claim result.is_approved_only_if_supported(book) and result.approves_no_unseen_return(book)
   claim every day: Date {
@@ -100,8 +157,7 @@ pub fn Note.reassessed(self, book: Casebook) -> Note {
   }
 
   supported = support(book, @wording.rests_on)
-  fallen = @reviewed_support.shared_with(all_started(book, @wording.rests_on)).without(supported)
-  Note { ..self, approved: @approved.shared_with(supported).without(fallen.onwards()) }
+  Note { ..self, approved: @approved.shared_with(supported).without(@fallen(book).onwards()) }
 }
 
 // The same, and the event is noted for the consultant if it disturbs the note. The first part of an
@@ -114,15 +170,15 @@ pub fn Note.after_event(
   is_undo: Bool = false,
 ) -> Note {
   claim result.has_gained_nothing_since(self) and result.is_approved_only_if_supported(book)
-  claim result.approved == @reassessed(book).approved and result.approves_no_more_than(self)
-  claim result.approves_no_unseen_return(book)
+  claim result == Note { ..@with_gaps_recorded(was).reassessed(book), causes: result.causes }
+  claim result.approves_no_more_than(self) and result.approves_no_unseen_return(book)
   claim if disturbs(event.0, is_undo, was, book, @wording.rests_on) {
     result.causes == @causes + [event]
   } else {
     result.causes == @causes
   }
 
-  var note = @reassessed(book)
+  var note = @with_gaps_recorded(was).reassessed(book)
   if disturbs(event.0, is_undo, was, book, @wording.rests_on) { note.causes.push(event) }
   note
 }
@@ -164,6 +220,7 @@ pub fn Note.has_gained_nothing_since(self, was: Note) -> Bool {
   @wording == was.wording
     and @reviewed_at == was.reviewed_at
     and @reviewed_support == was.reviewed_support
+    and @keeps_the_gaps_of(was)
     and @approved.is_within(was.approved)
     and @causes.size >= was.causes.size
 }
@@ -187,8 +244,17 @@ pub fn Note.verdict(self, book: Casebook, day: Date) -> Verdict {
 
 // A note is about the time from when the last of its rulings starts.
 fn all_started(book: Casebook, ids: [Text]) -> Days {
-  last = ids.filter_map(id => book.rulings.get(id)?.starts).max() else return Days.empty()
-  Days.since(last)
+  claim every day: Date { result.has(day) == have_started(book, ids, day) }
+
+  var started = Days.always()
+  for done, id in ids {
+    invariant every day: Date { started.has(day) == have_started(book, ids[..done], day) }
+
+    ruling = book.rulings.get(id) else return Days.empty()
+    started = started.shared_with(Days.since(ruling.starts))
+  }
+
+  started
 }
 
 // The days that get each verdict. Any other is before the note's time.
@@ -206,7 +272,7 @@ pub fn Note.verdicts(self, book: Casebook) -> Verdicts {
   Verdicts {
     current: supported.shared_with(@approved),
     awaiting_review: supported.without(@approved),
-    unsafe: all_started(book, @wording.rests_on).without(supported),
+    unsafe: unsafe_days(book, @wording.rests_on),
   }
 }
 
@@ -229,10 +295,12 @@ pub fn Note.ends(self, book: Casebook, day: Date) -> Date? {
 
 pub fn Note.lost(self, book: Casebook) -> Days {
   claim every day: Date {
-    result.has(day) == (@reviewed_support.has(day) and not all_stand(book, @wording.rests_on, day))
+    result.has(day)
+      == (@has_fallen(book, day)
+        or (@reviewed_support.has(day) and not all_stand(book, @wording.rests_on, day)))
   }
 
-  @reviewed_support.without(support(book, @wording.rests_on))
+  @fallen(book).joined_with(@reviewed_support.without(support(book, @wording.rests_on)))
 }
 
 pub fn Note.returned(self, book: Casebook) -> Days {
@@ -248,7 +316,7 @@ pub fn Note.needs_review(self, book: Casebook) -> Bool {
     if all_stand(book, @wording.rests_on, day) {
       @approved.has(day) or result
     } else {
-      not @reviewed_support.has(day) or result
+      not (@reviewed_support.has(day) or @has_fallen(book, day)) or result
     }
   }
 
@@ -271,13 +339,14 @@ pub proof fn no_entry_makes_a_note_current(
   day: Date,
 ) {
   require note.approved.is_within(support(before, note.wording.rests_on))
-  claim if note.reassessed(after).verdict(after, day) is :current {
+  claim if note.with_gaps_recorded(before).reassessed(after).verdict(after, day) is :current {
     note.verdict(before, day) is :current
   }
 }
 
 // Whatever she reviewed, and whatever was changed in between, a client who is told that a note is
-// unsafe on some day isn't told that it's current on a later one, unless she saw it unsafe that day.
+// unsafe on some day isn't told that it's current on a later one, unless she saw it unsafe that
+// day.
 pub proof fn no_unseen_gap_is_followed_by_current_days(
   wording: Wording,
   now: Moment,

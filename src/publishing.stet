@@ -54,7 +54,8 @@ export mutation reword(
   }
 
   if wording != note.wording {
-    db.notes.put(id, Note { ..note, wording }.reassessed(access.casebook(db, user)))
+    book = access.casebook(db, user)
+    db.notes.put(id, Note { ..note.with_gaps_recorded(book), wording }.reassessed(book))
     _ = db.record(edit tx, id, :reworded, wording.title)
   }
 

@@ -68,12 +68,17 @@ spec fn is_unsafe(note: Note, rulings: SavedRulings, day: Date) -> Bool {
     and every id in note.wording.rests_on { rulings.get(id) is some(it) and it.starts <= day }
 }
 
-// If the note is unsafe on a day that was supported at its last review, no later day is approved.
+// Until a note from an earlier release has its gaps recorded, only its supported days are known.
+spec fn was_not_unsafe(note: Note, day: Date) -> Bool {
+  if note.reviewed_gaps is some(gaps) { not gaps.has(day) } else { note.reviewed_support.has(day) }
+}
+
+// If the note is unsafe on a day when it wasn't at its last review, no later day is approved.
 pub spec fn approves_no_unseen_return(note: Note, rulings: SavedRulings) -> Bool {
   opaque
 
   every fell: Date, later: Date {
-    if fell < later and note.reviewed_support.has(fell) and is_unsafe(note, rulings, fell) {
+    if fell < later and was_not_unsafe(note, fell) and is_unsafe(note, rulings, fell) {
       not note.approved.has(later)
     }
   }

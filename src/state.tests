@@ -80,6 +80,10 @@ test "only the consultant publishes, rewords, withdraws or approves a note" {
   expect may == is_allowed(role, current => edit_note(edit current, note => {
     note.approved = note.reviewed_support
   }))
+
+  expect may == is_allowed(role, current => edit_note(edit current, note => {
+    note.reviewed_gaps = each(none, some(Days.always()))
+  }))
 }
 
 test "only a review approves more days of a note" {
@@ -101,6 +105,13 @@ test "only a review approves more days of a note" {
     current.put_ruling(edit tx, "b", ruling("B", :circular, "2019-01-01"), :entered)
     edit_note(edit current, note => { note.approved = all_days })
   }) == rule
+}
+
+test "only a review changes which gaps she has seen" {
+  gaps = each(none, some(Days.always()))
+  expect broken_rule(:consultant, (edit current, edit _) => edit_note(edit current, note => {
+    (note.reviewed_gaps, note.wording.title) = (gaps, "Mithai")
+  })) == "only a review approves more days of a note"
 }
 
 test "a note is only approved for days on which it's supported" {
