@@ -1,7 +1,8 @@
 // Picking a ruling by typing its citation, in each field that picks them.
+import random
 import test_tabs { BrowserTab, css }
 import server/scenarios
-import ./entries { entered, fill_in, strike_out_by }
+import ./entries { Entry, entered, entry, fill_in, strike_out_by }
 import ./law { day }
 import ./main { play }
 import ./publishing { published }
@@ -66,5 +67,71 @@ test "Enter picks the ruling with just that citation, or nothing once it's struc
 
     // Nor does that Enter save the form.
     expect tab.address().ends_with("/new")
+  })
+}
+
+// Each is found by a search for some of the others, and has a second spelling that's refused as a
+// copy of it.
+const lookalikes: List<(Text, Text)> = [
+  ("Circular 1/2019", "CIRCULAR१/2019."),
+  ("Circular 11/2019", "circular\u{a0}11 / 2019"),
+  ("Circular 1/2019-GST", "Circular 1/2019–ＧＳＴ"),
+  ("Circular 1", "circular, 1"),
+  ("Raju's case on Circular 1", "Raju’s case on circular 1"),
+]
+
+test "a whole citation and Enter pick that ruling if it can be picked, and never another" (
+  seed: u32,
+) with scenarios, test_tabs {
+  set_time_limit(2m)
+  play(() => {
+    var dice = random.new(seed), ids = List<Text>(), can_be_picked = List<Bool>()
+    office = Office()
+    for (citation, _) in lookalikes {
+      ruling = Entry {
+        ..entry(citation, :circular, "{2017 + dice.below(3)}-01-01"),
+        holding: "It follows {lookalikes[dice.below(lookalikes.size)].0}.",
+      }
+
+      id = office.arjun.send(Server.entries.enter(ruling))
+      is_struck_out = dice.below(4) == 0
+      if is_struck_out { strike_out_by(office.arjun, id) }
+      ids.push(id)
+      can_be_picked.push(not is_struck_out)
+    }
+
+    field = ["Sets aside", "Replaces", "Stays", "Rests on"][dice.below(4)]
+    tab = form_with(office, field)
+    if field != "Rests on" and dice.below(2) == 0 {
+      corrected = dice.below(ids.size)
+      tab.visit("/rulings/{ids[corrected]}/correct")
+      can_be_picked[corrected] = false
+    }
+
+    var expected = List<Text>()
+    for _ in 0..8 {
+      wanted = dice.below(lookalikes.size)
+      (citation, respelled) = lookalikes[wanted]
+      type_and_enter(tab, field, if dice.below(2) == 0 { citation } else { respelled })
+      if can_be_picked[wanted] { expected.push(citation) }
+      can_be_picked[wanted] = false
+      expect chosen(tab) == expected
+    }
+  })
+}
+
+test "the list says that more match just when it leaves one out" with scenarios, test_tabs {
+  play(() => {
+    office = Office()
+    strike_out_by(office.arjun, weekly_circulars(office, 52)[0])
+    tab = form_with(office, "Stays")
+    for left in [51, 50, 49] {
+      tab.type("Stays", "Circular")
+      expect tab.count(css("[role=option]")) == min(left, 50)
+      expect says_there_are_more(tab) == (left > 50)
+      tab.press("enter")
+    }
+
+    expect chosen(tab) == [52, 51, 50].map(number => "Circular No. {number} of 2020")
   })
 }
