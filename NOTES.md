@@ -28,6 +28,7 @@ This says what the app does for now.
 - A ruling only sets aside, replaces or stays those with an earlier starting date, and names none in two of those lists.
 - A ruling's last day, if it has one, is on or after its starting date.
 - No ruling is in the library twice, and none is ever deleted.
+- Wherever rulings are picked, typing one's whole citation and pressing Enter never picks another.
 - Every change to a ruling is in the history, under the name of whoever made it, and the history is never rewritten.
 - A correction can only be undone while it's the latest change to its ruling. Nothing else can be undone, and an undo doesn't open the way to an earlier correction.
 - After an undo, the ruling is exactly as it was just before that correction.
@@ -73,6 +74,8 @@ This says what the app does for now.
 - A correction that was made while a ruling was struck out can be undone, and the ruling stays struck out. Saving a correction that changes nothing isn't a change, so it leaves "Undo" where it was.
 - A correction from before "Undo" was released can't be undone.
 - A ruling is known only by its citation's spelling. Two citations are the same if they differ only in capitals, commas, full stops, quotation marks, spaces of any kind, and characters that can't be seen, such as a soft hyphen. Nor does the kind of dash count, the script of a digit, or a letter's being wide or part of a ligature.
+- Where rulings are picked, the one with just the citation that's typed comes first, by that same rule, and Enter picks it. If it's struck out, already picked or the one being corrected, the list says so and offers nothing.
+- That list has up to 50 rulings, the rest of them newest first, and says so if more match.
 - A form isn't saved while its list of rulings has text that was typed but not picked.
 - A ruling starts between 1860 and 2100, and its last day is in 2100 at the latest.
 - The history shows each person by their present name, and by their email address, which they can't change. Lines from before addresses were recorded have only the name.

@@ -67,6 +67,13 @@ fieldset[name=code] { display: contents }
 .picker + .field-error { margin-top: -.75rem } /* so that it isn't taken for the next list's */
 [role=option] small { display: block; color: var(--muted-foreground) }
 
+/* This shows while the list is open, on the side of the field that the list doesn't cover. */
+.picker > label, .picker > .more { grid-area: 1 / 1 }
+.picker > .more { justify-self: end; font-weight: 600; line-height: 1; align-self: center }
+.picker:has([data-side=top]) > .more { grid-row: 3; justify-self: start }
+.picker:has([data-side=top]) > .more + small { grid-area: 3 / 1; visibility: hidden }
+.picker:not(:has([aria-expanded=true])) > .more { display: none }
+
 /* A ruling or a note */
 .ruling-cell { min-width: 14rem; padding-block: .25rem }
 .ruling-cell a { font-weight: 600 }

@@ -1,6 +1,7 @@
 // What the office does to the rulings.
 import calls { Edit, Seen }
 import server/backend { Tx, User }
+import ../share/citations { citation_key }
 import ../share/dates
 import ../share/links { Link }
 import ../share/ranks { Rank }
@@ -163,7 +164,7 @@ fn check_fits(db: State, id: Str, ruling: Ruling) {
 
 // If a ruling were here twice, setting one copy aside would leave the other standing.
 fn check_is_not_a_copy(db: State, id: Str, citation: Str) {
-  (other_id, other) = db.rulings.find(it => it.citation, law.citation_key(citation)) else return
+  (other_id, other) = db.rulings.find(it => it.citation, citation_key(citation)) else return
   if other_id == id { return }
   hint = if other.is_struck_out { " It was struck out, and can be put back." } else { "" }
   fail calls.invalid("“{other.citation}” is already in the library.{hint}", field: "citation")

@@ -25,7 +25,7 @@ fn chosen(tab: BrowserTab) -> List<Text> {
 }
 
 fn says_there_are_more(tab: BrowserTab) -> Bool {
-  tab.screen().contains("more match than are shown")
+  tab.screen().contains("More match than are shown")
 }
 
 fn weekly_circulars(office: Office, count: Int) -> List<Text> {
@@ -64,6 +64,7 @@ test "Enter picks the ruling with just that citation, or nothing once it's struc
     tab = form_with(office, field)
     type_and_enter(tab, field, "Circular 1/2019")
     expect chosen(tab) == if is_struck_out { [] } else { ["Circular 1/2019"] }
+    expect tab.is_visible("“Circular 1/2019” is struck out.") == is_struck_out
 
     // Nor does that Enter save the form.
     expect tab.address().ends_with("/new")
@@ -80,10 +81,13 @@ const lookalikes: List<(Text, Text)> = [
   ("Raju's case on Circular 1", "Raju’s case on circular 1"),
 ]
 
+// A form that's stopped needs Chromium, so a run takes some seconds.
+type Seed = u32 where it < 12
+
 test "a whole citation and Enter pick that ruling if it can be picked, and never another" (
-  seed: u32,
+  seed: Seed,
 ) with scenarios, test_tabs {
-  set_time_limit(2m)
+  set_time_limit(5m)
   play(() => {
     var dice = random.new(seed), ids = List<Text>(), can_be_picked = List<Bool>()
     office = Office()

@@ -7,6 +7,7 @@ import server/members
 import server/private_rows { Private }
 import server/saved_state { Tx }
 import server/store
+import ../share/citations { citation_key }
 import ../share/deeds { Deed }
 import ../share/links { Link }
 import ./advice { Note, Wording }
@@ -22,7 +23,7 @@ pub data RulingIndexes { citation: store.Index<Text> }
 
 pub RulingIndexes is store.Indexes<Text, Ruling> {
   fn add_keys(edit self, _id: Text, ruling: Ruling) {
-    @citation.add_unique(law.citation_key(ruling.citation))
+    @citation.add_unique(citation_key(ruling.citation))
   }
 }
 

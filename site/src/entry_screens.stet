@@ -26,7 +26,7 @@ view NewRulingScreen() at "/rulings/new" in Shell {
         router.push("/rulings/{id}")
       }
     >
-      <EntryFields entry={edit @draft} others={@choices}/>
+      <EntryFields entry={edit @draft} rulings={@choices}/>
       <footer><button class="primary">"Enter ruling"</button></footer>
     </form>
     <Preview id={none} entry={@draft}/>
@@ -54,7 +54,7 @@ view CorrectionScreen(id: Text) at "/rulings/{id}/correct" in Shell {
         router.push("/rulings/{id}")
       }
     >
-      <EntryFields entry={edit @draft} others={@choices.filter(it => it.id != id)}/>
+      <EntryFields entry={edit @draft} rulings={@choices} own_id={id}/>
       <footer>
         <button class="primary">"Save correction"</button>
         <button type="button" on.click={router.push("/rulings/{id}")}>"Cancel"</button>
@@ -85,7 +85,7 @@ view Preview(id: Text?, entry: Draft<Entry>) {
   </aside>
 }
 
-view EntryFields(edit entry: Draft<Entry>, others: [ListedRuling]) {
+view EntryFields(edit entry: Draft<Entry>, rulings: [ListedRuling], own_id: Text? = none) {
   <Field
     label="Citation"
     value={edit @entry.citation}
@@ -127,20 +127,23 @@ view EntryFields(edit entry: Draft<Entry>, others: [ListedRuling]) {
     hint="Use this for earlier rulings that it overturns or quashes as wrong."
     field="sets-aside"
     ids={edit @entry.sets_aside}
-    rulings={others}
+    rulings={rulings}
+    own_id={own_id}
   />
   <RulingPicker
     label="Replaces"
     hint="Use this for those that it takes over from, as a new circular does from last year's."
     field="replaces"
     ids={edit @entry.replaces}
-    rulings={others}
+    rulings={rulings}
+    own_id={own_id}
   />
   <RulingPicker
     label="Stays"
     hint="Use this for those that it only puts on hold, until this order ends or is replaced."
     field="stays"
     ids={edit @entry.stays}
-    rulings={others}
+    rulings={rulings}
+    own_id={own_id}
   />
 }
