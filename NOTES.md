@@ -13,6 +13,7 @@ This says what the app does for now.
 - A **client** reads the published notes and the rulings, on any date that they choose, and stars the notes that matter to their shop.
 - An **assistant** can also enter, correct and strike out rulings, undo anyone's correction, read the office's history, and invite or disable clients.
 - The **consultant** can also write, publish, review and withdraw notes, and give out roles.
+- Nobody gets in by an invitation whose sender has since been disabled or demoted. Each that they were the last to send is withdrawn, unless it has been accepted, and enabling or promoting them again doesn't bring it back.
 - Only the consultant sees a draft.
 - Only the office sees who entered what.
 - Nobody sees or changes another person's stars, and the server's log doesn't name the starred notes.
@@ -78,5 +79,6 @@ This says what the app does for now.
 - That list has up to 50 rulings, the rest of them newest first, and says so if more match.
 - A form isn't saved while its list of rulings has text that was typed but not picked.
 - A ruling starts between 1860 and 2100, and its last day is in 2100 at the latest.
+- An invitation from before senders were recorded belongs to nobody, and outlasts whoever sent it, unless it's sent again.
 - The history shows each person by their present name, and by their email address, which they can't change. Lines from before addresses were recorded have only the name.
 - The example library only goes into a library with no rulings. Its rulings can be struck out afterwards, but not removed.

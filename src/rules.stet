@@ -9,12 +9,20 @@ pub State is saved_state.Stored {
   // This runs after every change, whichever mutation, job or sign-up made it. If a rule is broken,
   // nothing is saved. state.tests breaks each one on purpose.
   fn rules(before: State, after: State, edit tx: Tx) {
-    State { names, rulings, drafts, notes, history, stars, undoable } = after
+    State { names, rulings, drafts, notes, history, stars, undoable, invitations } = after
     is_in_office = tx.role >= Role.assistant.rank()
     is_consultant = tx.role >= Role.consultant.rank()
 
     only_own_name = names.all_changes(before.names, (member_id, _, _) => member_id == tx.user_id)
     tx.guard_rule("only the office can set someone else's name", only_own_name or is_in_office)
+
+    have_senders = invitations.all().values().all(sender => {
+      tx.members.get(sender.id) is some(member)
+        and not member.disabled
+        and member.role >= sender.rank
+    })
+
+    tx.guard_rule("no invitation outlasts its sender's being disabled or demoted", have_senders)
 
     same_rulings = rulings.all_changes(before.rulings, (_, _, _) => false)
     kept_office = tx.keeps_rule("only the office changes rulings", same_rulings or is_in_office)

@@ -46,6 +46,9 @@ pub data Correction { id: Text, was: Ruling }
 
 pub data Star { note_id: Text, title: Text }
 
+// Who last sent an invitation, and the rank that they had then.
+pub data Sender { id: Text, rank: Int }
+
 pub type State {
   // By user id. Show these to others, and not email addresses.
   pub names: store.Table<Text, UserName> = store.Table(),
@@ -59,6 +62,9 @@ pub type State {
 
   // By ruling id, for each ruling whose latest change is a correction.
   pub undoable: store.Table<Text, Correction> = store.Table(),
+
+  // By the id of whoever is invited, until they accept. Earlier releases didn't record these.
+  pub invitations: store.Table<Text, Sender> = store.Table(),
 }
 
 pub State is store.Tables

@@ -34,6 +34,13 @@ test "only the office can set someone else's name" {
   expect is_allowed(:assistant, current => current.names.put("bo", "Bo"))
 }
 
+// The sample has no accounts. invitations.tests has senders who are disabled and demoted.
+test "no invitation outlasts its sender" {
+  expect broken_rule(:consultant, (edit current, edit _) => {
+    current.invitations.put("bo", Sender { id: "gone", rank: Role.consultant.rank() })
+  }) == "no invitation outlasts its sender's being disabled or demoted"
+}
+
 fn may_put(role: Role, id: Str, new_ruling: Ruling) -> Bool {
   broken_rule(
     role,

@@ -14,6 +14,7 @@ to 15 April 2019, and it has five notes:
 - "Unseen" rests on C, which was corrected in the same way, and then stayed.
 - "Begun in a gap" rests on D, which was already stayed, and on E, of 1 April 2019.
 - "Gap lifted" rests on F, which H had set aside for 2020 and 2021. H's rank was then lowered.
+It also has an open invitation to Xavier, which Priya sent before senders were recorded.
 """
 import pathlib, subprocess, tempfile
 from built_server import call, start
@@ -116,6 +117,12 @@ def check_new_gaps():
     assert lost_days() == {"Untouched": stay, "Corrected": stay, "Unseen": "", "Gap lifted": ""}
 
 
+def disable_priya():
+    [priya] = [it for it in call("people/list") if it["email"] == "priya@example.com"]
+    call("people/set_disabled", id=priya["id"], is_disabled=True)
+    assert [it["name"] for it in call("people/list") if it["is_invited"]] == ["Xavier"]
+
+
 def play(library, *runs):
     """The server is killed after each run of steps."""
     with tempfile.TemporaryDirectory() as folder:
@@ -133,5 +140,5 @@ def play(library, *runs):
 
 play("old_library.tar.gz", [check_as_before, correct, check_corrected], [check_corrected])
 play("corrected_library.tar.gz", [correct_again], [undo_that])
-play("reviewed_library.tar.gz", [check_as_saved, lambda: enter("Unrelated"), check_as_saved], [check_as_saved])
+play("reviewed_library.tar.gz", [check_as_saved, lambda: enter("Unrelated"), check_as_saved], [check_as_saved, disable_priya])
 play("reviewed_library.tar.gz", [stay_b], [stay_a_and_bring_back_a_gap, check_new_gaps], [check_new_gaps])
