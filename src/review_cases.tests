@@ -1,13 +1,14 @@
 // The consultant's own cases of what waits for her review, and of what her card says.
 import test_tabs { css }
 import server/scenarios { kill, start }
-import ./entries { correct_by, entered, undo_by }
+import ./entries { correct_by, entered, put_back_by, strike_out_by, undo_by }
 import ./law { day }
 import ./main { play }
 import ./notes
 import ./publishing { published }
 import ./standing { spans }
 import ./worked_cases { Office }
+import ./reviews
 
 // The days on which a client is told that the note is current, awaiting review and unsafe.
 fn told(office: Office, note: Str) -> (Text, Text, Text) {
@@ -109,5 +110,46 @@ test "publishing reviews a gap, even one before the first day that's supported"
     correct_by(office.arjun, a, it => { it.starts = day("2019-03-31") })
     expect told(office, note) == ("", "2019-04-16..", "2019-03-31..2019-04-16")
     expect days_on_her_cards(office).last() == "Not supported: 31 Mar 2019"
+  })
+}
+
+// ## What her card lists
+
+test "a putting back that changes no day is on her card, and she has to look again"
+    with scenarios, test_tabs {
+  play(() => {
+    office = Office()
+    a = entered(office.arjun, "A", :circular, "2018-01-01")
+    note = published(office.meera, "Sweets", [a])
+    h = entered(office.arjun, "H", :high_court, "2020-01-01", sets_aside: [a])
+    j = entered(office.arjun, "J", :high_court, "2021-01-01", sets_aside: [a])
+    _ = entered(office.arjun, "S", :supreme_court, "2022-01-01", sets_aside: [h])
+    _ = entered(office.arjun, "K", :supreme_court, "2022-01-01", sets_aside: [j])
+    strike_out_by(office.arjun, j)
+    as_first_seen = office.accepting(note)
+    put_back_by(office.arjun, j)
+    expect office.meera.send(as_first_seen) fails e and e.code == "changed_elsewhere"
+    expect told(office, note).1 == "2022-01-01.."
+
+    tab = office.meera.open_tab("/review")
+    expect tab.texts(css(".history p")).last() == "arjun put back J"
+    tab.click("Approve as current: Sweets")
+    expect told(office, note).0 == "2018-01-01..2020-01-01 2022-01-01.."
+  })
+}
+
+test "a correction that brings a ruling into the timeline is listed, though no day changes"
+    with scenarios, test_tabs {
+  play(() => {
+    office = Office()
+    (note, a, _) = with_a_reviewed_gap(office)
+    j = entered(office.arjun, "J", :high_court, "2021-01-01")
+    _ = entered(office.arjun, "K", :supreme_court, "2022-01-01", sets_aside: [j])
+    expect office.meera.send(Server.reviews.list()).is_empty()
+
+    correct_by(office.arjun, j, it => { it.sets_aside = [a] })
+    expect office.meera.open_tab("/review").texts(css(".review h2, .history p"))
+      == ["Sweets", "arjun corrected J"]
+    expect told(office, note).0 == "2018-01-01..2020-01-01 2022-01-01.."
   })
 }
