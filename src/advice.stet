@@ -1,6 +1,7 @@
 // What a note is, and when a client may rely on it.
 import time { Date }
 import ../share/days { Days }
+import ../share/deeds { Deed }
 import ../share/statuses { Verdict }
 import ../share/topics { Topic }
 import ./casebook { Casebook, Factor }
@@ -167,19 +168,19 @@ pub fn Note.after_event(
   event: (Text, Text),
   was: Casebook,
   book: Casebook,
-  is_undo: Bool = false,
+  deed: Deed,
 ) -> Note {
   claim result.has_gained_nothing_since(self) and result.is_approved_only_if_supported(book)
   claim result == Note { ..@with_gaps_recorded(was).reassessed(book), causes: result.causes }
   claim result.approves_no_more_than(self) and result.approves_no_unseen_return(book)
-  claim if disturbs(event.0, is_undo, was, book, @wording.rests_on) {
+  claim if disturbs(event.0, deed, was, book, @wording.rests_on) {
     result.causes == @causes + [event]
   } else {
     result.causes == @causes
   }
 
   var note = @with_gaps_recorded(was).reassessed(book)
-  if disturbs(event.0, is_undo, was, book, @wording.rests_on) { note.causes.push(event) }
+  if disturbs(event.0, deed, was, book, @wording.rests_on) { note.causes.push(event) }
   note
 }
 
@@ -187,7 +188,7 @@ pub fn Note.after_event(
 // one that was there now counts on other days. The note's own days don't tell, since one ruling can
 // take over from another. They're compared so that no change to them relies on finding the
 // timeline. For an undo, joining is enough, or she'd see the correction and not that it was undone.
-fn disturbs(changed_id: Str, is_undo: Bool, was: Casebook, book: Casebook, ids: [Text]) -> Bool {
+fn disturbs(changed_id: Str, deed: Deed, was: Casebook, book: Casebook, ids: [Text]) -> Bool {
   spec was_there = any it in was.behind_note(ids) { it.id == changed_id }
   spec is_there = any it in book.behind_note(ids) { it.id == changed_id }
   spec has_shifted = any it in was.behind_note(ids) {
@@ -195,12 +196,13 @@ fn disturbs(changed_id: Str, is_undo: Bool, was: Casebook, book: Casebook, ids: 
   }
 
   spec has_other_support = any day: Date { all_stand(was, ids, day) != all_stand(book, ids, day) }
-  claim result == (was_there or (is_there and (is_undo or has_shifted)) or has_other_support)
+  claim result
+    == (was_there or (is_there and (deed is not :entered or has_shifted)) or has_other_support)
   claim if ids.has(changed_id) { result }
 
   factors = was.behind_note(ids)
   if factors.any(it => it.id == changed_id) { return true }
-  if is_undo and book.behind_note(ids).any(it => it.id == changed_id) { return true }
+  if deed is :undid and book.behind_note(ids).any(it => it.id == changed_id) { return true }
   if factors.all(it => counts_as_before(was, book, it)) { return false }
   book.behind_note(ids).any(it => it.id == changed_id)
     or not support(was, ids).is_same_as(support(book, ids))

@@ -36,7 +36,7 @@ test "support that returns waits for a review, and the days before the loss stay
 // Whether entering one more ruling puts a note that rests on A on the review list.
 fn is_listed_by(entered: Ruling, rulings: List<Ruling>) -> Bool {
   (was, book) = (book_of(rulings), book_of(rulings + [entered]))
-  published(was, ["A"]).after_event((entered.citation, "1"), was, book).needs_review(book)
+  published(was, ["A"]).after_event((entered.citation, "1"), was, book, :entered).needs_review(book)
 }
 
 test "a dead note isn't listed when its ruling's successor is replaced, but is when that falls" {

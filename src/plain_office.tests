@@ -245,7 +245,7 @@ pub fn PlainOffice.after(self, by: Person, step: Step) -> PlainOffice? {
     if is_about_rulings and next.rulings != @rulings {
       changed = next.history[@history.size].2
       has_shifted = @questions(note).any(it => next.answer(it) != @answer(it))
-      has_joined = next.timeline(note).has(changed) and (has_shifted or step is :undo(_, _))
+      has_joined = next.timeline(note).has(changed) and (has_shifted or step is not :enter(_))
       if @timeline(note).has(changed) or has_joined { next.notes[note].causes.push(@history.size) }
     }
 

@@ -138,13 +138,13 @@ pub fn State.put_ruling(
   was = @casebook()
   @rulings.put(id, ruling)
   book = @casebook()
-  tell_notes(edit @notes, event, deed is :undid, was, book)
+  tell_notes(edit @notes, event, deed, was, book)
 }
 
 fn tell_notes(
   edit notes: store.Table<Text, Note>,
   event: EventKey,
-  is_undo: Bool,
+  deed: Deed,
   was: Casebook,
   book: Casebook,
 ) {
@@ -179,7 +179,7 @@ fn tell_notes(
         and it.approves_no_unseen_return(book)
     }
 
-    told = note.after_event(event, was, book, is_undo: is_undo)
+    told = note.after_event(event, was, book, deed)
     if told != note { notes.put(id, told) }
   }
 }
