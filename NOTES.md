@@ -55,7 +55,8 @@ This says what the app does for now.
 - A note's timeline has just the rulings that can affect its support. So it has one that replaces the note's own ruling or a stay, but not one that replaces a ruling which only sets aside or replaces. Entering a ruling that isn't in the timeline never puts the note on the list.
 - A ruling can't affect a note's support if it only acts on days that a last day has already ruled out. If a relief ended in 2020 and a court sets it aside in 2022, the relief is shown as "Set aside" and its reason names the court's ruling. But that ruling isn't in the note's timeline, and nothing that happens to it puts the note on the review list. It joins the timeline if the last day is corrected to reach it.
 - A note also goes on the list when any ruling in its timeline is corrected or struck out, or comes to count on other days. The note's own rulings and stays count while they stand, and the others while they have effect.
-- An undo is listed among a note's changes if its ruling is in the note's timeline just before or just after it. The correction stays listed too, until she reviews the note.
+- A correction, a putting back or an undo is listed among a note's changes if its ruling is in the note's timeline just before or just after it. A correction that was undone stays listed too, until she reviews the note.
+- A new entry is only listed if it joins the timeline and makes another ruling there count on other days.
 - If only the reasons for a note's support change, and its days are the same, it stays current while it's on the list.
 - Publishing counts as a review, even of a gap, or of a last day or a stay's end that's still to come. A note that isn't supported today can be published, for those who ask about earlier dates.
 - Publishing is refused if the draft, or any ruling in its timeline, is no longer as she was shown it. A change that was exactly undone meanwhile doesn't stop it, though it does stop a review.

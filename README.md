@@ -48,7 +48,7 @@ The order of the ranks is only tested. So is the step from these answers to the 
 - A change to a ruling is noted against a note in just these cases:
   - It alters the days on which the note is supported.
   - The ruling was already in the note's timeline, as the note's own rulings always are.
-  - It brings the ruling into the timeline, and either is an undo, or alters the days on which another ruling there counts.
+  - It brings the ruling into the timeline, and either isn't a new entry, or alters the days on which another ruling there counts.
 
   Finding the timeline's other rulings, and how each counts, is only tested. So is putting each change to every note.
 - Any list of periods is in date order, with a gap after each.

@@ -187,7 +187,8 @@ pub fn Note.after_event(
 // The changed ruling was in the timeline of a note that rests on `ids`. Or it has joined it, and
 // one that was there now counts on other days. The note's own days don't tell, since one ruling can
 // take over from another. They're compared so that no change to them relies on finding the
-// timeline. For an undo, joining is enough, or she'd see the correction and not that it was undone.
+// timeline. Unless it's a new entry, joining is enough, or she might see that a ruling was struck
+// out or corrected, and not that it's back.
 fn disturbs(changed_id: Str, deed: Deed, was: Casebook, book: Casebook, ids: [Text]) -> Bool {
   spec was_there = any it in was.behind_note(ids) { it.id == changed_id }
   spec is_there = any it in book.behind_note(ids) { it.id == changed_id }
@@ -202,7 +203,7 @@ fn disturbs(changed_id: Str, deed: Deed, was: Casebook, book: Casebook, ids: [Te
 
   factors = was.behind_note(ids)
   if factors.any(it => it.id == changed_id) { return true }
-  if deed is :undid and book.behind_note(ids).any(it => it.id == changed_id) { return true }
+  if deed is not :entered and book.behind_note(ids).any(it => it.id == changed_id) { return true }
   if factors.all(it => counts_as_before(was, book, it)) { return false }
   book.behind_note(ids).any(it => it.id == changed_id)
     or not support(was, ids).is_same_as(support(book, ids))
