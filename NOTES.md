@@ -71,7 +71,7 @@ This says what the app does for now.
 - A ruling may name a higher one in any of its lists. That's recorded, and shown as having no effect.
 - The preview of an entry also lists a ruling that would only fall in another way, as from "Set aside" to "Replaced".
 - A ruling that's struck out counts on no date, and is left out of the clients' list. It takes a reason, and can be put back.
-- A correction is refused if it would make a ruling start on or after one that names it.
+- A correction or an undo is refused if it would make a ruling start on or after one that names it, even one that has no effect. The refusal gives that ruling's list and starting date. It says if that one is struck out, or ranks below the entry as it would be saved.
 - "Undo" is beside the correction in the history on its ruling's page, and nowhere else. It shows what will be put back, with the usual preview, and asks first. The history then says who undid it, and gives each value before and after.
 - A correction that was made while a ruling was struck out can be undone, and the ruling stays struck out. Saving a correction that changes nothing isn't a change, so it leaves "Undo" where it was.
 - A correction from before "Undo" was released can't be undone.

@@ -7,4 +7,3 @@ pub table Link | label: Str   | label_back: Str | does: Str    | done: Str   | v
 
 // As in "set it aside" and "replace it".
 pub fn Link.do_to(self, object: Str) -> Text { "{@verb} {object}{@particle}" }
-pub fn Link.does_to(self, object: Str) -> Text { "{@verb}s {object}{@particle}" }

@@ -194,10 +194,19 @@ fn check_comes_before_its_challengers(db: State, id: Str, ruling: Ruling) {
     if later.starts > ruling.starts { continue }
     link = Link.all.first_where(it => later.named(it).has(id)) else continue
     fail calls.invalid(
-      "“{later.citation}” {link.does_to("this ruling")} from {dates.written(later.starts)}, so this one has to start before then.",
+      "“{later.citation}” names this ruling under “{link.label}” and starts on {dates.written(later.starts)}, so this one has to start before then.{why_it_has_no_say(later, ruling)}",
       field: "starts",
     )
   }
+}
+
+// This is a sentence to add, or "" if the later ruling could count against the other.
+fn why_it_has_no_say(later: Ruling, ruling: Ruling) -> Text {
+  var reasons = List<Text>()
+  if later.is_struck_out { reasons.push("struck out") }
+  if later.rank.height < ruling.rank.height { reasons.push("too low in rank to count") }
+  if reasons.is_empty() { return "" }
+  " That's so even though “{later.citation}” is {reasons.join(" and ")}."
 }
 
 // ## What the history says of a correction or an undo

@@ -190,7 +190,7 @@ test "the new lists only name earlier rulings, in an entry or a correction" with
 
     expect correct_by(arjun, a, it => { it.starts = day("2018-01-02") }) fails e
       and e.message
-        == "“B” {link.name} this ruling from 2 Jan 2018, so this one has to start before then."
+        == "“B” names this ruling under “{link.label}” and starts on 2 Jan 2018, so this one has to start before then."
     expect correct_by(arjun, b, it => { it.sets_aside = [a] }) fails e
       and e.field == link.name
       and e.message == "“A” is in two lists. Keep it in just one."
@@ -278,7 +278,7 @@ test "a correction can't put rulings out of order, or make one a copy" with scen
     b = entered(arjun, "B", :tribunal, "2020-01-01", sets_aside: [a])
     expect correct_by(arjun, a, it => { it.starts = day("2020-01-01") }) fails e
       and e.message
-        == "“B” sets this ruling aside from 1 Jan 2020, so this one has to start before then."
+        == "“B” names this ruling under “Sets aside” and starts on 1 Jan 2020, so this one has to start before then."
     expect correct_by(arjun, b, it => { it.starts = day("2018-01-01") }) fails e
       and e.field == "sets_aside"
     expect correct_by(arjun, b, it => { it.sets_aside.push(b) }) fails e
@@ -437,7 +437,7 @@ test "an undo is refused while the old entry doesn't fit the other rulings" with
       ),
       (
         entry("A", :circular, "2018-01-01", sets_aside: [b]),
-        "“A” sets this ruling aside from 1 Jan 2018, so this one has to start before then.",
+        "“A” names this ruling under “Sets aside” and starts on 1 Jan 2018, so this one has to start before then. That's so even though “A” is too low in rank to count.",
       ),
     )
     correct_by(arjun, a, it => { it = clashing })

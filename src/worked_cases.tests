@@ -201,7 +201,10 @@ test "a bad entry is refused at its field, and changes nothing" with scenarios, 
       else => {
         tab.visit("/rulings/{a}/correct")
         tab.type("Starting date", "2021-01-01")
-        ("Starting date", "“Circular B” replaces this ruling from 1 Jan 2021")
+        (
+          "Starting date",
+          "“Circular B” names this ruling under “Replaces” and starts on 1 Jan 2021",
+        )
       }
     }
 
