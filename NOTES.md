@@ -1,10 +1,7 @@
 # Notes
 
 ## Open questions
-This says what the app does for now.
-
-1. **Should an undo make a note current again, if the slip had taken that away?** It doesn't. The ticket wants clients to have the answers that they had before the slip, but support that returns always waits for the consultant, and nothing that an assistant does may make a note current. Those rules win. The rulings stand as before at once, and the days that the slip took from "Current" are "Awaiting review" until she approves them, even if the undo was hers. The confirmation shows those days.
-2. **Should an undo go through if the old entry no longer fits the library?** It's refused with the reason, as typing the old values in would be. That happens if another ruling has since taken the old citation, or if a ruling would then name one that doesn't start before it. It can be undone once the other ruling has been mended.
+None.
 
 ## Rules that must always hold
 
@@ -74,12 +71,13 @@ This says what the app does for now.
 - A correction or an undo is refused if it would make a ruling start on or after one that names it, even one that has no effect. The refusal gives that ruling's list and starting date. It says if that one is struck out, or ranks below the entry as it would be saved.
 - "Undo" is beside the correction in the history on its ruling's page, and nowhere else. It shows what will be put back, with the usual preview, and asks first. The history then says who undid it, and gives each value before and after.
 - A correction that was made while a ruling was struck out can be undone, and the ruling stays struck out. Saving a correction that changes nothing isn't a change, so it leaves "Undo" where it was.
+- An undo doesn't make a note current again. The rulings stand as before at once, but the days that the slip took from "Current" await her review, even if the undo was hers. The confirmation shows those days.
+- An undo is refused with the reason if the old entry no longer fits the library, as typing the old values in would be. That happens if another ruling has since taken the old citation, or if a ruling would then name one that doesn't start before it. It can be undone once the other ruling has been mended.
 - A correction from before "Undo" was released can't be undone.
 - A ruling is known only by its citation's spelling. Two citations are the same if they differ only in capitals, commas, full stops, quotation marks, spaces of any kind, and characters that can't be seen, such as a soft hyphen. Nor does the kind of dash count, the script of a digit, or a letter's being wide or part of a ligature.
 - Where rulings are picked, the one with just the citation that's typed comes first, by that same rule, and Enter picks it. If it's struck out, already picked or the one being corrected, the list says so and offers nothing.
 - That list has up to 50 rulings, the rest of them newest first, and says so if more match.
 - A form isn't saved while its list of rulings has text that was typed but not picked.
 - A ruling starts between 1860 and 2100, and its last day is in 2100 at the latest.
-- An invitation from before senders were recorded belongs to nobody, and outlasts whoever sent it, unless it's sent again.
 - The history shows each person by their present name, and by their email address, which they can't change. Lines from before addresses were recorded have only the name.
 - The example library only goes into a library with no rulings. Its rulings can be struck out afterwards, but not removed.

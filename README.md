@@ -6,12 +6,15 @@ A tax consultant's advice library, which marks a note as unsafe when a ruling be
 - **Clients** choose a date and see whether each note is current, awaiting review or unsafe, with the reason and a timeline. They're warned about the notes that they've starred.
 - **The consultant** writes and publishes the notes, and has a list of those whose support has ended or returned. A restored note isn't shown as current until she approves it.
 
-NOTES.md has the rules, and two open questions. REVIEWS.md has what reviewers have found.
+NOTES.md has the rules. REVIEWS.md has what reviewers have found.
 
 ## Limits
 - **A citation is known only by its spelling.** "Circular 1/2018" and "Circular No. 01/2018" count as two rulings, and setting one aside leaves the other standing. The other way round, "order of 1.11.2019" is refused as a copy of "order of 11.1.2019".
 - **A note stays current when only its reasons change.** An assistant can rewrite what one of its rulings holds, or strike out the ruling that restored it once another does the same job. The note goes on the review list, but clients see "current" meanwhile.
 - **An undo doesn't give back an approval.** If a slip took away a note's support, undoing it brings the support back at once, but those days await the consultant's review like any other return.
+- **A stay can't start on or before its ruling's first day.** If a court stays a circular before it comes into force, the stay has to be entered from the circular's second day, and a note on it is supported on the first.
+- **A draft on the first of a chain of 300 rulings is too large to publish.** Publishing sends back the whole timeline that she was shown, and that's more than the server takes in one request.
+- **Earlier releases didn't record who sent an invitation.** So one of theirs outlasts its sender's being disabled or demoted, unless it has been sent again since. Withdraw it under People.
 - **Earlier releases didn't record which days were unsafe at a review.** So a gap that a note already has at the upgrade counts as reviewed, unless those days were supported at its last review. A note that was wrongly current after such a gap stays so until she reviews it. Any gap that opens after the upgrade holds it back as usual.
 
 ## Starting it
@@ -43,7 +46,7 @@ The order of the ranks is only tested. So is the step from these answers to the 
 - A note is "current" exactly when all its rulings stand and that day is approved, and "awaiting review" when they stand and it isn't. Otherwise it's "not yet in force" if one of them starts later, and "unsafe" if none does. Its timeline gives every day that same verdict.
 - The date on which it "stops being current" is the first later day on which it isn't. That's left out only if there's no such day, or if it isn't current on the chosen date.
 - The library has every published note and no other. The server's replies for the library and for a note's page give those answers. Working out today's date in India is only tested.
-- A review's lost days are those that were supported at the last review and aren't now, and those that are unsafe now and weren't then.
+- A note's lost days, which her card gives as not supported, are those that were supported at its last review and aren't now, and those that are unsafe now and weren't then. Putting them on the card is only tested.
 - The review list has just the notes that have a day awaiting review, have a lost day, or have a change noted against them. Its order is only tested.
 - A change to a ruling is noted against a note in just these cases:
   - It alters the days on which the note is supported.
@@ -55,7 +58,7 @@ The order of the ranks is only tested. So is the step from these answers to the 
 
 **Proved, for every change to the saved data, including any kind that's added later:**
 - A note is only approved for days on which it's supported, so a day that loses its support loses its approval. A library that another release saved is checked for this when a new one starts.
-- Support that returns waits for the consultant, in whatever order the rulings were entered. If a note is unsafe on a day when it wasn't as she last reviewed or published it, no later day is current. Only a review changes which days count as unsafe then. For a review from an earlier release those days are worked out by the rule under Limits, and the note only comes into line at the next change to a ruling.
+- Support that returns waits for the consultant, in whatever order the rulings were entered. If a note is unsafe on a day when it wasn't at its last review or publishing, no later day is current. Once the days that were unsafe then are recorded, only a review changes them. For a review from an earlier release they're worked out by the rule under Limits, and the note only comes into line at the next change to a ruling.
 - Nothing that an assistant or a client does makes a note current on a day when it wasn't.
 - Only a review approves more days of a published note. Editing it doesn't, and nor does a ruling that the consultant enters herself.
 - Only the consultant can approve a day, or publish, reword or withdraw a note, or change a draft.
@@ -84,10 +87,12 @@ That saving a change gives none of these away, by its reply or by a copy, is onl
 - No citation is there twice. A ruling only sets aside, replaces or stays earlier ones, names none in two lists, and doesn't end before it starts.
 - A published note rests on at least one ruling, and on none that isn't in the library.
 - Only the office sets someone else's name.
+- No open invitation has a sender who is disabled, or ranks lower than when they sent it.
 
-**Only tested:** everything on the page, and the sentences that give a ruling's reason. So are what the preview of an entry says, signing in, who may give or take away a role, which rank each role has, and what happens in a race, a crash or a lost reply.
+**Only tested:** everything on the page, such as which ruling Enter picks, and the sentences that give a ruling's reason or a refusal's. So are what the preview of an entry says, signing in, recording an invitation's sender, withdrawing just their invitations, who may give or take away a role, which rank each role has, and what happens in a race, a crash or a lost reply.
 - src/long_runs.tests draws runs of 100 entries, corrections, undos, strikings out, edits and reviews, with restarts. After each step it sets the server's replies, verdicts, timelines, previews and review list against the plain model in src/plain_office.tests. The model has up to eight rulings, three notes and ten days, with every kind of link and last days.
-- It also sends a review and two changes at once, and they have to end as the model does in some order. `--thorough` tries about 200 runs of each of these, and about 200 orders of each of the five hand-written races.
+- It also sends a review and two changes at once, and they have to end as the model does in some order. `--thorough` tries about 200 runs of each of these, and about 200 orders of each of the six hand-written races.
+- src/invitations.tests draws runs of inviting, accepting, demoting and disabling, against a plain list. src/picking.tests draws 12 libraries of lookalike citations, and picks from them by Enter.
 - src/worked_cases.tests, src/undo_cases.tests and src/review_cases.tests have the consultant's own cases. test/old_library.py opens and corrects libraries that three earlier releases saved, and undoes a correction after a restart.
 - The built server is tried with 2,000 rulings and 400 notes. Each query works out the whole library afresh, so it isn't meant for a great many more.
 
@@ -108,7 +113,7 @@ For a hosting service, run `stet release --verify --target x86_64-linux-gnu` and
 - ADMIN_EMAIL and ADMIN_PASSWORD add the consultant. Use an address that's hers, since its mail can reset the password. If no consultant can sign in, a new address adds another. Any consultant can demote or disable any other.
 - SMTP is the mail relay's HOST:PORT, and SMTP_LOGIN is user:password@HOST if it needs a login. MAIL_FROM is the sender's address, and SITE_URL is where a mail's links lead.
 
-**Upgrading a library from before a review's gaps were recorded.** It opens with the same answers and the same review list. Go through that list, and look at each note's timeline for a gap that the card doesn't give (see Limits). Back the library up first, since an earlier release refuses it once this one has saved a note, as any change to a ruling may.
+**Upgrading a library from before a review's gaps and an invitation's sender were recorded.** It opens with the same answers and the same review list. Go through that list, and look at each note's timeline for a gap that the card doesn't give (see Limits). Check who is still "Invited" under People too. Back the library up first, since an earlier release refuses it once this one has saved an invitation or a note, as any change to a ruling may.
 
 **Upgrading a library from before "Undo".** It opens as before, and the corrections that it already has can't be undone. Back it up first, since an earlier release refuses it once this one has saved a correction.
 

@@ -1,5 +1,7 @@
 # Reviews
 
+The three bugs below have been mended. So have three things that were put to the owner: a setting-aside that missed her list, a consultant's invitations outlasting her, and the words of the refusal that names a struck-out ruling. She has chosen to keep the rest as they are.
+
 ## 9 Jan 2027, at ec94931
 
 **Tried,** on the built server and in Chromium:
