@@ -1,10 +1,12 @@
 import test_tabs { css }
 import server/scenarios
 import ./account { joined }
-import ./entries { entered, pick }
+import ./entries { entered, fill_in, pick }
 import ./main { play }
 import ./people { assistant, consultant }
+import ./notes
 import ./publishing { published }
+import ./standing { spans }
 
 // B sets A aside from 2020, and a note rests on each. Returns B's id.
 fn two_rulings_and_their_notes() -> Text {
@@ -117,5 +119,82 @@ test "a note's return comes before its loss in the preview, if it starts first"
       "Supported, once the consultant has reviewed it: 1 Jan 2019 to 31 Dec 2019, and 1 Jan 2022 onwards",
       "Loses its support: 1 Jan 2021 to 31 Dec 2021",
     ]
+  })
+}
+
+test "the preview of an earlier start has the days after a gap as waiting, and saves nothing"
+    with scenarios, test_tabs {
+  play(() => {
+    (meera, arjun) = (consultant(), assistant())
+    b = entered(arjun, "B", :circular, "2017-01-01")
+    _ = entered(arjun, "Stay", :high_court, "2019-03-01", stays: [b], last_day: "2019-04-15")
+    a = entered(arjun, "A", :circular, "2021-01-01")
+    note = published(meera, "Sweets", [a, b])
+    tab = arjun.open_tab("/rulings/{a}/correct")
+    tab.type("Starting date", "2018-01-01")
+    expect tab.texts(css(".impact li")) == [
+      "Sweets Supported, once the consultant has reviewed it: 1 Jan 2018 to 28 Feb 2019, and 16 Apr 2019 onwards",
+    ]
+    expect spans(joined("ravi").send(Server.notes.one(note, none)).verdicts.current)
+      == "2021-01-01.."
+  })
+}
+
+test "striking out has no warning, and a ruling that's struck out is previewed as staying so"
+    with scenarios, test_tabs {
+  play(() => {
+    (meera, arjun) = (consultant(), assistant())
+    a = entered(arjun, "A", :circular, "2018-01-01")
+    _ = published(meera, "Sweets", [a])
+    v = entered(arjun, "V", :advance, "2020-01-01", sets_aside: [a])
+    (preview, nothing) =
+      (css(".impact p, .impact li"), "No other ruling, and no published note, is affected.")
+    tab = arjun.open_tab("/rulings/{v}/correct")
+    expect tab.texts(preview)
+      == ["“A” ranks higher, so this will be recorded but won't set it aside.", nothing]
+
+    tab.click("Cancel")
+    tab.click("Strike out")
+    expect tab.texts(preview) == [nothing]
+    tab.type("Reason", "A mistake.")
+    tab.click("Strike it out")
+    tab.click("Correct")
+    tab.type("Rank", "high_court")
+    expect tab.texts(preview) == [nothing]
+  })
+}
+
+test "an entry with several faults is warned of them together, and refused for one at a time"
+    with scenarios, test_tabs {
+  play(() => {
+    arjun = assistant()
+    _ = entered(arjun, "A", :circular, "2018-01-01")
+    tab = arjun.open_tab("/rulings/new")
+    fill_in(tab, "a.", :high_court, "2018-01-01")
+    tab.type("Last day", "2017-12-31")
+    pick(tab, "Replaces", "A")
+    pick(tab, "Stays", "A")
+    expect tab.texts(css(".impact .alert")) == [
+      "“A” doesn't start before this ruling, so it can't be replaced by it.",
+      "“A” doesn't start before this ruling, so it can't be stayed by it.",
+      "“A” is in two lists, so this can't be saved.",
+      "The last day is before the starting date, so this can't be saved.",
+    ]
+
+    refused = css("label:has(+ .field-error), .picker:has(+ .field-error) label")
+    tab.click("Enter ruling")
+    expect tab.texts(refused) == ["Citation"]
+    tab.type("Citation", "H")
+    tab.click("Enter ruling")
+    expect tab.texts(refused) == ["Last day"]
+    tab.type("Last day", "")
+    tab.click("Enter ruling")
+    expect tab.texts(refused) == ["Replaces"]
+    tab.type("Starting date", "2019-01-01")
+    tab.click("Enter ruling")
+    expect tab.texts(refused) == ["Stays"]
+    tab.click(css(`.picker:has(#stays) [aria-label="Remove: A"]`))
+    tab.click("Enter ruling")
+    expect tab.texts(css("h1, #names h3, #names li a")) == ["H", "Replaces", "A"]
   })
 }

@@ -56,6 +56,23 @@ test "a partner's open invitations go when she's disabled or demoted, and don't 
   })
 }
 
+test "someone who is invited can't get round it by creating an account" with scenarios {
+  play(() => {
+    (meera, (priya, priya_id)) = (consultant(), invited("priya", :consultant))
+    _ = invite_by(priya, "x", :assistant)
+    since = checkpoint()
+    anonymous().send(Server.account.join("x", "x@example.com", "a-password", none))
+    joining = Server.account.join("x", "x@example.com", "a-password", mailed_code("x", since))
+    expect anonymous().send(joining) fails e
+      and e.message.starts_with("You've already been invited.")
+    expect meera.send(Server.people.list()).filter(it => it.is_invited).map(it => it.name) == ["x"]
+
+    meera.send(Server.people.set_disabled(priya_id, true))
+    expect names(meera) == ["The consultant", "priya"]
+    expect anonymous().send(Server.account.sign_in("x@example.com", "a-password")) fails _
+  })
+}
+
 // ## Against a plain list
 
 // `sender` is whoever last invited them, until they accept. `code` is that of their link, while it

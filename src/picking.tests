@@ -139,3 +139,21 @@ test "the list says that more match just when it leaves one out" with scenarios,
     expect chosen(tab) == [52, 51, 50].map(number => "Circular No. {number} of 2020")
   })
 }
+
+test "the list says when the typed citation is already picked, or is the ruling's own"
+    with scenarios, test_tabs {
+  play(() => {
+    office = Office()
+    first = entered(office.arjun, "Circular 1", :circular, "2018-01-01")
+    _ = entered(office.arjun, "Circular 11", :circular, "2018-01-01")
+    _ = entered(office.arjun, "Order 77", :high_court, "2019-01-01")
+    own = entered(office.arjun, "Order 7", :high_court, "2020-01-01", sets_aside: [first])
+    (tab, offered) = (office.arjun.open_tab("/rulings/{own}/correct"), css("[role=option]"))
+    tab.type("Sets aside", "circular 1")
+    expect tab.count(offered) == 0 and tab.is_visible("“Circular 1” is already picked.")
+    tab.type("Sets aside", "circular 11")
+    expect tab.texts(offered) == ["Circular 11 Board circular · 1 Jan 2018 · Stands"]
+    tab.type("Stays", "Order 7")
+    expect tab.count(offered) == 0 and tab.is_visible("“Order 7” is this ruling.")
+  })
+}

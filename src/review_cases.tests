@@ -1,4 +1,5 @@
 // The consultant's own cases of what waits for her review, and of what her card says.
+import calls { Edit }
 import test_tabs { css }
 import server/scenarios { kill, start }
 import ./entries { correct_by, entered, put_back_by, strike_out_by, undo_by }
@@ -8,6 +9,7 @@ import ./notes
 import ./publishing { published }
 import ./standing { spans }
 import ./worked_cases { Office }
+import ./writing { note_text }
 import ./reviews
 
 // The days on which a client is told that the note is current, awaiting review and unsafe.
@@ -110,6 +112,43 @@ test "publishing reviews a gap, even one before the first day that's supported"
     correct_by(office.arjun, a, it => { it.starts = day("2019-03-31") })
     expect told(office, note) == ("", "2019-04-16..", "2019-03-31..2019-04-16")
     expect days_on_her_cards(office).last() == "Not supported: 31 Mar 2019"
+  })
+}
+
+test "days that a later start takes away are on her card, and hold nothing back"
+    with scenarios, test_tabs {
+  play(() => {
+    office = Office()
+    a = entered(office.arjun, "A", :circular, "2018-01-01")
+    note = published(office.meera, "Sweets", [a])
+    correct_by(office.arjun, a, it => { it.starts = day("2019-01-01") })
+    expect office.verdicts(note, ["2018-12-31"]) == [:not_started]
+    expect told(office, note) == ("2019-01-01..", "", "")
+    expect office.meera.open_tab("/review").texts(css(".changed-days li, .history p"))
+      == ["Not supported: 1 Jan 2018 to 31 Dec 2018", "arjun corrected A"]
+  })
+}
+
+test "an edit that brings in a gap holds a note back, even once it's edited out again"
+    with scenarios, test_tabs {
+  play(() => {
+    office = Office()
+    b = entered(office.arjun, "B", :circular, "2017-01-01")
+    stay_in_2019(office, b)
+    a = entered(office.arjun, "A", :circular, "2018-01-01")
+    note = published(office.meera, "Sweets", [a])
+    (on_a, on_both) = (note_text("Sweets", [a]), note_text("Sweets", [a, b]))
+    _ = office.meera.send(Server.publishing.reword(note, Edit.of(on_a, on_both)))
+    expect told(office, note)
+      == ("2018-01-01..2019-03-01", "2019-04-16..", "2019-03-01..2019-04-16")
+    expect office.meera.open_tab("/review").texts(css(".changed-days li, .history p")) == [
+      "Waiting for your approval: 16 Apr 2019 onwards",
+      "Not supported: 1 Mar 2019 to 15 Apr 2019",
+    ]
+
+    _ = office.meera.send(Server.publishing.reword(note, Edit.of(on_both, on_a)))
+    expect told(office, note) == ("2018-01-01..2019-03-01", "2019-03-01..", "")
+    expect days_on_her_cards(office) == ["Waiting for your approval: 1 Mar 2019 onwards"]
   })
 }
 

@@ -3,6 +3,7 @@
 import test_tabs { BrowserTab, css }
 import server/scenarios { anonymous, wait }
 import ./entries { Entry, correct_by, entered, entry, strike_out_by, undo_by, undo_call }
+import ./history
 import ./law { day }
 import ./main { play }
 import ./people { assistant }
@@ -181,5 +182,30 @@ test "a client has no Undo, and neither a client nor a visitor can send one"
     expect saved(office, a).holding == "Two"
     office.meera.send(undoing)
     expect saved(office, a).holding == "One"
+  })
+}
+
+test "the history gives a correction's old words, and an undo's words before and after"
+    with scenarios {
+  play(() => {
+    office = Office()
+    a = circular_holding(office, "One")
+    correct_by(office.arjun, a, it => {
+      (it.citation, it.rank, it.holding) = ("B", :tribunal, "Two")
+    })
+
+    undo_by(office.arjun, a)
+    [undo, correction, _] =
+      office.arjun.send(Server.history.of_one(a)) else panic("not three lines")
+    expect correction.detail.lines() == [
+      "It was cited as “A”.",
+      "Rank: Board circular → Appellate Tribunal.",
+      "It used to read: One",
+    ]
+    expect undo.detail.lines() == [
+      "Citation: “B” → “A”",
+      "Rank: Appellate Tribunal → Board circular.",
+      "What it holds: “Two” → “One”",
+    ]
   })
 }
