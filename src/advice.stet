@@ -1,5 +1,6 @@
 // What a note is. Its parts say when a client may rely on it, and when it needs a review.
 part advice/support, advice/verdicts, advice/reviewing, advice/approval, advice/causes
+part advice/old_notes
 
 import time { Date }
 import ../share/days { Days }

@@ -77,10 +77,7 @@ fn compare(db: State, user: User, id: Str, ruling: Ruling) -> Impact {
       id: note_id,
       name: note.wording.title,
       lost: advice.support(was, ids).without(advice.support(book, ids)),
-      gained: note.with_gaps_recorded(was)
-        .reassessed(book)
-        .returned(book)
-        .without(note.returned(was)),
+      gained: note.reassessed(was, book).returned(book).without(note.returned(was)),
     }
   })
 

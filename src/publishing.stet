@@ -4,7 +4,6 @@ import time { Date }
 import server/backend { Tx, User }
 import ../share/dates
 import ./access
-import ./advice { Note }
 import ./state { State }
 import ./writing { NoteText, Proposal }
 
@@ -54,8 +53,7 @@ export mutation reword(
   }
 
   if wording != note.wording {
-    book = access.casebook(db, user)
-    db.notes.put(id, Note { ..note.with_gaps_recorded(book), wording }.reassessed(book))
+    db.notes.put(id, note.reworded(access.casebook(db, user), wording))
     _ = db.record(edit tx, id, :reworded, wording.title)
   }
 

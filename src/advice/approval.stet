@@ -9,17 +9,15 @@ pub spec fn Note.is_approved_only_if_supported(self, book: Casebook) -> Bool {
   }
 }
 
-// It's unsafe on this day, and wasn't at its last review.
-spec fn Note.has_fallen(self, book: Casebook, day: Date) -> Bool {
-  is_unsafe(book, @wording.rests_on, day)
-    and if @reviewed_gaps is some(gaps) { not gaps.has(day) } else { @reviewed_support.has(day) }
+spec fn Note.is_newly_unsafe(self, book: Casebook, day: Date) -> Bool {
+  is_unsafe(book, @wording.rests_on, day) and not @was_unsafe_at_review(book, day)
 }
 
 pub spec fn Note.approves_no_unseen_return(self, book: Casebook) -> Bool {
   opaque
 
   every fell: Date, later: Date {
-    if fell < later and @has_fallen(book, fell) { not @approved.has(later) }
+    if fell < later and @is_newly_unsafe(book, fell) { not @approved.has(later) }
   }
 }
 
@@ -31,51 +29,47 @@ pub fn Note.keeps_the_gaps_of(self, was: Note) -> Bool {
   was.reviewed_gaps is none or @reviewed_gaps == was.reviewed_gaps
 }
 
-// Earlier releases didn't record a review's gaps, so this has to come before any change to a note
-// or its rulings. Of the days that weren't supported then, those after one that was were unsafe.
-// There's no telling with the rest, so she's taken to have seen those that are unsafe now.
-pub fn Note.with_gaps_recorded(self, book: Casebook) -> Note {
-  claim result == Note { ..self, reviewed_gaps: result.reviewed_gaps }
-  claim result.reviewed_gaps is not none and result.keeps_the_gaps_of(self)
-  claim if @reviewed_gaps is none and result.reviewed_gaps is some(gaps) {
-    every day: Date {
-      gaps.has(day)
-        == (not @reviewed_support.has(day)
-          and (is_unsafe(book, @wording.rests_on, day)
-            or any earlier: Date { earlier < day and @reviewed_support.has(earlier) }))
-    }
-  }
-
-  if @reviewed_gaps is not none { return self }
-  in_force = @reviewed_support.onwards().joined_with(unsafe_days(book, @wording.rests_on))
-  Note { ..self, reviewed_gaps: in_force.without(@reviewed_support) }
-}
-
 // The days on which it's unsafe, and wasn't at its last review.
-fn Note.fallen(self, book: Casebook) -> Days {
-  claim every day: Date { result.has(day) == @has_fallen(book, day) }
+fn Note.newly_unsafe_days(self, book: Casebook) -> Days {
+  claim every day: Date { result.has(day) == @is_newly_unsafe(book, day) }
 
-  unsafe = unsafe_days(book, @wording.rests_on)
-  gaps = @reviewed_gaps else return unsafe.shared_with(@reviewed_support)
-  unsafe.without(gaps)
+  unsafe_days(book, @wording.rests_on).without(@days_unsafe_at_review(book))
 }
 
-// The note as it is after a change to its rulings. A day that has lost its support loses its
-// approval too, which doesn't come back when the support does. So does every day after one that has
-// become unsafe, since the same change may have brought both the loss and a return.
-pub fn Note.reassessed(self, book: Casebook) -> Note {
-  proved require @reviewed_gaps is not none
-  claim result == Note { ..self, approved: result.approved }
+// The note as it is once its rulings have changed from `was` to `book`.
+pub fn Note.reassessed(self, was: Casebook, book: Casebook) -> Note {
+  @after_change(was, @wording, book)
+}
+
+pub fn Note.reworded(self, book: Casebook, wording: Wording) -> Note {
+  require not wording.rests_on.is_empty()
+
+  @after_change(book, wording, book)
+}
+
+// A day that has lost its support loses its approval too, which doesn't come back when the support
+// does. So does every day after one that's newly unsafe, since the same change may have brought
+// both the loss and a return.
+fn Note.after_change(self, was: Casebook, wording: Wording, book: Casebook) -> Note {
+  require not wording.rests_on.is_empty()
+  claim result
+    == Note { ..self, wording, approved: result.approved, reviewed_gaps: result.reviewed_gaps }
+  claim result.keeps_the_gaps_of(self)
+  claim result.reviewed_gaps is some(days)
+    and every day: Date { days.has(day) == @was_unsafe_at_review(was, day) }
+
   claim result.is_approved_only_if_supported(book) and result.approves_no_unseen_return(book)
   claim every day: Date {
     result.approved.has(day)
       == (@approved.has(day)
-        and all_stand(book, @wording.rests_on, day)
-        and not (any fell: Date { fell < day and @has_fallen(book, fell) }))
+        and all_stand(book, wording.rests_on, day)
+        and not (any fell: Date { fell < day and result.is_newly_unsafe(book, fell) }))
   }
 
-  supported = support(book, @wording.rests_on)
-  Note { ..self, approved: @approved.shared_with(supported).without(@fallen(book).onwards()) }
+  var note = Note { ..self, wording, reviewed_gaps: @days_unsafe_at_review(was) }
+  held_back = note.newly_unsafe_days(book).onwards()
+  note.approved = @approved.shared_with(support(book, wording.rests_on)).without(held_back)
+  note
 }
 
 // This is all that a change by anyone but the consultant may do to a note.
@@ -101,7 +95,7 @@ pub proof fn no_entry_makes_a_note_current(
   day: Date,
 ) {
   require note.approved.is_within(support(before, note.wording.rests_on))
-  claim if note.with_gaps_recorded(before).reassessed(after).verdict(after, day) is :current {
+  claim if note.reassessed(before, after).verdict(after, day) is :current {
     note.verdict(before, day) is :current
   }
 }
@@ -122,7 +116,7 @@ pub proof fn no_unseen_gap_is_followed_by_current_days(
   require wording.rests_on.all(id => first.rulings.has(id) and last.rulings.has(id))
 
   spec seen = reviewed(first, wording, now)
-  spec note = seen.reassessed(between).reassessed(last)
+  spec note = seen.reassessed(first, between).reassessed(between, last)
   claim if note.verdict(last, fell) is :unsafe and note.verdict(last, later) is :current {
     seen.verdict(first, fell) is :unsafe
   }

@@ -2,8 +2,8 @@ import ../standing { DrawnRuling, drawn_library, slowly_stands, spans }
 import ../../share/days { some_days }
 
 test "support that returns waits for a review, and the days before the loss stay current" {
-  restored = book_of([a(), b(), c()])
-  note = published(book_of([a()]), ["A"]).reassessed(book_of([a(), b()])).reassessed(restored)
+  (first, set_aside, restored) = (book_of([a()]), book_of([a(), b()]), book_of([a(), b(), c()]))
+  note = published(first, ["A"]).reassessed(first, set_aside).reassessed(set_aside, restored)
   verdicts = note.verdicts(restored)
   expect spans(verdicts.current) == "2018-01-01..2020-01-01"
   expect spans(verdicts.unsafe) == "2020-01-01..2022-01-01"
@@ -17,7 +17,7 @@ test "a note is current on just the days that have been supported all along, wit
 ) {
   books = ([List<DrawnRuling>()] + versions).map(it => Casebook(drawn_library([first] + it)))
   var note = published(books[0], ["0"])
-  for book in books { note = note.reassessed(book) }
+  for i, book in books { note = note.reassessed(books[max(i - 1, 0)], book) }
 
   latest = books[books.size - 1]
   verdicts = note.verdicts(latest)

@@ -11,7 +11,7 @@ pub fn Note.after_event(
   deed: Deed,
 ) -> Note {
   claim result.has_gained_nothing_since(self) and result.is_approved_only_if_supported(book)
-  claim result == Note { ..@with_gaps_recorded(was).reassessed(book), causes: result.causes }
+  claim result == Note { ..@reassessed(was, book), causes: result.causes }
   claim result.approves_no_more_than(self) and result.approves_no_unseen_return(book)
   claim if disturbs(event.0, deed, was, book, @wording.rests_on) {
     result.causes == @causes + [event]
@@ -19,7 +19,7 @@ pub fn Note.after_event(
     result.causes == @causes
   }
 
-  var note = @with_gaps_recorded(was).reassessed(book)
+  var note = @reassessed(was, book)
   if disturbs(event.0, deed, was, book, @wording.rests_on) { note.causes.push(event) }
   note
 }

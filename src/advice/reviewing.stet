@@ -27,11 +27,11 @@ pub fn reviewed(book: Casebook, wording: Wording, now: Moment) -> Note {
 pub fn Note.lost(self, book: Casebook) -> Days {
   claim every day: Date {
     result.has(day)
-      == (@has_fallen(book, day)
+      == (@is_newly_unsafe(book, day)
         or (@reviewed_support.has(day) and not all_stand(book, @wording.rests_on, day)))
   }
 
-  @fallen(book).joined_with(@reviewed_support.without(support(book, @wording.rests_on)))
+  @newly_unsafe_days(book).joined_with(@reviewed_support.without(support(book, @wording.rests_on)))
 }
 
 pub fn Note.returned(self, book: Casebook) -> Days {
@@ -47,7 +47,7 @@ pub fn Note.needs_review(self, book: Casebook) -> Bool {
     if all_stand(book, @wording.rests_on, day) {
       @approved.has(day) or result
     } else {
-      not (@reviewed_support.has(day) or @has_fallen(book, day)) or result
+      not (@reviewed_support.has(day) or @is_newly_unsafe(book, day)) or result
     }
   }
 
