@@ -3,6 +3,7 @@ part advice/support, advice/verdicts, advice/reviewing, advice/approval, advice/
 part advice/old_notes
 
 import time { Date }
+import server/store
 import ../share/days { Days }
 import ../share/deeds { Deed }
 import ../share/statuses { Verdict }
@@ -20,12 +21,14 @@ pub type AdviceText = Text
 // What the consultant writes. `rests_on` has the ids of rulings.
 pub data Wording { title: Title, topic: Topic, advice: AdviceText, rests_on: List<Text> = [] }
 
-// A published note.
+// A published note. Publishing counts as its first review.
 pub data Note {
   wording: Wording,
   reviewed_at: Moment,
   reviewed_support: Days,           // when it was supported, as things stood at that review
-  approved: Days,                   // what `reassessed` has left of those days since
-  causes: List<(Text, Text)> = [],  // the keys of the events that have touched it since
-  reviewed_gaps: Days? = none,      // when it was unsafe at that review, if that was recorded
+  approved: Days,                   // what approval.stet has left of those days since
+  causes: List<(Text, Text)> = [],  // the keys of the events that have disturbed it since
+  unsafe_at_review: Days? = none,   // when it was unsafe then, unless it's one of the old notes
 } where not wording.rests_on.is_empty()
+
+pub Note is store.Row { unsafe_at_review as "reviewed_gaps" }

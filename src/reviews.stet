@@ -19,12 +19,12 @@ pub data Changes { id: Text, text: NoteText, lost: Days, returned: Days, cause_i
 
 fn Changes.new(book: Casebook, id: Str, note: Note) -> Changes {
   claim result.text.is_of(note.wording) and result.cause_ids == note.causes.map(key => key.1)
-  claim result.lost == note.lost(book) and result.returned == note.returned(book)
+  claim result.lost == note.lost_since_review(book) and result.returned == note.returned(book)
 
   Changes {
     id,
     text: NoteText(note.wording),
-    lost: note.lost(book),
+    lost: note.lost_since_review(book),
     returned: note.returned(book),
     cause_ids: note.causes.map(key => key.1),
   }

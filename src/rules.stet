@@ -46,13 +46,13 @@ pub State is saved_state.Stored {
     )
     proved require kept_approvals
 
-    // So neither an edit nor the consultant's own entry can stand in for a review, of a day or of a
-    // gap.
+    // So neither an edit nor the consultant's own entry can stand in for a review, of a supported
+    // day or of an unsafe one.
     only_by_review = notes.all_changes(before.notes, (_, old_note, new_note) => {
       was = old_note else return true
       note = new_note else return true
       is_review = same_rulings and note.wording == was.wording and note.reviewed_at == tx.now
-      is_review or (note.approved.is_within(was.approved) and note.keeps_the_gaps_of(was))
+      is_review or (note.approved.is_within(was.approved) and note.keeps_unsafe_days_of(was))
     })
 
     kept_reviews = tx.keeps_rule("only a review approves more days of a note", only_by_review)

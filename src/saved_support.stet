@@ -68,9 +68,14 @@ spec fn is_unsafe(note: Note, rulings: SavedRulings, day: Date) -> Bool {
     and every id in note.wording.rests_on { rulings.get(id) is some(it) and it.starts <= day }
 }
 
-// Until a note from an earlier release has its gaps recorded, only its supported days are known.
+// Until a note from an earlier release has its unsafe days recorded, only its supported ones are
+// known.
 spec fn was_not_unsafe(note: Note, day: Date) -> Bool {
-  if note.reviewed_gaps is some(gaps) { not gaps.has(day) } else { note.reviewed_support.has(day) }
+  if note.unsafe_at_review is some(days) {
+    not days.has(day)
+  } else {
+    note.reviewed_support.has(day)
+  }
 }
 
 // If the note is unsafe on a day when it wasn't at its last review, no later day is approved.

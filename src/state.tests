@@ -89,7 +89,7 @@ test "only the consultant publishes, rewords, withdraws or approves a note" {
   }))
 
   expect may == is_allowed(role, current => edit_note(edit current, note => {
-    note.reviewed_gaps = each(none, some(Days.always()))
+    note.unsafe_at_review = each(none, some(Days.always()))
   }))
 }
 
@@ -114,10 +114,10 @@ test "only a review approves more days of a note" {
   }) == rule
 }
 
-test "only a review changes which gaps she has seen" {
-  gaps = each(none, some(Days.always()))
+test "only a review changes which unsafe days she has seen" {
+  days = each(none, some(Days.always()))
   expect broken_rule(:consultant, (edit current, edit _) => edit_note(edit current, note => {
-    (note.reviewed_gaps, note.wording.title) = (gaps, "Mithai")
+    (note.unsafe_at_review, note.wording.title) = (days, "Mithai")
   })) == "only a review approves more days of a note"
 }
 

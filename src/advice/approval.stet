@@ -22,11 +22,12 @@ pub spec fn Note.approves_no_unseen_return(self, book: Casebook) -> Bool {
 }
 
 pub spec fn Note.approves_no_more_than(self, was: Note) -> Bool {
-  @keeps_the_gaps_of(was) and every day: Date { was.approved.has(day) or not @approved.has(day) }
+  @keeps_unsafe_days_of(was) and every day: Date { was.approved.has(day) or not @approved.has(day) }
 }
 
-pub fn Note.keeps_the_gaps_of(self, was: Note) -> Bool {
-  was.reviewed_gaps is none or @reviewed_gaps == was.reviewed_gaps
+// Once they're recorded, only a review changes them.
+pub fn Note.keeps_unsafe_days_of(self, was: Note) -> Bool {
+  was.unsafe_at_review is none or @unsafe_at_review == was.unsafe_at_review
 }
 
 // The days on which it's unsafe, and wasn't at its last review.
@@ -52,10 +53,15 @@ pub fn Note.reworded(self, book: Casebook, wording: Wording) -> Note {
 // both the loss and a return.
 fn Note.after_change(self, was: Casebook, wording: Wording, book: Casebook) -> Note {
   require not wording.rests_on.is_empty()
-  claim result
-    == Note { ..self, wording, approved: result.approved, reviewed_gaps: result.reviewed_gaps }
-  claim result.keeps_the_gaps_of(self)
-  claim result.reviewed_gaps is some(days)
+  claim result == Note {
+    ..self,
+    wording,
+    approved: result.approved,
+    unsafe_at_review: result.unsafe_at_review,
+  }
+
+  claim result.keeps_unsafe_days_of(self)
+  claim result.unsafe_at_review is some(days)
     and every day: Date { days.has(day) == @was_unsafe_at_review(was, day) }
 
   claim result.is_approved_only_if_supported(book) and result.approves_no_unseen_return(book)
@@ -66,7 +72,7 @@ fn Note.after_change(self, was: Casebook, wording: Wording, book: Casebook) -> N
         and not (any fell: Date { fell < day and result.is_newly_unsafe(book, fell) }))
   }
 
-  var note = Note { ..self, wording, reviewed_gaps: @days_unsafe_at_review(was) }
+  var note = Note { ..self, wording, unsafe_at_review: @days_unsafe_at_review(was) }
   held_back = note.newly_unsafe_days(book).onwards()
   note.approved = @approved.shared_with(support(book, wording.rests_on)).without(held_back)
   note
@@ -79,7 +85,7 @@ pub fn Note.has_gained_nothing_since(self, was: Note) -> Bool {
   @wording == was.wording
     and @reviewed_at == was.reviewed_at
     and @reviewed_support == was.reviewed_support
-    and @keeps_the_gaps_of(was)
+    and @keeps_unsafe_days_of(was)
     and @approved.is_within(was.approved)
     and @causes.size >= was.causes.size
 }

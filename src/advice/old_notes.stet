@@ -5,7 +5,7 @@
 part of advice
 
 spec fn Note.was_unsafe_at_review(self, book: Casebook, day: Date) -> Bool {
-  if @reviewed_gaps is some(recorded) { return recorded.has(day) }
+  if @unsafe_at_review is some(recorded) { return recorded.has(day) }
   not @reviewed_support.has(day)
     and (is_unsafe(book, @wording.rests_on, day)
       or any earlier: Date { earlier < day and @reviewed_support.has(earlier) })
@@ -13,9 +13,9 @@ spec fn Note.was_unsafe_at_review(self, book: Casebook, day: Date) -> Bool {
 
 fn Note.days_unsafe_at_review(self, book: Casebook) -> Days {
   claim every day: Date { result.has(day) == @was_unsafe_at_review(book, day) }
-  claim if @reviewed_gaps is some(recorded) { result == recorded }
+  claim if @unsafe_at_review is some(recorded) { result == recorded }
 
-  if @reviewed_gaps is some(recorded) { return recorded }
+  if @unsafe_at_review is some(recorded) { return recorded }
   in_force = @reviewed_support.onwards().joined_with(unsafe_days(book, @wording.rests_on))
   in_force.without(@reviewed_support)
 }

@@ -11,8 +11,8 @@ pub fn reviewed(book: Casebook, wording: Wording, now: Moment) -> Note {
     result.approved.has(day) == all_stand(book, wording.rests_on, day)
   }
 
-  claim result.reviewed_gaps is some(gaps)
-    and every day: Date { gaps.has(day) == (result.verdict(book, day) is :unsafe) }
+  claim result.unsafe_at_review is some(days)
+    and every day: Date { days.has(day) == (result.verdict(book, day) is :unsafe) }
 
   supported = support(book, wording.rests_on)
   Note {
@@ -20,11 +20,13 @@ pub fn reviewed(book: Casebook, wording: Wording, now: Moment) -> Note {
     reviewed_at: now,
     reviewed_support: supported,
     approved: supported,
-    reviewed_gaps: unsafe_days(book, wording.rests_on),
+    unsafe_at_review: unsafe_days(book, wording.rests_on),
   }
 }
 
-pub fn Note.lost(self, book: Casebook) -> Days {
+// The days that her card gives as not supported. Beside those that are newly unsafe, it has any
+// that were supported at that review, and are now before the note's time.
+pub fn Note.lost_since_review(self, book: Casebook) -> Days {
   claim every day: Date {
     result.has(day)
       == (@is_newly_unsafe(book, day)
@@ -34,6 +36,7 @@ pub fn Note.lost(self, book: Casebook) -> Days {
   @newly_unsafe_days(book).joined_with(@reviewed_support.without(support(book, @wording.rests_on)))
 }
 
+// The days that her card gives as waiting for her approval.
 pub fn Note.returned(self, book: Casebook) -> Days {
   claim every day: Date { result.has(day) == (@verdict(book, day) is :awaiting_review) }
 
@@ -52,9 +55,11 @@ pub fn Note.needs_review(self, book: Casebook) -> Bool {
   }
 
   // Otherwise it's on the list just if an event has touched it.
-  claim if every day: Date { not @lost(book).has(day) and not @returned(book).has(day) } {
+  claim if every day: Date {
+    not @lost_since_review(book).has(day) and not @returned(book).has(day)
+  } {
     result == (not @causes.is_empty())
   }
 
-  not (@causes.is_empty() and @lost(book).is_empty() and @returned(book).is_empty())
+  not (@causes.is_empty() and @lost_since_review(book).is_empty() and @returned(book).is_empty())
 }
