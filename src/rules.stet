@@ -185,7 +185,9 @@ pub spec fn State.is_current(self, id: Str, day: Date) -> Bool {
 pub spec fn State.has_approved_nothing_since(self, before: State) -> Bool {
   every id: Text {
     if before.notes.row(id) is some(was) {
-      @notes.row(id) is some(note) and note.approves_no_more_than(was)
+      @notes.row(id) is some(note)
+        and note.approves_no_more_than(was)
+        and note.keeps_unsafe_days_of(was)
     }
   }
 }

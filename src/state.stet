@@ -126,7 +126,8 @@ pub fn State.put_ruling(
   claim @is_valid() and @holds_back_returns()
   claim @undoable.differs_only_at(old @undoable, id)
   claim deed is :corrected or @undoable.row(id) is none
-  claim @has_approved_nothing_since(old self) and @has_recorded_changes_since(old self)
+  claim @has_approved_nothing_since(old self)
+  claim @has_recorded_changes_since(old self)
 
   event = @record(edit tx, id, deed, ruling.citation, detail: detail)
   if deed is :corrected and @rulings.get(id) is some(earlier) {
@@ -152,8 +153,7 @@ fn tell_notes(
     notes.row(key) == (old notes).row(key)
       or ((old notes).row(key) is some(earlier)
         and notes.row(key) is some(later)
-        and later.has_gained_nothing_since(earlier)
-        and later.approves_no_more_than(earlier))
+        and later.has_gained_nothing_since(earlier))
   }
 
   claim every key: Text {
@@ -168,8 +168,7 @@ fn tell_notes(
       notes.row(key) == (old notes).row(key)
         or ((old notes).row(key) is some(earlier)
           and notes.row(key) is some(later)
-          and later.has_gained_nothing_since(earlier)
-          and later.approves_no_more_than(earlier))
+          and later.has_gained_nothing_since(earlier))
     }
 
     invariant every i in done..rows.size { notes.row(rows[i].0) == rows[i].1 }

@@ -22,7 +22,7 @@ pub spec fn Note.approves_no_unseen_return(self, book: Casebook) -> Bool {
 }
 
 pub spec fn Note.approves_no_more_than(self, was: Note) -> Bool {
-  @keeps_unsafe_days_of(was) and every day: Date { was.approved.has(day) or not @approved.has(day) }
+  every day: Date { was.approved.has(day) or not @approved.has(day) }
 }
 
 // Once they're recorded, only a review changes them.
@@ -80,7 +80,7 @@ fn Note.after_change(self, was: Casebook, wording: Wording, book: Casebook) -> N
 
 // This is all that a change by anyone but the consultant may do to a note.
 pub fn Note.has_gained_nothing_since(self, was: Note) -> Bool {
-  claim if result { @approves_no_more_than(was) }
+  claim if result { @approves_no_more_than(was) and @keeps_unsafe_days_of(was) }
 
   @wording == was.wording
     and @reviewed_at == was.reviewed_at

@@ -1,7 +1,7 @@
 // Which changes to the rulings are listed on a note's card.
 part of advice
 
-// The same, and the event is noted for the consultant if it disturbs the note. The first part of an
+// The note is reassessed, and the event is listed if it disturbs the note. The first part of an
 // event's key is the ruling's id.
 pub fn Note.after_event(
   self,
@@ -10,9 +10,9 @@ pub fn Note.after_event(
   book: Casebook,
   deed: Deed,
 ) -> Note {
-  claim result.has_gained_nothing_since(self) and result.is_approved_only_if_supported(book)
+  claim result.has_gained_nothing_since(self)
+  claim result.is_approved_only_if_supported(book) and result.approves_no_unseen_return(book)
   claim result == Note { ..@reassessed(was, book), causes: result.causes }
-  claim result.approves_no_more_than(self) and result.approves_no_unseen_return(book)
   claim if disturbs(event.0, deed, was, book, @wording.rests_on) {
     result.causes == @causes + [event]
   } else {
@@ -24,11 +24,10 @@ pub fn Note.after_event(
   note
 }
 
-// The changed ruling was in the timeline of a note that rests on `ids`. Or it has joined it, and
-// one that was there now counts on other days. The note's own days don't tell, since one ruling can
-// take over from another. They're compared so that no change to them relies on finding the
-// timeline. Unless it's a new entry, joining is enough, or she might see that a ruling was struck
-// out or corrected, and not that it's back.
+// The consultant approves a note's reasons as well as its days, and one ruling can take over from
+// another without changing a day. So a change disturbs a note that rests on `ids` if its ruling is
+// in the note's timeline, before or after, or if it alters the note's support. The one exception is
+// a new entry that makes no ruling there count on other days, which tells her nothing.
 fn disturbs(changed_id: Str, deed: Deed, was: Casebook, book: Casebook, ids: [Text]) -> Bool {
   spec was_there = any it in was.behind_note(ids) { it.id == changed_id }
   spec is_there = any it in book.behind_note(ids) { it.id == changed_id }
@@ -45,6 +44,8 @@ fn disturbs(changed_id: Str, deed: Deed, was: Casebook, book: Casebook, ids: [Te
   if factors.any(it => it.id == changed_id) { return true }
   if deed is not :entered and book.behind_note(ids).any(it => it.id == changed_id) { return true }
   if factors.all(it => counts_as_before(was, book, it)) { return false }
+
+  // Comparing the support means that no change to it is missed, even if a timeline is wrong.
   book.behind_note(ids).any(it => it.id == changed_id)
     or not support(was, ids).is_same_as(support(book, ids))
 }
