@@ -5,16 +5,16 @@ import server/scenarios { TestClient, anonymous, checkpoint, wait }
 import server/two_worlds
 import ../share/ranks { Rank }
 import ./account { joined }
-import ./entries { entered, entry }
+import ./entries { entered }
+import ./example
+import ./helpers/samples { day, entry, note_text }
 import ./impact { Outline }
-import ./law { day }
 import ./main { play }
 import ./people { assistant, consultant, invited }
 import ./publishing { published }
-import ./writing { drafted, note_text }
-import ./example
 import ./reviews
 import ./stars
+import ./writing { drafted }
 
 // This fails if a user can see or change what's another's, or use what's only for staff. It finds
 // each export by itself. What the app is meant to share is listed here.

@@ -1,9 +1,5 @@
-import ./law { Ruling, ruling }
-import ./standing { library }
-
-pub fn wording(title: Str, rests_on: List<Text>) -> Wording {
-  Wording { title, topic: :rates, advice: "What to do about {title}.", rests_on }
-}
+import ./helpers/samples { library, ruling, wording }
+import ./law { Ruling }
 
 fn book_of(rulings: [Ruling]) -> Casebook { Casebook(library(rulings)) }
 

@@ -1,6 +1,6 @@
 import ../share/days { SmallDay, some_days }
-import ./law { day, ruling }
-import ./standing { DrawnRuling, drawn_library, library, slowly_stands }
+import ./helpers/samples { day, library, ruling }
+import ./helpers/slow_standing { DrawnRuling, drawn_library, slowly_stands }
 
 test "a ruling's status changes on the very day that another starts" {
   book = Casebook(library([

@@ -22,7 +22,7 @@ pub data Entry {
   last_day: LastDay? = none,
 }
 
-fn Entry.new(ruling: Ruling) -> Entry {
+pub fn Entry.new(ruling: Ruling) -> Entry {
   Ruling { citation, holding, rank, starts, sets_aside, replaces, stays, last_day, .. } = ruling
   Entry { citation, holding, rank, starts, sets_aside, replaces, stays, last_day }
 }

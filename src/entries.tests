@@ -2,16 +2,11 @@ import tasks
 import test_tabs { BrowserTab, css }
 import server/scenarios { TestClient, anonymous, kill, start, wait }
 import ./account { joined }
+import ./helpers/samples { day, entry, naming, ruling }
 import ./history
-import ./law { day }
 import ./main { play }
 import ./people { assistant, consultant }
 import ./rulings
-import ./standing { naming }
-
-pub fn entry(citation: Str, rank: Rank, starts: Str, sets_aside: List<Text> = []) -> Entry {
-  Entry(law.ruling(citation, rank, starts, sets_aside: sets_aside))
-}
 
 // Enters a ruling, and returns its id.
 pub fn entered(
@@ -24,7 +19,7 @@ pub fn entered(
   stays: List<Text> = [],
   last_day: Str = "",
 ) -> Text {
-  ruling = law.ruling(
+  typed = ruling(
     citation,
     rank,
     starts,
@@ -33,7 +28,7 @@ pub fn entered(
     stays: stays,
     last_day: last_day,
   )
-  by.send(Server.entries.enter(Entry(ruling)))
+  by.send(Server.entries.enter(Entry(typed)))
 }
 
 test "a ruling is entered once, even if it's sent again after a crash" with scenarios {

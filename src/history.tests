@@ -3,11 +3,12 @@ import test_tabs { css }
 import server/scenarios { TestClient, wait }
 import ./account { joined }
 import ./entries { correct_by, entered, put_back_by, strike_out_by, undo_by }
+import ./helpers/samples { note_text }
 import ./main { play }
 import ./people { assistant, consultant }
 import ./publishing { published }
-import ./writing { drafted, note_text }
 import ./reviews
+import ./writing { drafted }
 
 test "the office sees who did what and when, and a client doesn't" with scenarios, test_tabs {
   play(() => {

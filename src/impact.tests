@@ -2,11 +2,11 @@ import test_tabs { css }
 import server/scenarios
 import ./account { joined }
 import ./entries { entered, fill_in, pick }
+import ./helpers/samples { spans }
 import ./main { play }
-import ./people { assistant, consultant }
 import ./notes
+import ./people { assistant, consultant }
 import ./publishing { published }
-import ./standing { spans }
 
 // B sets A aside from 2020, and a note rests on each. Returns B's id.
 fn two_rulings_and_their_notes() -> Text {

@@ -2,8 +2,8 @@
 import random
 import test_tabs { BrowserTab, css }
 import server/scenarios
-import ./entries { Entry, entered, entry, fill_in, strike_out_by }
-import ./law { day }
+import ./entries { Entry, entered, fill_in, strike_out_by }
+import ./helpers/samples { day, entry }
 import ./main { play }
 import ./publishing { published }
 import ./worked_cases { Office }

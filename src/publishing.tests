@@ -3,11 +3,11 @@ import server/scenarios { TestClient, becomes_true }
 import ../share/statuses { Verdict }
 import ./account { joined }
 import ./entries { entered, pick, strike_out_by }
-import ./law { day }
+import ./helpers/samples { day, note_text }
 import ./main { play }
 import ./notes
 import ./people { assistant, consultant }
-import ./writing { drafted, note_text }
+import ./writing { drafted }
 
 fn publish_call(meera: TestClient, id: Str) -> calls.ExportCall<()> {
   Server.publishing.publish(Seen.of(meera.send(Server.writing.one(id)).proposal))

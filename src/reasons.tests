@@ -1,6 +1,7 @@
 import ../share/days { some_days }
-import ./law { Ruling, day, ruling }
-import ./standing { DrawnRuling, drawn_library, library }
+import ./helpers/samples { day, library, naming, ruling }
+import ./helpers/slow_standing { DrawnRuling, drawn_library }
+import ./law { Ruling }
 
 test "a reason names only the rulings that matter on that day" {
   book = Casebook(library([
@@ -41,8 +42,7 @@ test "a stay that ran out is said to have, whatever happens to its order afterwa
 
 test "a stay that was cut short isn't said to have run out, even after its last day" {
   link: Link = each(:sets_aside, :replaces, :stays)
-  rulings =
-    stayed_for_six_months() + [standing.naming("F", :supreme_court, "2021-08-31", link, "S")]
+  rulings = stayed_for_six_months() + [naming("F", :supreme_court, "2021-08-31", link, "S")]
   expect reason_on("2023-01-01", "T", rulings)
     == "It has stood again since 31 Aug 2021. It was stayed by “S” (last day 31 Aug 2021), which was itself {link.done} by “F”."
 }
@@ -73,7 +73,7 @@ test "a ruling that's back because another is stayed doesn't call that one overt
   link: Link = each(:sets_aside, :replaces)
   rulings = [
     ruling("A", :circular, "2018-01-01"),
-    standing.naming("B", :circular, "2019-01-01", link, "A"),
+    naming("B", :circular, "2019-01-01", link, "A"),
     ruling("C", :circular, "2020-01-01", replaces: ["B"]),
     ruling("S", :high_court, "2021-01-01", stays: ["B"], last_day: "2021-12-31"),
   ]

@@ -3,11 +3,11 @@ import test_tabs { css }
 import server/scenarios { TestClient }
 import ../share/links { Link }
 import ../share/ranks { Rank }
-import ./entries { Entry, correct_by, entered, entry, strike_out_by, undo_by }
+import ./entries { Entry, correct_by, entered, strike_out_by, undo_by }
+import ./helpers/samples { entry, naming }
 import ./law { Ruling }
 import ./main { play }
 import ./people { assistant }
-import ./standing { naming }
 
 test "a start that's moved past a ruling with no effect is refused, in words that are true"
     with scenarios, test_tabs {

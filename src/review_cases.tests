@@ -3,14 +3,12 @@ import calls { Edit }
 import test_tabs { css }
 import server/scenarios { kill, start }
 import ./entries { correct_by, entered, put_back_by, strike_out_by, undo_by }
-import ./law { day }
+import ./helpers/samples { day, note_text, spans }
 import ./main { play }
 import ./notes
 import ./publishing { published }
-import ./standing { spans }
-import ./worked_cases { Office }
-import ./writing { note_text }
 import ./reviews
+import ./worked_cases { Office }
 
 // The days on which a client is told that the note is current, awaiting review and unsafe.
 fn told(office: Office, note: Str) -> (Text, Text, Text) {

@@ -4,8 +4,8 @@ import test_tabs { css }
 import server/scenarios { TestClient, becomes_true, kill, start }
 import ../share/statuses { Verdict }
 import ./account { joined }
-import ./entries { correct_by, entered, entry, put_back_by, strike_out_by, undo_by }
-import ./law { day }
+import ./entries { correct_by, entered, put_back_by, strike_out_by, undo_by }
+import ./helpers/samples { day, entry }
 import ./main { play }
 import ./people { assistant, consultant }
 import ./publishing { published, verdict_on }

@@ -1,14 +1,7 @@
-import ../share/days { Period, SmallDay, is_tidy, nth_day, some_days }
+import ../share/days { is_tidy, some_days }
 import ../share/ranks { Rank }
-import ./law { day, ruling }
-
-// Each ruling's id is its citation.
-pub fn library(rulings: [Ruling]) -> Rulings { Map.of(rulings, it => (it.citation, it)) }
-
-// As in "2018-01-01..2020-01-01 2022-01-01..", where each end is the first day that's left out.
-pub fn spans(days: Days) -> Text {
-  days.periods.map(it => "{it.from}..{it.until.map(end => "{end}") else ""}").join(" ")
-}
+import ./helpers/samples { day, library, naming, ruling, spans }
+import ./helpers/slow_standing { DrawnRuling, drawn_library, slowly_stands }
 
 test "a ruling is restored when the one that set it aside is overturned, and can fall again" {
   standing = work_out(library([
@@ -32,15 +25,6 @@ test "a ruling that two others set aside isn't restored until both have fallen" 
     ruling("C2", :high_court, "2023-01-01", sets_aside: ["B2"]),
   ]))
   expect spans(standing["A"].stands) == "2018-01-01..2019-01-01 2023-01-01.."
-}
-
-// A ruling that names one other.
-pub fn naming(citation: Str, rank: Rank, starts: Str, link: Link, other: Str) -> Ruling {
-  match link {
-    :sets_aside => ruling(citation, rank, starts, sets_aside: [other])
-    :replaces => ruling(citation, rank, starts, replaces: [other])
-    :stays => ruling(citation, rank, starts, stays: [other])
-  }
 }
 
 test "a ruling yields to its own rank or a higher one, and never to a lower" {
@@ -102,61 +86,6 @@ test "overturning or staying a ruling brings back whatever it names, even after 
 }
 
 // ## Against a slow model
-
-pub data DrawnRuling {
-  rank: Rank,
-  starts: SmallDay,
-  sets_aside: List<SmallDay>,
-  replaces: List<SmallDay>,
-  stays: List<SmallDay>,
-  last_day: SmallDay?,
-  luck: SmallDay,
-}
-
-// The ids are "0", "1" and so on. A ruling may name itself, a later one, or one that isn't there,
-// and about one in eight is struck out.
-pub fn drawn_library(drawn: [DrawnRuling]) -> Rulings {
-  library(List.filled_by(min(drawn.size, 8), i => Ruling {
-    citation: "{i}",
-    holding: "Something.",
-    rank: drawn[i].rank,
-    starts: nth_day(drawn[i].starts),
-    sets_aside: drawn[i].sets_aside.map(n => "{n}"),
-    replaces: drawn[i].replaces.map(n => "{n}"),
-    stays: drawn[i].stays.map(n => "{n}"),
-    last_day: drawn[i].last_day.map(n => nth_day(min(drawn[i].starts + n, 8))),
-    is_struck_out: drawn[i].luck == 7,
-  }))
-}
-
-// Asks about one ruling on one day, as a person would.
-pub fn slowly_stands(rulings: Rulings, id: Str, on_day: Date) -> Bool {
-  asked = rulings.get(id) else return false
-  if not slowly_has_effect(rulings, id, on_day) { return false }
-  if asked.last_day is some(last) and on_day > last { return false }
-  not those_over(rulings, asked).any(other => {
-    rulings[other].replaces.has(id) and slowly_has_effect(rulings, other, on_day)
-  })
-}
-
-fn slowly_has_effect(rulings: Rulings, id: Str, on_day: Date) -> Bool {
-  asked = rulings[id]
-  if on_day < asked.starts or asked.is_struck_out { return false }
-  for other in those_over(rulings, asked) {
-    if rulings[other].sets_aside.has(id) and slowly_has_effect(rulings, other, on_day) {
-      return false
-    }
-
-    if rulings[other].stays.has(id) and slowly_stands(rulings, other, on_day) { return false }
-  }
-
-  true
-}
-
-fn those_over(rulings: Rulings, asked: Ruling) -> List<Text> {
-  rulings.keys()
-    .filter(id => rulings[id].starts > asked.starts and Int(rulings[id].rank) <= Int(asked.rank))
-}
 
 test "any library stands as the slow model says" (drawn: List<DrawnRuling>) {
   rulings = drawn_library(drawn)

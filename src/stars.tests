@@ -4,11 +4,11 @@ import server/scenarios { becomes_true, checkpoint, wait }
 import ../share/statuses { Verdict }
 import ./account { joined }
 import ./entries { correct_by, entered }
-import ./law { day }
+import ./helpers/samples { day, note_text }
 import ./main { play }
 import ./people { consultant }
 import ./publishing { published }
-import ./writing { drafted, note_text }
+import ./writing { drafted }
 
 test "a client is warned when a note that they've starred isn't safe" with scenarios, test_tabs {
   play(() => {

@@ -1,9 +1,8 @@
 // These tests break each rule in `State.rules` on purpose. The mutations never do, so nothing else
 // would notice if a rule were weakened or removed.
 import ../share/days { Days }
-import ./advice { wording }
-import ./law { day, ruling }
-import ./standing { naming }
+import ./advice
+import ./helpers/samples { day, naming, ruling, wording }
 
 // A note rests on A. It was approved from 2019, and so 2018 is waiting for a review.
 fn sample_state() -> State {

@@ -2,9 +2,9 @@
 // assistants.
 import test_tabs { BrowserTab, css }
 import server/scenarios { anonymous, wait }
-import ./entries { Entry, correct_by, entered, entry, strike_out_by, undo_by, undo_call }
+import ./entries { Entry, correct_by, entered, strike_out_by, undo_by, undo_call }
+import ./helpers/samples { day, entry }
 import ./history
-import ./law { day }
 import ./main { play }
 import ./people { assistant }
 import ./publishing { published }

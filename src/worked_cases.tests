@@ -7,8 +7,8 @@ import ../share/ranks { Rank }
 import ../share/statuses { RulingStatus, Verdict }
 import ./account { joined }
 import ./entries { correct_by, entered, fill_in, pick }
+import ./helpers/samples { day }
 import ./history
-import ./law { day }
 import ./main { play }
 import ./people { assistant, consultant }
 import ./publishing { published, verdict_on }

@@ -2,13 +2,10 @@ import test_tabs { css }
 import server/scenarios { TestClient }
 import ./account { joined }
 import ./entries { entered, pick }
+import ./helpers/samples { note_text }
 import ./main { play }
 import ./people { assistant, consultant }
 import ./publishing { published }
-
-pub fn note_text(title: Str, rests_on: List<Text>) -> NoteText {
-  NoteText { title, topic: :rates, advice: "What to do about {title}.", rests_on }
-}
 
 // Saves a draft, and returns its id.
 pub fn drafted(meera: TestClient, title: Str, rests_on: List<Text>) -> Text {

@@ -1,5 +1,6 @@
-import ../standing { DrawnRuling, drawn_library, slowly_stands, spans }
 import ../../share/days { some_days }
+import ../helpers/samples { spans }
+import ../helpers/slow_standing { DrawnRuling, drawn_library, slowly_stands }
 
 test "support that returns waits for a review, and the days before the loss stay current" {
   (first, set_aside, restored) = (book_of([a()]), book_of([a(), b()]), book_of([a(), b(), c()]))

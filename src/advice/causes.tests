@@ -1,4 +1,5 @@
-import ../law { Ruling, ruling, day }
+import ../helpers/samples { day, ruling }
+import ../law { Ruling }
 
 // Whether entering one more ruling puts a note that rests on A on the review list.
 fn is_listed_by(entered: Ruling, rulings: List<Ruling>) -> Bool {

@@ -1,4 +1,4 @@
-import ../law { day, ruling }
+import ../helpers/samples { day, ruling }
 
 test "a note is supported only while all its rulings stand" {
   book = book_of([a(), b(), ruling("X", :advance, "2019-01-01")])

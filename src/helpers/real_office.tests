@@ -2,20 +2,21 @@
 import calls { Edit, Seen }
 import tasks
 import server/scenarios { TestClient }
-import ../share/days { Days, is_tidy, nth_day }
-import ../share/deeds { Deed }
-import ../share/ranks { Rank }
-import ./account { joined }
-import ./entries { Entry }
-import ./history
-import ./impact { Impact, Outline }
-import ./notes
-import ./people { assistant, consultant }
+import ../../share/days { Days, is_tidy, nth_day }
+import ../../share/deeds { Deed }
+import ../../share/ranks { Rank }
+import ../account { joined }
+import ../entries { Entry }
+import ../history
+import ../impact { Impact, Outline }
+import ../notes
+import ../people { assistant, consultant }
+import ../publishing
+import ../reviews { Changes }
+import ../rulings
+import ../writing { NoteText }
 import ./plain_office { Person, PlainEntry, PlainOffice, PlainReview, PlainText, Step, days_where }
-import ./publishing
-import ./reviews { Changes }
-import ./rulings
-import ./writing { NoteText, note_text }
+import ./samples { note_text }
 
 pub data RealOffice {
   clients: List<TestClient>,  // one for each Person

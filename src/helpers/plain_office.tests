@@ -1,7 +1,7 @@
 // A slow, plain model of the office, written from NOTES.md. It uses none of the server's logic, so
 // keep it that way. Days, rulings, notes and texts are all small numbers.
-import ../share/deeds { Deed }
-import ../share/statuses { RulingStatus, Verdict }
+import ../../share/deeds { Deed }
+import ../../share/statuses { RulingStatus, Verdict }
 
 // Rulings start and end on days 1 to 8, so there's a day before them all and a day after.
 pub const day_count = 10
