@@ -4,17 +4,19 @@ import server/access_test { Customer }
 import server/scenarios { TestClient, anonymous, checkpoint, wait }
 import server/two_worlds
 import ../share/ranks { Rank }
-import ./account { joined }
-import ./entries { entered }
+import ./account
+import ./entries
 import ./example
+import ./helpers/accounts { assistant, consultant, invited, joined }
 import ./helpers/samples { day, entry, note_text }
+import ./helpers/work { drafted, entered, published }
 import ./impact { Outline }
 import ./main { play }
-import ./people { assistant, consultant, invited }
-import ./publishing { published }
+import ./people
+import ./publishing
 import ./reviews
 import ./stars
-import ./writing { drafted }
+import ./writing
 
 // This fails if a user can see or change what's another's, or use what's only for staff. It finds
 // each export by itself. What the app is meant to share is listed here.

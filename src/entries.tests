@@ -1,35 +1,13 @@
 import tasks
-import test_tabs { BrowserTab, css }
+import test_tabs { css }
 import server/scenarios { TestClient, anonymous, kill, start, wait }
-import ./account { joined }
-import ./helpers/samples { day, entry, naming, ruling }
+import ./helpers/accounts { assistant, consultant, joined }
+import ./helpers/forms { fill_in, pick }
+import ./helpers/samples { day, entry, naming }
+import ./helpers/work { correct_by, entered, put_back_by, strike_out_by, undo_by, undo_call }
 import ./history
 import ./main { play }
-import ./people { assistant, consultant }
 import ./rulings
-
-// Enters a ruling, and returns its id.
-pub fn entered(
-  by: TestClient,
-  citation: Str,
-  rank: Rank,
-  starts: Str,
-  sets_aside: List<Text> = [],
-  replaces: List<Text> = [],
-  stays: List<Text> = [],
-  last_day: Str = "",
-) -> Text {
-  typed = ruling(
-    citation,
-    rank,
-    starts,
-    sets_aside: sets_aside,
-    replaces: replaces,
-    stays: stays,
-    last_day: last_day,
-  )
-  by.send(Server.entries.enter(Entry(typed)))
-}
 
 test "a ruling is entered once, even if it's sent again after a crash" with scenarios {
   play(() => {
@@ -57,10 +35,7 @@ test "an assistant enters a ruling, and is stopped from entering it again"
     for citation in ["Circular No. 1", "circular no 1"] {
       tab.visit("/rulings")
       tab.click("Enter a ruling")
-      tab.type("Citation", citation)
-      tab.type("Rank", "circular")
-      tab.type("Starting date", "2018-01-26")
-      tab.type("What it holds", "Sweets are taxed at 5%.")
+      fill_in(tab, citation, :circular, "2018-01-26")
       tab.click("Enter ruling")
     }
 
@@ -118,11 +93,6 @@ test "a ruling can only set aside one that's there, and that starts earlier" wit
   })
 }
 
-pub fn pick(tab: BrowserTab, field: Str, citation: Str) {
-  tab.type(field, citation)
-  tab.click(css("[role=option]", showing: citation))
-}
-
 test "an assistant picks the rulings that a new one sets aside" with scenarios, test_tabs {
   play(() => {
     arjun = assistant()
@@ -131,10 +101,7 @@ test "an assistant picks the rulings that a new one sets aside" with scenarios, 
     }
 
     tab = arjun.open_tab("/rulings/new")
-    tab.type("Citation", "Sharma v. State")
-    tab.type("Rank", "high_court")
-    tab.type("Starting date", "2020-01-01")
-    tab.type("What it holds", "The circular is wrong.")
+    fill_in(tab, "Sharma v. State", :high_court, "2020-01-01")
     pick(tab, "Sets aside", "Circular 2")
     tab.click("Enter ruling")
     expect arjun.send(Server.rulings.list(none)).rulings.map(it => it.status)
@@ -149,10 +116,7 @@ test "an entry isn't saved while a ruling is typed under Sets aside, but not pic
     _ = entered(arjun, "Circular 1", :circular, "2018-01-01")
     tab = arjun.open_tab("/rulings/new")
     tab.type("Sets aside", "Circular 1")
-    tab.type("Citation", "Sharma v. State")
-    tab.type("Rank", "high_court")
-    tab.type("Starting date", "2020-01-01")
-    tab.type("What it holds", "The circular is wrong.")
+    fill_in(tab, "Sharma v. State", :high_court, "2020-01-01")
     tab.click("Enter ruling")
     expect arjun.send(Server.rulings.list(none)).rulings.map(it => it.status) == [:stands]
 
@@ -200,13 +164,6 @@ test "the new lists only name earlier rulings, in an entry or a correction" with
   })
 }
 
-pub fn fill_in(tab: BrowserTab, citation: Str, rank: Rank, starts: Str) {
-  tab.type("Citation", citation)
-  tab.type("Rank", rank.name)
-  tab.type("Starting date", starts)
-  tab.type("What it holds", "What {citation} holds.")
-}
-
 test "an assistant enters each new field, then changes and clears it, and the history says how"
     with scenarios, test_tabs {
   play(() => {
@@ -242,29 +199,6 @@ test "an assistant enters each new field, then changes and clears it, and the hi
 }
 
 // ## Mistakes
-
-pub fn correct_by(by: TestClient, id: Str, make_edit: fn(edit Entry)) {
-  was = by.send(Server.entries.saved(id)).entry
-  var corrected = copy was
-  make_edit(edit corrected)
-  _ = by.send(Server.entries.correct(id, Edit.of(was, corrected)))
-}
-
-pub fn strike_out_by(by: TestClient, id: Str) {
-  by.send(Server.entries.strike_out(id, Seen.of(by.send(Server.entries.saved(id))), "A mistake."))
-}
-
-pub fn put_back_by(by: TestClient, id: Str) {
-  by.send(Server.entries.put_back(id, Seen.of(by.send(Server.entries.saved(id)))))
-}
-
-// What a confirmation that's shown now would send.
-pub fn undo_call(by: TestClient, id: Str) -> calls.ExportCall<()> {
-  shown = by.send(Server.entries.to_undo(id)) else panic("it has nothing to undo")
-  Server.entries.undo(id, shown.correction_id)
-}
-
-pub fn undo_by(by: TestClient, id: Str) { by.send(undo_call(by, id)) }
 
 test "a correction can't put rulings out of order, or make one a copy" with scenarios {
   play(() => {

@@ -1,7 +1,7 @@
 import test_tabs { css }
 import server/scenarios
+import ./helpers/accounts { assistant, consultant }
 import ./main { play }
-import ./people { assistant, consultant }
 
 test "the consultant loads the example, but only into an empty library" with scenarios, test_tabs {
   play(() => {

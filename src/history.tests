@@ -1,14 +1,15 @@
 import calls { Edit, Seen }
 import test_tabs { css }
 import server/scenarios { TestClient, wait }
-import ./account { joined }
-import ./entries { correct_by, entered, put_back_by, strike_out_by, undo_by }
+import ./account
+import ./helpers/accounts { assistant, consultant, joined }
 import ./helpers/samples { note_text }
+import ./helpers/work {
+  correct_by, drafted, entered, published, put_back_by, strike_out_by, undo_by,
+}
 import ./main { play }
-import ./people { assistant, consultant }
-import ./publishing { published }
+import ./publishing
 import ./reviews
-import ./writing { drafted }
 
 test "the office sees who did what and when, and a client doesn't" with scenarios, test_tabs {
   play(() => {

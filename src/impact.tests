@@ -1,12 +1,11 @@
 import test_tabs { css }
 import server/scenarios
-import ./account { joined }
-import ./entries { entered, fill_in, pick }
+import ./helpers/accounts { assistant, consultant, joined }
+import ./helpers/forms { fill_in, pick }
 import ./helpers/samples { spans }
+import ./helpers/work { entered, published }
 import ./main { play }
 import ./notes
-import ./people { assistant, consultant }
-import ./publishing { published }
 
 // B sets A aside from 2020, and a note rests on each. Returns B's id.
 fn two_rulings_and_their_notes() -> Text {

@@ -3,18 +3,12 @@ import calls
 import random
 import tasks
 import server/scenarios { TestClient, anonymous, checkpoint, kill, start }
-import ./account { mailed_code, signed_in }
+import ./account
+import ./helpers/accounts { consultant, invite_by, invited, mailed_code, signed_in }
 import ./main { play }
-import ./people { consultant, invited }
+import ./people
 import ./reset
 import ./roles { Role }
-
-// Returns the code in their link.
-fn invite_by(by: TestClient, name: Str, role: Role) -> Text {
-  since = checkpoint()
-  by.send(Server.people.invite(name, "{name}@example.com", role))
-  mailed_code(name, since)
-}
 
 fn gets_in_by(code: Text) -> Bool {
   anonymous().send(Server.reset.set_password(code, "a-password")) catch e {

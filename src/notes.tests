@@ -1,11 +1,8 @@
 import test_tabs { css }
 import server/scenarios { becomes_true, wait }
-import ./account { joined }
-import ./entries { entered }
+import ./helpers/accounts { assistant, consultant, joined }
+import ./helpers/work { drafted, entered, published }
 import ./main { play }
-import ./people { assistant, consultant }
-import ./publishing { published }
-import ./writing { drafted }
 
 // Today, two notes are current, one is unsafe and one is awaiting review. Returns the last one's
 // id.

@@ -1,27 +1,11 @@
 import tasks
 import test_tabs
-import server/scenarios { TestClient, anonymous, checkpoint }
-import ./account { mailed_code, signed_in }
+import server/scenarios { anonymous, checkpoint }
+import ./account
+import ./helpers/accounts { assistant, consultant, id_of, invited, mailed_code, signed_in }
 import ./main { play }
 import ./people
 import ./reset
-import ./roles { Role }
-
-pub fn consultant() -> TestClient { signed_in("meera") }
-pub fn assistant(name: Str = "arjun") -> TestClient { invited(name, :assistant).0 }
-
-// Returns someone whom the consultant has invited, and their account's id.
-pub fn invited(name: Str, role: Role = :client) -> (TestClient, Text) {
-  (meera, since) = (consultant(), checkpoint())
-  meera.send(Server.people.invite(name, "{name}@example.com", role))
-  anonymous().send(Server.reset.set_password(mailed_code(name, since), "a-password"))
-  (signed_in(name), id_of(meera, name))
-}
-
-fn id_of(staff: TestClient, name: Str) -> Text {
-  everyone = staff.send(Server.people.list())
-  copy (everyone.first_where(it => it.email == "{name}@example.com") else panic("not listed")).id
-}
 
 test "the consultant invites an assistant, demotes them, and disables them"
     with scenarios, test_tabs {

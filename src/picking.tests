@@ -2,10 +2,11 @@
 import random
 import test_tabs { BrowserTab, css }
 import server/scenarios
-import ./entries { Entry, entered, fill_in, strike_out_by }
+import ./entries { Entry }
+import ./helpers/forms { fill_in }
 import ./helpers/samples { day, entry }
+import ./helpers/work { entered, published, strike_out_by }
 import ./main { play }
-import ./publishing { published }
 import ./worked_cases { Office }
 
 fn form_with(office: Office, field: Str) -> BrowserTab {

@@ -1,28 +1,12 @@
 import test_tabs { css }
-import server/scenarios { TestClient, becomes_true }
-import ../share/statuses { Verdict }
-import ./account { joined }
-import ./entries { entered, pick, strike_out_by }
-import ./helpers/samples { day, note_text }
+import server/scenarios { becomes_true }
+import ./helpers/accounts { assistant, consultant, joined }
+import ./helpers/forms { pick }
+import ./helpers/samples { note_text }
+import ./helpers/work { drafted, entered, publish_call, published, strike_out_by, verdict_on }
 import ./main { play }
 import ./notes
-import ./people { assistant, consultant }
-import ./writing { drafted }
-
-fn publish_call(meera: TestClient, id: Str) -> calls.ExportCall<()> {
-  Server.publishing.publish(Seen.of(meera.send(Server.writing.one(id)).proposal))
-}
-
-// Writes and publishes a note, and returns its id.
-pub fn published(meera: TestClient, title: Str, rests_on: List<Text>) -> Text {
-  id = drafted(meera, title, rests_on)
-  meera.send(publish_call(meera, id))
-  id
-}
-
-pub fn verdict_on(reader: TestClient, id: Str, date: Str) -> Verdict {
-  reader.send(Server.notes.one(id, day(date))).note.verdict
-}
+import ./writing
 
 test "a client sees a note from when it's published until it's withdrawn" with scenarios {
   play(() => {

@@ -3,11 +3,12 @@ import test_tabs { css }
 import server/scenarios { TestClient }
 import ../share/links { Link }
 import ../share/ranks { Rank }
-import ./entries { Entry, correct_by, entered, strike_out_by, undo_by }
+import ./entries { Entry }
+import ./helpers/accounts { assistant }
 import ./helpers/samples { entry, naming }
+import ./helpers/work { correct_by, entered, strike_out_by, undo_by }
 import ./law { Ruling }
 import ./main { play }
-import ./people { assistant }
 
 test "a start that's moved past a ruling with no effect is refused, in words that are true"
     with scenarios, test_tabs {

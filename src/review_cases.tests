@@ -2,11 +2,11 @@
 import calls { Edit }
 import test_tabs { css }
 import server/scenarios { kill, start }
-import ./entries { correct_by, entered, put_back_by, strike_out_by, undo_by }
 import ./helpers/samples { day, note_text, spans }
+import ./helpers/work { correct_by, entered, published, put_back_by, strike_out_by, undo_by }
 import ./main { play }
 import ./notes
-import ./publishing { published }
+import ./publishing
 import ./reviews
 import ./worked_cases { Office }
 

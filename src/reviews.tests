@@ -3,12 +3,13 @@ import tasks
 import test_tabs { css }
 import server/scenarios { TestClient, becomes_true, kill, start }
 import ../share/statuses { Verdict }
-import ./account { joined }
-import ./entries { correct_by, entered, put_back_by, strike_out_by, undo_by }
+import ./entries
+import ./helpers/accounts { assistant, consultant, joined }
 import ./helpers/samples { day, entry }
+import ./helpers/work {
+  correct_by, entered, published, put_back_by, strike_out_by, undo_by, verdict_on,
+}
 import ./main { play }
-import ./people { assistant, consultant }
-import ./publishing { published, verdict_on }
 import ./rulings
 
 // The note rests on A, which B sets aside from 2020.

@@ -1,9 +1,8 @@
 import test_tabs { css }
 import server/scenarios { TestClient, becomes_true }
-import ./account { joined }
-import ./entries { entered }
+import ./helpers/accounts { assistant, joined }
+import ./helpers/work { entered }
 import ./main { play }
-import ./people { assistant }
 
 // A is set aside by B in 2020, and restored by C in 2022. D goes against C, but ranks below it.
 // Returns their ids.

@@ -2,13 +2,12 @@ import calls
 import test_tabs { css }
 import server/scenarios { becomes_true, checkpoint, wait }
 import ../share/statuses { Verdict }
-import ./account { joined }
-import ./entries { correct_by, entered }
+import ./helpers/accounts { consultant, joined }
 import ./helpers/samples { day, note_text }
+import ./helpers/work { correct_by, drafted, entered, published }
 import ./main { play }
-import ./people { consultant }
-import ./publishing { published }
-import ./writing { drafted }
+import ./publishing
+import ./writing
 
 test "a client is warned when a note that they've starred isn't safe" with scenarios, test_tabs {
   play(() => {

@@ -2,12 +2,12 @@
 // assistants.
 import test_tabs { BrowserTab, css }
 import server/scenarios { anonymous, wait }
-import ./entries { Entry, correct_by, entered, strike_out_by, undo_by, undo_call }
+import ./entries { Entry }
+import ./helpers/accounts { assistant }
 import ./helpers/samples { day, entry }
+import ./helpers/work { correct_by, entered, published, strike_out_by, undo_by, undo_call }
 import ./history
 import ./main { play }
-import ./people { assistant }
-import ./publishing { published }
 import ./worked_cases { Office }
 
 fn circular_holding(office: Office, holding: Str) -> Text {

@@ -5,13 +5,12 @@ import test_tabs { BrowserTab, css }
 import server/scenarios { TestClient }
 import ../share/ranks { Rank }
 import ../share/statuses { RulingStatus, Verdict }
-import ./account { joined }
-import ./entries { correct_by, entered, fill_in, pick }
+import ./helpers/accounts { assistant, consultant, joined }
+import ./helpers/forms { fill_in, pick }
 import ./helpers/samples { day }
+import ./helpers/work { correct_by, entered, published, verdict_on }
 import ./history
 import ./main { play }
-import ./people { assistant, consultant }
-import ./publishing { published, verdict_on }
 import ./reviews
 import ./rulings
 

@@ -1,16 +1,10 @@
 import test_tabs { css }
-import server/scenarios { TestClient }
-import ./account { joined }
-import ./entries { entered, pick }
+import server/scenarios
+import ./helpers/accounts { assistant, consultant, joined }
+import ./helpers/forms { pick }
 import ./helpers/samples { note_text }
+import ./helpers/work { drafted, entered, published }
 import ./main { play }
-import ./people { assistant, consultant }
-import ./publishing { published }
-
-// Saves a draft, and returns its id.
-pub fn drafted(meera: TestClient, title: Str, rests_on: List<Text>) -> Text {
-  meera.send(Server.writing.start(note_text(title, rests_on)))
-}
 
 test "the consultant writes a draft, rests it on a ruling, and deletes it"
     with scenarios, test_tabs {

@@ -5,16 +5,15 @@ import server/scenarios { TestClient }
 import ../../share/days { Days, is_tidy, nth_day }
 import ../../share/deeds { Deed }
 import ../../share/ranks { Rank }
-import ../account { joined }
 import ../entries { Entry }
 import ../history
 import ../impact { Impact, Outline }
 import ../notes
-import ../people { assistant, consultant }
 import ../publishing
 import ../reviews { Changes }
 import ../rulings
 import ../writing { NoteText }
+import ./accounts { assistant, consultant, joined }
 import ./plain_office { Person, PlainEntry, PlainOffice, PlainReview, PlainText, Step, days_where }
 import ./samples { note_text }
 
