@@ -3,17 +3,14 @@ import random
 import test_tabs { BrowserTab, css }
 import server/scenarios
 import ./entries { Entry }
-import ./helpers/forms { fill_in }
+import ./helpers/office { Office }
 import ./helpers/samples { day, entry }
 import ./helpers/work { entered, published, strike_out_by }
 import ./main { play }
-import ./worked_cases { Office }
 
 fn form_with(office: Office, field: Str) -> BrowserTab {
   if field == "Rests on" { return office.meera.open_tab("/drafts/new") }
-  tab = office.arjun.open_tab("/rulings/new")
-  fill_in(tab, "New", :high_court, "2022-01-01")
-  tab
+  office.new_entry("New", :high_court, "2022-01-01")
 }
 
 fn type_and_enter(tab: BrowserTab, field: Str, typed: Str) {

@@ -2,19 +2,12 @@
 import calls { Edit }
 import test_tabs { css }
 import server/scenarios { kill, start }
-import ./helpers/samples { day, note_text, spans }
+import ./helpers/office { Office }
+import ./helpers/samples { day, note_text }
 import ./helpers/work { correct_by, entered, published, put_back_by, strike_out_by, undo_by }
 import ./main { play }
-import ./notes
 import ./publishing
 import ./reviews
-import ./worked_cases { Office }
-
-// The days on which a client is told that the note is current, awaiting review and unsafe.
-fn told(office: Office, note: Str) -> (Text, Text, Text) {
-  verdicts = office.ravi.send(Server.notes.one(note, none)).verdicts
-  (spans(verdicts.current), spans(verdicts.awaiting_review), spans(verdicts.unsafe))
-}
 
 fn days_on_her_cards(office: Office) -> List<Text> {
   office.meera.open_tab("/review").texts(css(".changed-days li"))
@@ -31,12 +24,12 @@ test "a gap on days that a corrected start has added holds back every later day"
     h = entered(office.arjun, "H", :high_court, "2018-01-01")
     _ = entered(office.arjun, "S", :supreme_court, "2019-01-01", sets_aside: [h])
     correct_by(office.arjun, a, it => { it.starts = day("2017-01-01") })
-    expect told(office, note) == ("2021-01-01..", "2017-01-01..2021-01-01", "")
+    expect office.told(note) == ("2021-01-01..", "2017-01-01..2021-01-01", "")
 
     kill()
     start([])
     correct_by(office.arjun, h, it => { it.sets_aside = [a] })
-    expect told(office, note)
+    expect office.told(note)
       == ("", "2017-01-01..2018-01-01 2019-01-01..", "2018-01-01..2019-01-01")
     expect office.ravi.open_tab("/notes/{note}").texts(css(".verdict strong"))
       == ["Awaiting review"]
@@ -46,7 +39,7 @@ test "a gap on days that a corrected start has added holds back every later day"
     ]
 
     office.meera.send(office.accepting(note))
-    expect told(office, note)
+    expect office.told(note)
       == ("2017-01-01..2018-01-01 2019-01-01..", "", "2018-01-01..2019-01-01")
   })
 }
@@ -59,11 +52,11 @@ test "an old stay holds a note back, whether it's entered before or after the st
     if is_stay_first { stay_in_2019(office, b) }
     a = entered(office.arjun, "A", :circular, "2021-01-01")
     note = published(office.meera, "Sweets", [a, b])
-    expect told(office, note) == ("2021-01-01..", "", "")
+    expect office.told(note) == ("2021-01-01..", "", "")
 
     correct_by(office.arjun, a, it => { it.starts = day("2018-01-01") })
     if not is_stay_first { stay_in_2019(office, each(a, b)) }
-    expect told(office, note)
+    expect office.told(note)
       == ("", "2018-01-01..2019-03-01 2019-04-16..", "2019-03-01..2019-04-16")
     expect days_on_her_cards(office).last() == "Not supported: 1 Mar 2019 to 15 Apr 2019"
   })
@@ -73,25 +66,15 @@ fn stay_in_2019(office: Office, id: Text) {
   _ = entered(office.arjun, "Stay", :high_court, "2019-03-01", stays: [id], last_day: "2019-04-15")
 }
 
-// She has approved a note on A, which H set aside for 2020 and 2021. Returns the note, A and H.
-fn with_a_reviewed_gap(office: Office) -> (Text, Text, Text) {
-  a = entered(office.arjun, "A", :circular, "2018-01-01")
-  note = published(office.meera, "Sweets", [a])
-  h = entered(office.arjun, "H", :high_court, "2020-01-01", sets_aside: [a])
-  _ = entered(office.arjun, "S", :supreme_court, "2022-01-01", sets_aside: [h])
-  office.meera.send(office.accepting(note))
-  (note, a, h)
-}
-
 test "a gap that she has reviewed takes nothing away when it comes back" with scenarios {
   play(() => {
     office = Office()
-    (note, _, h) = with_a_reviewed_gap(office)
+    (note, _, h) = office.note_with_a_reviewed_gap()
     (around, gap) = ("2018-01-01..2020-01-01 2022-01-01..", "2020-01-01..2022-01-01")
     correct_by(office.arjun, h, it => { it.rank = :advance })
-    expect told(office, note) == (around, gap, "")
+    expect office.told(note) == (around, gap, "")
     undo_by(office.arjun, h)
-    expect told(office, note) == (around, "", gap)
+    expect office.told(note) == (around, "", gap)
   })
 }
 
@@ -104,11 +87,11 @@ test "publishing reviews a gap, even one before the first day that's supported"
     a = entered(office.arjun, "A", :circular, "2019-04-01")
     note = published(office.meera, "Sweets", [a, b])
     correct_by(office.arjun, a, it => { it.holding = "Something else." })
-    expect told(office, note) == ("2019-04-16..", "", "2019-04-01..2019-04-16")
+    expect office.told(note) == ("2019-04-16..", "", "2019-04-01..2019-04-16")
 
     // She hasn't seen the note unsafe in March, though B was stayed then.
     correct_by(office.arjun, a, it => { it.starts = day("2019-03-31") })
-    expect told(office, note) == ("", "2019-04-16..", "2019-03-31..2019-04-16")
+    expect office.told(note) == ("", "2019-04-16..", "2019-03-31..2019-04-16")
     expect days_on_her_cards(office).last() == "Not supported: 31 Mar 2019"
   })
 }
@@ -121,7 +104,7 @@ test "days that a later start takes away are on her card, and hold nothing back"
     note = published(office.meera, "Sweets", [a])
     correct_by(office.arjun, a, it => { it.starts = day("2019-01-01") })
     expect office.verdicts(note, ["2018-12-31"]) == [:not_started]
-    expect told(office, note) == ("2019-01-01..", "", "")
+    expect office.told(note) == ("2019-01-01..", "", "")
     expect office.meera.open_tab("/review").texts(css(".changed-days li, .history p"))
       == ["Not supported: 1 Jan 2018 to 31 Dec 2018", "arjun corrected A"]
   })
@@ -137,15 +120,14 @@ test "an edit that brings in a gap holds a note back, even once it's edited out 
     note = published(office.meera, "Sweets", [a])
     (on_a, on_both) = (note_text("Sweets", [a]), note_text("Sweets", [a, b]))
     _ = office.meera.send(Server.publishing.reword(note, Edit.of(on_a, on_both)))
-    expect told(office, note)
-      == ("2018-01-01..2019-03-01", "2019-04-16..", "2019-03-01..2019-04-16")
+    expect office.told(note) == ("2018-01-01..2019-03-01", "2019-04-16..", "2019-03-01..2019-04-16")
     expect office.meera.open_tab("/review").texts(css(".changed-days li, .history p")) == [
       "Waiting for your approval: 16 Apr 2019 onwards",
       "Not supported: 1 Mar 2019 to 15 Apr 2019",
     ]
 
     _ = office.meera.send(Server.publishing.reword(note, Edit.of(on_both, on_a)))
-    expect told(office, note) == ("2018-01-01..2019-03-01", "2019-03-01..", "")
+    expect office.told(note) == ("2018-01-01..2019-03-01", "2019-03-01..", "")
     expect days_on_her_cards(office) == ["Waiting for your approval: 1 Mar 2019 onwards"]
   })
 }
@@ -166,12 +148,12 @@ test "a putting back that changes no day is on her card, and she has to look aga
     as_first_seen = office.accepting(note)
     put_back_by(office.arjun, j)
     expect office.meera.send(as_first_seen) fails e and e.code == "changed_elsewhere"
-    expect told(office, note).1 == "2022-01-01.."
+    expect office.told(note).1 == "2022-01-01.."
 
     tab = office.meera.open_tab("/review")
     expect tab.texts(css(".history p")).last() == "arjun put back J"
     tab.click("Approve as current: Sweets")
-    expect told(office, note).0 == "2018-01-01..2020-01-01 2022-01-01.."
+    expect office.told(note).0 == "2018-01-01..2020-01-01 2022-01-01.."
   })
 }
 
@@ -179,7 +161,7 @@ test "a correction that brings a ruling into the timeline is listed, though no d
     with scenarios, test_tabs {
   play(() => {
     office = Office()
-    (note, a, _) = with_a_reviewed_gap(office)
+    (note, a, _) = office.note_with_a_reviewed_gap()
     j = entered(office.arjun, "J", :high_court, "2021-01-01")
     _ = entered(office.arjun, "K", :supreme_court, "2022-01-01", sets_aside: [j])
     expect office.meera.send(Server.reviews.list()).is_empty()
@@ -187,6 +169,6 @@ test "a correction that brings a ruling into the timeline is listed, though no d
     correct_by(office.arjun, j, it => { it.sets_aside = [a] })
     expect office.meera.open_tab("/review").texts(css(".review h2, .history p"))
       == ["Sweets", "arjun corrected J"]
-    expect told(office, note).0 == "2018-01-01..2020-01-01 2022-01-01.."
+    expect office.told(note).0 == "2018-01-01..2020-01-01 2022-01-01.."
   })
 }

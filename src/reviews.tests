@@ -1,10 +1,9 @@
-import calls
 import tasks
 import test_tabs { css }
 import server/scenarios { TestClient, becomes_true, kill, start }
-import ../share/statuses { Verdict }
 import ./entries
-import ./helpers/accounts { assistant, consultant, joined }
+import ./helpers/accounts { assistant, consultant }
+import ./helpers/office { Office, UnsafeNote }
 import ./helpers/samples { day, entry }
 import ./helpers/work {
   correct_by, entered, published, put_back_by, strike_out_by, undo_by, verdict_on,
@@ -12,65 +11,49 @@ import ./helpers/work {
 import ./main { play }
 import ./rulings
 
-// The note rests on A, which B sets aside from 2020.
-data Office { meera: TestClient, arjun: TestClient, ravi: TestClient, note: Text, a: Text, b: Text }
-
-fn with_a_fallen_note() -> Office {
-  (meera, arjun) = (consultant(), assistant())
-  a = entered(arjun, "A", :circular, "2018-01-01")
-  note = published(meera, "Sweets", [a])
-  b = entered(arjun, "B", :tribunal, "2020-01-01", sets_aside: [a])
-  Office { meera, arjun, ravi: joined("ravi"), note, a, b }
-}
-
-fn Office.restore(self, starts: Str = "2022-01-01") -> Text {
-  entered(@arjun, "C", :high_court, starts, sets_aside: [@b])
-}
-
-// Accepts the first review on the list, as it is now.
-fn Office.accepting(self) -> calls.ExportCall<()> {
-  Server.reviews.accept(Seen.of(@meera.send(Server.reviews.list())[0].changes))
-}
-
-fn Office.verdict(self, date: Str = "2027-03-01") -> Verdict { verdict_on(@ravi, @note, date) }
-
 test "restored support is current once it's reviewed, and not before, even after a restart"
     with scenarios {
   play(() => {
-    office = with_a_fallen_note()
-    _ = office.restore()
+    office = Office()
+    note = office.unsafe_note()
+    _ = office.restore(note)
     kill()
     start([])
-    expect office.verdict() is :awaiting_review
-    office.meera.send(office.accepting())
-    expect office.verdict() is :current and office.verdict("2021-12-31") is :unsafe
+    expect office.verdict(note.id) is :awaiting_review
+    office.meera.send(office.accepting(note.id))
+    expect office.verdict(note.id) is :current
+      and office.verdict(note.id, date: "2021-12-31") is :unsafe
     expect office.meera.send(Server.reviews.count()) == 0
   })
 }
 
 test "reviewing a loss doesn't approve the support's return in advance" with scenarios {
   play(() => {
-    office = with_a_fallen_note()
-    office.meera.send(office.accepting())
-    expect office.verdict() is :unsafe and office.meera.send(Server.reviews.count()) == 0
-    _ = office.restore()
-    expect office.verdict() is :awaiting_review and office.meera.send(Server.reviews.count()) == 1
+    office = Office()
+    note = office.unsafe_note()
+    office.meera.send(office.accepting(note.id))
+    expect office.verdict(note.id) is :unsafe and office.meera.send(Server.reviews.count()) == 0
+    _ = office.restore(note)
+    expect office.verdict(note.id) is :awaiting_review
+      and office.meera.send(Server.reviews.count()) == 1
   })
 }
 
 test "every way in which an assistant can bring support back needs a review" with scenarios {
   play(() => {
-    office = with_a_fallen_note()
-    (arjun, b) = (office.arjun, office.b)
+    office = Office()
+    note = office.unsafe_note()
+    (arjun, b) = (office.arjun, note.b)
     match each(0..5) {
       0 => strike_out_by(arjun, b)
       1 => correct_by(arjun, b, it => { it.rank = :advance })
       2 => correct_by(arjun, b, it => { it.sets_aside = [] })
       3 => correct_by(arjun, b, it => { it.starts = day("2030-01-01") })
-      else => correct_by(arjun, office.a, it => { it.rank = :supreme_court })
+      else => correct_by(arjun, note.a, it => { it.rank = :supreme_court })
     }
 
-    expect office.verdict() is :awaiting_review and office.verdict("2019-12-31") is :current
+    expect office.verdict(note.id) is :awaiting_review
+      and office.verdict(note.id, date: "2019-12-31") is :current
     expect office.meera.send(Server.reviews.count()) == 1
   })
 }
@@ -78,9 +61,10 @@ test "every way in which an assistant can bring support back needs a review" wit
 // B has no effect on A until C is already there, so the days from 2022 are supported throughout.
 test "a loss and a return that come in one change need a review too" with scenarios {
   play(() => {
-    (meera, arjun, ravi) = (consultant(), assistant(), joined("ravi"))
+    office = Office()
+    arjun = office.arjun
     a = entered(arjun, "A", :circular, "2018-01-01")
-    note = published(meera, "Sweets", [a])
+    note = published(office.meera, "Sweets", [a])
     b = entered(arjun, "B", :advance, "2020-01-01")
     _ = entered(arjun, "C", :high_court, "2022-01-01", sets_aside: [b])
     match each(0..3) {
@@ -96,58 +80,63 @@ test "a loss and a return that come in one change need a review too" with scenar
       }
     }
 
-    office = Office { meera, arjun, ravi, note, a, b }
-    expect ["2019-12-31", "2020-01-01", "2022-01-01"].map(date => office.verdict(date))
+    expect office.verdicts(note, ["2019-12-31", "2020-01-01", "2022-01-01"])
       == [:current, :unsafe, :awaiting_review]
-    office.meera.send(office.accepting())
-    expect office.verdict() is :current
+    office.meera.send(office.accepting(note))
+    expect office.verdict(note) is :current
   })
 }
 
 test "an approval doesn't outlast a second loss, however short" with scenarios {
   play(() => {
-    office = with_a_fallen_note()
-    c = office.restore()
-    office.meera.send(office.accepting())
+    office = Office()
+    note = office.unsafe_note()
+    c = office.restore(note)
+    office.meera.send(office.accepting(note.id))
     strike_out_by(office.arjun, c)
     put_back_by(office.arjun, c)
-    expect office.verdict() is :awaiting_review
+    expect office.verdict(note.id) is :awaiting_review
   })
 }
 
 test "a return that's still to come can be approved now, and counts from its own date"
     with scenarios {
   play(() => {
-    office = with_a_fallen_note()
-    _ = office.restore(starts: "2027-04-01")
-    expect office.verdict("2027-04-01") is :awaiting_review
-    office.meera.send(office.accepting())
-    expect office.verdict("2027-03-31") is :unsafe and office.verdict("2027-04-01") is :current
+    office = Office()
+    note = office.unsafe_note()
+    _ = office.restore(note, starts: "2027-04-01")
+    expect office.verdict(note.id, date: "2027-04-01") is :awaiting_review
+    office.meera.send(office.accepting(note.id))
+    expect office.verdict(note.id, date: "2027-03-31") is :unsafe
+      and office.verdict(note.id, date: "2027-04-01") is :current
   })
 }
 
 test "an entry that makes no difference to a note doesn't put it on the list" with scenarios {
   play(() => {
-    office = with_a_fallen_note()
-    office.meera.send(office.accepting())
-    _ = entered(office.arjun, "Too low", :advance, "2022-01-01", sets_aside: [office.b])
-    _ = entered(office.arjun, "Agrees with B", :high_court, "2023-01-01", sets_aside: [office.a])
-    expect office.meera.send(Server.reviews.list()).is_empty() and office.verdict() is :unsafe
+    office = Office()
+    note = office.unsafe_note()
+    office.meera.send(office.accepting(note.id))
+    _ = entered(office.arjun, "Too low", :advance, "2022-01-01", sets_aside: [note.b])
+    _ = entered(office.arjun, "Agrees with B", :high_court, "2023-01-01", sets_aside: [note.a])
+    expect office.meera.send(Server.reviews.list()).is_empty()
+      and office.verdict(note.id) is :unsafe
   })
 }
 
 test "only the consultant sees the list, or reviews a note" with scenarios {
   play(() => {
-    office = with_a_fallen_note()
-    _ = office.restore()
+    office = Office()
+    note = office.unsafe_note()
+    _ = office.restore(note)
     for other in [copy office.arjun, copy office.ravi] {
-      expect other.send(office.accepting()) fails e
+      expect other.send(office.accepting(note.id)) fails e
         and e.message == "Only the consultant can review a note."
       expect other.send(Server.reviews.list()) fails e and e.kind is :forbidden
-      expect other.send(Server.reviews.of_note(office.note)) fails e and e.kind is :forbidden
+      expect other.send(Server.reviews.of_note(note.id)) fails e and e.kind is :forbidden
     }
 
-    expect office.verdict() is :awaiting_review
+    expect office.verdict(note.id) is :awaiting_review
   })
 }
 
@@ -155,44 +144,47 @@ test "only the consultant sees the list, or reviews a note" with scenarios {
 
 test "a review is refused if the same days have come to rest on another ruling" with scenarios {
   play(() => {
-    office = with_a_fallen_note()
-    c = office.restore()
-    accepting = office.accepting()
+    office = Office()
+    note = office.unsafe_note()
+    c = office.restore(note)
+    accepting = office.accepting(note.id)
     strike_out_by(office.arjun, c)
-    _ = entered(office.arjun, "D", :high_court, "2022-01-01", sets_aside: [office.b])
+    _ = entered(office.arjun, "D", :high_court, "2022-01-01", sets_aside: [note.b])
     expect office.meera.send(accepting) fails e and e.code == "changed_elsewhere"
-    expect office.verdict() is :awaiting_review
+    expect office.verdict(note.id) is :awaiting_review
   })
 }
 
 // Each of these undoes or alters C, which restored the note, and leaves the same days supported.
-fn Office.undermine(self, c: Str) {
-  _ = entered(@arjun, "D", :high_court, "2022-01-01", sets_aside: [@b])
+fn undermine(arjun: TestClient, note: UnsafeNote, c: Str) {
+  _ = entered(arjun, "D", :high_court, "2022-01-01", sets_aside: [note.b])
   match each(0..4) {
-    0 => strike_out_by(@arjun, c)
-    1 => _ = entered(@arjun, "E", :supreme_court, "2024-01-01", sets_aside: [c])
-    2 => correct_by(@arjun, c, it => { it.sets_aside = [] })
-    else => correct_by(@arjun, c, it => { it.holding = "Something else." })
+    0 => strike_out_by(arjun, c)
+    1 => _ = entered(arjun, "E", :supreme_court, "2024-01-01", sets_aside: [c])
+    2 => correct_by(arjun, c, it => { it.sets_aside = [] })
+    else => correct_by(arjun, c, it => { it.holding = "Something else." })
   }
 }
 
 test "a review is refused if the ruling that restored the note has changed" with scenarios {
   play(() => {
-    office = with_a_fallen_note()
-    c = office.restore()
-    accepting = office.accepting()
-    office.undermine(c)
+    office = Office()
+    note = office.unsafe_note()
+    c = office.restore(note)
+    accepting = office.accepting(note.id)
+    undermine(office.arjun, note, c)
     expect office.meera.send(accepting) fails e and e.code == "changed_elsewhere"
-    expect office.verdict() is :awaiting_review
+    expect office.verdict(note.id) is :awaiting_review
   })
 }
 
 test "a note goes back on the list if the ruling that restored it has changed" with scenarios {
   play(() => {
-    office = with_a_fallen_note()
-    c = office.restore()
-    office.meera.send(office.accepting())
-    office.undermine(c)
+    office = Office()
+    note = office.unsafe_note()
+    c = office.restore(note)
+    office.meera.send(office.accepting(note.id))
+    undermine(office.arjun, note, c)
     expect office.meera.send(Server.reviews.list()).map(it => it.causes.size) == [1]
   })
 }
@@ -201,9 +193,10 @@ test "a note goes back on the list if the ruling that restored it has changed" w
 test "a review that races an entry never approves what that entry restores" (_order: u32)
     with scenarios {
   play(() => {
-    office = with_a_fallen_note()
-    accepting = office.accepting()
-    restoring = Server.entries.enter(entry("C", :high_court, "2022-01-01", sets_aside: [office.b]))
+    office = Office()
+    note = office.unsafe_note()
+    accepting = office.accepting(note.id)
+    restoring = Server.entries.enter(entry("C", :high_court, "2022-01-01", sets_aside: [note.b]))
     simulate(only: [], () => {
       replies = tasks.map_index(2, i => if i == 0 {
         office.meera.post_call(accepting)
@@ -215,19 +208,21 @@ test "a review that races an entry never approves what that entry restores" (_or
       expect replies[1].status() == 200
     })
 
-    expect office.verdict() is :awaiting_review and office.meera.send(Server.reviews.count()) == 1
+    expect office.verdict(note.id) is :awaiting_review
+      and office.meera.send(Server.reviews.count()) == 1
   })
 }
 
 test "an entry and its effect on the notes are saved together, whatever goes wrong" with scenarios {
   play(() => {
-    office = with_a_fallen_note()
-    c = office.restore()
-    office.meera.send(office.accepting())
+    office = Office()
+    note = office.unsafe_note()
+    c = office.restore(note)
+    office.meera.send(office.accepting(note.id))
     overturning = Server.entries.enter(entry("D", :supreme_court, "2024-01-01", sets_aside: [c]))
     _ = simulate(() => office.arjun.post_call(overturning))
     is_saved = office.ravi.send(Server.rulings.list(none)).rulings.size == 4
-    expect office.verdict() == if is_saved { :unsafe } else { :current }
+    expect office.verdict(note.id) == if is_saved { :unsafe } else { :current }
     expect (office.meera.send(Server.reviews.count()) == 1) == is_saved
   })
 }
@@ -237,11 +232,12 @@ test "an entry and its effect on the notes are saved together, whatever goes wro
 test "the list says what has changed and why, with returned support first"
     with scenarios, test_tabs {
   play(() => {
-    office = with_a_fallen_note()
+    office = Office()
+    note = office.unsafe_note()
     x = entered(office.arjun, "X", :circular, "2019-01-01")
-    _ = (published(office.meera, "Flour", [x]), published(office.meera, "Savouries", [office.b]))
+    _ = (published(office.meera, "Flour", [x]), published(office.meera, "Savouries", [note.b]))
     correct_by(office.arjun, x, it => { it.holding = "Something else." })
-    _ = office.restore()
+    _ = office.restore(note)
 
     tab = office.meera.open_tab("/review")
     expect tab.texts(css(".review h2")) == ["Sweets", "Savouries", "Flour"]
@@ -265,9 +261,10 @@ test "the list says what has changed and why, with returned support first"
 test "the consultant approves a note on its own screen, once, though the reply is lost"
     with scenarios, test_tabs {
   play(() => {
-    office = with_a_fallen_note()
-    _ = office.restore()
-    (hers, theirs) = (office.meera.open_tab("/notes/{office.note}"), office.ravi.open_tab("/"))
+    office = Office()
+    note = office.unsafe_note()
+    _ = office.restore(note)
+    (hers, theirs) = (office.meera.open_tab("/notes/{note.id}"), office.ravi.open_tab("/"))
     hers.set_network(:lost_reply(1))
     hers.click("Approve as current: Sweets")
     expect becomes_true(45s, () => hers.count(css(".review")) == 0)

@@ -4,11 +4,11 @@ import test_tabs { BrowserTab, css }
 import server/scenarios { anonymous, wait }
 import ./entries { Entry }
 import ./helpers/accounts { assistant }
+import ./helpers/office { Office }
 import ./helpers/samples { day, entry }
 import ./helpers/work { correct_by, entered, published, strike_out_by, undo_by, undo_call }
 import ./history
 import ./main { play }
-import ./worked_cases { Office }
 
 fn circular_holding(office: Office, holding: Str) -> Text {
   office.arjun.send(Server.entries.enter(Entry { ..entry("A", :circular, "2018-01-01"), holding }))

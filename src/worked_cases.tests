@@ -1,52 +1,14 @@
 // The consultant's own cases of rulings that are replaced, stayed or come to an end.
-import calls { Seen }
 import tasks
-import test_tabs { BrowserTab, css }
-import server/scenarios { TestClient }
-import ../share/ranks { Rank }
-import ../share/statuses { RulingStatus, Verdict }
-import ./helpers/accounts { assistant, consultant, joined }
-import ./helpers/forms { fill_in, pick }
+import test_tabs { css }
+import server/scenarios
+import ./helpers/forms { pick }
+import ./helpers/office { Office, today }
 import ./helpers/samples { day }
 import ./helpers/work { correct_by, entered, published, verdict_on }
 import ./history
 import ./main { play }
-import ./reviews
 import ./rulings
-
-const today = "2027-03-01"
-
-pub data Office { meera: TestClient, arjun: TestClient, ravi: TestClient }
-
-pub fn Office.new() -> Office {
-  Office { meera: consultant(), arjun: assistant(), ravi: joined("ravi") }
-}
-
-// In the order that they were entered.
-pub fn Office.statuses(self, date: Str) -> List<RulingStatus> {
-  @ravi.send(Server.rulings.list(day(date))).rulings.map(it => it.status)
-}
-
-pub fn Office.verdicts(self, note: Str, dates: [Str]) -> List<Verdict> {
-  dates.map(date => verdict_on(@ravi, note, date))
-}
-
-fn Office.to_review(self) -> List<Text> {
-  @meera.send(Server.reviews.list()).map(it => it.changes.id)
-}
-
-pub fn Office.accepting(self, note: Str) -> calls.ExportCall<()> {
-  review = @meera.send(Server.reviews.of_note(note)) else panic("it isn't on her list")
-  Server.reviews.accept(Seen.of(review.changes))
-}
-
-fn Office.latest_detail(self, id: Str) -> Text { @arjun.send(Server.history.of_one(id))[0].detail }
-
-fn Office.new_entry(self, citation: Str, rank: Rank, starts: Str) -> BrowserTab {
-  tab = @arjun.open_tab("/rulings/new")
-  fill_in(tab, citation, rank, starts)
-  tab
-}
 
 test "of yearly circulars, only one whose successor is overturned comes back"
     with scenarios, test_tabs {
@@ -95,7 +57,8 @@ test "a relief runs out, and the days that a correction adds to it wait" with sc
     expect office.statuses("2020-07-01") == [:set_aside, :ended]
 
     correct_by(office.arjun, a, it => { it.last_day = day("2020-09-30") })
-    expect office.latest_detail(a) == "Last day: 30 Jun 2020 → 30 Sep 2020."
+    expect office.arjun.send(Server.history.of_one(a))[0].detail
+      == "Last day: 30 Jun 2020 → 30 Sep 2020."
     expect office.verdicts(note, ["2020-06-30", "2020-07-01", "2020-09-30", "2020-10-01"])
       == [:current, :awaiting_review, :awaiting_review, :unsafe]
   })
