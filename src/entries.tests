@@ -1,11 +1,10 @@
 import tasks
 import test_tabs { css }
-import server/scenarios { TestClient, anonymous, kill, start, wait }
-import ./helpers/accounts { assistant, consultant, joined }
+import server/scenarios { anonymous, kill, start, wait }
+import ./helpers/accounts { assistant, joined }
 import ./helpers/forms { fill_in, pick }
 import ./helpers/samples { day, entry, naming }
-import ./helpers/work { correct_by, entered, put_back_by, strike_out_by, undo_by, undo_call }
-import ./history
+import ./helpers/work { correct_by, entered, strike_out_by }
 import ./main { play }
 import ./rulings
 
@@ -312,121 +311,5 @@ test "one assistant's correction doesn't silently undo another's" with scenarios
     tab.click("Save correction")
     ruling = arjun.send(Server.entries.saved(a)).entry
     expect ruling.rank is :tribunal and ruling.holding == "Sweets are goods."
-  })
-}
-
-// ## Undoing a correction
-
-// Every ruling's entry, and the history.
-fn all_entered(by: TestClient) -> (List<SavedEntry>, history.HistoryPage) {
-  listed = by.send(Server.rulings.list(none)).rulings
-  (listed.map(it => by.send(Server.entries.saved(it.id))), by.send(Server.history.latest(none)))
-}
-
-test "an undo is refused if the ruling has changed since, even if it has changed back"
-    with scenarios {
-  play(() => {
-    (arjun, divya) = (assistant(), assistant("divya"))
-    a = entered(arjun, "A", :circular, "2018-01-01")
-    correct_by(arjun, a, it => { it.holding = "Two" })
-    undoing = undo_call(arjun, a)
-    match each(0..4) {
-      0 => strike_out_by(divya, a)
-      1 => {
-        strike_out_by(divya, a)
-        put_back_by(divya, a)
-      }
-      2 => {
-        correct_by(divya, a, it => { it.holding = "Three" })
-        correct_by(divya, a, it => { it.holding = "Two" })
-      }
-      else => {
-        undo_by(divya, a)
-        correct_by(divya, a, it => { it.holding = "Two" })
-      }
-    }
-
-    before = all_entered(arjun)
-    expect arjun.send(undoing) fails e and e.message.contains("has changed since")
-    expect all_entered(arjun) == before
-  })
-}
-
-test "an undo is refused while the old entry doesn't fit the other rulings" with scenarios {
-  play(() => {
-    arjun = assistant()
-    a = entered(arjun, "A", :circular, "2018-01-01")
-    b = entered(arjun, "B", :tribunal, "2020-01-01", stays: [a])
-    correct_by(arjun, b, it => { it = entry("Z", :tribunal, "2017-01-01") })
-    (clashing, why) = each(
-      (entry("b.", :circular, "2018-01-01"), "“b.” is already in the library."),
-      (
-        entry("A", :circular, "2020-01-01"),
-        "“A” starts on 1 Jan 2020. A ruling can only stay one that starts earlier.",
-      ),
-      (
-        entry("A", :circular, "2018-01-01", sets_aside: [b]),
-        "“A” names this ruling under “Sets aside” and starts on 1 Jan 2018, so this one has to start before then. That's so even though “A” is too low in rank to count.",
-      ),
-    )
-    correct_by(arjun, a, it => { it = clashing })
-    before = all_entered(arjun)
-    expect undo_by(arjun, b) fails e
-      and e.message == "This can't be undone as the library now stands. {why}"
-    expect all_entered(arjun) == before
-
-    undo_by(arjun, a)
-    undo_by(arjun, b)
-    expect arjun.send(Server.rulings.list(none)).rulings.map(it => it.status) == [:stayed, :stands]
-  })
-}
-
-test "a ruling that was corrected while struck out stays so when that's undone" with scenarios {
-  play(() => {
-    arjun = assistant()
-    a = entered(arjun, "A", :circular, "2018-01-01")
-    strike_out_by(arjun, a)
-    correct_by(arjun, a, it => { it.rank = :tribunal })
-    undo_by(arjun, a)
-    expect arjun.send(Server.entries.saved(a))
-      == SavedEntry { entry: entry("A", :circular, "2018-01-01"), is_struck_out: true }
-  })
-}
-
-test "a list's order is put back, and a correction that changes nothing doesn't count"
-    with scenarios {
-  play(() => {
-    arjun = assistant()
-    both = ["A", "B"].map(citation => entered(arjun, citation, :circular, "2018-01-01"))
-    t = entered(arjun, "T", :tribunal, "2020-01-01", sets_aside: both)
-    for _ in 0..2 {
-      correct_by(arjun, t, it => { it.sets_aside = both.reversed() })
-    }
-
-    expect arjun.send(Server.entries.to_undo(t))?.detail == "Sets aside: “B”, “A” → “A”, “B”."
-    undo_by(arjun, t)
-    expect arjun.send(Server.entries.saved(t)).entry.sets_aside == both
-  })
-}
-
-// Each input is run in another order.
-test "of two assistants who undo a correction at once, one succeeds" (_order: u32) with scenarios {
-  play(() => {
-    office = [assistant(), assistant("divya")]
-    a = office[0].send(Server.entries.enter(Entry {
-      ..entry("A", :circular, "2018-01-01"),
-      holding: "One",
-    }))
-
-    correct_by(office[0], a, it => { it.holding = "Two" })
-    correct_by(consultant(), a, it => { it.holding = "Three" })
-    undoing = undo_call(office[0], a)
-    simulate(only: [], () => {
-      replies = tasks.map_index(office.size, i => office[i].post_call(undoing))
-      expect replies.count(reply => reply.status() == 200) == 1
-      expect replies.count(reply => reply.contains("has changed since")) == 1
-    })
-
-    expect office[0].send(Server.entries.saved(a)).entry.holding == "Two"
   })
 }

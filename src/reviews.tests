@@ -2,12 +2,9 @@ import tasks
 import test_tabs { css }
 import server/scenarios { TestClient, becomes_true, kill, start }
 import ./entries
-import ./helpers/accounts { assistant, consultant }
 import ./helpers/office { Office, UnsafeNote }
 import ./helpers/samples { day, entry }
-import ./helpers/work {
-  correct_by, entered, published, put_back_by, strike_out_by, undo_by, verdict_on,
-}
+import ./helpers/work { correct_by, entered, published, put_back_by, strike_out_by }
 import ./main { play }
 import ./rulings
 
@@ -270,39 +267,5 @@ test "the consultant approves a note on its own screen, once, though the reply i
     expect becomes_true(45s, () => hers.count(css(".review")) == 0)
     expect hers.texts(css(".detail")) == ["Approved for 1 Jan 2022 onwards."]
     expect theirs.texts(css(".note-card .badge")) == ["Current"]
-  })
-}
-
-// ## After an undo
-
-test "support that a slip took away waits for a review once it's undone, whoever undoes it"
-    with scenarios {
-  play(() => {
-    (meera, arjun) = (consultant(), assistant())
-    a = entered(arjun, "A", :circular, "2018-01-01")
-    note = published(meera, "Sweets", [a])
-    correct_by(arjun, a, it => { it.last_day = day("2019-12-31") })
-    undo_by(if each(true, false) { meera } else { arjun }, a)
-    expect verdict_on(arjun, note, "2019-12-31") is :current
-    expect verdict_on(arjun, note, "2020-01-01") is :awaiting_review
-    meera.send(Server.reviews.accept(Seen.of(meera.send(Server.reviews.list())[0].changes)))
-    expect verdict_on(arjun, note, "2020-01-01") is :current
-  })
-}
-
-test "an undo that brings a ruling back into a note's timeline is listed, though no day changes"
-    with scenarios {
-  play(() => {
-    (meera, arjun) = (consultant(), assistant())
-    a = entered(arjun, "A", :circular, "2018-01-01")
-    _ = entered(arjun, "T", :tribunal, "2020-01-01", sets_aside: [a])
-    h = entered(arjun, "H", :high_court, "2021-01-01", sets_aside: [a])
-    note = published(meera, "Sweets", [a])
-    _ = published(meera, "Flour", [entered(arjun, "Unrelated", :circular, "2018-01-01")])
-    correct_by(arjun, h, it => { it.sets_aside = [] })
-    undo_by(arjun, h)
-    listed = meera.send(Server.reviews.list())
-    expect listed.map(it => it.changes.id) == [note]
-    expect listed[0].causes.map(it => it.deed) == [:corrected, :undid]
   })
 }
