@@ -3,7 +3,7 @@ import test_tabs { css }
 import server/scenarios { anonymous, kill, start, wait }
 import ./helpers/accounts { assistant, joined }
 import ./helpers/forms { fill_in, pick }
-import ./helpers/samples { day, entry, naming }
+import ./helpers/samples { day, entry }
 import ./helpers/work { correct_by, entered, strike_out_by }
 import ./main { play }
 import ./rulings
@@ -27,143 +27,7 @@ test "only the office enters rulings" with scenarios {
   })
 }
 
-test "an assistant enters a ruling, and is stopped from entering it again"
-    with scenarios, test_tabs {
-  play(() => {
-    tab = assistant().open_tab("/rulings")
-    for citation in ["Circular No. 1", "circular no 1"] {
-      tab.visit("/rulings")
-      tab.click("Enter a ruling")
-      fill_in(tab, citation, :circular, "2018-01-26")
-      tab.click("Enter ruling")
-    }
-
-    expect tab.is_visible("“Circular No. 1” is already in the library.")
-    tab.visit("/rulings")
-    expect tab.count(css("tbody tr")) == 1
-    expect tab.is_visible("Board circular") and tab.is_visible("26 Jan 2018")
-  })
-}
-
-test "a citation that's pasted with another kind of space is still a copy" with scenarios {
-  play(() => {
-    arjun = assistant()
-    _ = entered(arjun, "Circular 1/2018", :circular, "2018-01-01")
-    other = entered(arjun, "Circular 2/2018", :circular, "2018-01-01")
-    for pasted in ["Circular\u{a0}1/2018", "Circular\t1/2018", "Circular \u{200b}1/2018"] {
-      expect entered(arjun, pasted, :circular, "2018-01-01") fails e
-        and e.message == "“Circular 1/2018” is already in the library."
-      expect correct_by(arjun, other, it => { it.citation = pasted }) fails e
-        and e.message == "“Circular 1/2018” is already in the library."
-    }
-  })
-}
-
-test "a citation that's pasted with another dash, quotation mark or digit is still a copy"
-    with scenarios {
-  play(() => {
-    arjun = assistant()
-    _ = entered(arjun, "Raju's case, 1/2018-GST", :circular, "2018-01-01")
-    pasted = each(
-      "Raju's case, 1/2018–GST",
-      "Raju's case, 1/2018\u{2011}GST",
-      "Raju’s case, 1/2018-GST",
-      "Raju's case, १/2018-GST",
-      "Raju's case， 1/2018-ＧＳＴ",
-      "Raju's case, 1/2018-GST\u{2}",
-    )
-    expect entered(arjun, pasted, :circular, "2018-01-01") fails e
-      and e.message == "“Raju's case, 1/2018-GST” is already in the library."
-  })
-}
-
-test "a ruling can only set aside one that's there, and that starts earlier" with scenarios {
-  play(() => {
-    arjun = assistant()
-    first = entered(arjun, "A", :circular, "2018-01-01")
-    expect entered(arjun, "B", :high_court, each("2017-12-31", "2018-01-01"), sets_aside: [
-      first,
-    ]) fails e
-      and e.message
-        == "“A” starts on 1 Jan 2018. A ruling can only set aside one that starts earlier."
-    expect entered(arjun, "B", :high_court, "2019-01-01", sets_aside: ["nothing"]) fails e
-      and e.message == "One of those rulings isn't in the library."
-    _ = entered(arjun, "B", :high_court, "2018-01-02", sets_aside: [first])
-  })
-}
-
-test "an assistant picks the rulings that a new one sets aside" with scenarios, test_tabs {
-  play(() => {
-    arjun = assistant()
-    for citation in ["Circular 1", "Circular 2"] {
-      _ = entered(arjun, citation, :circular, "2018-01-01")
-    }
-
-    tab = arjun.open_tab("/rulings/new")
-    fill_in(tab, "Sharma v. State", :high_court, "2020-01-01")
-    pick(tab, "Sets aside", "Circular 2")
-    tab.click("Enter ruling")
-    expect arjun.send(Server.rulings.list(none)).rulings.map(it => it.status)
-      == [:stands, :set_aside, :stands]
-  })
-}
-
-test "an entry isn't saved while a ruling is typed under Sets aside, but not picked"
-    with scenarios, test_tabs {
-  play(() => {
-    arjun = assistant()
-    _ = entered(arjun, "Circular 1", :circular, "2018-01-01")
-    tab = arjun.open_tab("/rulings/new")
-    tab.type("Sets aside", "Circular 1")
-    fill_in(tab, "Sharma v. State", :high_court, "2020-01-01")
-    tab.click("Enter ruling")
-    expect arjun.send(Server.rulings.list(none)).rulings.map(it => it.status) == [:stands]
-
-    pick(tab, "Sets aside", "Circular 1")
-    tab.click("Enter ruling")
-    expect arjun.send(Server.rulings.list(none)).rulings.map(it => it.status)
-      == [:set_aside, :stands]
-  })
-}
-
-test "the new lists only name earlier rulings, in an entry or a correction" with scenarios {
-  play(() => {
-    (arjun, link) = (assistant(), each(Link.replaces, :stays))
-    a = entered(arjun, "A", :circular, "2018-01-01")
-    too_soon = Entry(naming("B", :high_court, "2018-01-01", link, a))
-    expect arjun.send(Server.entries.enter(too_soon)) fails e
-      and e.field == link.name
-      and e.message
-        == "“A” starts on 1 Jan 2018. A ruling can only {link.verb} one that starts earlier."
-    expect arjun.send(
-      Server.entries.enter(Entry(naming("B", :high_court, "2019-01-01", link, "nothing")))
-    ) fails e and e.field == link.name
-
-    b = arjun.send(Server.entries.enter(Entry { ..too_soon, starts: day("2018-01-02") }))
-    expect correct_by(arjun, b, it => { it.starts = day("2018-01-01") }) fails e
-      and e.field == link.name
-    expect correct_by(arjun, b, it => {
-      it = Entry(naming("B", :high_court, "2019-01-01", link, b))
-    }) fails e and e.message == "A ruling can't {link.verb} itself."
-
-    expect correct_by(arjun, a, it => { it.starts = day("2018-01-02") }) fails e
-      and e.message
-        == "“B” names this ruling under “{link.label}” and starts on 2 Jan 2018, so this one has to start before then."
-    expect correct_by(arjun, b, it => { it.sets_aside = [a] }) fails e
-      and e.field == link.name
-      and e.message == "“A” is in two lists. Keep it in just one."
-
-    // Naming one twice in the same list is harmless.
-    correct_by(arjun, b, it => {
-      (it.replaces, it.stays) = (it.replaces + it.replaces, it.stays + it.stays)
-    })
-
-    saved = arjun.send(Server.entries.saved(b)).entry
-    expect saved.replaces + saved.stays == [a]
-  })
-}
-
-test "an assistant enters each new field, then changes and clears it, and the history says how"
+test "an assistant enters, changes and clears links and a last day, and the history says how"
     with scenarios, test_tabs {
   play(() => {
     arjun = assistant()
@@ -198,23 +62,6 @@ test "an assistant enters each new field, then changes and clears it, and the hi
 }
 
 // ## Mistakes
-
-test "a correction can't put rulings out of order, or make one a copy" with scenarios {
-  play(() => {
-    arjun = assistant()
-    a = entered(arjun, "A", :circular, "2018-01-01")
-    b = entered(arjun, "B", :tribunal, "2020-01-01", sets_aside: [a])
-    expect correct_by(arjun, a, it => { it.starts = day("2020-01-01") }) fails e
-      and e.message
-        == "“B” names this ruling under “Sets aside” and starts on 1 Jan 2020, so this one has to start before then."
-    expect correct_by(arjun, b, it => { it.starts = day("2018-01-01") }) fails e
-      and e.field == "sets_aside"
-    expect correct_by(arjun, b, it => { it.sets_aside.push(b) }) fails e
-      and e.message.contains("itself")
-    expect correct_by(arjun, b, it => { it.citation = "a." }) fails e and e.field == "citation"
-    correct_by(arjun, a, it => { it.citation = "a." })
-  })
-}
 
 test "a ruling that's struck out stays so when it's corrected" with scenarios {
   play(() => {

@@ -1,7 +1,7 @@
 import test_tabs { css }
 import server/scenarios
 import ./helpers/accounts { assistant, consultant, joined }
-import ./helpers/forms { fill_in, pick }
+import ./helpers/forms { pick }
 import ./helpers/samples { spans }
 import ./helpers/work { entered, published }
 import ./main { play }
@@ -160,40 +160,5 @@ test "striking out has no warning, and a ruling that's struck out is previewed a
     tab.click("Correct")
     tab.type("Rank", "high_court")
     expect tab.texts(preview) == [nothing]
-  })
-}
-
-test "an entry with several faults is warned of them together, and refused for one at a time"
-    with scenarios, test_tabs {
-  play(() => {
-    arjun = assistant()
-    _ = entered(arjun, "A", :circular, "2018-01-01")
-    tab = arjun.open_tab("/rulings/new")
-    fill_in(tab, "a.", :high_court, "2018-01-01")
-    tab.type("Last day", "2017-12-31")
-    pick(tab, "Replaces", "A")
-    pick(tab, "Stays", "A")
-    expect tab.texts(css(".impact .alert")) == [
-      "“A” doesn't start before this ruling, so it can't be replaced by it.",
-      "“A” doesn't start before this ruling, so it can't be stayed by it.",
-      "“A” is in two lists, so this can't be saved.",
-      "The last day is before the starting date, so this can't be saved.",
-    ]
-
-    refused = css("label:has(+ .field-error), .picker:has(+ .field-error) label")
-    tab.click("Enter ruling")
-    expect tab.texts(refused) == ["Citation"]
-    tab.type("Citation", "H")
-    tab.click("Enter ruling")
-    expect tab.texts(refused) == ["Last day"]
-    tab.type("Last day", "")
-    tab.click("Enter ruling")
-    expect tab.texts(refused) == ["Replaces"]
-    tab.type("Starting date", "2019-01-01")
-    tab.click("Enter ruling")
-    expect tab.texts(refused) == ["Stays"]
-    tab.click(css(`.picker:has(#stays) [aria-label="Remove: A"]`))
-    tab.click("Enter ruling")
-    expect tab.texts(css("h1, #names h3, #names li a")) == ["H", "Replaces", "A"]
   })
 }

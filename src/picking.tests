@@ -3,10 +3,13 @@ import random
 import test_tabs { BrowserTab, css }
 import server/scenarios
 import ./entries { Entry }
+import ./helpers/accounts { assistant, consultant }
+import ./helpers/forms { fill_in, pick }
 import ./helpers/office { Office }
 import ./helpers/samples { day, entry }
-import ./helpers/work { entered, published, strike_out_by }
+import ./helpers/work { drafted, entered, published, strike_out_by }
 import ./main { play }
+import ./rulings
 
 fn form_with(office: Office, field: Str) -> BrowserTab {
   if field == "Rests on" { return office.meera.open_tab("/drafts/new") }
@@ -153,5 +156,73 @@ test "the list says when the typed citation is already picked, or is the ruling'
     expect tab.texts(offered) == ["Circular 11 Board circular · 1 Jan 2018 · Stands"]
     tab.type("Stays", "Order 7")
     expect tab.count(offered) == 0 and tab.is_visible("“Order 7” is this ruling.")
+  })
+}
+
+test "an assistant picks the rulings that a new one sets aside" with scenarios, test_tabs {
+  play(() => {
+    arjun = assistant()
+    for citation in ["Circular 1", "Circular 2"] {
+      _ = entered(arjun, citation, :circular, "2018-01-01")
+    }
+
+    tab = arjun.open_tab("/rulings/new")
+    fill_in(tab, "Sharma v. State", :high_court, "2020-01-01")
+    pick(tab, "Sets aside", "Circular 2")
+    tab.click("Enter ruling")
+    expect arjun.send(Server.rulings.list(none)).rulings.map(it => it.status)
+      == [:stands, :set_aside, :stands]
+  })
+}
+
+test "an entry isn't saved while a ruling is typed under Sets aside, but not picked"
+    with scenarios, test_tabs {
+  play(() => {
+    arjun = assistant()
+    _ = entered(arjun, "Circular 1", :circular, "2018-01-01")
+    tab = arjun.open_tab("/rulings/new")
+    tab.type("Sets aside", "Circular 1")
+    fill_in(tab, "Sharma v. State", :high_court, "2020-01-01")
+    tab.click("Enter ruling")
+    expect arjun.send(Server.rulings.list(none)).rulings.map(it => it.status) == [:stands]
+
+    pick(tab, "Sets aside", "Circular 1")
+    tab.click("Enter ruling")
+    expect arjun.send(Server.rulings.list(none)).rulings.map(it => it.status)
+      == [:set_aside, :stands]
+  })
+}
+
+test "no form is saved while its list of rulings has text that wasn't picked"
+    with scenarios, test_tabs {
+  play(() => {
+    meera = consultant()
+    _ = entered(meera, "Circular 1", :circular, "2018-01-01")
+    b = entered(meera, "B", :tribunal, "2020-01-01")
+    (path, field, save) = match each(0..6) {
+      0 => ("/rulings/{b}/correct", "Sets aside", "Save correction")
+      1 => ("/drafts/{drafted(meera, "Sweets", [b])}/edit", "Rests on", "Save draft")
+      2 => ("/notes/{published(meera, "Sweets", [b])}/edit", "Rests on", "Save")
+      3 => ("/rulings/{b}/correct", "Replaces", "Save correction")
+      4 => ("/rulings/{b}/correct", "Stays", "Save correction")
+      else => ("/drafts/new", "Rests on", "Save draft")
+    }
+
+    tab = meera.open_tab(path)
+    if path == "/drafts/new" {
+      tab.type("Title", "Sweets")
+      tab.type("Topic", "rates")
+      tab.type("Advice", "Charge 5%.")
+    }
+
+    tab.type(field, each("Circular 1", "No such ruling"))
+    tab.press("tab")
+    tab.click(save)
+    expect tab.address() == path
+    expect tab.is_visible("Pick a ruling from the list, or clear what you've typed.")
+    tab.type(field, "")
+    tab.press("tab")
+    tab.click(save)
+    expect tab.address() != path
   })
 }

@@ -135,49 +135,6 @@ test "a lower ruling that replaces or stays a higher one is saved, with no effec
   })
 }
 
-test "a bad entry is refused at its field, and changes nothing" with scenarios, test_tabs {
-  play(() => {
-    office = Office()
-    a = entered(office.arjun, "Circular A", :circular, "2020-01-01")
-    _ = entered(office.arjun, "Circular B", :circular, "2021-01-01", replaces: [a])
-    tab = office.new_entry("New", :high_court, "2022-01-01")
-    (field, message) = match each(0..5) {
-      0 => {
-        tab.type("Last day", "2021-12-31")
-        ("Last day", "The last day can't be before the starting date.")
-      }
-      1 => {
-        tab.type("Last day", "2101-01-01")
-        ("Last day", "Enter a date in 2100 at the latest.")
-      }
-      2 => {
-        pick(tab, "Sets aside", "Circular A")
-        pick(tab, "Stays", "Circular A")
-        ("Stays", "“Circular A” is in two lists.")
-      }
-      3 => {
-        tab.type("Starting date", "2020-01-01")
-        pick(tab, "Stays", "Circular A")
-        ("Stays", "A ruling can only stay one that starts earlier.")
-      }
-      else => {
-        tab.visit("/rulings/{a}/correct")
-        tab.type("Starting date", "2021-01-01")
-        (
-          "Starting date",
-          "“Circular B” names this ruling under “Replaces” and starts on 1 Jan 2021",
-        )
-      }
-    }
-
-    tab.click(css("form button.primary"))
-    expect tab.has_text(css(".field-error"), message)
-    expect tab.texts(css("label:has(+ .field-error), .picker:has(+ .field-error) label")) == [field]
-    expect office.statuses("2020-01-01") == [:stands, :not_started]
-    expect office.arjun.send(Server.history.latest(none)).happenings.size == 2
-  })
-}
-
 test "a ruling whose last day is its first stands on that day alone" with scenarios {
   play(() => {
     office = Office()

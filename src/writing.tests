@@ -3,7 +3,7 @@ import server/scenarios
 import ./helpers/accounts { assistant, consultant, joined }
 import ./helpers/forms { pick }
 import ./helpers/samples { note_text }
-import ./helpers/work { drafted, entered, published }
+import ./helpers/work { drafted, entered }
 import ./main { play }
 
 test "the consultant writes a draft, rests it on a ruling, and deletes it"
@@ -29,40 +29,6 @@ test "the consultant writes a draft, rests it on a ruling, and deletes it"
     tab.click("Delete")
     tab.click("Delete it")
     expect tab.is_visible("You have no drafts.")
-  })
-}
-
-test "no form is saved while its list of rulings has text that wasn't picked"
-    with scenarios, test_tabs {
-  play(() => {
-    meera = consultant()
-    _ = entered(meera, "Circular 1", :circular, "2018-01-01")
-    b = entered(meera, "B", :tribunal, "2020-01-01")
-    (path, field, save) = match each(0..6) {
-      0 => ("/rulings/{b}/correct", "Sets aside", "Save correction")
-      1 => ("/drafts/{drafted(meera, "Sweets", [b])}/edit", "Rests on", "Save draft")
-      2 => ("/notes/{published(meera, "Sweets", [b])}/edit", "Rests on", "Save")
-      3 => ("/rulings/{b}/correct", "Replaces", "Save correction")
-      4 => ("/rulings/{b}/correct", "Stays", "Save correction")
-      else => ("/drafts/new", "Rests on", "Save draft")
-    }
-
-    tab = meera.open_tab(path)
-    if path == "/drafts/new" {
-      tab.type("Title", "Sweets")
-      tab.type("Topic", "rates")
-      tab.type("Advice", "Charge 5%.")
-    }
-
-    tab.type(field, each("Circular 1", "No such ruling"))
-    tab.press("tab")
-    tab.click(save)
-    expect tab.address() == path
-    expect tab.is_visible("Pick a ruling from the list, or clear what you've typed.")
-    tab.type(field, "")
-    tab.press("tab")
-    tab.click(save)
-    expect tab.address() != path
   })
 }
 
