@@ -1,113 +1,14 @@
 import tasks
 import test_tabs { css }
-import server/scenarios { TestClient, becomes_true, kill, start }
+import server/scenarios { TestClient, becomes_true }
 import ./entries
-import ./helpers/office { Office, UnsafeNote }
+import ./helpers/office { Office, UnsafeNote, today }
 import ./helpers/samples { day, entry }
 import ./helpers/work { correct_by, entered, published, put_back_by, strike_out_by }
 import ./main { play }
 import ./rulings
 
-test "restored support is current once it's reviewed, and not before, even after a restart"
-    with scenarios {
-  play(() => {
-    office = Office()
-    note = office.unsafe_note()
-    _ = office.restore(note)
-    kill()
-    start([])
-    expect office.verdict(note.id) is :awaiting_review
-    office.meera.send(office.accepting(note.id))
-    expect office.verdict(note.id) is :current
-      and office.verdict(note.id, date: "2021-12-31") is :unsafe
-    expect office.meera.send(Server.reviews.count()) == 0
-  })
-}
-
-test "reviewing a loss doesn't approve the support's return in advance" with scenarios {
-  play(() => {
-    office = Office()
-    note = office.unsafe_note()
-    office.meera.send(office.accepting(note.id))
-    expect office.verdict(note.id) is :unsafe and office.meera.send(Server.reviews.count()) == 0
-    _ = office.restore(note)
-    expect office.verdict(note.id) is :awaiting_review
-      and office.meera.send(Server.reviews.count()) == 1
-  })
-}
-
-test "every way in which an assistant can bring support back needs a review" with scenarios {
-  play(() => {
-    office = Office()
-    note = office.unsafe_note()
-    (arjun, b) = (office.arjun, note.b)
-    match each(0..5) {
-      0 => strike_out_by(arjun, b)
-      1 => correct_by(arjun, b, it => { it.rank = :advance })
-      2 => correct_by(arjun, b, it => { it.sets_aside = [] })
-      3 => correct_by(arjun, b, it => { it.starts = day("2030-01-01") })
-      else => correct_by(arjun, note.a, it => { it.rank = :supreme_court })
-    }
-
-    expect office.verdict(note.id) is :awaiting_review
-      and office.verdict(note.id, date: "2019-12-31") is :current
-    expect office.meera.send(Server.reviews.count()) == 1
-  })
-}
-
-// B has no effect on A until C is already there, so the days from 2022 are supported throughout.
-test "a loss and a return that come in one change need a review too" with scenarios {
-  play(() => {
-    office = Office()
-    arjun = office.arjun
-    a = entered(arjun, "A", :circular, "2018-01-01")
-    note = published(office.meera, "Sweets", [a])
-    b = entered(arjun, "B", :advance, "2020-01-01")
-    _ = entered(arjun, "C", :high_court, "2022-01-01", sets_aside: [b])
-    match each(0..3) {
-      0 => correct_by(arjun, b, it => { (it.rank, it.sets_aside) = (:tribunal, [a]) })
-      1 => {
-        correct_by(arjun, b, it => { it.sets_aside = [a] })
-        correct_by(arjun, b, it => { it.rank = :tribunal })
-      }
-      else => {
-        strike_out_by(arjun, b)
-        correct_by(arjun, b, it => { (it.rank, it.sets_aside) = (:tribunal, [a]) })
-        put_back_by(arjun, b)
-      }
-    }
-
-    expect office.verdicts(note, ["2019-12-31", "2020-01-01", "2022-01-01"])
-      == [:current, :unsafe, :awaiting_review]
-    office.meera.send(office.accepting(note))
-    expect office.verdict(note) is :current
-  })
-}
-
-test "an approval doesn't outlast a second loss, however short" with scenarios {
-  play(() => {
-    office = Office()
-    note = office.unsafe_note()
-    c = office.restore(note)
-    office.meera.send(office.accepting(note.id))
-    strike_out_by(office.arjun, c)
-    put_back_by(office.arjun, c)
-    expect office.verdict(note.id) is :awaiting_review
-  })
-}
-
-test "a return that's still to come can be approved now, and counts from its own date"
-    with scenarios {
-  play(() => {
-    office = Office()
-    note = office.unsafe_note()
-    _ = office.restore(note, starts: "2027-04-01")
-    expect office.verdict(note.id, date: "2027-04-01") is :awaiting_review
-    office.meera.send(office.accepting(note.id))
-    expect office.verdict(note.id, date: "2027-03-31") is :unsafe
-      and office.verdict(note.id, date: "2027-04-01") is :current
-  })
-}
+// ## What's on her list
 
 test "an entry that makes no difference to a note doesn't put it on the list" with scenarios {
   play(() => {
@@ -118,6 +19,58 @@ test "an entry that makes no difference to a note doesn't put it on the list" wi
     _ = entered(office.arjun, "Agrees with B", :high_court, "2023-01-01", sets_aside: [note.a])
     expect office.meera.send(Server.reviews.list()).is_empty()
       and office.verdict(note.id) is :unsafe
+  })
+}
+
+test "a correction that brings a ruling into the timeline is listed, though no day changes"
+    with scenarios, test_tabs {
+  play(() => {
+    office = Office()
+    (note, a, _) = office.note_with_a_reviewed_gap()
+    j = entered(office.arjun, "J", :high_court, "2021-01-01")
+    _ = entered(office.arjun, "K", :supreme_court, "2022-01-01", sets_aside: [j])
+    expect office.meera.send(Server.reviews.list()).is_empty()
+
+    correct_by(office.arjun, j, it => { it.sets_aside = [a] })
+    expect office.meera.open_tab("/review").texts(css(".review h2, .history p"))
+      == ["Sweets", "arjun corrected J"]
+    expect office.told(note).0 == "2018-01-01..2020-01-01 2022-01-01.."
+  })
+}
+
+test "days that a later start takes away are on her card, and hold nothing back"
+    with scenarios, test_tabs {
+  play(() => {
+    office = Office()
+    a = entered(office.arjun, "A", :circular, "2018-01-01")
+    note = published(office.meera, "Sweets", [a])
+    correct_by(office.arjun, a, it => { it.starts = day("2019-01-01") })
+    expect office.verdicts(note, ["2018-12-31"]) == [:not_started]
+    expect office.told(note) == ("2019-01-01..", "", "")
+    expect office.meera.open_tab("/review").texts(css(".changed-days li, .history p"))
+      == ["Not supported: 1 Jan 2018 to 31 Dec 2018", "arjun corrected A"]
+  })
+}
+
+// Each of these undoes or alters C, which restored the note, and leaves the same days supported.
+fn undermine(arjun: TestClient, note: UnsafeNote, c: Str) {
+  _ = entered(arjun, "D", :high_court, "2022-01-01", sets_aside: [note.b])
+  match each(0..4) {
+    0 => strike_out_by(arjun, c)
+    1 => _ = entered(arjun, "E", :supreme_court, "2024-01-01", sets_aside: [c])
+    2 => correct_by(arjun, c, it => { it.sets_aside = [] })
+    else => correct_by(arjun, c, it => { it.holding = "Something else." })
+  }
+}
+
+test "a note goes back on the list if the ruling that restored it has changed" with scenarios {
+  play(() => {
+    office = Office()
+    note = office.unsafe_note()
+    c = office.restore(note)
+    office.meera.send(office.accepting(note.id))
+    undermine(office.arjun, note, c)
+    expect office.meera.send(Server.reviews.list()).map(it => it.causes.size) == [1]
   })
 }
 
@@ -137,7 +90,30 @@ test "only the consultant sees the list, or reviews a note" with scenarios {
   })
 }
 
-// ## Between people
+// ## She only approves what she saw
+
+test "a putting back that changes no day is on her card, and she has to look again"
+    with scenarios, test_tabs {
+  play(() => {
+    office = Office()
+    a = entered(office.arjun, "A", :circular, "2018-01-01")
+    note = published(office.meera, "Sweets", [a])
+    h = entered(office.arjun, "H", :high_court, "2020-01-01", sets_aside: [a])
+    j = entered(office.arjun, "J", :high_court, "2021-01-01", sets_aside: [a])
+    _ = entered(office.arjun, "S", :supreme_court, "2022-01-01", sets_aside: [h])
+    _ = entered(office.arjun, "K", :supreme_court, "2022-01-01", sets_aside: [j])
+    strike_out_by(office.arjun, j)
+    as_first_seen = office.accepting(note)
+    put_back_by(office.arjun, j)
+    expect office.meera.send(as_first_seen) fails e and e.code == "changed_elsewhere"
+    expect office.told(note).1 == "2022-01-01.."
+
+    tab = office.meera.open_tab("/review")
+    expect tab.texts(css(".history p")).last() == "arjun put back J"
+    tab.click("Approve as current: Sweets")
+    expect office.told(note).0 == "2018-01-01..2020-01-01 2022-01-01.."
+  })
+}
 
 test "a review is refused if the same days have come to rest on another ruling" with scenarios {
   play(() => {
@@ -152,17 +128,6 @@ test "a review is refused if the same days have come to rest on another ruling" 
   })
 }
 
-// Each of these undoes or alters C, which restored the note, and leaves the same days supported.
-fn undermine(arjun: TestClient, note: UnsafeNote, c: Str) {
-  _ = entered(arjun, "D", :high_court, "2022-01-01", sets_aside: [note.b])
-  match each(0..4) {
-    0 => strike_out_by(arjun, c)
-    1 => _ = entered(arjun, "E", :supreme_court, "2024-01-01", sets_aside: [c])
-    2 => correct_by(arjun, c, it => { it.sets_aside = [] })
-    else => correct_by(arjun, c, it => { it.holding = "Something else." })
-  }
-}
-
 test "a review is refused if the ruling that restored the note has changed" with scenarios {
   play(() => {
     office = Office()
@@ -172,17 +137,6 @@ test "a review is refused if the ruling that restored the note has changed" with
     undermine(office.arjun, note, c)
     expect office.meera.send(accepting) fails e and e.code == "changed_elsewhere"
     expect office.verdict(note.id) is :awaiting_review
-  })
-}
-
-test "a note goes back on the list if the ruling that restored it has changed" with scenarios {
-  play(() => {
-    office = Office()
-    note = office.unsafe_note()
-    c = office.restore(note)
-    office.meera.send(office.accepting(note.id))
-    undermine(office.arjun, note, c)
-    expect office.meera.send(Server.reviews.list()).map(it => it.causes.size) == [1]
   })
 }
 
@@ -207,6 +161,29 @@ test "a review that races an entry never approves what that entry restores" (_or
 
     expect office.verdict(note.id) is :awaiting_review
       and office.meera.send(Server.reviews.count()) == 1
+  })
+}
+
+// Each input is run in another order.
+test "a review that races a correction of a stay never approves the days after it unseen" (
+  _order: u32,
+) with scenarios {
+  play(() => {
+    office = Office()
+    t = entered(office.arjun, "T", :tribunal, "2020-01-01")
+    note = published(office.meera, "Sweets", [t])
+    s = entered(office.arjun, "S", :high_court, "2027-02-01", stays: [t], last_day: "2027-08-31")
+    accepting = office.accepting(note)
+    simulate(only: [], () => tasks.map_index(2, i => if i == 0 {
+      reply = office.meera.post_call(accepting)
+      expect reply.status() == 200 or reply.contains("changed_elsewhere")
+    } else {
+      correct_by(office.arjun, s, it => { it.last_day = day("2027-11-30") })
+    }))
+
+    expect office.verdicts(note, ["2027-11-30", "2027-12-01"]) == [:unsafe, :awaiting_review]
+    office.meera.send(office.accepting(note))
+    expect office.verdicts(note, [today, "2027-12-01"]) == [:unsafe, :current]
   })
 }
 

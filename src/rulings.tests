@@ -1,6 +1,8 @@
 import test_tabs { css }
 import server/scenarios { TestClient, becomes_true }
 import ./helpers/accounts { assistant, joined }
+import ./helpers/forms { pick }
+import ./helpers/office { Office }
 import ./helpers/work { entered }
 import ./main { play }
 
@@ -173,5 +175,26 @@ test "a timeline tells each kind of fall apart, by words and by pattern" with sc
     for (pattern, words) in falls {
       expect tab.attribute(css(".stretch", text: words), "data-pattern") == pattern
     }
+  })
+}
+
+test "a lane's key, and the lines under each name in a preview, go in order of their first dates"
+    with scenarios, test_tabs {
+  play(() => {
+    office = Office()
+    a = entered(office.arjun, "Circular A", :circular, "2018-01-01", last_day: "2026-03-31")
+    _ = entered(office.arjun, "H", :high_court, "2019-03-01", stays: [a], last_day: "2019-04-15")
+    _ = entered(office.arjun, "Circular B", :circular, "2025-04-01", replaces: [a])
+    expect office.ravi.open_tab("/rulings/{a}").texts(css(".key")) == [
+      "Stayed: 1 Mar 2019 to 15 Apr 2019 Replaced: 1 Apr 2025 onwards",
+      "Ended: 16 Apr 2019 onwards",
+    ]
+
+    form = office.new_entry("S", :supreme_court, "2026-01-01")
+    pick(form, "Stays", "Circular B")
+    expect form.texts(css(".impact li")) == [
+      "Circular A Restored: 1 Jan 2026 to 31 Mar 2026 Ended: 1 Apr 2026 onwards",
+      "Circular B Stayed: 1 Jan 2026 onwards",
+    ]
   })
 }

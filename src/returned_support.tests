@@ -1,4 +1,4 @@
-// The consultant's own cases of what waits for her review, and of what her card says.
+// Support that returns isn't current until the consultant has reviewed it.
 import calls { Edit }
 import test_tabs { css }
 import server/scenarios { kill, start }
@@ -9,11 +9,112 @@ import ./main { play }
 import ./publishing
 import ./reviews
 
-fn days_on_her_cards(office: Office) -> List<Text> {
-  office.meera.open_tab("/review").texts(css(".changed-days li"))
+test "restored support is current once it's reviewed, and not before, even after a restart"
+    with scenarios {
+  play(() => {
+    office = Office()
+    note = office.unsafe_note()
+    _ = office.restore(note)
+    kill()
+    start([])
+    expect office.verdict(note.id) is :awaiting_review
+    office.meera.send(office.accepting(note.id))
+    expect office.verdict(note.id) is :current
+      and office.verdict(note.id, date: "2021-12-31") is :unsafe
+    expect office.meera.send(Server.reviews.count()) == 0
+  })
+}
+
+test "reviewing a loss doesn't approve the support's return in advance" with scenarios {
+  play(() => {
+    office = Office()
+    note = office.unsafe_note()
+    office.meera.send(office.accepting(note.id))
+    expect office.verdict(note.id) is :unsafe and office.meera.send(Server.reviews.count()) == 0
+    _ = office.restore(note)
+    expect office.verdict(note.id) is :awaiting_review
+      and office.meera.send(Server.reviews.count()) == 1
+  })
+}
+
+test "every way in which an assistant can bring support back needs a review" with scenarios {
+  play(() => {
+    office = Office()
+    note = office.unsafe_note()
+    (arjun, b) = (office.arjun, note.b)
+    match each(0..5) {
+      0 => strike_out_by(arjun, b)
+      1 => correct_by(arjun, b, it => { it.rank = :advance })
+      2 => correct_by(arjun, b, it => { it.sets_aside = [] })
+      3 => correct_by(arjun, b, it => { it.starts = day("2030-01-01") })
+      else => correct_by(arjun, note.a, it => { it.rank = :supreme_court })
+    }
+
+    expect office.verdict(note.id) is :awaiting_review
+      and office.verdict(note.id, date: "2019-12-31") is :current
+    expect office.meera.send(Server.reviews.count()) == 1
+  })
+}
+
+// B has no effect on A until C is already there, so the days from 2022 are supported throughout.
+test "a loss and a return that come in one change need a review too" with scenarios {
+  play(() => {
+    office = Office()
+    arjun = office.arjun
+    a = entered(arjun, "A", :circular, "2018-01-01")
+    note = published(office.meera, "Sweets", [a])
+    b = entered(arjun, "B", :advance, "2020-01-01")
+    _ = entered(arjun, "C", :high_court, "2022-01-01", sets_aside: [b])
+    match each(0..3) {
+      0 => correct_by(arjun, b, it => { (it.rank, it.sets_aside) = (:tribunal, [a]) })
+      1 => {
+        correct_by(arjun, b, it => { it.sets_aside = [a] })
+        correct_by(arjun, b, it => { it.rank = :tribunal })
+      }
+      else => {
+        strike_out_by(arjun, b)
+        correct_by(arjun, b, it => { (it.rank, it.sets_aside) = (:tribunal, [a]) })
+        put_back_by(arjun, b)
+      }
+    }
+
+    expect office.verdicts(note, ["2019-12-31", "2020-01-01", "2022-01-01"])
+      == [:current, :unsafe, :awaiting_review]
+    office.meera.send(office.accepting(note))
+    expect office.verdict(note) is :current
+  })
+}
+
+test "an approval doesn't outlast a second loss, however short" with scenarios {
+  play(() => {
+    office = Office()
+    note = office.unsafe_note()
+    c = office.restore(note)
+    office.meera.send(office.accepting(note.id))
+    strike_out_by(office.arjun, c)
+    put_back_by(office.arjun, c)
+    expect office.verdict(note.id) is :awaiting_review
+  })
+}
+
+test "a return that's still to come can be approved now, and counts from its own date"
+    with scenarios {
+  play(() => {
+    office = Office()
+    note = office.unsafe_note()
+    _ = office.restore(note, starts: "2027-04-01")
+    expect office.verdict(note.id, date: "2027-04-01") is :awaiting_review
+    office.meera.send(office.accepting(note.id))
+    expect office.verdict(note.id, date: "2027-03-31") is :unsafe
+      and office.verdict(note.id, date: "2027-04-01") is :current
+  })
 }
 
 // ## Gaps in a note's support
+
+fn days_on_her_cards(office: Office) -> List<Text> {
+  office.meera.open_tab("/review").texts(css(".changed-days li"))
+}
 
 test "a gap on days that a corrected start has added holds back every later day"
     with scenarios, test_tabs {
@@ -96,20 +197,6 @@ test "publishing reviews a gap, even one before the first day that's supported"
   })
 }
 
-test "days that a later start takes away are on her card, and hold nothing back"
-    with scenarios, test_tabs {
-  play(() => {
-    office = Office()
-    a = entered(office.arjun, "A", :circular, "2018-01-01")
-    note = published(office.meera, "Sweets", [a])
-    correct_by(office.arjun, a, it => { it.starts = day("2019-01-01") })
-    expect office.verdicts(note, ["2018-12-31"]) == [:not_started]
-    expect office.told(note) == ("2019-01-01..", "", "")
-    expect office.meera.open_tab("/review").texts(css(".changed-days li, .history p"))
-      == ["Not supported: 1 Jan 2018 to 31 Dec 2018", "arjun corrected A"]
-  })
-}
-
 test "an edit that brings in a gap holds a note back, even once it's edited out again"
     with scenarios, test_tabs {
   play(() => {
@@ -129,46 +216,5 @@ test "an edit that brings in a gap holds a note back, even once it's edited out 
     _ = office.meera.send(Server.publishing.reword(note, Edit.of(on_both, on_a)))
     expect office.told(note) == ("2018-01-01..2019-03-01", "2019-03-01..", "")
     expect days_on_her_cards(office) == ["Waiting for your approval: 1 Mar 2019 onwards"]
-  })
-}
-
-// ## What her card lists
-
-test "a putting back that changes no day is on her card, and she has to look again"
-    with scenarios, test_tabs {
-  play(() => {
-    office = Office()
-    a = entered(office.arjun, "A", :circular, "2018-01-01")
-    note = published(office.meera, "Sweets", [a])
-    h = entered(office.arjun, "H", :high_court, "2020-01-01", sets_aside: [a])
-    j = entered(office.arjun, "J", :high_court, "2021-01-01", sets_aside: [a])
-    _ = entered(office.arjun, "S", :supreme_court, "2022-01-01", sets_aside: [h])
-    _ = entered(office.arjun, "K", :supreme_court, "2022-01-01", sets_aside: [j])
-    strike_out_by(office.arjun, j)
-    as_first_seen = office.accepting(note)
-    put_back_by(office.arjun, j)
-    expect office.meera.send(as_first_seen) fails e and e.code == "changed_elsewhere"
-    expect office.told(note).1 == "2022-01-01.."
-
-    tab = office.meera.open_tab("/review")
-    expect tab.texts(css(".history p")).last() == "arjun put back J"
-    tab.click("Approve as current: Sweets")
-    expect office.told(note).0 == "2018-01-01..2020-01-01 2022-01-01.."
-  })
-}
-
-test "a correction that brings a ruling into the timeline is listed, though no day changes"
-    with scenarios, test_tabs {
-  play(() => {
-    office = Office()
-    (note, a, _) = office.note_with_a_reviewed_gap()
-    j = entered(office.arjun, "J", :high_court, "2021-01-01")
-    _ = entered(office.arjun, "K", :supreme_court, "2022-01-01", sets_aside: [j])
-    expect office.meera.send(Server.reviews.list()).is_empty()
-
-    correct_by(office.arjun, j, it => { it.sets_aside = [a] })
-    expect office.meera.open_tab("/review").texts(css(".review h2, .history p"))
-      == ["Sweets", "arjun corrected J"]
-    expect office.told(note).0 == "2018-01-01..2020-01-01 2022-01-01.."
   })
 }

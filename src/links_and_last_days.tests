@@ -1,5 +1,4 @@
-// The consultant's own cases of rulings that are replaced, stayed or come to an end.
-import tasks
+// What everyone is told when a ruling is replaced or stayed, or comes to an end.
 import test_tabs { css }
 import server/scenarios
 import ./helpers/forms { pick }
@@ -141,49 +140,5 @@ test "a ruling whose last day is its first stands on that day alone" with scenar
     _ = entered(office.arjun, "Leap", :circular, "2024-02-29", last_day: "2024-02-29")
     expect ["2024-02-28", "2024-02-29", "2024-03-01"].flat_map(date => office.statuses(date))
       == [:not_started, :stands, :ended]
-  })
-}
-
-// Each input is run in another order.
-test "a review that races a correction of a stay never approves the days after it unseen" (
-  _order: u32,
-) with scenarios {
-  play(() => {
-    office = Office()
-    t = entered(office.arjun, "T", :tribunal, "2020-01-01")
-    note = published(office.meera, "Sweets", [t])
-    s = entered(office.arjun, "S", :high_court, "2027-02-01", stays: [t], last_day: "2027-08-31")
-    accepting = office.accepting(note)
-    simulate(only: [], () => tasks.map_index(2, i => if i == 0 {
-      reply = office.meera.post_call(accepting)
-      expect reply.status() == 200 or reply.contains("changed_elsewhere")
-    } else {
-      correct_by(office.arjun, s, it => { it.last_day = day("2027-11-30") })
-    }))
-
-    expect office.verdicts(note, ["2027-11-30", "2027-12-01"]) == [:unsafe, :awaiting_review]
-    office.meera.send(office.accepting(note))
-    expect office.verdicts(note, [today, "2027-12-01"]) == [:unsafe, :current]
-  })
-}
-
-test "a lane's key, and the lines under each name in a preview, go in order of their first dates"
-    with scenarios, test_tabs {
-  play(() => {
-    office = Office()
-    a = entered(office.arjun, "Circular A", :circular, "2018-01-01", last_day: "2026-03-31")
-    _ = entered(office.arjun, "H", :high_court, "2019-03-01", stays: [a], last_day: "2019-04-15")
-    _ = entered(office.arjun, "Circular B", :circular, "2025-04-01", replaces: [a])
-    expect office.ravi.open_tab("/rulings/{a}").texts(css(".key")) == [
-      "Stayed: 1 Mar 2019 to 15 Apr 2019 Replaced: 1 Apr 2025 onwards",
-      "Ended: 16 Apr 2019 onwards",
-    ]
-
-    form = office.new_entry("S", :supreme_court, "2026-01-01")
-    pick(form, "Stays", "Circular B")
-    expect form.texts(css(".impact li")) == [
-      "Circular A Restored: 1 Jan 2026 to 31 Mar 2026 Ended: 1 Apr 2026 onwards",
-      "Circular B Stayed: 1 Jan 2026 onwards",
-    ]
   })
 }
