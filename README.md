@@ -93,7 +93,7 @@ That saving a change gives none of these away, by its reply or by a copy, is onl
 - src/long_runs.tests draws runs of 100 entries, corrections, undos, strikings out, edits and reviews, with restarts. After each step it sets the server's replies, verdicts, timelines, previews and review list against the plain model in src/helpers/plain_office.tests. The model has up to eight rulings, three notes and ten days, with every kind of link and last days.
 - It also sends a review and two changes at once, and they have to end as the model does in some order. `--thorough` tries about 200 runs of each of these, and about 200 orders of each of the six hand-written races.
 - src/invitations.tests draws runs of inviting, accepting, demoting and disabling, against a plain list. src/picking.tests draws 12 libraries of lookalike citations, and picks from them by Enter.
-- test/old_library.py opens and corrects libraries that three earlier releases saved, and undoes a correction after a restart.
+- Three scripts in test/ open and correct libraries that earlier releases saved, and one undoes a correction after a restart.
 - The built server is tried with 2,000 rulings and 400 notes. Each query works out the whole library afresh, so it isn't meant for a great many more.
 
 ## Ready-made parts

@@ -1,5 +1,5 @@
 """Starts the built server and calls it as the consultant, for the scripts in this folder."""
-import http.client, json, os, subprocess, time
+import http.client, json, os, pathlib, subprocess, tempfile, time
 
 PORT = int(os.environ["PORT"])
 EMAIL, PASSWORD = "meera@example.com", "a-password"
@@ -34,3 +34,22 @@ def start(data):
             raise
     server.kill()
     raise SystemExit("the server didn't start")
+
+
+def play(*runs, archive=None):
+    """Takes each run of steps on one library, and kills the server after each.
+
+    The library starts empty, or as it is in `archive`, which is a file in this folder.
+    """
+    with tempfile.TemporaryDirectory() as folder:
+        if archive:
+            saved = pathlib.Path(__file__).with_name(archive)
+            subprocess.run(["tar", "-xzf", saved, "--no-same-owner", "-C", folder], check=True)
+        for steps in runs:
+            server = start(f"{folder}/data")
+            try:
+                for step in steps:
+                    step()
+            finally:
+                server.kill()
+                server.wait()

@@ -6,8 +6,8 @@ set each other aside, replace or stay each other, or are stays that run out. The
 right, both before and after the server is killed. A correction to a ruling that names them all is
 undone too.
 """
-import tempfile, time
-from built_server import call, start
+import time
+from built_server import call, play
 
 DISPUTES, DEPTH = 400, 5
 
@@ -65,12 +65,4 @@ def check():
     assert len(call("reviews/list")) == DISPUTES
 
 
-with tempfile.TemporaryDirectory() as folder:
-    for steps in [(fill, undo_the_largest_slip, check), (check,)]:
-        server = start(f"{folder}/data")
-        try:
-            for step in steps:
-                step()
-        finally:
-            server.kill()
-            server.wait()
+play([fill, undo_the_largest_slip, check], [check])
