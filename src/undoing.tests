@@ -2,7 +2,6 @@
 import tasks
 import test_tabs { BrowserTab, css }
 import server/scenarios { TestClient, anonymous, wait }
-import ./entries { Entry, SavedEntry }
 import ./helpers/accounts { assistant, consultant }
 import ./helpers/office { Office }
 import ./helpers/samples { day, entry }
@@ -18,7 +17,9 @@ fn circular_holding(office: Office, holding: Str) -> Text {
   office.arjun.send(Server.entries.enter(Entry { ..entry("A", :circular, "2018-01-01"), holding }))
 }
 
-fn saved(office: Office, id: Str) -> Entry { office.arjun.send(Server.entries.saved(id)).entry }
+fn saved_entry(office: Office, id: Str) -> Entry {
+  office.arjun.send(Server.entries.saved(id)).entry
+}
 
 // Each line of the history, followed by any button that's beside it.
 fn lines(tab: BrowserTab) -> List<Text> { tab.texts(css(".history p, .history button")) }
@@ -36,7 +37,7 @@ test "an undo asks first, and then clients read the old holding" with scenarios,
     put_back = "What it holds: “Sweets are taxed at 50%” → “Sweets are taxed at 5%”"
     expect tab.texts(css(".put-back p")) == [put_back]
     tab.click("Cancel")
-    expect saved(office, a).holding == "Sweets are taxed at 50%"
+    expect saved_entry(office, a).holding == "Sweets are taxed at 50%"
     expect lines(tab) == ["arjun corrected A", "Undo", "arjun entered A"]
     expect office.verdicts(note, ["2027-03-01"]) == [:current]
 
@@ -60,7 +61,7 @@ test "a second assistant's undo puts back every field, and leaves a later entry 
     t = entered(office.arjun, "T", :tribunal, "2020-01-01", sets_aside: [a], replaces: [b], stays: [
       c,
     ])
-    first = saved(office, t)
+    first = saved_entry(office, t)
     correct_by(office.arjun, t, it => {
       it = Entry { ..entry("U", :high_court, "2021-06-01"), last_day: day("2021-12-31") }
     })
@@ -81,7 +82,8 @@ test "a second assistant's undo puts back every field, and leaves a later entry 
     expect tab.texts(css(".put-back p")) == [put_back]
 
     tab.click("Undo the correction")
-    expect saved(office, t) == first and saved(office, d) == entry("D", :circular, "2018-01-01")
+    expect saved_entry(office, t) == first
+      and saved_entry(office, d) == entry("D", :circular, "2018-01-01")
     expect lines(tab) == ["divya undid a correction to T", "arjun corrected U", "arjun entered T"]
     expect tab.texts(css(".detail"))[0] == put_back
     expect office.statuses("2020-01-01") == [:set_aside, :replaced, :stayed, :stands, :stands]
@@ -157,7 +159,7 @@ test "only a correction that's a ruling's latest change has Undo" with scenarios
     expect lines(tab) == ["arjun corrected A", "Undo", "arjun corrected A", "arjun entered A"]
     tab.click("Undo")
     tab.click("Undo the correction")
-    expect saved(office, a).last_day == day("2020-09-30") and not tab.is_visible("Undo")
+    expect saved_entry(office, a).last_day == day("2020-09-30") and not tab.is_visible("Undo")
 
     b = entered(office.arjun, "B", :circular, "2020-01-01")
     correct_by(office.arjun, b, it => { it.rank = :tribunal })
@@ -316,7 +318,7 @@ test "a confirmation that's out of date is refused, whether or not the page has 
     expect tab.has_text(css("dialog"), "This ruling has changed since you pressed “Undo”")
     tab.set_network(:ok)
     tab.click("Undo the correction")
-    expect saved(office, a).holding == "Three"
+    expect saved_entry(office, a).holding == "Three"
 
     tab.click("Cancel")
     tab.click("Undo")
@@ -324,7 +326,8 @@ test "a confirmation that's out of date is refused, whether or not the page has 
     undo_by(office.meera, a)
     wait(20s)
     tab.click("Undo the correction")
-    expect tab.has_text(css("dialog"), "nothing was undone") and saved(office, a).holding == "Two"
+    expect tab.has_text(css("dialog"), "nothing was undone")
+      and saved_entry(office, a).holding == "Two"
   })
 }
 
@@ -341,9 +344,9 @@ test "a client has no Undo, and neither a client nor a visitor can send one"
     expect office.ravi.send(Server.entries.to_undo(a)) fails e and e.kind is :forbidden
     expect office.ravi.send(undoing) fails e and e.kind is :forbidden
     expect anonymous().send(undoing) fails e and e.kind is :signed_out
-    expect saved(office, a).holding == "Two"
+    expect saved_entry(office, a).holding == "Two"
     office.meera.send(undoing)
-    expect saved(office, a).holding == "One"
+    expect saved_entry(office, a).holding == "One"
   })
 }
 
