@@ -66,6 +66,6 @@ fn written_list(db: State, ids: [Text]) -> Text {
   if ids.is_empty() { "none" } else { ids.map(id => "“{citation_of(db, id)}”").join(", ") }
 }
 
-pub fn citation_of(db: State, id: Str) -> Text {
+fn citation_of(db: State, id: Str) -> Text {
   db.rulings.get(id)?.citation else panic("a ruling is never deleted")
 }

@@ -1,11 +1,11 @@
 // What a change to a ruling would do, so that the office can see that before saving it.
 import server/backend { User }
 import ../share/days { Days }
-import ../share/links { Link }
 import ../share/ranks { Rank }
 import ./access
 import ./advice
 import ./casebook { Casebook, Fall }
+import ./fitting
 import ./law { LastDay, Ruling, StartingDate }
 import ./state { State }
 
@@ -84,7 +84,7 @@ fn compare(db: State, user: User, id: Str, ruling: Ruling) -> Impact {
   Impact {
     rulings: ruling_shifts.filter(it => not (it.falls.is_empty() and it.gained.is_empty())),
     notes: note_shifts.filter(it => not (it.lost.is_empty() and it.gained.is_empty())),
-    warnings: warnings(was, ruling),
+    warnings: fitting.warnings(db, id, ruling),
   }
 }
 
@@ -101,29 +101,4 @@ fn ruling_shift(was: Casebook, book: Casebook, id: Str) -> RulingShift {
     falls: new_falls.filter(fall => not fall.days.is_empty()),
     gained: book.days_standing(id).without(was.days_standing(id)),
   }
-}
-
-fn warnings(book: Casebook, ruling: Ruling) -> List<Text> {
-  var found = Link.all.flat_map(link => {
-    ruling.named(link).filter_map(id => warning(ruling, link, try book.rulings.get(id)))
-  })
-
-  if ruling.named_twice() is some((_, id)) and book.rulings.get(id) is some(other) {
-    found.push("“{other.citation}” is in two lists, so this can't be saved.")
-  }
-
-  if ruling.ends_before_it_starts() {
-    found.push("The last day is before the starting date, so this can't be saved.")
-  }
-
-  found
-}
-
-fn warning(ruling: Ruling, link: Link, other: Ruling) -> Text? {
-  if ruling.can_act_on(other) { return none }
-  if other.starts >= ruling.starts {
-    return "“{other.citation}” doesn't start before this ruling, so it can't be {link.done} by it."
-  }
-
-  "“{other.citation}” ranks higher, so this will be recorded but won't {link.do_to("it")}."
 }

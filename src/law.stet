@@ -49,8 +49,10 @@ pub fn Ruling.named_twice(self) -> (Link, Text)? {
 
 pub fn Ruling.ends_before_it_starts(self) -> Bool { @last_day is some(last) and last < @starts }
 
+pub fn Ruling.ranks_below(self, other: Ruling) -> Bool { @rank.height < other.rank.height }
+
 pub fn Ruling.can_act_on(self, other: Ruling) -> Bool {
-  other.starts < @starts and other.rank.height <= @rank.height
+  other.starts < @starts and not @ranks_below(other)
 }
 
 // The days from its starting date to its last day.
