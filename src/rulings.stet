@@ -1,5 +1,6 @@
 // Reading the rulings. A `date` that's none means today.
 import calls
+import json { Json }
 import time { Date }
 import server/backend { Now, User }
 import ../share/dates
@@ -18,8 +19,11 @@ export query list(user: User, db: State, now: Now, date: Date?) -> RulingList {
   RulingList { day, rulings: ids.map(id => findings.listed(book, id, day)) }
 }
 
-// One end of a link. It has no effect if the later ruling ranks below the earlier.
-pub data Challenge { other: ListedRuling, link: Link, has_effect: Bool }
+// One end of a link. The later ruling can't act on the earlier if it ranks below it.
+pub data Challenge { other: ListedRuling, link: Link, can_act: Bool }
+
+// A page that was opened before the field was renamed still reads this name.
+pub Challenge is Json { can_act as "has_effect" }
 
 pub data RulingPage {
   day: Date,
@@ -42,12 +46,12 @@ export query one(user: User, db: State, now: Now, id: Text, date: Date?) -> Ruli
     names: Link.all.flat_map(link => ruling.named(link).map(other => Challenge {
       other: findings.listed(book, other, day),
       link,
-      has_effect: ruling.can_act_on(book.rulings[other]),
+      can_act: ruling.can_act_on(book.rulings[other]),
     })),
     challenged_by: Link.all.flat_map(link => book.challengers(id, link).map(other => Challenge {
       other: findings.listed(book, other, day),
       link,
-      has_effect: book.rulings[other].can_act_on(ruling),
+      can_act: book.rulings[other].can_act_on(ruling),
     })),
     notes: resting.map((note_id, note) => notes.listed(book, note_id, note, day)),
   }

@@ -68,7 +68,7 @@ view Challenges(challenges: [Challenge], are_later: Bool) {
     <ul class="list">
       for challenge in challenges.filter(it => it.link == link) key challenge.other.id {
         <RulingRow ruling={challenge.other}>
-          if not challenge.has_effect {
+          if not challenge.can_act {
             <small data-tone="warning">
               "No effect: a lower-ranked ruling can't {link.verb}{link.particle} a higher one."
             </small>
