@@ -10,11 +10,12 @@ import ./example
 import ./helpers/accounts { assistant, consultant, invited, joined }
 import ./helpers/samples { day, entry, note_text }
 import ./helpers/work { drafted, entered, published }
-import ./impact { Outline }
+import ./impact
 import ./main { play }
 import ./people
 import ./publishing
 import ./reviews
+import ./shapes { Outline }
 import ./stars
 import ./writing
 

@@ -3,44 +3,12 @@ part undoing
 
 import calls { Edit, Seen }
 import server/backend { Tx, User }
-import ../share/ranks { Rank }
 import ./access
 import ./differences
 import ./fitting { check_fits }
-import ./impact { Outline }
-import ./law { Citation, Holding, LastDay, Ruling, StartingDate }
+import ./law { Ruling }
+import ./shapes { Entry, Outline }
 import ./state { State }
-
-// A ruling as someone types it in.
-pub data Entry {
-  citation: Citation,
-  holding: Holding,
-  rank: Rank,
-  starts: StartingDate,
-  sets_aside: List<Text> = [],
-  replaces: List<Text> = [],
-  stays: List<Text> = [],
-  last_day: LastDay? = none,
-}
-
-pub fn Entry.new(ruling: Ruling) -> Entry {
-  Ruling { citation, holding, rank, starts, sets_aside, replaces, stays, last_day, .. } = ruling
-  Entry { citation, holding, rank, starts, sets_aside, replaces, stays, last_day }
-}
-
-fn Entry.to_ruling(self) -> Ruling {
-  Entry { citation, holding, rank, starts, sets_aside, replaces, stays, last_day } = self
-  Ruling {
-    citation,
-    holding,
-    rank,
-    starts,
-    sets_aside: law.without_repeats(sets_aside),
-    replaces: law.without_repeats(replaces),
-    stays: law.without_repeats(stays),
-    last_day,
-  }
-}
 
 export mutation enter(edit db: State, edit tx: Tx, entry: Entry) -> Text {
   access.permit(tx.role, :keep_rulings)
@@ -66,7 +34,7 @@ export mutation correct(edit db: State, edit tx: Tx, id: Text, entry: Edit<Entry
   }
 
   was = access.ruling_to_change(db, tx.role, id)
-  ruling = Ruling { ..entry.over(Entry(was)).to_ruling(), is_struck_out: was.is_struck_out }
+  ruling = entry.over(Entry(was)).to_ruling(is_struck_out: was.is_struck_out)
   if ruling != was {
     check_fits(db, id, ruling)
     db.put_ruling(

@@ -3,7 +3,7 @@ import test_tabs { css }
 import server/scenarios { TestClient }
 import ../share/links { Link }
 import ../share/ranks { Rank }
-import ./entries { Entry }
+import ./entries
 import ./helpers/accounts { assistant }
 import ./helpers/forms { fill_in, pick }
 import ./helpers/office { Office }
@@ -12,6 +12,7 @@ import ./helpers/work { correct_by, entered, strike_out_by, undo_by }
 import ./history
 import ./law { Ruling }
 import ./main { play }
+import ./shapes { Entry }
 
 // ## No ruling is there twice
 

@@ -1,12 +1,12 @@
 // What a change to a ruling would do, so that the office can see that before saving it.
 import server/backend { User }
 import ../share/days { Days }
-import ../share/ranks { Rank }
 import ./access
 import ./advice
 import ./casebook { Casebook, Fall }
 import ./fitting
-import ./law { LastDay, Ruling, StartingDate }
+import ./law { Ruling }
+import ./shapes { Outline }
 import ./state { State }
 
 // The days on which a ruling would come to fall in each way, and those on which it would be back.
@@ -19,50 +19,25 @@ pub data NoteShift { key id: Text, name: Text, lost: Days, gained: Days }
 // `warnings` has a sentence for each part of the entry that would be refused, or have no effect.
 pub data Impact { rulings: List<RulingShift>, notes: List<NoteShift>, warnings: List<Text> }
 
-// The parts of an entry that bear on what stands.
-pub data Outline {
-  rank: Rank,
-  starts: StartingDate,
-  sets_aside: List<Text>,
-  replaces: List<Text> = [],
-  stays: List<Text> = [],
-  last_day: LastDay? = none,
-}
+// A ruling has no id until it's saved, but a casebook needs one. `tx.new_id` never gives this.
+const unsaved_id = "new"
 
 // `id` is that of the ruling that's being corrected, or none for a new one.
 export query of_entry(user: User, db: State, id: Text?, outline: Outline) -> Impact {
   access.permit(user.role, :keep_rulings)
-  Outline { rank, starts, sets_aside, replaces, stays, last_day } = outline
-  var ruling = Ruling {
-    citation: "This ruling",
-    holding: "Not saved yet.",
-    rank,
-    starts,
-    sets_aside,
-    replaces,
-    stays,
-    last_day,
-  }
-
-  if id is some(saved_id) {
-    ruling.is_struck_out = access.ruling_to_change(db, user.role, saved_id).is_struck_out
-  }
-
-  compare(db, user, id else "new", ruling)
+  is_struck_out =
+    id is some(saved_id) and access.ruling_to_change(db, user.role, saved_id).is_struck_out
+  (own_id, ruling) = (id else unsaved_id, outline.to_ruling(is_struck_out: is_struck_out))
+  compare(db, user, own_id, ruling, warnings: fitting.warnings(db, own_id, ruling))
 }
 
+// This has no warnings, since it doesn't matter what a ruling names once it's struck out.
 export query of_striking_out(user: User, db: State, id: Text) -> Impact {
   ruling = access.ruling_to_change(db, user.role, id)
-  compare(db, user, id, Ruling {
-    ..ruling,
-    sets_aside: [],
-    replaces: [],
-    stays: [],
-    is_struck_out: true,
-  })
+  compare(db, user, id, Ruling { ..ruling, is_struck_out: true })
 }
 
-fn compare(db: State, user: User, id: Str, ruling: Ruling) -> Impact {
+fn compare(db: State, user: User, id: Str, ruling: Ruling, warnings: List<Text> = []) -> Impact {
   was = access.casebook(db, user)
   var changed = copy was.rulings
   changed[id] = ruling
@@ -84,7 +59,7 @@ fn compare(db: State, user: User, id: Str, ruling: Ruling) -> Impact {
   Impact {
     rulings: ruling_shifts.filter(it => not (it.falls.is_empty() and it.gained.is_empty())),
     notes: note_shifts.filter(it => not (it.lost.is_empty() and it.gained.is_empty())),
-    warnings: fitting.warnings(db, id, ruling),
+    warnings,
   }
 }
 

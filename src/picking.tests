@@ -2,7 +2,7 @@
 import random
 import test_tabs { BrowserTab, css }
 import server/scenarios
-import ./entries { Entry }
+import ./entries
 import ./helpers/accounts { assistant, consultant }
 import ./helpers/forms { fill_in, pick }
 import ./helpers/office { Office }
@@ -10,6 +10,7 @@ import ./helpers/samples { day, entry }
 import ./helpers/work { drafted, entered, published, strike_out_by }
 import ./main { play }
 import ./rulings
+import ./shapes { Entry }
 
 fn form_with(office: Office, field: Str) -> BrowserTab {
   if field == "Rests on" { return office.meera.open_tab("/drafts/new") }

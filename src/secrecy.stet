@@ -9,12 +9,13 @@ import ./account
 import ./advice { Wording }
 import ./entries
 import ./history
-import ./impact { Outline }
+import ./impact
 import ./notes
 import ./publishing
 import ./reviews
 import ./roles { Role }
 import ./rulings
+import ./shapes { Outline }
 import ./stars
 import ./state { Correction, Event, EventIndexes, EventKey, Star, State }
 import ./writing

@@ -7,11 +7,10 @@ pub data Undo { correction_id: Text, detail: Text, outline: Outline }
 // This is none unless the ruling's latest change is a correction that can be undone.
 export query to_undo(user: User, db: State, id: Text) -> Undo? {
   correction = try access.correction_to_undo(db, user.role, id)
-  Ruling { rank, starts, sets_aside, replaces, stays, last_day, .. } = correction.was
   Undo {
     correction_id: correction.id,
     detail: differences.of_undo(db, access.ruling_to_change(db, user.role, id), correction.was),
-    outline: Outline { rank, starts, sets_aside, replaces, stays, last_day },
+    outline: Outline(correction.was),
   }
 }
 

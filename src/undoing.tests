@@ -2,6 +2,7 @@
 import tasks
 import test_tabs { BrowserTab, css }
 import server/scenarios { TestClient, anonymous, wait }
+import ./entries
 import ./helpers/accounts { assistant, consultant }
 import ./helpers/office { Office }
 import ./helpers/samples { day, entry }

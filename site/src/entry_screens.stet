@@ -1,11 +1,12 @@
 // The forms in which the office enters and corrects a ruling.
 import editing { Draft }
 import router
+import ../../share/links { Link }
 import ../../share/ranks { Rank }
-import ../../src/entries { Entry }
+import ../../src/entries
 import ../../src/findings { ListedRuling }
-import ../../src/impact { Outline }
 import ../../src/rulings
+import ../../src/shapes { Entry, Outline }
 import ./impact_panel { EntryImpact }
 import ./layout { Field, Shell }
 import ./ruling_picker { RulingPicker }
@@ -69,20 +70,24 @@ view Preview(id: Text?, entry: Draft<Entry>) {
     <h2>"What this will change"</h2>
     if entry.last_day.value() is none and not entry.last_day.text().is_empty() {
       <p class="muted">"Give a last day in 2100 at the latest, or clear it, to see."</p>
-    } else if entry.rank.value() is some(rank) and entry.starts.value() is some(starts) {
-      outline = Outline {
-        rank,
-        starts,
-        sets_aside: entry.sets_aside.value() else [],
-        replaces: entry.replaces.value() else [],
-        stays: entry.stays.value() else [],
-        last_day: entry.last_day.value(),
-      }
+    } else if outline_so_far(entry) is some(outline) {
       <EntryImpact id={id} outline={outline}/>
     } else {
       <p class="muted">"Choose a rank and a starting date to see."</p>
     }
   </aside>
+}
+
+// A form that's half filled in isn't an Entry yet, so this reads its fields one by one.
+fn outline_so_far(entry: Draft<Entry>) -> Outline? {
+  Outline {
+    rank: try entry.rank.value(),
+    starts: try entry.starts.value(),
+    sets_aside: entry.sets_aside.value() else [],
+    replaces: entry.replaces.value() else [],
+    stays: entry.stays.value() else [],
+    last_day: entry.last_day.value(),
+  }
 }
 
 view EntryFields(edit entry: Draft<Entry>, rulings: [ListedRuling], own_id: Text? = none) {
@@ -123,7 +128,7 @@ view EntryFields(edit entry: Draft<Entry>, rulings: [ListedRuling], own_id: Text
     </label>
   </div>
   <RulingPicker
-    label="Sets aside"
+    label={Link.sets_aside.label}
     hint="Use this for earlier rulings that it overturns or quashes as wrong."
     field="sets-aside"
     ids={edit @entry.sets_aside}
@@ -131,7 +136,7 @@ view EntryFields(edit entry: Draft<Entry>, rulings: [ListedRuling], own_id: Text
     own_id={own_id}
   />
   <RulingPicker
-    label="Replaces"
+    label={Link.replaces.label}
     hint="Use this for those that it takes over from, as a new circular does from last year's."
     field="replaces"
     ids={edit @entry.replaces}
@@ -139,7 +144,7 @@ view EntryFields(edit entry: Draft<Entry>, rulings: [ListedRuling], own_id: Text
     own_id={own_id}
   />
   <RulingPicker
-    label="Stays"
+    label={Link.stays.label}
     hint="Use this for those that it only puts on hold, until this order ends or is replaced."
     field="stays"
     ids={edit @entry.stays}

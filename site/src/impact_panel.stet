@@ -1,7 +1,8 @@
 // Says what saving a change to a ruling will do.
 import calls
 import ../../share/days { Days }
-import ../../src/impact { Impact, NoteShift, Outline, RulingShift }
+import ../../src/impact { Impact, NoteShift, RulingShift }
+import ../../src/shapes { Outline }
 
 pub view EntryImpact(id: Text?, outline: Outline) {
   live latest = Server.impact.of_entry(id, outline)

@@ -5,13 +5,14 @@ import server/scenarios { TestClient }
 import ../../share/days { Days, is_tidy, nth_day }
 import ../../share/deeds { Deed }
 import ../../share/ranks { Rank }
-import ../entries { Entry }
+import ../entries
 import ../history
-import ../impact { Impact, Outline }
+import ../impact { Impact }
 import ../notes
 import ../publishing
 import ../reviews { Changes }
 import ../rulings
+import ../shapes { Entry, Outline }
 import ../writing { NoteText }
 import ./accounts { assistant, consultant, joined }
 import ./plain_office { Person, PlainEntry, PlainOffice, PlainReview, PlainText, Step, days_where }

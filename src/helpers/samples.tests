@@ -4,8 +4,8 @@ import ../../share/days { Days }
 import ../../share/links { Link }
 import ../../share/ranks { Rank }
 import ../advice { Wording }
-import ../entries { Entry }
 import ../law { Ruling, Rulings }
+import ../shapes { Entry }
 import ../writing { NoteText }
 
 pub fn day(text: Str) -> Date { Date.parse(text) else panic("not a date") }

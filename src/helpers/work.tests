@@ -3,9 +3,10 @@ import calls { Edit, Seen }
 import server/scenarios { TestClient }
 import ../../share/ranks { Rank }
 import ../../share/statuses { Verdict }
-import ../entries { Entry }
+import ../entries
 import ../notes
 import ../publishing
+import ../shapes { Entry }
 import ../writing
 import ./samples { day, note_text, ruling }
 
