@@ -1,7 +1,8 @@
 // Who may see and do what. Queries and mutations get their rows from these functions, and don't
-// test the user themselves.
+// test the user themselves. rules.stet states the ranks again on purpose, to check this file.
 import calls
-import server/backend { User }
+import server/backend { Staff, User }
+import server/members { Member }
 import server/private_rows { Private }
 import ./advice { Note, Wording }
 import ./casebook { Casebook }
@@ -22,6 +23,8 @@ table least_role(action: Action) -> Role {
   :write_notes or :review_notes or :give_roles      => :consultant
 }
 
+// `:manage_clients` only gets its sentence from `rulings.to_pick_from`, which takes any action. See
+// `staff_rank` for how people.stet is refused.
 table refusal(action: Action) -> Str {
   :keep_rulings   => "Only the office can enter or change a ruling."
   :read_history   => "Only the office can read the history."
@@ -37,6 +40,24 @@ pub fn may(rank: Int, action: Action) -> Bool { rank >= least_role(action).rank(
 pub fn permit(rank: Int, action: Action) {
   if not may(rank, action) { fail calls.forbidden(refusal(action)) }
 }
+
+// ## Accounts
+
+// The exports in people.stet take `Staff`, which Stet's accounts need in order to change someone.
+// The server refuses anyone below this rank before such an export runs, and in words of its own.
+pub const staff_rank = least_role(:manage_clients).rank()
+
+// Those of this rank can change each other, so that a consultant who leaves can be removed.
+pub const top_rank = Role.consultant.rank()
+
+// Nobody can change their own account, so a consultant is always left. Stet's accounts enforce all
+// this themselves, given `top_rank`, so it only tells the page what to offer.
+pub fn may_change(staff: Staff, member: Member) -> Bool {
+  member.role < staff.role
+    or (member.role == staff.role and staff.role >= top_rank and member.id != staff.id)
+}
+
+// ## Rows
 
 // Rulings are public documents, so everyone who is signed in may read them all.
 pub fn casebook(db: State, _user: User) -> Casebook { db.casebook() }

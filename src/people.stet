@@ -1,6 +1,5 @@
-// What the office does to other people's accounts. Each can change those of a lower rank, and
-// consultants can also demote or disable each other. Nobody can change their own, so a consultant
-// is always left.
+// What the office does to other people's accounts. access.stet says who is `Staff`, and whom they
+// may change.
 //
 // Nothing here sets a password or an address, since whoever can do that can sign in as anyone, and
 // read what's private to them. People choose their own passwords, by a link that's mailed to them.
@@ -46,10 +45,7 @@ export query list(staff: Staff) -> List<Person> {
     role: roles.with_rank(member.role),
     is_invited: member.invited,
     is_disabled: member.disabled,
-    may_change: member.role < staff.role
-      or (member.role == staff.role
-        and staff.role >= Role.consultant.rank()
-        and member.id != staff.id),
+    may_change: access.may_change(staff, member),
   })
 }
 

@@ -2,7 +2,7 @@ import tasks
 import test_tabs
 import server/scenarios { anonymous, checkpoint }
 import ./account
-import ./helpers/accounts { assistant, consultant, id_of, invited, mailed_code, signed_in }
+import ./helpers/accounts { assistant, consultant, id_of, invited, joined, mailed_code, signed_in }
 import ./main { play }
 import ./people
 import ./reset
@@ -37,6 +37,29 @@ test "an assistant can't give a role, or change their equals or the consultant" 
     expect ann.send(inviting) fails e and e.kind is :forbidden
     for person in ann.send(Server.people.list()) {
       expect ann.send(Server.people.set_disabled(person.id, true)) fails e and e.kind is :forbidden
+    }
+  })
+}
+
+test "People is for just those whose menu has it, and offers just the changes that go through"
+    with scenarios {
+  play(() => {
+    everyone = [
+      consultant(),
+      invited("priya", :consultant).0,
+      assistant(),
+      assistant("divya"),
+      joined("ravi"),
+    ]
+    by = everyone[each(0, 2, 4)]
+    if not by.send(Server.account.me()).may.has(:manage_clients) {
+      expect by.send(Server.people.list()) fails e and e.kind is :forbidden
+      return
+    }
+
+    for person in by.send(Server.people.list()) {
+      expect by.post_call(Server.people.set_disabled(person.id, true)).status()
+        == if person.may_change { 200 } else { 403 }
     }
   })
 }

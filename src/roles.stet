@@ -1,5 +1,5 @@
-// Each account has one role, which is saved as its rank (`user.role`). An export that takes `Staff`
-// in place of `User` is for the office, and refuses clients.
+// Each account has one role, which is saved as its rank (`user.role`). access.stet says what each
+// may do.
 pub type Role = client | assistant | consultant
 
 // The gap is for roles that are added later, since a saved rank can't change its meaning.

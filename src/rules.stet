@@ -4,7 +4,7 @@ part of state
 pub State is saved_state.Stored {
   keeps_members = true
   keeps_jobs = true
-  staff_role = Role.assistant.rank()  // The lowest rank for an export that takes `Staff`.
+  staff_role = access.staff_rank
 
   // This runs after every change, whichever mutation, job or sign-up made it. If a rule is broken,
   // nothing is saved. state.tests breaks each one on purpose.

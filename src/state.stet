@@ -10,6 +10,7 @@ import server/store
 import ../share/citations { citation_key }
 import ../share/deeds { Deed }
 import ../share/links { Link }
+import ./access
 import ./advice { Note, Wording }
 import ./casebook { Casebook }
 import ./law { Ruling }
@@ -203,6 +204,6 @@ pub const store_options: saved_state.Options = saved_state.Options {
   members: members.Options {
     token_transport: :cookie,
     names: :confirmed_emails,
-    top_role: Role.consultant.rank(),  // so that a consultant who leaves can be removed by another
+    top_role: access.top_rank,
   },
 }
