@@ -39,11 +39,14 @@ fn Note.newly_unsafe_days(self, book: Casebook) -> Days {
 
 // The note as it is once its rulings have changed from `was` to `book`.
 pub fn Note.reassessed(self, was: Casebook, book: Casebook) -> Note {
+  claim result.wording == @wording and result.unsafe_at_review == @days_unsafe_at_review(was)
+
   @after_change(was, @wording, book)
 }
 
 pub fn Note.reworded(self, book: Casebook, wording: Wording) -> Note {
   require not wording.rests_on.is_empty()
+  claim result.wording == wording and result.unsafe_at_review == @days_unsafe_at_review(book)
 
   @after_change(book, wording, book)
 }
