@@ -4,7 +4,9 @@ import server/scenarios { TestClient, wait }
 import ./account
 import ./helpers/accounts { assistant, consultant, joined }
 import ./helpers/samples { note_text }
-import ./helpers/work { correct_by, drafted, entered, published, put_back_by, strike_out_by, undo_by }
+import ./helpers/work {
+  correct_by, drafted, entered, published, put_back_by, strike_out_by, undo_by,
+}
 import ./main { play }
 import ./publishing
 import ./reviews

@@ -1,7 +1,9 @@
 // Long runs of the office's work, in which the server has to answer as the plain model does.
 import random
 import server/scenarios { kill, start }
-import ./helpers/plain_office { Person, PlainEntry, PlainOffice, PlainReview, PlainText, Step, day_count }
+import ./helpers/plain_office {
+  Person, PlainEntry, PlainOffice, PlainReview, PlainText, Step, day_count,
+}
 import ./helpers/real_office { RealOffice }
 import ./main { play }
 

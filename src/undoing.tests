@@ -6,7 +6,9 @@ import ./entries
 import ./helpers/accounts { assistant, consultant }
 import ./helpers/office { Office }
 import ./helpers/samples { day, entry }
-import ./helpers/work { correct_by, entered, published, put_back_by, strike_out_by, undo_by, undo_call, verdict_on }
+import ./helpers/work {
+  correct_by, entered, published, put_back_by, strike_out_by, undo_by, undo_call, verdict_on,
+}
 import ./history
 import ./main { play }
 import ./reviews

@@ -1,5 +1,7 @@
 // The people in a scene. Each has the address NAME@example.com, and the password "a-password".
-import server/scenarios { Checkpoint, Reply, TestClient, anonymous, as_user, becomes_true, checkpoint, last_as_reply }
+import server/scenarios {
+  Checkpoint, Reply, TestClient, anonymous, as_user, becomes_true, checkpoint, last_as_reply,
+}
 import ../account
 import ../people
 import ../reset
