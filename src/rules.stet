@@ -37,7 +37,7 @@ pub State is saved_state.Stored {
     proved require kept_drafts
 
     only_less_approval = notes.all_changes(before.notes, (_, old_note, new_note) => {
-      old_note is some(was) and new_note is some(note) and note.has_gained_nothing_since(was)
+      old_note is some(was) and new_note is some(note) and note.is_within(was)
     })
 
     kept_approvals = tx.keeps_rule(
@@ -185,9 +185,7 @@ pub spec fn State.is_current(self, id: Str, day: Date) -> Bool {
 pub spec fn State.has_approved_nothing_since(self, before: State) -> Bool {
   every id: Text {
     if before.notes.row(id) is some(was) {
-      @notes.row(id) is some(note)
-        and note.approves_no_more_than(was)
-        and note.keeps_unsafe_days_of(was)
+      @notes.row(id) is some(note) and note.has_gained_nothing_since(was)
     }
   }
 }

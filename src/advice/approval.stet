@@ -21,10 +21,6 @@ pub spec fn Note.approves_no_unseen_return(self, book: Casebook) -> Bool {
   }
 }
 
-pub spec fn Note.approves_no_more_than(self, was: Note) -> Bool {
-  every day: Date { was.approved.has(day) or not @approved.has(day) }
-}
-
 // Once they're recorded, only a review changes them.
 pub fn Note.keeps_unsafe_days_of(self, was: Note) -> Bool {
   was.unsafe_at_review is none or @unsafe_at_review == was.unsafe_at_review
@@ -82,8 +78,18 @@ fn Note.after_change(self, was: Casebook, wording: Wording, book: Casebook) -> N
 }
 
 // This is all that a change by anyone but the consultant may do to a note.
-pub fn Note.has_gained_nothing_since(self, was: Note) -> Bool {
-  claim if result { @approves_no_more_than(was) and @keeps_unsafe_days_of(was) }
+pub spec fn Note.has_gained_nothing_since(self, was: Note) -> Bool {
+  @wording == was.wording
+    and @reviewed_at == was.reviewed_at
+    and @reviewed_support == was.reviewed_support
+    and @keeps_unsafe_days_of(was)
+    and @causes.size >= was.causes.size
+    and every day: Date { was.approved.has(day) or not @approved.has(day) }
+}
+
+// The same test, in a form that rules.stet can run.
+pub fn Note.is_within(self, was: Note) -> Bool {
+  claim result == @has_gained_nothing_since(was)
 
   @wording == was.wording
     and @reviewed_at == was.reviewed_at
